@@ -1,0 +1,190 @@
+// Words, their regular forms, and what it means for two of them to be the same word.
+import ./sounds { Sound, Syllable }
+
+pub data Word {
+  spelling: Text,  // in lower case
+  syllables: List<Syllable>,
+  roots: List<Text> = [],  // the words that it's made from: "moon" and "light" for "moonlight"
+}
+
+pub fn Word.new(spelling: Str, respelling: Str) -> Word {
+  Word { spelling, syllables: sounds.parse(respelling) }
+}
+
+pub fn syllables_of(words: [Word]) -> List<Syllable> { words.flat_map(word => word.syllables) }
+
+pub fn sounds_of(words: [Word]) -> List<Sound> {
+  syllables_of(words).map(syllable => syllable.sound)
+}
+
+fn Word.sounds_just_like(self, other: Word) -> Bool {
+  @syllables.size == other.syllables.size
+    and (every at, mine in @syllables {
+      mine.sound.vowel == other.syllables[at].sound.vowel
+        and mine.onset == other.syllables[at].onset
+        and mine.coda == other.syllables[at].coda
+    })
+}
+
+// To the ear, "lanterns" is "lantern" again, "moonlight" is "sunlight" and "knight" is "night".
+pub fn Word.repeats(self, other: Word) -> Bool {
+  claim if @spelling == other.spelling { result }
+  claim if @roots.has(other.spelling) or other.roots.has(@spelling) { result }
+  claim if (any root in @roots { other.roots.has(root) }) { result }
+
+  @spelling == other.spelling
+    or @roots.has(other.spelling)
+    or other.roots.has(@spelling)
+    or @roots.any(root => other.roots.has(root))
+    or @sounds_just_like(other)
+}
+
+pub fn Word.starts_with_vowel(self) -> Bool { @syllables[0].onset.is_empty() }
+
+fn Word.last_syllable(self) -> read Syllable { @syllables[@syllables.size - 1] }
+
+fn ends_with_any(text: Str, endings: [Str]) -> Bool {
+  endings.any(ending => text.ends_with(ending))
+}
+
+// Returns this word with another spelling, and with consonants added to its last syllable.
+fn Word.with_consonants(self, spelling: Str, consonants: Str) -> Word {
+  var syllables = copy @syllables
+  syllables[syllables.size - 1].coda.add(consonants)
+  Word { spelling, syllables, roots: @roots + [@spelling] }
+}
+
+// Returns this word with another spelling, and with one more syllable.
+fn Word.with_syllable(self, spelling: Str, respelling: Str) -> Word {
+  ending = sounds.parse(respelling) catch _ { panic("an ending is respelled wrongly") }
+  var form = Word { spelling, syllables: @syllables + ending, roots: @roots + [@spelling] }
+
+  // "Tremble" loses its weak syllable in "trembling".
+  last = @last_syllable()
+  is_weak_le = @spelling.ends_with("le") and last.coda == "l" and not last.sound.is_stressed
+  if is_weak_le and last.sound.vowel == :cup and ending[0].onset.is_empty() {
+    _ = form.syllables.remove(@syllables.size - 1)
+    form.syllables[@syllables.size - 1].onset = "{last.onset}l"
+  }
+
+  form
+}
+
+// Returns "cr" for "cry", and none for "play".
+fn before_consonant_y(spelling: Str) -> Str? {
+  stem = try spelling.strip_suffix("y")
+  if sounds.is_vowel_letter(try stem.bytes.last()) { none } else { stem }
+}
+
+// "Begin" doubles its last letter in "beginning", but "open" and "rain" don't.
+fn Word.doubles_last_letter(self) -> Bool {
+  letters = @spelling.replace("qu", "q")
+  [before, vowel, last] = letters.bytes.last_items(3) else return false
+  @last_syllable().sound.is_stressed
+    and not sounds.is_vowel_letter(before)
+    and sounds.is_vowel_letter(vowel)
+    and not sounds.is_vowel_letter(last)
+    and last is not 'w' | 'x' | 'y'
+}
+
+// Returns the spelling that -ed, -er or -est is added to.
+fn Word.stem(self) -> Text {
+  if before_consonant_y(@spelling) is some(stem) { return "{stem}i" }
+  if @doubles_last_letter() { return "{@spelling}{@spelling.last_bytes(1)}" }
+  @spelling.trim_suffix("e")
+}
+
+fn Word.ends_in_hiss(self) -> Bool {
+  ends_with_any(@last_syllable().coda, ["s", "z", "sh", "ch", "zh", "j"])
+}
+
+fn Word.ends_voiceless(self) -> Bool {
+  ends_with_any(@last_syllable().coda, ["p", "t", "k", "f", "th", "s", "sh", "ch"])
+}
+
+fn Word.with_s_sound(self, spelling: Str) -> Word {
+  if @ends_in_hiss() { return @with_syllable(spelling, "uz") }
+  @with_consonants(spelling, if @ends_voiceless() { "s" } else { "z" })
+}
+
+// Returns a noun's plural, or the form of a verb that follows "she".
+pub fn Word.with_s(self) -> Word {
+  if before_consonant_y(@spelling) is some(stem) { return @with_s_sound("{stem}ies") }
+  needs_e = (@ends_in_hiss() and not @spelling.ends_with("e"))
+    or ["go", "echo", "hero", "potato", "tomato", "tornado", "volcano"].has(@spelling)
+  @with_s_sound(if needs_e { "{@spelling}es" } else { "{@spelling}s" })
+}
+
+pub fn Word.possessive(self) -> Word { @with_s_sound("{@spelling}'s") }
+
+pub fn Word.with_ed(self) -> Word {
+  spelling = "{@stem()}ed"
+  if ends_with_any(@last_syllable().coda, ["t", "d"]) { return @with_syllable(spelling, "ud") }
+  @with_consonants(spelling, if @ends_voiceless() { "t" } else { "d" })
+}
+
+pub fn Word.with_ing(self) -> Word {
+  stem: Text = if @spelling.strip_suffix("ie") is some(start) {
+    "{start}y"
+  } else if ends_with_any(@spelling, ["y", "ee", "oe", "ye"]) {
+    @spelling
+  } else {
+    @stem()
+  }
+
+  @with_syllable("{stem}ing", "ing")
+}
+
+// Returns the regular forms of an adjective: darker, darkest, darkness and darkly.
+pub fn Word.adjective_forms(self) -> List<Word> {
+  var forms = List<Word>()
+  stem_before_y = before_consonant_y(@spelling)
+  if @syllables.size == 1 or stem_before_y is not none or ends_with_any(@spelling, ["le", "et"]) {
+    forms.push(@with_syllable("{@stem()}er", "er"))
+    forms.push(@with_syllable("{@stem()}est", "ust"))
+  }
+
+  if stem_before_y is some(stem) {
+    forms.push(@with_syllable("{stem}iness", "nus"))
+  } else {
+    forms.push(@with_syllable("{@spelling}ness", "nus"))
+    if not ends_with_any(@spelling, ["le", "ic"]) {
+      forms.push(@with_syllable("{@spelling}ly", "lee"))
+    }
+  }
+
+  forms
+}
+
+const suffixes: List<Text> = [
+  "s", "es", "ed", "ing", "er", "ers", "est", "en", "y", "ly", "ful", "less", "ness", "ish",
+]
+
+const prefixes: List<Text> = ["un", "re", "a", "be", "to"]
+
+// Returns the known words that a spelling seems to be made from. It may find too many, as "corn" in
+// "corner", which only costs the writer an answer.
+pub fn roots_in(spelling: Str, is_known: fn(Str) -> Bool) -> List<Text> {
+  var found = List<Text>()
+  if spelling.cut('\'') is (start, some(_)) { found.push(start) }
+  for prefix in prefixes {
+    if spelling.strip_prefix(prefix) is some(rest) { found.push(rest) }
+  }
+
+  for suffix in suffixes {
+    stem = spelling.strip_suffix(suffix) else continue
+    found.append([stem, "{stem}e"])
+    if stem.strip_suffix("i") is some(start) { found.push("{start}y") }
+    if stem.bytes.last_items(2) is [one, two] and one == two {
+      found.push(stem.first_bytes(stem.size - 1))
+    }
+  }
+
+  for at in 3..spelling.size - 2 {
+    (some(start), some(end)) =
+      (spelling.slice(0, at), spelling.slice(at, spelling.size)) else continue
+    if is_known(start) and is_known(end) { found.append([start, end]) }
+  }
+
+  found.filter(root => root.size >= 3 and root != spelling and is_known(root))
+}

@@ -1,0 +1,59 @@
+fn shown(word: Word) -> Text { "{word.spelling} {sounds.respell(word.syllables)}" }
+
+test "plurals" {
+  expect shown(Word("lantern", "LAN-tern").with_s()) == "lanterns LAN-ternz"
+  expect shown(Word("ship", "SHIP").with_s()) == "ships SHIPS"
+  expect shown(Word("rose", "ROHZ").with_s()) == "roses ROHZ-uz"
+  expect shown(Word("kiss", "KIS").with_s()) == "kisses KIS-uz"
+  expect shown(Word("city", "SIT-ee").with_s()) == "cities SIT-eez"
+  expect shown(Word("day", "DAY").with_s()) == "days DAYZ"
+  expect shown(Word("echo", "EK-oh").with_s()) == "echoes EK-ohz"
+  expect shown(Word("city", "SIT-ee").possessive()) == "city's SIT-eez"
+}
+
+test "past tenses" {
+  expect shown(Word("fade", "FAYD").with_ed()) == "faded FAYD-ud"
+  expect shown(Word("drop", "DRAHP").with_ed()) == "dropped DRAHPT"
+  expect shown(Word("cry", "KRIGH").with_ed()) == "cried KRIGHD"
+  expect shown(Word("open", "OH-pun").with_ed()) == "opened OH-pund"
+}
+
+test "forms in -ing" {
+  expect shown(Word("begin", "bih-GIN").with_ing()) == "beginning bih-GIN-ing"
+  expect shown(Word("tremble", "TREM-bul").with_ing()) == "trembling TREM-bling"
+  expect shown(Word("smile", "SMIGHL").with_ing()) == "smiling SMIGHL-ing"
+  expect shown(Word("die", "DIGH").with_ing()) == "dying DIGH-ing"
+  expect shown(Word("see", "SEE").with_ing()) == "seeing SEE-ing"
+  expect shown(Word("quit", "KWIT").with_ing()) == "quitting KWIT-ing"
+  expect shown(Word("glow", "GLOH").with_ing()) == "glowing GLOH-ing"
+}
+
+test "forms of adjectives" {
+  expect Word("sad", "SAD").adjective_forms().map(shown)
+    == ["sadder SAD-er", "saddest SAD-ust", "sadness SAD-nus", "sadly SAD-lee"]
+  expect Word("gentle", "JEN-tul").adjective_forms().map(shown)
+    == ["gentler JEN-tler", "gentlest JEN-tlust", "gentleness JEN-tul-nus"]
+}
+
+test "a word repeats itself, its forms and its homophones, but not its rhymes" {
+  night = Word("night", "NIGHT")
+  expect night.repeats(each(night, night.with_s(), Word("knight", "NIGHT")))
+  expect night.with_s().repeats(night.possessive())
+  expect not night.repeats(Word("light", "LIGHT"))
+}
+
+fn roots(spelling: Str) -> List<Text> {
+  roots_in(spelling, word => ["moon", "light", "love", "sun", "rain", "happy"].has(word))
+}
+
+test "roots are found in compounds, and under prefixes and suffixes" {
+  expect roots("moonlight") == ["moon", "light"]
+  expect roots(each("lover", "lovely", "love's")).has("love")
+  expect roots("sunny") == ["sun"]
+  expect roots(each("unhappy", "happiness")) == ["happy"]
+  expect roots(each("train", "flight", "moon", "cafés")).is_empty()
+}
+
+test "any spelling can be searched for roots" (spelling: Text) {
+  expect not roots_in(spelling, _ => true).has(spelling)
+}

@@ -160,7 +160,7 @@ const suffixes: List<Text> = [
   "s", "es", "ed", "ing", "er", "ers", "est", "en", "y", "ly", "ful", "less", "ness", "ish",
 ]
 
-const prefixes: List<Text> = ["un", "re", "a", "be", "to"]
+const prefixes: List<Text> = ["un", "re", "a", "be", "to", "in", "up", "no"]
 
 // Returns the known words that a spelling seems to be made from. It may find too many, as "corn" in
 // "corner", which only costs the writer an answer.

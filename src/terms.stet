@@ -1,0 +1,114 @@
+// What the partner knows about a word besides its sound: what it's about, and how it can be used.
+import ./words { Word }
+
+// What a verse can be about. Each has a file in vocabulary/.
+pub type Subject =
+  | love
+  | sorrow
+  | home
+  | night
+  | city
+  | road
+  | sea
+  | wild
+  | weather
+  | food
+  | money
+  | music
+  | battle
+  | faith
+
+// What a noun names. Other words say which kinds they go with, so nobody drinks a ladder.
+pub type Kind =
+  | person
+  | animal
+  | bird
+  | body
+  | thing
+  | fixture
+  | clothing
+  | vehicle
+  | instrument
+  | money
+  | food
+  | drink
+  | plant
+  | place
+  | ground
+  | water
+  | light
+  | fire
+  | weather
+  | time
+  | sound
+  | words
+  | feeling
+  | idea
+  | habit
+
+pub type Kinds { bits: u64 }
+
+pub fn Kinds.of(kinds: [Kind]) -> Kinds {
+  var bits: u64 = 0
+  for kind in kinds { bits |= u64(1) << Int(kind) }
+  Kinds { bits }
+}
+
+pub const every_kind = Kinds.of(Kind.all)
+
+pub fn Kinds.has(self, kind: Kind) -> Bool { ((@bits >> Int(kind)) & 1) == 1 }
+pub fn Kinds.is_empty(self) -> Bool { @bits == 0 }
+pub fn Kinds.shared_with(self, other: Kinds) -> Kinds { Kinds { bits: @bits & other.bits } }
+
+pub type Number = singular | plural | mass
+
+// Which verb a subject takes: I am, she is, or we are.
+pub type Agreement = first | third | plural
+
+pub type Tense = present | past
+
+pub table Determiner | singular: Bool | plural: Bool | mass: Bool {
+  the                | true           | true         | true
+  a                  | true           | false        | false
+  an                 | true           | false        | false
+  every              | true           | false        | false
+  this               | true           | false        | true
+  these              | false          | true         | false
+  more               | false          | true         | true
+}
+
+pub type Form = base | with_s | past | with_ing
+
+// A motion can take a direction, as in "run to the sea". A state has no -ing form in an answer.
+pub type Manner = action | motion | state
+
+pub data Verb { form: Form, manner: Manner, subjects: Kinds, objects: Kinds }
+
+pub type Role =
+  | noun(Kind, Number)
+  | adjective(Kinds)
+  | modifier(Kinds)  // a noun that describes another, as in "paper lantern"
+  | verb(Verb)
+  | determiner(Determiner)
+  | pronoun(Agreement)
+  | pronoun_with_be     // we're
+  | pronoun_with_modal  // we'll
+  | object_pronoun
+  | be(Agreement, Tense)
+  | modal
+  | preposition(Kinds)
+  | direction(Kinds)  // a preposition that follows a motion, as in "into"
+  | way               // an adverb that follows a motion, as in "away"
+  | adverb            // one that ends a clause, as in "tonight"
+  | frequency         // one that comes before a verb, as in "never"
+  | also              // and
+  | conjunction
+  | heard  // understood in the writer's lines, but never used in an answer
+
+// A little word only holds a phrase together, so several answers may share it.
+pub fn Role.is_little(self) -> Bool {
+  self is not :noun(_, _) | :adjective(_) | :modifier(_) | :verb(_) | :adverb | :way
+}
+
+// A word in one of its uses.
+pub data Term { word: Word, role: Role, subjects: List<Subject> }

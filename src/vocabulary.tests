@@ -1,0 +1,30 @@
+test "an entry has its heading's role, its subjects and its irregular forms" {
+  [knife, fork] = parse(
+    "# Tools\n[noun thing]\nknife NIGHF +battle / knives NIGHVZ, fork FORK\n",
+    :food,
+  ) else panic("expected two entries")
+  expect knife.role == :noun(:thing, :singular) and knife.subjects == [:food, :battle]
+  expect knife.irregular_forms == [Word("knives", "NIGHVZ")]
+  expect fork.word == Word("fork", "FORK") and fork.subjects == [:food]
+}
+
+test "a verb's heading has its subjects and its objects" {
+  :verb(verb) = parse("[verb creature > food]\neat EET", none)[0].role else panic("expected a verb")
+  expect verb.subjects == Kinds.of([:person, :animal, :bird]) and verb.objects == Kinds.of([:food])
+}
+
+test "a mistake is reported with the text around it" {
+  expect parse("fork FORK", none) fails Mistake { near: "fork FORK" }
+  expect parse("[noun tool]", none) fails Mistake { near: "tool" }
+  expect parse("[noun thing]\nkite KITE", none) fails Mistake { near: "kite KITE" }
+  expect parse("[noun thing]\nkite KIGHT +sky", none) fails Mistake { near: "+sky" }
+}
+
+test "every built-in word is in lower case, and has a stress unless it's a little word" {
+  for entry in built_in() {
+    for word in [entry.word] + entry.irregular_forms {
+      expect word.spelling == word.spelling.lower_ascii()
+      expect entry.role.is_little() or word.syllables.any(syllable => syllable.sound.is_stressed)
+    }
+  }
+}

@@ -1,0 +1,116 @@
+// Every form of every word that the partner knows, as this writer says it.
+import ./sounds { Syllable }
+import ./terms { Role, Subject, Term, Verb }
+import ./vocabulary { Entry }
+import ./words { Word }
+
+// How the writer says some words, by their spelling. It takes the place of the vocabulary's way.
+pub type Taught = Map<Text, List<Syllable>>
+
+pub type Lexicon {
+  pub readonly terms: List<Term> = [],  // the ones that an answer can use
+  listings: Map<Text, Listing> = Map(),
+}
+
+// All that's known of one spelling, over all of its uses.
+type Listing {
+  readings: List<List<Syllable>> = [],  // no two with the same vowels and stresses
+  roots: List<Text> = [],
+  subjects: List<Subject> = [],
+}
+
+fn as_taught(take word: Word, taught: Taught) -> Word {
+  if taught.get(word.spelling) is some(syllables) { word.syllables = syllables }
+  word
+}
+
+// Returns the entry's word and its forms, each with its role.
+fn forms_of(entry: Entry, taught: Taught) -> List<(Word, Role)> {
+  word = as_taught(entry.word, taught)
+  irregular =
+    entry.irregular_forms.map(form => Word { ..form, roots: form.roots + [word.spelling] })
+  var forms: List<(Word, Role)> = [(word, entry.role)]
+  if entry.role is :noun(kind, :singular) {
+    forms.push((irregular.first() else word.with_s(), :noun(kind, :plural)))
+  } else if entry.role is :verb(verb) {
+    forms.push((word.with_s(), :verb(Verb { ..verb, form: :with_s })))
+    forms.push((word.with_ing(), :verb(Verb { ..verb, form: :with_ing })))
+    forms.push((irregular.first() else word.with_ed(), :verb(Verb { ..verb, form: :past })))
+  }
+
+  for form in irregular { forms.push((form, :heard)) }
+  forms.map(((form, role)) => (as_taught(form, taught), role))
+}
+
+fn Lexicon.list(edit self, word: Word, subjects: [Subject]) {
+  edit listing = @listings.get_or_insert(word.spelling, Listing {})
+  heard = word.syllables.map(syllable => syllable.sound)
+  if not listing.readings.any(reading => reading.map(syllable => syllable.sound) == heard) {
+    listing.readings.push(word.syllables)
+  }
+
+  for root in word.roots { listing.roots.push_unique(root) }
+  for subject in subjects { listing.subjects.push_unique(subject) }
+}
+
+// Adds the roots that spellings show, and then the roots of roots: "moonlit" has "lit" and "light".
+fn Lexicon.find_roots(edit self) {
+  spellings = @listings.keys()
+  for spelling in spellings {
+    found = words.roots_in(spelling, part => @listings.has(part))
+    for root in found { @listings[spelling].roots.push_unique(root) }
+  }
+
+  for spelling in spellings {
+    deeper = @listings[spelling].roots.flat_map(root => @listings.get(root)?.roots else [])
+    for root in deeper { @listings[spelling].roots.push_unique(root) }
+  }
+}
+
+pub fn Lexicon.new(entries: [Entry], taught: Taught) -> Lexicon {
+  var lexicon = Lexicon {}
+  for entry in entries {
+    for (word, role) in forms_of(entry, taught) {
+      lexicon.list(word, entry.subjects)
+      if role != :heard {
+        lexicon.terms.push(Term { word, role, subjects: entry.subjects })
+      }
+    }
+  }
+
+  for spelling, syllables in taught { lexicon.list(Word { spelling, syllables }, []) }
+
+  // These come last and only fill gaps, so that "number" isn't taken for "more numb".
+  for entry in entries {
+    if entry.role is not :adjective(_) { continue }
+    for form in as_taught(entry.word, taught).adjective_forms() {
+      if not lexicon.listings.has(form.spelling) { lexicon.list(form, entry.subjects) }
+    }
+  }
+
+  lexicon.find_roots()
+  for edit term in lexicon.terms { term.word.roots = lexicon.listings[term.word.spelling].roots }
+  lexicon
+}
+
+fn Lexicon.listed_readings(self, spelling: Str) -> List<Word> {
+  listing = @listings.get(spelling) else return []
+  listing.readings.map(syllables => Word { spelling, syllables, roots: listing.roots })
+}
+
+// Returns each way to say a word: none if it's unknown, and several for a word such as "wind".
+pub fn Lexicon.readings(self, spelling: Str) -> List<Word> {
+  if @listings.has(spelling) { return @listed_readings(spelling) }
+  if spelling.strip_suffix("'s") is some(owner) {
+    return @listed_readings(owner).map(word => word.possessive())
+  }
+
+  start = spelling.strip_suffix("in'") else return []
+  @listed_readings("{start}ing")
+    .map(word => Word { ..word, spelling, roots: word.roots + [word.spelling] })
+}
+
+pub fn Lexicon.subjects_of(self, word: Word) -> List<Subject> {
+  listing = @listings.get(word.spelling.trim_suffix("'s")) else return []
+  listing.subjects
+}

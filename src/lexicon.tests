@@ -1,0 +1,57 @@
+const sample = """
+  [noun weather]
+  wind WIND +weather
+  [noun light]
+  moon MOON +night, moonlight MOON-light, sunlight SUN-light, sun SUN, light LIGHT
+  [noun idea]
+  number NUM-ber, route ROOT
+  [adjective body]
+  numb NUM, moonlit MOON-lit
+  [verb person > thing]
+  wind WIGHND / wound WOWND, break BRAYK / broke BROHK / broken BROH-kun, light LIGHT / lit LIT
+  """
+
+fn sample_lexicon(taught: Taught = Map()) -> Lexicon {
+  Lexicon(vocabulary.parse(sample, none), taught)
+}
+
+fn Lexicon.said(self, spelling: Str) -> Text {
+  @readings(spelling).map(word => sounds.respell(word.syllables)).join(" or ")
+}
+
+test "the forms of a listed word are known" {
+  lexicon = sample_lexicon()
+  expect lexicon.said("moons") == "MOONZ" and lexicon.said("moon's") == "MOONZ"
+  expect lexicon.said("breaking") == "BRAYK-ing" and lexicon.said("breakin'") == "BRAYK-ing"
+  expect lexicon.said("broken") == "BROH-kun" and lexicon.said("numbness") == "NUM-nus"
+  expect lexicon.said("number") == "NUM-ber"
+}
+
+test "a word that only looks like a form of a listed one is unknown" {
+  expect sample_lexicon().readings(each("mooned", "breaked", "routine", "zorb's", "'s")).is_empty()
+}
+
+test "a spelling has one reading for each way to say it" {
+  expect sample_lexicon().said("wind") == "WIND or WIGHND"
+  expect sample_lexicon().said("light") == "LIGHT"
+}
+
+test "the writer's way to say a word replaces the built-in one, in answers and in its forms" {
+  lexicon = sample_lexicon(Map.of_pairs([("route", sounds.parse("ROWT"))]))
+  expect lexicon.said("route") == "ROWT" and lexicon.said("routes") == "ROWTS"
+  in_answers = lexicon.terms.filter(term => term.word.spelling == "route")
+  expect in_answers.map(term => sounds.respell(term.word.syllables)) == ["ROWT"]
+}
+
+table Relatives | one: Str    | other: Str {
+  compounds     | "moonlight" | "sunlight"
+  tenses        | "broke"     | "breaking"
+  deep          | "moonlit"   | "sunlight"
+  taught        | "moonish"   | "moons"
+}
+
+test "related words repeat each other" {
+  lexicon = sample_lexicon(Map.of_pairs([("moonish", sounds.parse("MOON-ish"))]))
+  pair = each(Relatives.all)
+  expect lexicon.readings(pair.one)[0].repeats(lexicon.readings(pair.other)[0])
+}

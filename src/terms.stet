@@ -100,14 +100,16 @@ pub type Role =
   | direction(Kinds)  // a preposition that follows a motion, as in "into"
   | way               // an adverb that follows a motion, as in "away"
   | adverb            // one that ends a clause, as in "tonight"
+  | how               // one that ends an action, as in "slowly"
   | frequency         // one that comes before a verb, as in "never"
-  | also              // and
+  | of
+  | also  // and
   | conjunction
   | heard  // understood in the writer's lines, but never used in an answer
 
 // A little word only holds a phrase together, so several answers may share it.
 pub fn Role.is_little(self) -> Bool {
-  self is not :noun(_, _) | :adjective(_) | :modifier(_) | :verb(_) | :adverb | :way
+  self is not :noun(_, _) | :adjective(_) | :modifier(_) | :verb(_) | :adverb | :how | :way
 }
 
 // A word in one of its uses.

@@ -70,6 +70,8 @@ fn parse_heading(heading: Str) -> Role {
     ["direction", ..] => :direction(parse_kinds(names[1..]))
     ["way"] => :way
     ["adverb"] => :adverb
+    ["how"] => :how
+    ["of"] => :of
     ["frequency"] => :frequency
     ["and"] => :also
     ["conjunction"] => :conjunction

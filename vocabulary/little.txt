@@ -47,7 +47,7 @@ won't WOHNT =will, can't KANT, couldn't KUUD-unt =could, wouldn't WUUD-unt =woul
 
 [preposition place water light weather time feeling]
 in in
-[preposition ground vehicle]
+[preposition ground vehicle fixture]
 on ahn, upon uh-PAHN
 [preposition water fixture fire]
 by bigh, beside bih-SIGHD, near NEER
@@ -82,11 +82,14 @@ onward AHN-werd +road, homeward HOHM-werd +home =home, outside owt-SIGHD
 never NEV-er, always AWL-wayz, still STIL, only OHN-lee, often AW-fun, sometimes SUM-tighmz
 just just, rarely RAIR-lee, barely BAIR-lee, secretly SEE-krut-lee
 [adverb]
-again uh-GEN, tonight tuh-NIGHT +night, today tuh-DAY, now NOW, here HEER, alone uh-LOHN +sorrow
-forever fer-EV-er +love, slowly SLOH-lee, softly SAWFT-lee, gently JENT-lee =gentle, sadly SAD-lee +sorrow
-quietly KWIGH-ut-lee, quickly KWIK-lee, anyway EN-ee-WAY, somehow SUM-how, somewhere SUM-wair
-everywhere EV-ree-WAIR, instead in-STED, too TOO, easily EE-zuh-lee =easy, suddenly SUD-un-lee
+again uh-GEN, tonight tuh-NIGHT +night, today tuh-DAY, now NOW, here HEER, forever fer-EV-er +love, too TOO
+anyway EN-ee-WAY, somehow SUM-how, somewhere SUM-wair, everywhere EV-ree-WAIR, instead in-STED
+[how]
+alone uh-LOHN +sorrow, slowly SLOH-lee, softly SAWFT-lee, gently JENT-lee =gentle, sadly SAD-lee +sorrow
+quietly KWIGH-ut-lee, quickly KWIK-lee, easily EE-zuh-lee =easy, suddenly SUD-un-lee
 endlessly END-lus-lee, silently SIGH-lunt-lee, daily DAY-lee, nightly NIGHT-lee +night
+[of]
+of uv
 [and]
 and und
 [conjunction]
@@ -101,7 +104,7 @@ wasn't WUZ-unt =be, weren't WERNT =be, haven't HAV-unt =have, hasn't HAZ-unt =ha
 shouldn't SHUUD-unt =should, i've ighv =i, you've yoov, we've weev =we, they've thayv, you'd yood
 we'd weed =we, he'd heed =he, she'd sheed, they'd thayd, he'll heel =he, it'll IT-ul =it, it's its =it
 that's thats, there's thairz, here's HEERZ, what's WUTS, who's hooz, where's WAIRZ, let's LETS
-it it, its its =it, of uv, or or, nor nor, not NAHT, than thun, then THEN, there thair, off AWF
+it it, its its =it, or or, nor nor, not NAHT, than thun, then THEN, there thair, off AWF
 who hoo, whom hoom =who, whose hooz =who, what WUT, which wich, why WIGH, how HOW, since sins, yet YET
 mine MIGHN =i, yours YORZ =you, hers HERZ =she, ours ARZ =we, theirs THAIRZ =they, myself migh-SELF =self
 yourself yor-SELF =self, himself him-SELF =self, herself her-SELF =self, itself it-SELF =self

@@ -1,0 +1,104 @@
+// Which loose matches are worth offering, and how the writer's choices change that.
+import ./answers { Slip }
+import ./sounds { Vowel }
+
+// The range is short so that a writer who changes their mind is soon followed.
+pub type Leaning = Int where -2 <= it <= 3
+
+pub table Opinion | step: Int {
+  kept            | 1
+  refused         | -1
+}
+
+// Stressed vowels that are close enough to stand for each other.
+const neighbors: List<(Vowel, Vowel)> = [
+  (:see, :sit),
+  (:sit, :bed),
+  (:bed, :cat),
+  (:bed, :day),
+  (:day, :see),
+  (:bed, :cup),
+  (:cat, :hot),
+  (:hot, :law),
+  (:hot, :cup),
+  (:hot, :star),
+  (:hot, :night),
+  (:day, :night),
+  (:law, :more),
+  (:law, :go),
+  (:go, :more),
+  (:go, :moon),
+  (:moon, :book),
+  (:book, :cup),
+  (:cup, :bird),
+  (:book, :bird),
+  (:hair, :bed),
+  (:hair, :day),
+  (:hair, :near),
+  (:near, :see),
+  (:star, :more),
+  (:now, :cat),
+  (:now, :hot),
+  (:boy, :more),
+  (:boy, :night),
+  (:boy, :go),
+]
+
+fn are_neighbors(one: Vowel, other: Vowel) -> Bool {
+  neighbors.has((one, other)) or neighbors.has((other, one))
+}
+
+type Cost = Int where 0 <= it <= 100
+
+// Returns how much a slip jars before anything is learned, or none if it's no rhyme at all.
+fn usual_cost(slip: Slip) -> Cost? {
+  match slip {
+    :stressed_vowels(one, other) => if are_neighbors(one, other) { 16 } else { none }
+    :weak_vowels(:sit, :cup) | :weak_vowels(:see, :sit) => 11
+    :weak_vowels(_, _) => 16
+    :stress => 16
+    :vowel_and_stress => none
+  }
+}
+
+pub table regard(leaning: Leaning) -> Str {
+  -2    => "no longer offered"
+  -1    => "offered less"
+  0     => "offered as usual"
+  1..=2 => "offered more"
+  3     => "a favorite"
+}
+
+pub data Taste { leanings: Map<Slip, Leaning> = Map() }
+
+pub fn Taste.leaning(self, slip: Slip) -> Leaning { @leanings.get(slip) else 0 }
+
+// Returns how much a slip counts against an answer, or none if it isn't to be offered.
+pub fn Taste.cost(self, slip: Slip) -> Int? {
+  usual = try usual_cost(slip)
+  match @leaning(slip) {
+    -2 => none
+    -1 => usual * 2
+    0 => usual
+    1 => usual / 2
+    2 => usual / 4
+    else => 0
+  }
+}
+
+spec fn is_as_welcome(cost: Int?, than: Int?) -> Bool {
+  other = than else return true
+  cost is some(own) and own <= other
+}
+
+pub fn Taste.learn(edit self, slip: Slip, opinion: Opinion) {
+  claim if opinion == :kept { is_as_welcome(@cost(slip), (old self).cost(slip)) }
+  claim if opinion == :refused { is_as_welcome((old self).cost(slip), @cost(slip)) }
+
+  // The writer's opinion of one kind of slip says nothing about another.
+  claim every other: Slip {
+    if other != slip { @leaning(other) == (old self).leaning(other) }
+  }
+
+  @leanings[slip] = (@leaning(slip) + opinion.step).clamp(-2, 3)
+}

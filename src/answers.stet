@@ -49,7 +49,11 @@ pub fn mark(wanted: Sound, given: Sound) -> Str {
   }
 }
 
-pub type Answer { pub readonly line: List<Word>, pub readonly words: List<Word> }
+pub type Answer {
+  pub readonly line: List<Word>,
+  pub readonly words: List<Word>,
+  pauses: List<Size>,  // the positions of the words that a comma follows
+}
   // An answer covers the line's whole run of vowels.
   claim sounds_of(@words).size == sounds_of(@line).size
   // No word is rhymed with itself.
@@ -58,15 +62,19 @@ pub type Answer { pub readonly line: List<Word>, pub readonly words: List<Word> 
   }
 
 // Returns none unless the words can answer the line. This is the only way to make an Answer.
-pub fn Answer.of(line: [Word], words: [Word]) -> Answer? {
+pub fn Answer.of(line: [Word], words: [Word], pauses: [Size] = []) -> Answer? {
   claim if result is some(answer) { answer.line == line and answer.words == words }
 
   if sounds_of(words).size != sounds_of(line).size { return none }
   if words.any(word => line.any(own => word.repeats(own))) { return none }
-  Answer { line, words }
+  Answer { line, words, pauses }
 }
 
-pub fn Answer.text(self) -> Text { words.phrase(@words) }
+pub fn Answer.text(self) -> Text {
+  var written = @words.map(word => word.written())
+  for at in @pauses { written[at].add(",") }
+  written.join(" ")
+}
 
 // Returns each kind of slip in the answer, once.
 pub fn Answer.slips(self) -> List<Slip> {

@@ -21,8 +21,6 @@ pub fn Word.written(self) -> Text {
   if @spelling == "i" or @spelling.starts_with("i'") { "I{@spelling[1..]}" } else { @spelling }
 }
 
-pub fn phrase(words: [Word]) -> Text { words.map(word => word.written()).join(" ") }
-
 fn Word.sounds_just_like(self, other: Word) -> Bool {
   @syllables.size == other.syllables.size
     and (every at, mine in @syllables {

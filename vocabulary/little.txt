@@ -1,6 +1,6 @@
 # The little words that hold a phrase together. Most of those with one syllable are unstressed.
 [determiner the]
-the thuh, my migh =i, your yor =you, her her =she, his hiz =he, our ar =we, their thair =they
+the thuh, my migh, your yor, her her, his hiz, our ar, their thair
 no NOH
 [determiner a]
 a uh

@@ -1,0 +1,65 @@
+import ./lexicon { Lexicon }
+import ./vocabulary
+
+const sample = """
+  [determiner a]
+  a uh
+  [modifier habit]
+  table TAY-bul +home
+  [plural habit]
+  manners MAN-erz +home
+  [adjective person]
+  able AY-bul +sea
+  [noun person]
+  captain KAP-tun +sea
+  [noun fire]
+  lantern LAN-tern, ember EM-ber
+  [modifier fire]
+  paper PAY-per
+  [adjective fire]
+  faded FAY-dud
+  """
+
+const exact = Goal { is_exact: true, needs_subject: false }
+const loose = Goal { is_exact: false, needs_subject: false }
+
+fn paper_lantern(subject: Subject? = none) -> Request {
+  Request {
+    line: [Word("paper", "PAY-per"), Word("lantern", "LAN-tern")],
+    subject,
+    taste: Taste {},
+  }
+}
+
+fn best_text(request: Request, goal: Goal, spent: [Word] = []) -> Text? {
+  var rng = random.new(1)
+  lexicon = Lexicon(vocabulary.parse(sample, none), Map())
+  best(lexicon.terms, request, goal, spent, edit rng)?.answer.text()
+}
+
+test "the subject chooses among exact answers" {
+  expect best_text(paper_lantern(:home), exact) == "table manners"
+  expect best_text(paper_lantern(:sea), exact) == "able captain"
+  expect best_text(paper_lantern(:money), Goal { is_exact: true, needs_subject: true }) is none
+}
+
+test "spent words aren't used again, in any form" {
+  spent = [Word("captain", "KAP-tun")]
+  expect best_text(paper_lantern(:sea), exact, spent) == "table manners"
+  expect best_text(paper_lantern(), exact, spent + [Word("table", "TAY-bul")]) is none
+}
+
+test "a refused slip gives way to another, until none is left" {
+  var request = paper_lantern()
+  expect best_text(request, loose) is "faded ember" | "faded embers"
+  for _ in 0..2 { request.taste.learn(:stressed_vowels(:cat, :bed), :refused) }
+  expect best_text(request, loose) == "embers, captains"
+  for _ in 0..2 { request.taste.learn(:stressed_vowels(:day, :bed), :refused) }
+  expect best_text(request, loose) is none
+}
+
+test "a long line is answered by several phrases" {
+  request = Request { ..paper_lantern(), line: paper_lantern().line + paper_lantern().line }
+  expect best_text(request, exact) is "table manners, able captains"
+    | "able captains, table manners"
+}

@@ -1,0 +1,31 @@
+// Divides a line that the writer typed into words.
+import unicode
+
+// A star before a word asks for it to be stressed, as in "only *you".
+pub data Typed { spelling: Text, is_starred: Bool = false }
+
+fn is_separator(character: Char) -> Bool {
+  character is not '\'' | '*'
+    and (character.is_space()
+      or character.is_unsafe_to_print()
+      or not unicode.is_printable(character)
+      or unicode.is_punctuation_or_symbol(character))
+}
+
+// An apostrophe at a word's edge is a quotation mark, unless the word is known with it: 'cause.
+fn without_quotes(spelling: Str, is_known: fn(Str) -> Bool) -> Str {
+  if is_known(spelling) { spelling } else { spelling.trim_chars("'") }
+}
+
+pub fn split(line: Str, is_known: fn(Str) -> Bool) -> List<Typed> {
+  plain = unicode.lower(unicode.nfc(line)).replace("’", "'").replace("‘", "'").replace("*", " *")
+  var typed = List<Typed>()
+  for part in unicode.split_where(plain, is_separator) {
+    spelling = without_quotes(part.trim_prefix("*"), is_known)
+    if not spelling.is_empty() {
+      typed.push(Typed { spelling, is_starred: part.starts_with("*") })
+    }
+  }
+
+  typed
+}

@@ -1,0 +1,118 @@
+// Works out how a typed line sounds, and what to ask the writer when it can't.
+import ./lexicon { Lexicon }
+import ./lines { Typed }
+import ./sounds { Syllable, Vowel }
+import ./words { Word }
+
+pub type Question = unknown(Text) | ambiguous(List<Word>)
+
+// A line whose first words have been heard.
+pub type Draft { pub readonly text: Text, typed: List<Typed>, pub readonly heard: List<Word> = [] }
+
+pub fn Draft.new(text: Str, lexicon: Lexicon) -> Draft {
+  Draft { text, typed: lines.split(text, spelling => not lexicon.readings(spelling).is_empty()) }
+}
+
+// Under a stress, these words get back a vowel that they otherwise lose.
+table strong_form(weak: Str) -> Str? {
+  "a"   => "AY"
+  "an"  => "AN"
+  "and" => "AND"
+  "can" => "KAN"
+  "for" => "FOR"
+  "the" => "THEE"
+  "to"  => "TOO"
+  _     => none
+}
+
+fn stressed(word: Word) -> Word {
+  if word.syllables.any(syllable => syllable.sound.is_stressed) { return word }
+  respelling: Text = if strong_form(word.spelling) is some(strong) {
+    strong
+  } else {
+    sounds.respell(word.syllables).upper_ascii()
+  }
+
+  syllables = sounds.parse(respelling) catch _ { panic("a respelling is as good in capitals") }
+  Word { ..word, syllables }
+}
+
+// Takes this as the way to say the next word.
+pub fn Draft.accept(edit self, word: Word) {
+  @heard.push(if @typed[@heard.size].is_starred { stressed(word) } else { word })
+}
+
+// Hears as much of the line as it can. Returns none once it has heard all of it.
+pub fn Draft.listen(edit self, lexicon: Lexicon) -> Question? {
+  claim if result is none { @heard.size >= @typed.size }
+
+  while @heard.size < @typed.size {
+    spelling = @typed[@heard.size].spelling
+    readings = lexicon.readings(spelling)
+    if readings.is_empty() { return :unknown(spelling) }
+    if readings.size > 1 { return :ambiguous(readings) }
+    @accept(readings[0])
+  }
+
+  none
+}
+
+pub fn Question.lines(self) -> List<Text> {
+  match self {
+    :unknown(spelling) => [
+      "I don't know \"{spelling}\". How does it sound?",
+      "Respell it (PAY-per), or name words with its vowels (like table). /sounds has the key.",
+    ]
+    :ambiguous(readings) => {
+      var choices = List<Text>()
+      for at, word in readings {
+        choices.push("{at + 1} for {sounds.respell(word.syllables)}")
+      }
+
+      ["Which \"{readings[0].spelling}\" is that? Type {choices.join(", or ")}."]
+    }
+  }
+}
+
+pub data Unclear { reason: Text }
+
+// Reads the writer's account of a word: a respelling, or "like" and words with the same vowels.
+pub fn described(description: Str, lexicon: Lexicon) -> List<Syllable> {
+  if description.lower_ascii().strip_prefix("like ") is some(models) {
+    var draft = Draft(models, lexicon)
+    match draft.listen(lexicon) {
+      some(:unknown(spelling)) => fail Unclear { reason: "I don't know \"{spelling}\" either." }
+      some(:ambiguous(readings)) => {
+        fail Unclear { reason: "\"{readings[0].spelling}\" can be said in more than one way." }
+      }
+      none if draft.heard.is_empty() => fail Unclear { reason: "Like which words?" }
+      none => return words.sounds_of(draft.heard).map(sound => sound.bare_syllable())
+    }
+  }
+
+  syllables = sounds.parse(description.words().list().join("-")) catch error {
+    fail Unclear { reason: error.message() }
+  }
+
+  // Without this, a stray word such as "skip" would be learned as a respelling.
+  if not syllables.any(syllable => syllable.sound.is_stressed) {
+    fail Unclear { reason: "Put the stressed syllable in capitals." }
+  }
+
+  syllables
+}
+
+// Says a word's vowels back in familiar words, so that the writer can catch a mistake.
+pub fn read_back(spelling: Str, syllables: [Syllable]) -> Text {
+  vowels = syllables.map(syllable => "{syllable.sound.text()} as in {syllable.sound.vowel.example}")
+  "So \"{spelling}\" has {vowels.join(", ")}."
+}
+
+pub fn key() -> List<Text> {
+  entries = Vowel.all.map(vowel => "{vowel.spelling.pad_start(5)}  {vowel.example.pad_end(7)}")
+  rows: List<Text> = entries.chunks(5).map(row => "{row.join("").trim_end()}")
+  rows + [
+    "Put hyphens between syllables, and the stressed ones in capitals: LAN-tern, tuh-NIGHT.",
+    "Before a consonant, e, i, o and u are short: BED, SIT, HOT, KUP. Leave out silent letters.",
+  ]
+}

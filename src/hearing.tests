@@ -1,0 +1,40 @@
+import ./vocabulary
+
+fn sample_lexicon() -> Lexicon {
+  sample = "[heard]\ntable TAY-bul, for fer, you yoo, wind WIND, wind WIGHND, tonight tuh-NIGHT"
+  Lexicon(vocabulary.parse(sample, none), Map())
+}
+
+fn Draft.said(self) -> Text { @heard.map(word => sounds.respell(word.syllables)).join(" ") }
+
+test "hearing stops at an unknown word, and goes no further" {
+  var draft = Draft("table zorb you", sample_lexicon())
+  for _ in 0..2 { expect draft.listen(sample_lexicon()) == :unknown("zorb") }
+  expect draft.said() == "TAY-bul"
+}
+
+test "a word with two readings is asked about" {
+  var draft = Draft("wind you", sample_lexicon())
+  question = draft.listen(sample_lexicon()) else panic("expected a question")
+  expect question.lines() == ["Which \"wind\" is that? Type 1 for WIND, or 2 for WIGHND."]
+  draft.accept(Word("wind", "WIGHND"))
+  expect draft.listen(sample_lexicon()) is none and draft.said() == "WIGHND yoo"
+}
+
+test "a star stresses a little word, and leaves others alone" {
+  var draft = Draft("for *for you *you *tonight", sample_lexicon())
+  expect draft.listen(sample_lexicon()) is none and draft.said() == "fer FOR yoo YOO tuh-NIGHT"
+}
+
+fn understood(description: Str) -> Text { sounds.respell(described(description, sample_lexicon())) }
+
+test "a word is described by a respelling or by other words" {
+  expect understood(each("ZOR-blat", "ZOR blat")) == "ZOR-blat"
+  expect understood("Like table tonight") == "AY-uh-uh-IGH"
+}
+
+test "a description that leaves any doubt is refused" {
+  expect understood(
+    each("skip", "zor-blat", "KITE", "like zorb", "like wind", "like ?", "")
+  ) fails Unclear { .. }
+}

@@ -187,8 +187,13 @@ pub fn roots_in(spelling: Str, is_known: fn(Str) -> Bool) -> List<Text> {
   for at in 3..spelling.size - 2 {
     (some(start), some(end)) =
       (spelling.slice(0, at), spelling.slice(at, spelling.size)) else continue
-    if is_known(start) and is_known(end) { found.append([start, end]) }
+    if end != "her" and is_known(start) and is_known(end) { found.append([start, end]) }
+
+    // One known half is enough, if it's unlikely to be chance, as "win" is in "winter".
+    if start.size >= 4 or end.size >= 4 { found.push(start) }
+    if end.size >= 4 and not end.ends_with("ing") { found.push(end) }
   }
 
-  found.filter(root => root.size >= 3 and root != spelling and is_known(root))
+  found.retain(root => root.size >= 3 and root != spelling and is_known(root))
+  Set.of(found).keys()
 }

@@ -49,6 +49,8 @@ fn roots(spelling: Str) -> List<Text> {
 test "roots are found in compounds, and under prefixes and suffixes" {
   expect roots("moonlight") == ["moon", "light"]
   expect roots(each("lover", "lovely", "love's")).has("love")
+  expect roots("moonbeam") == ["moon"] and roots("sunbeam") == ["sun"]
+  expect roots("twilight") == ["light"]
   expect roots("sunny") == ["sun"]
   expect roots(each("unhappy", "happiness")) == ["happy"]
   expect roots(each("train", "flight", "moon", "cafés")).is_empty()

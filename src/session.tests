@@ -1,0 +1,87 @@
+const sample = """
+  [modifier habit]
+  table TAY-bul +home
+  [plural habit]
+  manners MAN-erz +home
+  [adjective person]
+  able AY-bul +sea, wise WIGHZ
+  [noun person]
+  captain KAP-tun +sea, sailor SAY-ler +sea
+  [adjective fire]
+  faded FAY-dud
+  [noun fire]
+  ember EM-ber
+  [heard]
+  paper PAY-per, lantern LAN-tern, wind WIND, wind WIGHND, kitchen KICH-un +home
+  """
+
+fn sample_session() -> Session { Session(vocabulary.parse(sample, none)) }
+
+// Types each line, and returns the response to the last.
+fn Session.after(edit self, inputs: [Str]) -> Text {
+  var response = ""
+  for input in inputs { response = @respond(input).join("\n") }
+  response
+}
+
+fn response_to(inputs: [Str]) -> Text {
+  var session = sample_session()
+  session.after(inputs)
+}
+
+test "a line is answered" {
+  expect response_to(["Paper lantern!"]).contains("table manners")
+  expect response_to(["..."]) == "There are no words in that."
+  expect response_to(["/more"]) == "Type a line first."
+}
+
+test "nothing is built on an unknown word until the writer has described it" {
+  var session = sample_session()
+  for input in ["vapor lantern", "skip", "VAYPER", "/sounds", "1"] {
+    response = session.after([input])
+    expect response.contains("I don't know \"vapor\"") and not response.contains("exact")
+  }
+
+  response = session.after([each("VAY-per", "like paper", "/say vapor VAY-per")])
+  expect response.starts_with("So \"vapor\" has AY as in day, uh as in cup.")
+  expect response.contains("table manners")
+  expect session.after(["vapor lantern"]).contains("table manners")
+}
+
+test "each unknown word is asked about in turn, and an empty reply drops the line" {
+  expect response_to(["vapor phantom", "VAY-per"]).contains("I don't know \"phantom\"")
+  expect response_to(["vapor phantom", ""]) == "I've dropped that line."
+  expect response_to(["vapor phantom", "", "paper lantern"]).contains("table manners")
+}
+
+test "the writer chooses between a word's readings" {
+  expect response_to(["wind lantern", each("0", "3", "x")]).starts_with("Which \"wind\"")
+  expect response_to(["wind lantern", "2"]).contains("WIGHND")
+}
+
+test "a corrected word is no longer exact for what it was" {
+  response = response_to(["/say manners MEN-erz", "/say ember OOM-ber", "paper lantern"])
+  expect response.lines()
+    .any(line => line.contains("table manners") and line.contains("loose: A/EH"))
+}
+
+fn first_answer(inputs: [Str]) -> Text { "{response_to(inputs).lines()[1]}" }
+
+test "answers keep to the subject of the verse's earlier lines" {
+  expect first_answer(["kitchen", "paper lantern"]).contains("table manners")
+  expect first_answer(["sailor", "paper lantern"]).contains("able captain")
+  expect first_answer(["sailor", each("/new", "/undo"), "kitchen", "paper lantern"])
+    .contains("table manners")
+}
+
+test "the writer can choose the subject, and hand it back" {
+  expect first_answer(["kitchen", "/subject sea", "paper lantern"]).contains("able captain")
+  expect response_to(["kitchen", "/subject sea", "/subject auto"]) == "Subject: home"
+  expect response_to(["/subject cars"]).starts_with("Subject: none yet\nI know love, sorrow")
+}
+
+test "the verse has the lines as they were typed, without those that were dropped" {
+  expect response_to(["Paper lantern!", "zorb", "", "sailor", "/undo", "/verse"])
+    == "    Paper lantern!"
+  expect response_to(["sailor", "/new"]) == "    sailor\nThis is a new verse."
+}

@@ -4,15 +4,27 @@ import unicode
 import ./answers
 import ./chart
 import ./search { Found, Goal, Request }
+import ./taste { Opinion }
 import ./terms { Term }
 import ./words { Word }
 
 const answers_at_a_time = 5
 const exact_answers_first = 3  // which leaves room for loose ones to learn from
 
-pub type Exchange { pub request: Request, pub readonly found: List<Found> = [] }
+pub type Exchange {
+  pub request: Request,
+  pub readonly found: List<Found> = [],
+  opinions: Map<Size, Opinion> = Map(),  // by the answer's position
+}
 
 pub fn Exchange.new(take request: Request) -> Exchange { Exchange { request } }
+
+// Returns false if the writer has said this already, so that it only counts once.
+pub fn Exchange.note_opinion(edit self, at: Size, opinion: Opinion) -> Bool {
+  is_new = @opinions.get(at) != opinion
+  @opinions[at] = opinion
+  is_new
+}
 
 // Answers rhyme with each other too, so no two of them share more than little words.
 fn Exchange.spent_words(self) -> List<Word> {

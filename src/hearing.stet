@@ -10,7 +10,7 @@ pub type Question = unknown(Text) | ambiguous(List<Word>)
 pub type Draft { pub readonly text: Text, typed: List<Typed>, pub readonly heard: List<Word> = [] }
 
 pub fn Draft.new(text: Str, lexicon: Lexicon) -> Draft {
-  Draft { text, typed: lines.split(text, spelling => not lexicon.readings(spelling).is_empty()) }
+  Draft { text, typed: lines.split(text, spelling => lexicon.knows(spelling)) }
 }
 
 // Under a stress, these words get back a vowel that they otherwise lose.

@@ -110,6 +110,8 @@ pub fn Lexicon.readings(self, spelling: Str) -> List<Word> {
     .map(word => Word { ..word, spelling, roots: word.roots + [word.spelling] })
 }
 
+pub fn Lexicon.knows(self, spelling: Str) -> Bool { not @readings(spelling).is_empty() }
+
 pub fn Lexicon.subjects_of(self, word: Word) -> List<Subject> {
   listing = @listings.get(word.spelling.trim_suffix("'s")) else return []
   listing.subjects

@@ -3,10 +3,11 @@ import printf
 import random { Rng }
 import ./exchange { Exchange }
 import ./hearing { Draft, Question, Unclear }
-import ./lexicon { Lexicon, Taught }
+import ./lexicon { Lexicon }
 import ./lines
+import ./notebook { Lesson, Notebook }
 import ./search { Request }
-import ./taste { Taste }
+import ./taste { Opinion }
 import ./terms { Subject }
 import ./verse { Line, Verse }
 import ./vocabulary { Entry }
@@ -16,6 +17,8 @@ pub const greeting = "Type a line, and I'll answer with its vowels in new words.
 const help = """
   any words       get answers with the same vowels
   *word           stress a little word in your line, as in: only *you
+  2               keep answer 2 for the verse, and welcome its kind of loose match
+  /no 2           refuse answer 2's kind of loose match
   /more           get more answers
   /verse          show the verse
   /undo           take back the verse's last line
@@ -23,13 +26,15 @@ const help = """
   /subject NAME   keep to a subject. /subject lists them, and /subject auto follows your words
   /say WORD HOW   teach me a word, or correct me: /say route ROWT, or /say route like out
   /sounds         show the key to the vowels
+  /taste          show what I've learned about loose matches
+  /forget [WORD]  forget that, or what you taught me about a word
   /quit           stop
   Capitals show stress. In a loose answer, ~ marks another vowel and ! another stress.
   """
 
 pub type Session {
   entries: List<Entry>,
-  taught: Taught = Map(),
+  notebook: Notebook = Notebook {},
   lexicon: Lexicon,
   rng: Rng = random.new(0),  // The seed is fixed, so the same conversation gets the same answers.
   verse: Verse = Verse {},
@@ -61,7 +66,8 @@ fn Session.take_up(edit self, take draft: Draft) -> List<Text> {
   if draft.heard.is_empty() { return ["There are no words in that."] }
   subjects = draft.heard.flat_map(word => @lexicon.subjects_of(word))
   @verse.lines.push(Line { text: printf.replace_control_chars(draft.text), subjects })
-  @exchange = Exchange(Request { line: draft.heard, subject: @verse.subject(), taste: Taste {} })
+  request = Request { line: draft.heard, subject: @verse.subject(), taste: @notebook.taste }
+  @exchange = Exchange(request)
   [@subject_line()] + @show_more()
 }
 
@@ -74,13 +80,12 @@ fn Session.choose_subject(edit self, name: Str) -> List<Text> {
   }
 
   @verse.chosen_subject = chosen
-  if edit @exchange is some(exchange) { exchange.request.subject = @verse.subject() }
   [@subject_line()]
 }
 
 fn Session.undo(edit self) -> Text {
   line = @verse.lines.pop() else return "The verse is empty."
-  @exchange = none
+  if not line.is_answer { @exchange = none }
   "I've taken back: {line.text}"
 }
 
@@ -92,7 +97,67 @@ fn Session.start_verse(edit self) -> List<Text> {
 
 fn Session.show_more(edit self) -> List<Text> {
   edit exchange = @exchange else return ["Type a line first."]
+  exchange.request.subject = @verse.subject()
+  exchange.request.taste = @notebook.taste
   exchange.show_more(@lexicon.terms, edit @rng)
+}
+
+fn Session.learn(edit self, lesson: Lesson) {
+  @notebook.learn(lesson)
+  if lesson is :say(_, _) | :forget_word(_) { @lexicon = Lexicon(@entries, @notebook.taught) }
+}
+
+fn Session.judge(edit self, choice: Str, opinion: Opinion) -> List<Text> {
+  edit exchange = @exchange else return ["Type a line first."]
+  number = choice.to_int() else return ["Give an answer's number, as in: /no 2"]
+  if not (1 <= number <= exchange.found.size) { return ["There's no answer {number}."] }
+  found = exchange.found[number - 1]
+  slips = found.answer.slips()
+  if exchange.note_opinion(number - 1, opinion) and not slips.is_empty() {
+    @learn(:judge(slips, opinion))
+  }
+
+  text = found.answer.text()
+  learned = slips.map(slip => "  {@notebook.taste.describe(slip)}")
+  if opinion == :refused {
+    return if slips.is_empty() {
+      ["That one is exact, so it has no loose match to refuse."]
+    } else {
+      ["Refused: {text}"] + learned
+    }
+  }
+
+  @verse.lines.push(Line {
+    text,
+    subjects: found.terms.flat_map(term => term.subjects),
+    is_answer: true,
+  })
+
+  ["Kept: {text}"] + learned
+}
+
+fn Session.show_taste(self) -> List<Text> {
+  taste = @notebook.taste
+  if taste.leanings.is_empty() { return ["You haven't kept or refused a loose match yet."] }
+  taste.leanings.keys().map(slip => "  {taste.describe(slip)}")
+}
+
+// Returns the spelling of the text's one word, or none if it has more or fewer.
+fn Session.one_word(self, text: Str) -> Text? {
+  [typed] = lines.split(text, spelling => @lexicon.knows(spelling)) else return none
+  typed.spelling
+}
+
+fn Session.forget(edit self, word: Str) -> Text {
+  if word.is_empty() {
+    @learn(:forget_taste)
+    return "I've forgotten which loose matches you like."
+  }
+
+  spelling = @one_word(word) else return "Name one word, as in: /forget route"
+  if not @notebook.taught.has(spelling) { return "You haven't taught me \"{spelling}\"." }
+  @learn(:forget_word(spelling))
+  "I've forgotten how you say \"{spelling}\"."
 }
 
 fn Session.teach(edit self, spelling: Str, description: Str) -> Text {
@@ -100,8 +165,7 @@ fn Session.teach(edit self, spelling: Str, description: Str) -> Text {
     return unclear.reason
   }
 
-  @taught[spelling] = syllables
-  @lexicon = Lexicon(@entries, @taught)
+  @learn(:say(spelling, syllables))
   hearing.read_back(spelling, syllables)
 }
 
@@ -132,6 +196,9 @@ fn Session.obey(edit self, command: Str) -> List<Text> {
   match name.lower_ascii()[..] {
     "help" => help.lines().map(line => "{line}")
     "more" => @show_more()
+    "no" => @judge(arguments, :refused)
+    "taste" => @show_taste()
+    "forget" => [@forget(arguments)]
     "verse" => @verse.shown()
     "undo" => [@undo()]
     "new" => @start_verse()
@@ -157,5 +224,7 @@ pub fn Session.respond(edit self, input: Str) -> List<Text> {
   }
 
   if @waiting.take() is some(waiting) { return @take_reply(waiting, line) }
-  if line.is_empty() { [] } else { @take_up(Draft(line, @lexicon)) }
+  if line.is_empty() { return [] }
+  if line.to_int() is not none { return @judge(line, :kept) }
+  @take_up(Draft(line, @lexicon))
 }

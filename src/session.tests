@@ -85,3 +85,42 @@ test "the verse has the lines as they were typed, without those that were droppe
     == "    Paper lantern!"
   expect response_to(["sailor", "/new"]) == "    sailor\nThis is a new verse."
 }
+
+// Asks for answers to "paper lantern", and returns the number of the one that has this text.
+fn Session.number_of(edit self, text: Str) -> Text? {
+  listed = @respond("paper lantern")
+  line = try listed.first_where(line => line.contains(text))
+  "{line.cut('.').0.trim()}"
+}
+
+test "a kept answer joins the verse, and counts once toward the writer's taste" {
+  var session = sample_session()
+  number = session.number_of("faded ember") else panic("expected a loose answer")
+  expect session.after([number]).ends_with("\n  A/EH: offered more")
+  expect session.after(["/verse"]).starts_with("    paper lantern\n    faded ember")
+  expect session.after(["/undo", number, "/undo", number, "/taste"]) == "  A/EH: offered more"
+}
+
+test "a loose match that's refused twice is no longer offered, until that's forgotten" {
+  var session = sample_session()
+  for regard in ["offered less", "no longer offered"] {
+    number = session.number_of("A/EH") else panic("expected a loose answer")
+    expect session.after(["/no {number}"]).contains("  A/EH: {regard}")
+  }
+
+  expect session.number_of("A/EH") is none
+  _ = session.after(["/forget"])
+  expect session.number_of("A/EH") is not none
+}
+
+test "only a loose answer that was shown teaches anything" {
+  choice = each("1", "/no 1", "0", "-1", "99", "/no", "/no x")
+  expect response_to(["paper lantern", choice, "/taste"]).starts_with("You haven't kept")
+  expect response_to(["1"]) == "Type a line first."
+}
+
+test "a forgotten word is asked about again" {
+  expect response_to(["/say vapor VAY-per", "/forget vapor", "vapor"])
+    .contains("How does it sound?")
+  expect response_to(["/forget paper"]) == "You haven't taught me \"paper\"."
+}

@@ -61,7 +61,7 @@ fn usual_cost(slip: Slip) -> Cost? {
   }
 }
 
-pub table regard(leaning: Leaning) -> Str {
+table regard(leaning: Leaning) -> Str {
   -2    => "no longer offered"
   -1    => "offered less"
   0     => "offered as usual"
@@ -72,6 +72,8 @@ pub table regard(leaning: Leaning) -> Str {
 pub data Taste { leanings: Map<Slip, Leaning> = Map() }
 
 pub fn Taste.leaning(self, slip: Slip) -> Leaning { @leanings.get(slip) else 0 }
+
+pub fn Taste.describe(self, slip: Slip) -> Text { "{slip.description()}: {regard(@leaning(slip))}" }
 
 // Returns how much a slip counts against an answer, or none if it isn't to be offered.
 pub fn Taste.cost(self, slip: Slip) -> Int? {

@@ -20,7 +20,15 @@ type Listing {
 }
 
 fn as_taught(take word: Word, taught: Taught) -> Word {
-  if taught.get(word.spelling) is some(syllables) { word.syllables = syllables }
+  syllables = taught.get(word.spelling) else return word
+  usual = replace(edit word.syllables, syllables)
+
+  // If only the vowels were taught, the outer consonants stay, for "a" or "an" and for endings.
+  if word.has_only_vowels() {
+    word.syllables[0].onset = usual[0].onset
+    word.syllables[syllables.size - 1].coda = usual[usual.size - 1].coda
+  }
+
   word
 }
 
@@ -102,7 +110,10 @@ fn Lexicon.listed_readings(self, spelling: Str) -> List<Word> {
 pub fn Lexicon.readings(self, spelling: Str) -> List<Word> {
   if @listings.has(spelling) { return @listed_readings(spelling) }
   if spelling.strip_suffix("'s") is some(owner) {
-    return @listed_readings(owner).map(word => word.possessive())
+    // Without the last consonant, there's no telling whether the 's adds a syllable.
+    return @listed_readings(owner)
+      .filter(word => not word.has_only_vowels())
+      .map(word => word.possessive())
   }
 
   start = spelling.strip_suffix("in'") else return []

@@ -43,6 +43,13 @@ test "the writer's way to say a word replaces the built-in one, in answers and i
   expect in_answers.map(term => sounds.respell(term.word.syllables)) == ["ROWT"]
 }
 
+test "a word that's taught by its vowels alone isn't given endings by guesswork" {
+  vowels = sounds.parse("OW")
+  lexicon = sample_lexicon(Map.of_pairs([("route", vowels), ("strauss", vowels)]))
+  expect lexicon.said("routes") == "ROWTS"
+  expect lexicon.knows("strauss") and not lexicon.knows("strauss's")
+}
+
 table Relatives | one: Str    | other: Str {
   compounds     | "moonlight" | "sunlight"
   tenses        | "broke"     | "breaking"

@@ -45,6 +45,10 @@ pub fn Word.repeats(self, other: Word) -> Bool {
 
 pub fn Word.starts_with_vowel(self) -> Bool { @syllables[0].onset.is_empty() }
 
+pub fn Word.has_only_vowels(self) -> Bool {
+  @syllables.all(syllable => syllable.onset.is_empty() and syllable.coda.is_empty())
+}
+
 fn Word.last_syllable(self) -> read Syllable { @syllables[@syllables.size - 1] }
 
 fn ends_with_any(text: Str, endings: [Str]) -> Bool {

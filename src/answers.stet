@@ -1,4 +1,5 @@
 // The rules that an answer has to meet, and the judgment of how closely it matches.
+import json { Json }
 import ./sounds { Sound, Vowel }
 import ./words { Word, sounds_of }
 
@@ -9,6 +10,8 @@ pub type Slip =
   | weak_vowels(Vowel, Vowel)
   | stress
   | vowel_and_stress
+
+pub Slip is Json
 
 pub fn slip_between(wanted: Sound, given: Sound) -> Slip? {
   claim (result is none)

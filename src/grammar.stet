@@ -232,6 +232,6 @@ pub fn State.after(self, term: Term) -> State? {
     :frequency => @after_frequency()
     :also => @after_and()
     :conjunction => @after_conjunction(:wants_clause)
-    :heard => none
+    :unused_noun | :heard => none
   }
 }

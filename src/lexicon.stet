@@ -40,6 +40,8 @@ fn forms_of(entry: Entry, taught: Taught) -> List<(Word, Role)> {
   var forms: List<(Word, Role)> = [(word, entry.role)]
   if entry.role is :noun(kind, :singular) {
     forms.push((irregular.first() else word.with_s(), :noun(kind, :plural)))
+  } else if entry.role == :unused_noun {
+    forms.push((irregular.first() else word.with_s(), :heard))
   } else if entry.role is :verb(verb) {
     forms.push((word.with_s(), :verb(Verb { ..verb, form: :with_s })))
     forms.push((word.with_ing(), :verb(Verb { ..verb, form: :with_ing })))
@@ -80,7 +82,7 @@ pub fn Lexicon.new(entries: [Entry], taught: Taught) -> Lexicon {
   for entry in entries {
     for (word, role) in forms_of(entry, taught) {
       lexicon.list(word, entry.subjects)
-      if role != :heard {
+      if role.is_usable() {
         lexicon.terms.push(Term { word, role, subjects: entry.subjects })
       }
     }

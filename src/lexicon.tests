@@ -62,3 +62,11 @@ test "related words repeat each other" {
   pair = each(Relatives.all)
   expect lexicon.readings(pair.one)[0].repeats(lexicon.readings(pair.other)[0])
 }
+
+// A word that's listed twice with different vowels is usually a slip of the pen.
+test "only these built-in words have more than one reading" {
+  lexicon = Lexicon(vocabulary.built_in(), Map())
+  ambiguous = lexicon.listings.keys().filter(spelling => lexicon.readings(spelling).size > 1)
+  expect ambiguous.sorted().join(" ")
+    == "bow lead live lives read record records tear tears wind winds wound"
+}

@@ -2,16 +2,38 @@
 import cli
 import io
 import printf
+import settings
+import ./notebook { Lesson }
 import ./session { Session }
+import ./storage
 import ./vocabulary
 
 // Answers each line that you type with others that have the same vowels.
-data Options {}
+data Options {
+  notebook: cli.File?,  // keep what you teach it here, and not in ~/.local/share/vowels
+}
 
 Options is cli.Cli
 
-fn converse() {
-  var partner = Session(vocabulary.built_in()), input = io.stdin()
+// Where the notebook is, and the folder to make for it unless the writer named the file.
+data Shelf { file: Path, folder: Path? }
+
+fn find_shelf(options: Options) -> Shelf {
+  if options.notebook is some(named) { return Shelf { file: named.path(), folder: none } }
+  folder = settings.path("XDG_DATA_HOME/vowels")
+    else settings.path("HOME/.local/share/vowels")
+    else fail settings.invalid("HOME", "it isn't set, so name a file with --notebook")
+  Shelf { file: "{folder}/notebook.json", folder }
+}
+
+fn Shelf.save(self, lessons: [Lesson]) {
+  if @folder is some(folder) { io.make_private_folders(folder) }
+  storage.record(@file, lessons)
+}
+
+// Returns false if any lesson couldn't be saved.
+fn converse(edit partner: Session, shelf: Shelf) -> Bool {
+  var input = io.stdin(), has_saved_all = true
   is_interactive = Terminal.is_terminal(:input)
   if is_interactive { Console.print(session.greeting) }
 
@@ -25,16 +47,34 @@ fn converse() {
 
     // Where the input is a file or a pipe, nothing else would show what is being answered.
     if not is_interactive {
-      Console.print(partner.prompt() + printf.replace_control_chars(line))
+      Console.print("{partner.prompt()}{printf.replace_control_chars(line)}")
     }
 
     response = partner.respond(line)
+
+    // A lesson is saved before it's acknowledged. A failure needn't cost the writer their verse.
+    lessons = partner.take_lessons()
+    if not lessons.is_empty() {
+      shelf.save(lessons) catch e {
+        io.print_error("vowels: couldn't save that for next time: {e}")
+        has_saved_all = false
+      }
+    }
+
     if not response.is_empty() { Console.print(response.join("\n") + "\n") }
   }
+
+  has_saved_all
 }
 
 fn main() -> u8 {
-  _ = cli.read<Options>("vowels") catch e { return cli.report(e) }
-  converse() catch e { return io.report(1, "vowels: {e}") }
-  0
+  options = cli.read<Options>("vowels") catch e { return cli.report(e) }
+  shelf = find_shelf(options) catch e { return io.report(2, "vowels: {e}") }
+  book = storage.load(shelf.file) catch e {
+    return io.report(2, "vowels: can't use {shelf.file}: {e}")
+  }
+
+  var partner = Session(vocabulary.built_in(), book)
+  has_saved_all = converse(edit partner, shelf) catch e { return io.report(1, "vowels: {e}") }
+  if has_saved_all { 0 } else { 1 }
 }

@@ -1,11 +1,15 @@
 // These tests run the real main on a simulated machine.
-import server/scenarios { run_command }
+import server/scenarios {
+  CommandResult, check_all_or_nothing, check_concurrent, read_file, run_command, write_file,
+}
 
 fn with_tool(scene: fn()) { scenarios.run(main, autostart: false, scene) }
 
+fn talk(input: [u8]) -> CommandResult { run_command("--notebook notes", input) }
+
 test "the spec's example" with scenarios {
   with_tool(() => {
-    ran = run_command("", input: "paper lantern\n")
+    ran = talk("paper lantern\n")
     expect ran.exit_code == 0 and ran.stderr == ""
     expect ran.stdout.lines()
       .any(line => line.contains("table manners") and line.ends_with("(exact)"))
@@ -14,7 +18,55 @@ test "the spec's example" with scenarios {
 
 test "a line that isn't UTF-8 is reported, and /quit ends the conversation" with scenarios {
   with_tool(() => {
-    ran = run_command("", input: concat([[u8(255)], "\n/quit\nmoon\n"]))
+    ran = talk(concat([[u8(255)], "\n/quit\nmoon\n"]))
     expect ran.stdout == "That line isn't UTF-8, so I can't read it.\n> /quit\n"
+  })
+}
+
+test "words and taste are remembered in the next conversation" with scenarios {
+  with_tool(() => {
+    first = talk("zorblat\nZOR-blat\nmoon\n1\n2\n3\n4\n5\n/taste\n")
+    expect first.exit_code == 0 and first.stdout.contains("How does it sound?")
+    second = talk("zorblat\n/taste\n")
+    expect not second.stdout.contains("How does it sound?") and second.stdout.contains("ZOR-")
+    (_, some(taste)) = second.stdout.cut_text("> /taste") else panic("expected the command")
+    expect first.stdout.ends_with(taste) and not taste.contains("You haven't")
+  })
+}
+
+test "a damaged notebook is reported and left alone" with scenarios {
+  with_tool(() => {
+    write_file("notes", "oops")
+    ran = talk("/say zorb ZORB\n")
+    expect ran.exit_code == 2 and ran.stderr.contains("the notebook is damaged")
+    expect read_file("notes") == "oops"
+  })
+}
+
+test "if a lesson can't be saved, the writer is told and the conversation goes on" with scenarios {
+  with_tool(() => {
+    ran = run_command("--notebook missing/notes", input: "/say zorb ZORB\nzorb\n")
+    expect ran.exit_code == 1 and ran.stderr.contains("couldn't save that")
+    expect ran.stdout.contains("(exact)")
+  })
+}
+
+test "two conversations at once lose neither's lesson" with scenarios {
+  set_time_limit(120s)
+  with_tool(
+    () => check_concurrent(
+      "--notebook notes",
+      "--notebook notes",
+      first_input: "/say zorb ZORB\n",
+      second_input: "/say blat BLAT\n",
+    )
+  )
+}
+
+test "whatever fails during a save, the notebook is the old one or the new one" with scenarios {
+  set_time_limit(120s)
+  with_tool(() => {
+    _ = talk("/say zorb ZORB\n")
+    check_all_or_nothing("--notebook notes", input: "/say blat BLAT\n")
   })
 }

@@ -20,7 +20,8 @@ const little_word_cost = 5
 const adverb_surcharge = 4
 const pause_cost = 16
 const end_rhyme_discount = 4
-const jitter = 6
+const echo_discount = 2
+const jitter = 4
 
 const beam_width = 10
 
@@ -99,6 +100,17 @@ type Search {
   trail: List<Partial> = [],
 }
 
+// A matching vowel rings truer if what follows it matches too, most of all at the end of the line.
+fn discount(given: Syllable, wanted: Syllable, is_last: Bool) -> Int {
+  if is_last and given.coda == wanted.coda and given.nucleus == wanted.nucleus {
+    return end_rhyme_discount
+  }
+
+  is_echo = (given.coda == wanted.coda and not given.coda.is_empty())
+    or (given.nucleus == "er" and wanted.nucleus == "er")
+  if is_echo { echo_discount } else { 0 }
+}
+
 fn Search.fitted(self, priced: Candidate, start: Size) -> Candidate? {
   own = @terms[priced.term].word.syllables
   if own.size > @syllables.size - start { return none }
@@ -108,8 +120,8 @@ fn Search.fitted(self, priced: Candidate, start: Size) -> Candidate? {
     candidate.cost += try @sound_costs[at][index_of(syllable.sound)]
     if syllable.sound != @syllables[at].sound {
       candidate.slips += 1
-    } else if at == @syllables.size - 1 and syllable.coda == @syllables[at].coda {
-      candidate.cost -= end_rhyme_discount
+    } else {
+      candidate.cost -= discount(syllable, @syllables[at], at == @syllables.size - 1)
     }
   }
 

@@ -53,7 +53,7 @@ test "a refused slip gives way to another, until none is left" {
   var request = paper_lantern()
   expect best_text(request, loose) is "faded ember" | "faded embers"
   for _ in 0..2 { request.taste.learn(:stressed_vowels(:cat, :bed), :refused) }
-  expect best_text(request, loose) == "embers, captains"
+  expect best_text(request, loose) == "embers, manners"
   for _ in 0..2 { request.taste.learn(:stressed_vowels(:day, :bed), :refused) }
   expect best_text(request, loose) is none
 }

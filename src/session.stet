@@ -34,7 +34,8 @@ const help = """
 
 pub type Session {
   entries: List<Entry>,
-  notebook: Notebook = Notebook {},
+  notebook: Notebook,
+  new_lessons: List<Lesson> = [],
   lexicon: Lexicon,
   rng: Rng = random.new(0),  // The seed is fixed, so the same conversation gets the same answers.
   verse: Verse = Verse {},
@@ -46,10 +47,13 @@ pub type Session {
 // A line that can't be answered until the writer has answered a question.
 data Waiting { draft: Draft, question: Question }
 
-pub fn Session.new(take entries: List<Entry>) -> Session {
-  lexicon = Lexicon(entries, Map())
-  Session { entries, lexicon }
+pub fn Session.new(take entries: List<Entry>, take book: Notebook) -> Session {
+  lexicon = Lexicon(entries, book.taught)
+  Session { entries, notebook: book, lexicon }
 }
+
+// Returns what has been learned since the last call, for the caller to save.
+pub fn Session.take_lessons(edit self) -> List<Lesson> { replace(edit @new_lessons, []) }
 
 pub fn Session.prompt(self) -> Str {
   if @waiting is none { "> " } else { "? " }
@@ -104,6 +108,7 @@ fn Session.show_more(edit self) -> List<Text> {
 
 fn Session.learn(edit self, lesson: Lesson) {
   @notebook.learn(lesson)
+  @new_lessons.push(lesson)
   if lesson is :say(_, _) | :forget_word(_) { @lexicon = Lexicon(@entries, @notebook.taught) }
 }
 

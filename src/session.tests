@@ -15,7 +15,7 @@ const sample = """
   paper PAY-per, lantern LAN-tern, wind WIND, wind WIGHND, kitchen KICH-un +home
   """
 
-fn sample_session() -> Session { Session(vocabulary.parse(sample, none)) }
+fn sample_session() -> Session { Session(vocabulary.parse(sample, none), Notebook {}) }
 
 // Types each line, and returns the response to the last.
 fn Session.after(edit self, inputs: [Str]) -> Text {

@@ -105,11 +105,22 @@ pub type Role =
   | of
   | also  // and
   | conjunction
-  | heard  // understood in the writer's lines, but never used in an answer
+  | unused_noun  // the same as heard, but with a plural
+  | heard        // understood in the writer's lines, but never used in an answer
 
 // A little word only holds a phrase together, so several answers may share it.
 pub fn Role.is_little(self) -> Bool {
   self is not :noun(_, _) | :adjective(_) | :modifier(_) | :verb(_) | :adverb | :how | :way
+}
+
+// A verb or an adjective that goes with no kind of noun is only there to be understood.
+pub fn Role.is_usable(self) -> Bool {
+  match self {
+    :unused_noun | :heard => false
+    :verb(verb) => not verb.subjects.is_empty()
+    :adjective(fits) => not fits.is_empty()
+    else => true
+  }
 }
 
 // A word in one of its uses.

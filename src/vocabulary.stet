@@ -49,6 +49,7 @@ fn parse_heading(heading: Str) -> Role {
   names = heading.words().list()
   mistake = Mistake { near: heading }
   match names {
+    ["noun"] => :unused_noun
     ["noun", kind] => :noun(parse_kind(kind), :singular)
     ["plural", kind] => :noun(parse_kind(kind), :plural)
     ["mass", kind] => :noun(parse_kind(kind), :mass)

@@ -6,7 +6,7 @@ import settings
 import ./notebook { Lesson }
 import ./session { Session }
 import ./storage
-import ./vocabulary
+import ./vocabulary { Entry }
 
 // Answers each line that you type with others that have the same vowels.
 data Options {
@@ -67,14 +67,16 @@ fn converse(edit partner: Session, shelf: Shelf) -> Bool {
   has_saved_all
 }
 
-fn main() -> u8 {
+fn run(take entries: List<Entry>) -> u8 {
   options = cli.read<Options>("vowels") catch e { return cli.report(e) }
   shelf = find_shelf(options) catch e { return io.report(2, "vowels: {e}") }
   book = storage.load(shelf.file) catch e {
     return io.report(2, "vowels: can't use {shelf.file}: {e}")
   }
 
-  var partner = Session(vocabulary.built_in(), book)
+  var partner = Session(entries, book)
   has_saved_all = converse(edit partner, shelf) catch e { return io.report(1, "vowels: {e}") }
   if has_saved_all { 0 } else { 1 }
 }
+
+fn main() -> u8 { run(vocabulary.built_in()) }

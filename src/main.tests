@@ -5,6 +5,11 @@ import server/scenarios {
 
 fn with_tool(scene: fn()) { scenarios.run(main, autostart: false, scene) }
 
+// Tests that start the program many times do without the vocabulary, which is slow to load here.
+fn main_without_words() -> u8 { run([]) }
+
+fn with_wordless_tool(scene: fn()) { scenarios.run(main_without_words, autostart: false, scene) }
+
 fn talk(input: [u8]) -> CommandResult { run_command("--notebook notes", input) }
 
 test "the spec's example" with scenarios {
@@ -52,8 +57,7 @@ test "if a lesson can't be saved, the writer is told and the conversation goes o
 }
 
 test "two conversations at once lose neither's lesson" with scenarios {
-  set_time_limit(120s)
-  with_tool(
+  with_wordless_tool(
     () => check_concurrent(
       "--notebook notes",
       "--notebook notes",
@@ -64,8 +68,7 @@ test "two conversations at once lose neither's lesson" with scenarios {
 }
 
 test "whatever fails during a save, the notebook is the old one or the new one" with scenarios {
-  set_time_limit(120s)
-  with_tool(() => {
+  with_wordless_tool(() => {
     _ = talk("/say zorb ZORB\n")
     check_all_or_nothing("--notebook notes", input: "/say blat BLAT\n")
   })

@@ -82,9 +82,9 @@ pub fn Lexicon.new(entries: [Entry], taught: Taught) -> Lexicon {
   for entry in entries {
     for (word, role) in forms_of(entry, taught) {
       lexicon.list(word, entry.subjects)
-      if role.is_usable() {
-        lexicon.terms.push(Term { word, role, subjects: entry.subjects })
-      }
+      if not role.is_usable() { continue }
+      (headword, subjects, followers) = (entry.word.spelling, entry.subjects, entry.followers)
+      lexicon.terms.push(Term { word, headword, role, subjects, followers })
     }
   }
 

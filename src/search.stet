@@ -15,15 +15,16 @@ pub data Goal { is_exact: Bool, needs_subject: Bool }
 // The cheapest answer wins. Every word costs something, so longer words are preferred.
 const on_subject_cost = 4
 const neutral_cost = 10
-const off_subject_cost = 15
+const off_subject_cost = 20
 const little_word_cost = 5
-const adverb_surcharge = 4
+const ramble_surcharge = 4  // for words that can be tacked on to almost anything
+const pair_discount = 12
 const pause_cost = 16
 const end_rhyme_discount = 4
 const echo_discount = 2
 const jitter = 4
 
-const beam_width = 10
+const beam_width = 16
 
 // An answer doesn't use a word again until this many others have passed.
 const words_between_repeats = 12
@@ -39,6 +40,7 @@ data Partial {
   is_on_subject: Bool = false,
   term: Size? = none,  // none at the start and for a pause
   previous: Size? = none,
+  pair_start: Size? = none,  // the last term other than a determiner, if it has followers
 }
 
 // The best partial answers that end at one syllable. They only compete with others that have come
@@ -54,7 +56,9 @@ fn Partial.group(self) -> Int {
 fn Beam.offer(edit self, partial: Partial, is_allowed: fn() -> Bool) {
   edit group = @groups.get_or_insert(partial.group(), [])
   if group.size == beam_width and group[beam_width - 1].cost <= partial.cost { return }
-  rival = group.find_where(other => other.state == partial.state)
+  rival = group.find_where(
+    other => other.state == partial.state and other.pair_start == partial.pair_start
+  )
   if rival is some(at) and group[at].cost <= partial.cost { return }
   if not is_allowed() { return }
 
@@ -70,8 +74,9 @@ fn is_about(term: Term, subject: Subject?) -> Bool {
 }
 
 fn term_cost(term: Term, subject: Subject?) -> Int {
-  if term.role.is_little() { return little_word_cost }
-  surcharge = if term.role is :adverb | :how { adverb_surcharge } else { 0 }
+  rambles = term.role is :adverb | :how | :conjunction | :also | :preposition(_) | :frequency
+  surcharge = if rambles { ramble_surcharge } else { 0 }
+  if term.role.is_little() { return little_word_cost + surcharge }
   if is_about(term, subject) { return on_subject_cost + surcharge }
   (if term.subjects.is_empty() or subject is none { neutral_cost } else { off_subject_cost })
     + surcharge
@@ -149,12 +154,33 @@ fn Search.with_pauses(edit self, beam: Beam) -> List<Partial> {
     @trail.push(partial)
     cost = partial.cost + pause_cost
     paused.offer(
-      Partial { ..partial, state, cost, term: none, previous: @trail.size - 1 },
+      Partial { ..partial, state, cost, term: none, pair_start: none, previous: @trail.size - 1 },
       () => true,
     )
   }
 
   partials + paused.partials()
+}
+
+// Returns the partial answer, which has to be the last in the trail, with one more word.
+fn Search.extended(self, partial: Partial, candidate: Candidate) -> Partial? {
+  term = @terms[candidate.term]
+  state = try partial.state.after(term)
+  is_paired = partial.pair_start is some(first) and @terms[first].followers.has(term.headword)
+  pair_start: Size? = match term.role {
+    :determiner(_) => partial.pair_start
+    else => if term.followers.is_empty() { none } else { candidate.term }
+  }
+
+  Partial {
+    state,
+    cost: partial.cost + candidate.cost - if is_paired { pair_discount } else { 0 },
+    slips: partial.slips + candidate.slips,
+    is_on_subject: partial.is_on_subject or candidate.is_on_subject,
+    term: candidate.term,
+    previous: @trail.size - 1,
+    pair_start,
+  }
 }
 
 // Returns the partial answers that reach the end of the line.
@@ -169,15 +195,7 @@ fn Search.run(edit self) -> List<Partial> {
       for candidate in candidates {
         if partial.slips + candidate.slips > max_slips { continue }
         term = @terms[candidate.term]
-        longer = Partial {
-          state: partial.state.after(term) else continue,
-          cost: partial.cost + candidate.cost,
-          slips: partial.slips + candidate.slips,
-          is_on_subject: partial.is_on_subject or candidate.is_on_subject,
-          term: candidate.term,
-          previous: @trail.size - 1,
-        }
-
+        longer = @extended(partial, candidate) else continue
         beams[at + term.word.syllables.size].offer(longer, () => not @would_repeat(partial, term))
       }
     }

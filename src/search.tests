@@ -63,3 +63,14 @@ test "a long line is answered by several phrases" {
   expect best_text(request, exact) is "table manners, able captains"
     | "able captains, table manners"
 }
+
+test "a pair that's often heard is preferred" {
+  var entries = vocabulary.parse(sample, none)
+  for edit entry in entries {
+    if entry.word.spelling == "able" { entry.followers = ["captain"] }
+  }
+
+  var rng = random.new(each(0..5))
+  found = best(Lexicon(entries, Map()).terms, paper_lantern(), exact, [], edit rng)
+  expect found?.answer.text() is "able captain" | "able captains"
+}

@@ -124,4 +124,10 @@ pub fn Role.is_usable(self) -> Bool {
 }
 
 // A word in one of its uses.
-pub data Term { word: Word, role: Role, subjects: List<Subject> }
+pub data Term {
+  word: Word,
+  headword: Text,  // the spelling that it's listed under: "leaf" for "leaves"
+  role: Role,
+  subjects: List<Subject>,
+  followers: List<Text>,  // the headwords that are often heard after it
+}

@@ -7,6 +7,7 @@ pub data Entry {
   word: Word,
   role: Role,
   subjects: List<Subject>,
+  followers: List<Text> = [],
 
   // The first is the plural or the past tense. Any others, such as "broken", are only heard.
   irregular_forms: List<Word>,
@@ -121,15 +122,34 @@ pub fn parse(text: Str, subject: Subject?) -> List<Entry> {
   entries
 }
 
-// A file that's named after a subject gives that subject to all of its words.
-pub fn built_in() -> List<Entry> {
-  var entries = List<Entry>()
-  for (name, contents) in files {
-    text = contents.utf8() else panic("vocabulary/{name} isn't UTF-8")
-    entries.append(parse(text, Subject.from_name(name.trim_suffix(".txt"))) catch mistake {
-      panic("vocabulary/{name} has a mistake near: {mistake.near}")
-    })
+// Reads lines such as "open: road door".
+fn parse_pairs(text: Str) -> Map<Text, List<Text>> {
+  var pairs = Map<Text, List<Text>>()
+  for line in text.lines() {
+    if line.is_blank() or line.starts_with("#") { continue }
+    (first, some(followers)) = line.cut(':') else fail Mistake { near: line }
+    for follower in followers.words() { pairs.get_or_insert(first, []).push(follower) }
   }
 
+  pairs
+}
+
+// A file that's named after a subject gives that subject to all of its words.
+pub fn built_in() -> List<Entry> {
+  var entries = List<Entry>(), pairs = Map<Text, List<Text>>()
+  for (name, contents) in files {
+    text = contents.utf8() else panic("vocabulary/{name} isn't UTF-8")
+    {
+      if name == "pairs.txt" {
+        pairs = parse_pairs(text)
+      } else {
+        entries.append(parse(text, Subject.from_name(name.trim_suffix(".txt"))))
+      }
+    } catch mistake {
+      panic("vocabulary/{name} has a mistake near: {mistake.near}")
+    }
+  }
+
+  for edit entry in entries { entry.followers = pairs.get(entry.word.spelling) else [] }
   entries
 }

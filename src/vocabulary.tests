@@ -28,3 +28,12 @@ test "every built-in word is in lower case, and has a stress unless it's a littl
     }
   }
 }
+
+test "both words of each pair can be used in answers" {
+  usable =
+    Set.of(built_in().filter(entry => entry.role.is_usable()).map(entry => entry.word.spelling))
+  (_, contents) = files.first_where(((name, _)) => name == "pairs.txt") else panic("no pairs")
+  pairs = parse_pairs(contents.utf8_lossy())
+  paired = pairs.keys() + pairs.values().flat_map(followers => followers)
+  expect paired.filter(spelling => not usable.has(spelling)) == []
+}

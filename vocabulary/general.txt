@@ -5,8 +5,7 @@ person PER-sun / people PEE-pul, writer RIGH-ter, painter PAYN-ter, actor AK-ter
 leader LEE-der, keeper KEE-per, student STOO-dunt, clown KLOWN, nurse NERS, prince PRINS, artist AR-tust
 [noun body]
 hand HAND, eye IGH, face FAYS, arm ARM, head HED, body BAHD-ee, foot FUUT / feet FEET, mouth MOWTH, knee NEE
-tongue TUNG, throat THROHT, chest CHEST, neck NEK, leg LEG, ear EER, tooth TOOTH / teeth TEETH, mind MIGHND, lung LUNG
-toe TOH, thumb THUM, ankle ANG-kul, elbow EL-boh, vein VAYN, hip HIP, nose NOHZ, brain BRAYN
+tongue TUNG, mind MIGHND, vein VAYN
 [mass body]
 skin SKIN, hair HAIR, breath BRETH
 [noun clothing]

@@ -17,6 +17,8 @@ pub table Stage | can_end: Bool {
   wants_verb    | false  // we never
   after_modal   | false  // we will
   wants_base    | false  // we will never
+  wants_to      | false  // we try
+  infinitive    | false  // we try to
   after_be      | false  // we are
   predicate     | true   // we run
   placed        | true   // we run in the rain
@@ -41,8 +43,9 @@ pub type State {
   agreement: Agreement? = none,
   tense: Tense? = none,
   manner: Manner? = none,
-  needs_verb: Bool = false,  // a conjunction has promised a whole clause
-  has_verb: Bool = false,    // it has a verb with a tense, or is a command
+  needs_verb: Bool = false,      // a conjunction has promised a whole clause
+  is_subordinate: Bool = false,  // so it takes no modal, as "till I'll go" would
+  has_verb: Bool = false,        // it has a verb with a tense, or is a command
 }
 
 pub fn State.new() -> State { State {} }
@@ -127,6 +130,10 @@ fn State.before_base_verb(self, stage: Stage) -> State? {
   State { ..try @in_tense(:present), stage, agreement: :plural }
 }
 
+fn State.after_modal(self) -> State? {
+  if @is_subordinate { none } else { @before_base_verb(:after_modal) }
+}
+
 fn State.before_predicate(self, tense: Tense) -> State? {
   State { ..try @in_tense(tense), stage: :after_be, manner: :state }
 }
@@ -134,6 +141,7 @@ fn State.before_predicate(self, tense: Tense) -> State? {
 fn State.agreeing_with(self, verb: Verb) -> State? {
   has_subject = @stage is :subject | :pronoun | :wants_verb | :after_and and @agreement is not none
   match verb.form {
+    :base if @stage == :infinitive => if verb.manner == :intent { none } else { self }
     :base if @stage is :start | :after_modal | :wants_base => @before_base_verb(@stage)
     :base => if has_subject and @agreement != :third { @in_tense(:present) } else { none }
     :with_s => if has_subject and @agreement == :third { @in_tense(:present) } else { none }
@@ -148,6 +156,7 @@ fn State.agreeing_with(self, verb: Verb) -> State? {
 fn State.after_verb(self, verb: Verb) -> State? {
   if not verb.subjects.has(@subject) { return none }
   after = State { ..try @agreeing_with(verb), manner: verb.manner, takes_of: false }
+  if verb.manner == :intent { return after.at(:wants_to) }
   if verb.objects.is_empty() {
     after.at(:predicate)
   } else {
@@ -157,8 +166,18 @@ fn State.after_verb(self, verb: Verb) -> State? {
 
 // A conjunction opens an answer, or joins two clauses.
 fn State.after_conjunction(self, stage: Stage) -> State? {
-  if @stage != :start and not (@can_end() and @has_verb) { return none }
-  State { ..self, stage, manner: none, needs_verb: true, has_verb: false, takes_of: false }
+  is_opening = @stage == :start and @is_first_phrase
+  if not is_opening and not (@can_end() and @has_verb) { return none }
+  is_subordinate = stage == :wants_clause
+  State {
+    ..self,
+    stage,
+    is_subordinate,
+    manner: none,
+    needs_verb: true,
+    has_verb: false,
+    takes_of: false,
+  }
 }
 
 fn State.after_and(self) -> State? {
@@ -201,16 +220,22 @@ pub fn State.after(self, term: Term) -> State? {
     :noun(kind, number) => (try @in_noun_phrase(term)).after_noun(kind, number)
     :pronoun(agreement) => @after_pronoun(:pronoun, agreement)
     :pronoun_with_be => (try @after_pronoun(:pronoun, none)).before_predicate(:present)
-    :pronoun_with_modal => (try @after_pronoun(:pronoun, none)).before_base_verb(:after_modal)
-    :object_pronoun => {
-      if @stage != :wants_noun or not @wanted.has(:person) or @manner is none { return none }
-      @at(if @slot == :object { :predicate } else { :placed })
+    :pronoun_with_modal => (try @after_pronoun(:pronoun, none)).after_modal()
+    :object_pronoun(fits) => {
+      if @stage != :wants_noun or @wanted.shared_with(fits).is_empty() { return none }
+      if @slot == :object { return @at(:predicate) }
+      if @manner is not none and @wanted.has(:person) and fits.has(:person) {
+        @at(:placed)
+      } else {
+        none
+      }
     }
     :verb(verb) => @after_verb(verb)
     :be(agreement, tense) => {
       if has_subject and @agreement == agreement { @before_predicate(tense) } else { none }
     }
-    :modal => if has_subject { @before_base_verb(:after_modal) } else { none }
+    :modal => if has_subject { @after_modal() } else { none }
+    :to => if @stage == :wants_to { @at(:infinitive) } else { none }
     :preposition(fits) => {
       can_follow = @stage is :start | :subject | :after_be | :predicate and not @needs_verb
       if can_follow { @wanting_noun(:last, fits) } else { none }

@@ -59,3 +59,13 @@ test "words that don't go with each other are refused" {
     """
   expect misjudged(bad, false) == []
 }
+
+test "infinitives, subordinate clauses and pronouns" {
+  good = "we tried to sleep | the stars begin to fade | learning to swim | mend it | dream with me"
+  expect misjudged(good, true) == []
+  bad = """
+    we want to | we tried to slept | we hope sleep | to sleep | we sleep to dream | marry it
+    the stars begin to snore | we dream till I'll wake | pale stars, when we dream
+    """
+  expect misjudged(bad, false) == []
+}

@@ -19,7 +19,7 @@ const off_subject_cost = 20
 const little_word_cost = 5
 const ramble_surcharge = 4  // for words that can be tacked on to almost anything
 const pair_discount = 12
-const pause_cost = 16
+const pause_cost = 22
 const end_rhyme_discount = 4
 const echo_discount = 2
 const jitter = 4

@@ -80,7 +80,8 @@ pub table Determiner | singular: Bool | plural: Bool | mass: Bool {
 pub type Form = base | with_s | past | with_ing
 
 // A motion can take a direction, as in "run to the sea". A state has no -ing form in an answer.
-pub type Manner = action | motion | state
+// An intent leads on to another verb, as in "try to sleep".
+pub type Manner = action | motion | state | intent
 
 pub data Verb { form: Form, manner: Manner, subjects: Kinds, objects: Kinds }
 
@@ -93,9 +94,10 @@ pub type Role =
   | pronoun(Agreement)
   | pronoun_with_be     // we're
   | pronoun_with_modal  // we'll
-  | object_pronoun
+  | object_pronoun(Kinds)
   | be(Agreement, Tense)
   | modal
+  | to  // before a verb
   | preposition(Kinds)
   | direction(Kinds)  // a preposition that follows a motion, as in "into"
   | way               // an adverb that follows a motion, as in "away"

@@ -59,10 +59,11 @@ fn parse_heading(heading: Str) -> Role {
     ["verb", ..] => parse_verb(:action, names[1..])
     ["motion", ..] => parse_verb(:motion, names[1..])
     ["state", ..] => parse_verb(:state, names[1..])
+    ["intent", ..] => parse_verb(:intent, names[1..])
     ["determiner", like] => :determiner(Determiner.from_name(like) else fail mistake)
     ["pronoun", "be"] => :pronoun_with_be
     ["pronoun", "modal"] => :pronoun_with_modal
-    ["pronoun", "object"] => :object_pronoun
+    ["pronoun", "object", ..] => :object_pronoun(parse_kinds(names[2..]))
     ["pronoun", agreement] => :pronoun(parse_agreement(agreement))
     ["be", agreement, tense] => {
       :be(parse_agreement(agreement), Tense.from_name(tense) else fail mistake)
@@ -70,6 +71,7 @@ fn parse_heading(heading: Str) -> Role {
     ["modal"] => :modal
     ["preposition", ..] => :preposition(parse_kinds(names[1..]))
     ["direction", ..] => :direction(parse_kinds(names[1..]))
+    ["to"] => :to
     ["way"] => :way
     ["adverb"] => :adverb
     ["how"] => :how

@@ -163,3 +163,7 @@ break BRAYK / broke BROHK
 catch KACH / caught KAWT
 [verb person > thing food drink clothing]
 make MAYK / made MAYD
+[intent person]
+try TRIGH, learn LERN, long LAWNG, hope HOHP, promise PRAHM-us, refuse rih-FYOOZ, dare DAIR, want WAHNT, decide dih-SIGHD
+[intent creature plant light fire weather water sound]
+start START, begin bih-GIN / began bih-GAN

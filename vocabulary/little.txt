@@ -26,8 +26,10 @@ you yoo, we wee, they thay
 i'm ighm =i, you're yor =you, we're weer =we, they're thair =they, she's sheez, he's heez =he
 [pronoun modal]
 i'll ighl =i, you'll yool, we'll weel =we, i'd ighd =i, she'll sheel, they'll thayl
-[pronoun object]
-me mee =i, you yoo, him him =he, us us =we, them them =they
+[pronoun object person]
+me mee =i, you yoo, him him =he, us us =we =i, them them =they
+[pronoun object solid food drink money words sound]
+it it
 
 [be first present]
 am am =be
@@ -88,6 +90,8 @@ anyway EN-ee-WAY, somehow SUM-how, somewhere SUM-wair, everywhere EV-ree-WAIR, i
 alone uh-LOHN +sorrow, slowly SLOH-lee, softly SAWFT-lee, gently JENT-lee =gentle, sadly SAD-lee +sorrow
 quietly KWIGH-ut-lee, quickly KWIK-lee, easily EE-zuh-lee =easy, suddenly SUD-un-lee
 endlessly END-lus-lee, silently SIGH-lunt-lee, daily DAY-lee, nightly NIGHT-lee +night
+[to]
+to tuh
 [of]
 of uv
 [and]
@@ -104,7 +108,7 @@ wasn't WUZ-unt =be, weren't WERNT =be, haven't HAV-unt =have, hasn't HAZ-unt =ha
 shouldn't SHUUD-unt =should, i've ighv =i, you've yoov, we've weev =we, they've thayv, you'd yood
 we'd weed =we, he'd heed =he, she'd sheed, they'd thayd, he'll heel =he, it'll IT-ul =it, it's its =it
 that's thats, there's thairz, here's HEERZ, what's WUTS, who's hooz, where's WAIRZ, let's LETS
-it it, its its =it, or or, nor nor, not NAHT, than thun, then THEN, there thair, off AWF
+its its =it, or or, nor nor, not NAHT, than thun, then THEN, there thair, off AWF
 who hoo, whom hoom =who, whose hooz =who, what WUT, which wich, why WIGH, how HOW, since sins, yet YET
 mine MIGHN =i, yours YORZ =you, hers HERZ =she, ours ARZ =we, theirs THAIRZ =they, myself migh-SELF =self
 yourself yor-SELF =self, himself him-SELF =self, herself her-SELF =self, itself it-SELF =self

@@ -8,10 +8,10 @@ hang HANG / hung HUNG, spin SPIN / spun SPUN, stick STIK / stuck STUK, bend BEND
 swear SWAIR / swore SWOR / sworn SWORN, spread SPRED / spread SPRED, cling KLING / clung KLUNG, sting STING / stung STUNG
 wind WIGHND / wound WOWND, bind BIGHND / bound BOWND, weave WEEV / wove WOHV / woven WOH-vun, split SPLIT / split SPLIT
 spit SPIT / spat SPAT, burst BERST / burst BERST, cast KAST / cast KAST, fit FIT, grind GRIGHND, overcome OH-ver-KUM / overcame OH-ver-KAYM
-look LUUK, use YOOZ, ask ASK, seem SEEM, start START, stop STAHP, open OH-pun, close KLOHZ, happen HAP-un
-learn LERN, reach REECH, pull PUUL, push PUUSH, fill FIL, hate HAYT, wish WISH, hope HOHP, lie LIGH, guess GES, step STEP
-lift LIFT, lean LEEN, tie TIGH, wrap RAP, search SERCH, promise PRAHM-us, decide dih-SIGHD, explain ik-SPLAYN, prove PROOV
-realize REE-uh-LIGHZ, recognize REK-ug-NIGHZ, remind rih-MIGHND, deserve dih-ZERV, deny dih-NIGH, refuse rih-FYOOZ, dare DAIR
+look LUUK, use YOOZ, ask ASK, seem SEEM, stop STAHP, open OH-pun, close KLOHZ, happen HAP-un
+reach REECH, pull PUUL, push PUUSH, fill FIL, hate HAYT, wish WISH, lie LIGH, guess GES, step STEP
+lift LIFT, lean LEEN, tie TIGH, wrap RAP, search SERCH, explain ik-SPLAYN, prove PROOV
+realize REE-uh-LIGHZ, recognize REK-ug-NIGHZ, remind rih-MIGHND, deserve dih-ZERV, deny dih-NIGH
 allow uh-LOW, enjoy en-JOY, expect ik-SPEKT, suppose suh-POHZ, continue kun-TIN-yoo, finish FIN-ish, enter EN-ter, last LAST
 create kree-AYT, erase ih-RAYS, replace rih-PLAYS, release rih-LEES, receive rih-SEEV, reveal rih-VEEL, ignore ig-NOR, add AD
 admit ud-MIT, accept ak-SEPT, respect rih-SPEKT, connect kuh-NEKT, control kun-TROHL, collide kuh-LIGHD, divide dih-VIGHD
@@ -21,7 +21,7 @@ wave WAYV, wipe WIGHP, yell YEL, nod NAHD, grin GRIN, gaze GAYZ, point POYNT, tr
 scare SKAIR, fear FEER, doubt DOWT, mind MIGHND, act AKT, fake FAYK, mess MES, pop PAHP, skip SKIP, rip RIP, pound POWND
 bounce BOWNS, flip FLIP, choke CHOHK, circle SER-kul, carve KARV, claim KLAYM, land LAND, sound SOWND, name NAYM, plan PLAN
 smell SMEL, sweat SWET, stain STAYN, dress DRES, flash FLASH, roar ROR, bark BARK, text TEKST, test TEST, study STUD-ee
-long LAWNG, unfold un-FOHLD, ignite ig-NIGHT, inspire in-SPIGH-er, relax rih-LAKS, rescue RES-kyoo, bow BOW, crush KRUSH
+unfold un-FOHLD, ignite ig-NIGHT, inspire in-SPIGH-er, relax rih-LAKS, rescue RES-kyoo, bow BOW, crush KRUSH
 [heard]
 say SAY, says SEZ =say, said SED =say, saying SAY-ing =say, close KLOHS, live LIGHV, bow BOH, tears TAIRZ =tear
 likes LIGHKS =like, liked LIGHKT =like, liking LIGH-king =like, hearted HAR-tud, lead LED

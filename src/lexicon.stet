@@ -52,6 +52,15 @@ fn forms_of(entry: Entry, taught: Taught) -> List<(Word, Role)> {
   forms.map(((form, role)) => (as_taught(form, taught), role))
 }
 
+// Returns the forms that are understood, but not used in answers: "darker" or "troubles".
+fn rarer_forms(word: Word, role: Role) -> List<Word> {
+  match role {
+    :adjective(_) => word.adjective_forms()
+    :noun(_, :mass) => [word.with_s()]
+    else => []
+  }
+}
+
 fn Lexicon.list(edit self, word: Word, subjects: [Subject]) {
   edit listing = @listings.get_or_insert(word.spelling, Listing {})
   heard = word.syllables.map(syllable => syllable.sound)
@@ -92,8 +101,7 @@ pub fn Lexicon.new(entries: [Entry], taught: Taught) -> Lexicon {
 
   // These come last and only fill gaps, so that "number" isn't taken for "more numb".
   for entry in entries {
-    if entry.role is not :adjective(_) { continue }
-    for form in as_taught(entry.word, taught).adjective_forms() {
+    for form in rarer_forms(as_taught(entry.word, taught), entry.role) {
       if not lexicon.listings.has(form.spelling) { lexicon.list(form, entry.subjects) }
     }
   }

@@ -5,6 +5,8 @@ const sample = """
   moon MOON +night, moonlight MOON-light, sunlight SUN-light, sun SUN, light LIGHT
   [noun idea]
   number NUM-ber, route ROOT
+  [mass feeling]
+  trouble TRUB-ul
   [adjective body]
   numb NUM, moonlit MOON-lit
   [verb person > thing]
@@ -24,7 +26,7 @@ test "the forms of a listed word are known" {
   expect lexicon.said("moons") == "MOONZ" and lexicon.said("moon's") == "MOONZ"
   expect lexicon.said("breaking") == "BRAYK-ing" and lexicon.said("breakin'") == "BRAYK-ing"
   expect lexicon.said("broken") == "BROH-kun" and lexicon.said("numbness") == "NUM-nus"
-  expect lexicon.said("number") == "NUM-ber"
+  expect lexicon.said("number") == "NUM-ber" and lexicon.said("troubles") == "TRUB-ulz"
 }
 
 test "a word that only looks like a form of a listed one is unknown" {

@@ -62,6 +62,7 @@ pub fn Question.lines(self) -> List<Text> {
     :unknown(spelling) => [
       "I don't know \"{spelling}\". How does it sound?",
       "Respell it (PAY-per), or name words with its vowels (like table). /sounds has the key.",
+      "An empty line drops what you typed.",
     ]
     :ambiguous(readings) => {
       var choices = List<Text>()

@@ -96,6 +96,7 @@ fn Session.undo(edit self) -> Text {
 fn Session.start_verse(edit self) -> List<Text> {
   finished = replace(edit @verse, Verse {})
   @exchange = none
+  @waiting = none
   (if finished.lines.is_empty() { [] } else { finished.shown() }) + ["This is a new verse."]
 }
 

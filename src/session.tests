@@ -51,7 +51,7 @@ test "nothing is built on an unknown word until the writer has described it" {
 test "each unknown word is asked about in turn, and an empty reply drops the line" {
   expect response_to(["vapor phantom", "VAY-per"]).contains("I don't know \"phantom\"")
   expect response_to(["vapor phantom", ""]) == "I've dropped that line."
-  expect response_to(["vapor phantom", "", "paper lantern"]).contains("table manners")
+  expect response_to(["vapor phantom", each("", "/new"), "paper lantern"]).contains("table manners")
 }
 
 test "the writer chooses between a word's readings" {

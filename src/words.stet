@@ -165,10 +165,14 @@ pub fn Word.adjective_forms(self) -> List<Word> {
 }
 
 const suffixes: List<Text> = [
-  "s", "es", "ed", "ing", "er", "ers", "est", "en", "y", "ly", "ful", "less", "ness", "ish",
+  "s", "es", "ed", "ing", "er", "ers", "est", "en", "y", "ly", "ful", "less", "ness", "ish", "al",
+  "ar",
 ]
 
-const prefixes: List<Text> = ["un", "re", "a", "be", "to", "in", "up", "no"]
+const prefixes: List<Text> = ["un", "re", "a", "be", "to", "in", "up", "no", "al", "im", "on"]
+
+// Short words that often end a compound.
+const short_ends: List<Text> = ["day", "way", "box", "pot", "toe", "man", "men", "one"]
 
 // Returns the known words that a spelling seems to be made from. It may find too many, as "corn" in
 // "corner", which only costs the writer an answer.
@@ -195,7 +199,7 @@ pub fn roots_in(spelling: Str, is_known: fn(Str) -> Bool) -> List<Text> {
 
     // One known half is enough, if it's unlikely to be chance, as "win" is in "winter".
     if start.size >= 4 or end.size >= 4 { found.push(start) }
-    if end.size >= 4 and not end.ends_with("ing") { found.push(end) }
+    if (end.size >= 4 and not end.ends_with("ing")) or short_ends.has(end) { found.push(end) }
   }
 
   found.retain(root => root.size >= 3 and root != spelling and is_known(root))

@@ -43,14 +43,14 @@ test "a word repeats itself, its forms and its homophones, but not its rhymes" {
 }
 
 fn roots(spelling: Str) -> List<Text> {
-  roots_in(spelling, word => ["moon", "light", "love", "sun", "rain", "happy"].has(word))
+  roots_in(spelling, word => ["moon", "light", "love", "sun", "rain", "happy", "day"].has(word))
 }
 
 test "roots are found in compounds, and under prefixes and suffixes" {
   expect roots("moonlight") == ["moon", "light"]
   expect roots(each("lover", "lovely", "love's")).has("love")
   expect roots("moonbeam") == ["moon"] and roots("sunbeam") == ["sun"]
-  expect roots("twilight") == ["light"]
+  expect roots("twilight") == ["light"] and roots("birthday") == ["day"]
   expect roots("sunny") == ["sun"]
   expect roots(each("unhappy", "happiness")) == ["happy"]
   expect roots(each("train", "flight", "moon", "cafés")).is_empty()

@@ -56,6 +56,9 @@ const kinds_that_take_of =
 
 const kinds_after_of = Kinds.of([:feeling])
 
+// One can be "by the fire", but hardly "for thieves".
+const kinds_to_be_at = Kinds.of([:place, :ground, :water, :fixture, :vehicle, :fire, :plant])
+
 pub fn State.can_end(self) -> Bool { @stage.can_end and not @needs_verb }
 
 // Returns the state after a comma, which starts a new phrase.
@@ -99,6 +102,7 @@ fn allows(determiner: Determiner?, number: Number) -> Bool {
 
 fn State.after_noun(self, kind: Kind, number: Number) -> State? {
   if not @wanted.has(kind) { return none }
+  if kind == :time and number == :plural and @slot == :last and @determiner is none { return none }
   if not allows(@determiner, number) {
     // A singular noun can only do without a determiner if it's the whole answer.
     is_title = @determiner is none and @slot == :subject and @is_first_phrase and not @needs_verb
@@ -236,8 +240,10 @@ pub fn State.after(self, term: Term) -> State? {
     }
     :modal => if has_subject { @after_modal() } else { none }
     :to => if @stage == :wants_to { @at(:infinitive) } else { none }
+    :preposition(fits) if @stage == :after_be =>
+      @wanting_noun(:last, fits).narrowed(:wants_noun, kinds_to_be_at)
     :preposition(fits) => {
-      can_follow = @stage is :start | :subject | :after_be | :predicate and not @needs_verb
+      can_follow = @stage is :start | :subject | :predicate and not @needs_verb
       if can_follow { @wanting_noun(:last, fits) } else { none }
     }
     :direction(fits) => if is_moving { @wanting_noun(:last, fits) } else { none }

@@ -69,3 +69,8 @@ test "infinitives, subordinate clauses and pronouns" {
     """
   expect misjudged(bad, false) == []
 }
+
+test "prepositions that would be awkward are refused" {
+  expect misjudged("she is by the fire | we dream in the night", true) == []
+  expect misjudged("she is for thieves | we dream in nights", false) == []
+}

@@ -63,4 +63,4 @@ gas GAS, tape TAYP, knot NAHT, beam BEEM, heel HEEL, wrist RIST, chin CHIN, bell
 animal AN-uh-mul, creature KREE-cher, beast BEEST, pig PIG, duck DUK, monkey MUNG-kee, elephant EL-uh-funt, photograph FOH-tuh-GRAF
 surface SER-fus, level LEV-ul, square SKWAIR, inch INCH, phrase FRAYZ, vowel VOW-ul, syllable SIL-uh-bul, disguise dis-GIGHZ
 throat THROHT, chest CHEST, neck NEK, leg LEG, ear EER, tooth TOOTH / teeth TEETH, lung LUNG, toe TOH, thumb THUM
-ankle ANG-kul, elbow EL-boh, hip HIP, nose NOHZ, brain BRAYN
+pane PAYN, ankle ANG-kul, elbow EL-boh, hip HIP, nose NOHZ, brain BRAYN

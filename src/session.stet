@@ -110,7 +110,12 @@ fn Session.show_more(edit self) -> List<Text> {
 fn Session.learn(edit self, lesson: Lesson) {
   @notebook.learn(lesson)
   @new_lessons.push(lesson)
-  if lesson is :say(_, _) | :forget_word(_) { @lexicon = Lexicon(@entries, @notebook.taught) }
+  if lesson is not :say(_, _) | :forget_word(_) { return }
+  @lexicon = Lexicon(@entries, @notebook.taught)
+
+  // What was heard before may no longer be how the writer says it.
+  @exchange = none
+  if edit @waiting is some(waiting) { waiting.draft = Draft(waiting.draft.text, @lexicon) }
 }
 
 fn Session.judge(edit self, choice: Str, opinion: Opinion) -> List<Text> {

@@ -124,3 +124,39 @@ test "a forgotten word is asked about again" {
     .contains("How does it sound?")
   expect response_to(["/forget paper"]) == "You haven't taught me \"paper\"."
 }
+
+test "nothing more is built on a word as it sounded before a correction" {
+  expect response_to(["paper lantern", "/say paper PEP-er", "/more"]) == "Type a line first."
+  expect response_to(["paper phantom", "/say paper PEP-er", "FAN-tum"]).contains("PEP-")
+}
+
+type Input = text(Text) | usual(UsualInput) | command(UsualInput, Text)
+
+table UsualInput | text: Str {
+  line           | "paper lantern"
+  unknown        | "vapor wind"
+  respelling     | "VAY-per"
+  number         | "1"
+  empty          | ""
+  more           | "/more"
+  no             | "/no"
+  undo           | "/undo"
+  say            | "/say paper"
+  forget         | "/forget"
+  subject        | "/subject"
+}
+
+test "no conversation panics, or prints a character that's unsafe" (inputs: List<Input>) {
+  var session = sample_session()
+  for input in inputs {
+    typed: Text = match input {
+      :text(text) => text
+      :usual(usual) => usual.text
+      :command(usual, text) => "{usual.text} {text}"
+    }
+
+    for line in session.respond(typed) {
+      expect not line.char_list().any(c => c.is_unsafe_to_print())
+    }
+  }
+}

@@ -97,6 +97,11 @@ pub fn Taste.learn(edit self, slip: Slip, opinion: Opinion) {
   claim if opinion == :kept { is_as_welcome(@cost(slip), (old self).cost(slip)) }
   claim if opinion == :refused { is_as_welcome((old self).cost(slip), @cost(slip)) }
 
+  // Short of either extreme, each opinion makes a difference to a slip that's on offer.
+  claim if (old self).cost(slip) is not none and (old self).leaning(slip) < 3 {
+    @cost(slip) != (old self).cost(slip)
+  }
+
   // The writer's opinion of one kind of slip says nothing about another.
   claim every other: Slip {
     if other != slip { @leaning(other) == (old self).leaning(other) }

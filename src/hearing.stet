@@ -57,6 +57,11 @@ pub fn Draft.listen(edit self, lexicon: Lexicon) -> Question? {
   none
 }
 
+fn with_example(word: Word) -> Text {
+  examples = word.syllables.map(syllable => syllable.sound.vowel.example)
+  "{sounds.respell(word.syllables)} (as in {examples.join("-")})"
+}
+
 pub fn Question.lines(self) -> List<Text> {
   match self {
     :unknown(spelling) => [
@@ -66,9 +71,7 @@ pub fn Question.lines(self) -> List<Text> {
     ]
     :ambiguous(readings) => {
       var choices = List<Text>()
-      for at, word in readings {
-        choices.push("{at + 1} for {sounds.respell(word.syllables)}")
-      }
+      for at, word in readings { choices.push("{at + 1} for {with_example(word)}") }
 
       ["Which \"{readings[0].spelling}\" is that? Type {choices.join(", or ")}."]
     }

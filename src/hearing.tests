@@ -16,7 +16,8 @@ test "hearing stops at an unknown word, and goes no further" {
 test "a word with two readings is asked about" {
   var draft = Draft("wind you", sample_lexicon())
   question = draft.listen(sample_lexicon()) else panic("expected a question")
-  expect question.lines() == ["Which \"wind\" is that? Type 1 for WIND, or 2 for WIGHND."]
+  expect question.lines()
+    == ["Which \"wind\" is that? Type 1 for WIND (as in sit), or 2 for WIGHND (as in night)."]
   draft.accept(Word("wind", "WIGHND"))
   expect draft.listen(sample_lexicon()) is none and draft.said() == "WIGHND yoo"
 }

@@ -3,6 +3,8 @@
 ## Open questions about the spec
 - **Is "paper lantern" / "table manners" exact?** The second syllables are "-per" and "-ble". We say
   yes: an unstressed "er" is the weak vowel "uh" followed by an r, as dictionaries write it.
+- **Are answers only worth giving if they make sense?** The spec asks for grammar and a subject. We
+  also match kinds of word, so nobody drinks a ladder, but go no further.
 - **Whose accent?** General American, with two levels of stress.
 - **Does "the" count as a word that mustn't rhyme with itself?** We say yes, since the spec says never.
 
@@ -14,3 +16,26 @@
 5. Answers are grammatical, and keep to my verse's subject or say that they don't.
 6. Keeping a loose match never makes its kind less welcome, and refusing one never makes it more so.
 7. What I've taught the partner isn't lost.
+
+## Other rules that a writer would notice
+- Answers come five at a time: up to three exact ones first, then loose ones, with those on the
+  subject preferred. If no exact answer is on the subject, one that isn't still leads.
+- An answer is on the subject if one of its words is. Otherwise it says "off subject".
+- The subject is the one that most words of the verse have. On a tie, it stays as it was.
+- Every line that's heard joins the verse, as does every answer that's kept.
+- A loose answer has the line's number of syllables, and differs in at most half of them (or in one).
+  A stressed vowel may only give way to a neighboring one, and no syllable differs in both ways.
+- A kind of loose match is a pair of vowels in either order, stressed or not, or a change of stress.
+  Two more refusals than keeps rule it out until `/forget`. Keeps count up to three ahead.
+- Saying the same of one answer twice counts once. An exact answer teaches nothing.
+- Homophones, and compounds that share a part, count as the same word. Roots are found by spelling, so
+  a few unrelated words, such as "corn" and "corner", count too.
+- The answers to one line share no words but little ones.
+- A word with two readings, such as "wind", is asked about each time, unless `/say` has settled it.
+- A taught word isn't used in answers unless it's in the vocabulary. Teaching or forgetting a word
+  closes the list of answers, which may have rested on its old sound.
+- The search isn't exhaustive, so it may miss an answer. The same conversation gets the same answers.
+- A line has no limit on its length. One of 1,200 words takes about a minute.
+- When input isn't a terminal, each line is printed after its prompt.
+- A damaged notebook is left alone, and the program exits with 2. If a lesson can't be saved, it says
+  so, uses it for this conversation, and exits with 1 at the end.

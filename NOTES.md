@@ -1,12 +1,7 @@
 # Notes
 
 ## Open questions about the spec
-- **Is "paper lantern" / "table manners" exact?** The second syllables are "-per" and "-ble". We say
-  yes: an unstressed "er" is the weak vowel "uh" followed by an r, as dictionaries write it.
-- **Are answers only worth giving if they make sense?** The spec asks for grammar and a subject. We
-  also match kinds of word, so nobody drinks a ladder, but go no further.
-- **Whose accent?** General American, with two levels of stress.
-- **Does "the" count as a word that mustn't rhyme with itself?** We say yes, since the spec says never.
+None.
 
 ## Rules that must always hold
 1. An answer called exact has my line's vowels and stresses, in the same order.
@@ -18,6 +13,11 @@
 7. What I've taught the partner isn't lost.
 
 ## Other rules that a writer would notice
+- The accent is General American, with two levels of stress.
+- An unstressed "er" is the weak vowel "uh", so "table manners" is exact for "paper lantern".
+- Answers need grammar, a subject and fitting kinds of word, so nobody drinks a ladder. They needn't
+  make more sense than that.
+- Not even a little word, such as "the", is reused from my line.
 - Answers come five at a time: up to three exact ones first, then loose ones, with those on the
   subject preferred. If no exact answer is on the subject, one that isn't still leads.
 - An answer is on the subject if one of its words is. Otherwise it says "off subject".

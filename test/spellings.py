@@ -1,0 +1,45 @@
+#!/usr/bin/env python3
+"""Checks that the built program, $PROGRAM, doesn't hand a word back in another spelling."""
+import os
+import pathlib
+import re
+import subprocess
+
+NOTEBOOK = pathlib.Path("notebook.json")
+
+
+def converse(*lines, is_fresh=True):
+    """Returns what is printed for each line. A fresh conversation has an empty notebook."""
+    if is_fresh:
+        NOTEBOOK.unlink(missing_ok=True)
+    typed = "".join(f"{line}\n" for line in lines)
+    command = [os.environ["PROGRAM"], "--notebook", NOTEBOOK]
+    printed = subprocess.run(command, input=typed, text=True, capture_output=True, check=True).stdout
+    return re.split(r"^[>?] .*\n", printed, flags=re.M)[1:]
+
+
+def answers_in(printed):
+    return re.findall(r"^ +\d+\. +(.*?) +\((?:exact|loose)", printed, flags=re.M)
+
+
+def offered(*lines, is_fresh=True):
+    """Returns the words in the answers to the last line, and in those of ten /more's."""
+    lists = converse(*lines, *["/more"] * 10, is_fresh=is_fresh)[-11:]
+    assert len(answers_in(lists[0])) == 5, (lines, lists[0])
+    return set(re.findall(r"[\w']+", " ".join(answers_in("".join(lists))).lower()))
+
+
+def expect_never(words, *lines, is_fresh=True):
+    repeated = offered(*lines, is_fresh=is_fresh) & set(words.split())
+    assert not repeated, f"{lines} got {sorted(repeated)}"
+
+
+# A dropped g
+question, answer = converse("runnin", "RUN-in")
+assert "How does it sound?" in question and re.search(r"you +RUN- +in\n", answer), answer
+expect_never("run runs ran running", "runnin", "RUN-in")
+expect_never("run runs ran running", "keep on runnin", "RUN-in")
+expect_never(
+    "dream dreams dreamed dreamt dreaming dreamer dreamers",
+    "/subject night", "I keep on dreamin", "DREE-min",
+)

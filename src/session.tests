@@ -160,3 +160,52 @@ test "no conversation panics, or prints a character that's unsafe" (inputs: List
     }
   }
 }
+
+// The rest of the tests are about which spellings are one word.
+const spelling_sample = """
+  [adjective thing]
+  thin THIN, close KLOHS
+  [verb person > thing]
+  run RUN / ran RAN, go GOH / went WENT, mourn MORN, rob RAHB, cry KRIGH, close KLOHZ
+  write RIGHT / wrote ROHT, see SEE / saw SAW, seize SEEZ
+  [noun thing]
+  thing THING, king KING, morning MOR-ning, robin RAH-bin, moon MOON, moonlight MOON-light
+  night NIGHT, knight NIGHT, rite RIGHT, sea SEE, seed SEED, eye IGH, harbor HAR-ber
+  garden GAR-dun
+  [plural thing]
+  clothes KLOHZ
+  """
+
+fn spelling_session() -> Session {
+  Session(vocabulary.parse(spelling_sample, none), Notebook {})
+}
+
+// Types the inputs, and returns the spellings that no answer to the last line can have.
+fn Session.ruled_out_after(edit self, inputs: [Str]) -> Set<Text> {
+  expect @after(inputs).contains("Subject: ")
+  exchange = @exchange else panic("expected an exchange")
+  repeating =
+    @lexicon.terms.filter(term => exchange.request.line.any(own => term.word.repeats(own)))
+  Set.of(repeating.map(term => term.word.spelling))
+}
+
+// Returns what a line of this word rules out. If it's asked about, it's said like no other word.
+fn ruled_out_by(spelling: Str, lessons: [Str] = []) -> Set<Text> {
+  var session = spelling_session()
+  _ = session.after(lessons)
+  is_asked = session.after([spelling]).contains("How does it sound?")
+  session.ruled_out_after([if is_asked { "ZOYB" } else { spelling }])
+}
+
+test "a word without its g rules out just what it does with it, known or not" {
+  entries = vocabulary.parse(spelling_sample, none)
+  with_g = each(entries.map(entry => entry.word.with_ing().spelling))
+  without_g = with_g.trim_suffix("g")
+  typed = without_g + each("", "'", "'s")
+  expect ruled_out_by(typed, ["/say {without_g} ZOYB", "/say {typed} ZOYB"]) == ruled_out_by(with_g)
+}
+
+test "a word in the vocabulary hasn't dropped a g, even once it's been taught" {
+  expect ruled_out_by("thin", [each("", "/say thin THEEN")]) == Set.of(["thin"])
+  expect ruled_out_by("kin") == Set.of(["king", "kings"])
+}

@@ -6,7 +6,8 @@ None.
 ## Rules that must always hold
 1. An answer called exact has my line's vowels and stresses, in the same order.
 2. Every other answer is called loose, and each syllable that differs is marked.
-3. No answer rhymes a word of my line with itself, or with another form of itself.
+3. No answer rhymes a word of my line with itself, or with another form of itself, under any of
+   the spellings that README.md lists.
 4. The partner never guesses how a word sounds. It asks me, and builds nothing until it knows.
 5. Answers are grammatical, and keep to my verse's subject or say that they don't.
 6. Keeping a loose match never makes its kind less welcome, and refusing one never makes it more so.

@@ -50,6 +50,13 @@ the same vowels (`like forecast`). Taught words and your taste are kept in
 It knows about 3,000 words and their regular forms. It knows which kinds of word go together, but not
 what they mean, so short phrases get the best answers, and those to long lines are dreamlike.
 
+## Which spellings are one word
+No answer has a word of your line, or a form of it. These count as the same word:
+- A word that ends in "in" and isn't in the vocabulary, and that spelling with a g: `runnin` is
+  "running". You're still asked how it sounds.
+
+Other spellings may slip through.
+
 ## What's proved, and what's tested
 Proved:
 - An answer's verdict is "exact" just when its vowels and stresses are those heard in the line, in

@@ -15,6 +15,7 @@ pub type Lexicon {
 // All that's known of one spelling, over all of its uses.
 type Listing {
   readings: List<List<Syllable>> = [],  // no two with the same vowels and stresses
+  headwords: List<Text> = [],           // the vocabulary's words that it's a form of
   roots: List<Text> = [],
   subjects: List<Subject> = [],
 }
@@ -61,7 +62,8 @@ fn rarer_forms(word: Word, role: Role) -> List<Word> {
   }
 }
 
-fn Lexicon.list(edit self, word: Word, subjects: [Subject]) {
+// A word that's only been taught has no entry.
+fn Lexicon.list(edit self, word: Word, entry: read Entry?) {
   edit listing = @listings.get_or_insert(word.spelling, Listing {})
   heard = word.syllables.map(syllable => syllable.sound)
   if not listing.readings.any(reading => reading.map(syllable => syllable.sound) == heard) {
@@ -69,7 +71,9 @@ fn Lexicon.list(edit self, word: Word, subjects: [Subject]) {
   }
 
   for root in word.roots { listing.roots.push_unique(root) }
-  for subject in subjects { listing.subjects.push_unique(subject) }
+  source = entry else return
+  listing.headwords.push_unique(source.word.spelling)
+  for subject in source.subjects { listing.subjects.push_unique(subject) }
 }
 
 // Adds the roots that spellings show, and then the roots of roots: "moonlit" has "lit" and "light".
@@ -90,19 +94,19 @@ pub fn Lexicon.new(entries: [Entry], taught: Taught) -> Lexicon {
   var lexicon = Lexicon {}
   for entry in entries {
     for (word, role) in forms_of(entry, taught) {
-      lexicon.list(word, entry.subjects)
+      lexicon.list(word, entry)
       if not role.is_usable() { continue }
       (headword, subjects, followers) = (entry.word.spelling, entry.subjects, entry.followers)
       lexicon.terms.push(Term { word, headword, role, subjects, followers })
     }
   }
 
-  for spelling, syllables in taught { lexicon.list(Word { spelling, syllables }, []) }
+  for spelling, syllables in taught { lexicon.list(Word { spelling, syllables }, none) }
 
   // These come last and only fill gaps, so that "number" isn't taken for "more numb".
   for entry in entries {
     for form in rarer_forms(as_taught(entry.word, taught), entry.role) {
-      if not lexicon.listings.has(form.spelling) { lexicon.list(form, entry.subjects) }
+      if not lexicon.listings.has(form.spelling) { lexicon.list(form, entry) }
     }
   }
 
@@ -136,4 +140,50 @@ pub fn Lexicon.knows(self, spelling: Str) -> Bool { not @readings(spelling).is_e
 pub fn Lexicon.subjects_of(self, word: Word) -> List<Subject> {
   listing = @listings.get(word.spelling.trim_suffix("'s")) else return []
   listing.subjects
+}
+
+fn Lexicon.is_built_in(self, spelling: Str) -> Bool {
+  @listings.get(spelling) is some(listing) and not listing.headwords.is_empty()
+}
+
+// Returns the known words that this is a form of. Unlike its roots, they aren't just parts of it.
+fn Lexicon.stems_of(self, spelling: Str) -> List<Text> {
+  if @is_built_in(spelling) { return @listings[spelling].headwords }
+  words.stems_in(spelling).filter(stem => @listings.has(stem))
+}
+
+// The word needn't be known: "mooning" has the root "moon", though only the noun is listed.
+fn Lexicon.roots_of(self, spelling: Str) -> List<Text> {
+  if @readings(spelling).first() is some(word) { return word.roots }
+  found = words.roots_in(spelling, part => @listings.has(part))
+  found + found.flat_map(root => @listings[root].roots)
+}
+
+// Returns "running" for "runnin", but nothing for "thin", which is a word of its own.
+fn Lexicon.with_dropped_g(self, spelling: Str) -> List<Text> {
+  letters = spelling.trim_suffix("'")
+  if letters.ends_with("in") and not @is_built_in(spelling) { ["{letters}g"] } else { [] }
+}
+
+// Returns the other spellings of a word, and of any word that it's a form of.
+fn Lexicon.other_spellings(self, spelling: Str) -> List<Text> {
+  var found = List<Text>(), reached: List<Text> = [spelling], at = 0
+  while at < reached.size {
+    others = @with_dropped_g(reached[at])
+    for next in others + @stems_of(reached[at]) { reached.push_unique(next) }
+    found.append(others)
+    at += 1
+  }
+
+  found
+}
+
+// Readies a word of the writer's line, so that it repeats whatever its other spellings would.
+pub fn Lexicon.with_other_spellings(self, word: Word) -> Word {
+  claim result.spelling == word.spelling and result.syllables == word.syllables
+  claim every root in word.roots { result.roots.has(root) }
+
+  var roots = copy word.roots
+  for other in @other_spellings(word.spelling) { roots.append([other] + @roots_of(other)) }
+  Word { ..word, roots }
 }

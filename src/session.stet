@@ -70,7 +70,8 @@ fn Session.take_up(edit self, take draft: Draft) -> List<Text> {
   if draft.heard.is_empty() { return ["There are no words in that."] }
   subjects = draft.heard.flat_map(word => @lexicon.subjects_of(word))
   @verse.lines.push(Line { text: printf.replace_control_chars(draft.text), subjects })
-  request = Request { line: draft.heard, subject: @verse.subject(), taste: @notebook.taste }
+  line = draft.heard.map(word => @lexicon.with_other_spellings(word))
+  request = Request { line, subject: @verse.subject(), taste: @notebook.taste }
   @exchange = Exchange(request)
   [@subject_line()] + @show_more()
 }

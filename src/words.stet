@@ -4,7 +4,10 @@ import ./sounds { Sound, Syllable }
 pub data Word {
   spelling: Text,  // in lower case
   syllables: List<Syllable>,
-  roots: List<Text> = [],  // the words that it's made from: "moon" and "light" for "moonlight"
+
+  // The words that it's made from: "moon" and "light" for "moonlight". In a line that's being
+  // answered, these also have its other spellings and their roots.
+  roots: List<Text> = [],
 }
 
 pub fn Word.new(spelling: Str, respelling: Str) -> Word {
@@ -174,15 +177,10 @@ const prefixes: List<Text> = ["un", "re", "a", "be", "to", "in", "up", "no", "al
 // Short words that often end a compound.
 const short_ends: List<Text> = ["day", "way", "box", "pot", "toe", "man", "men", "one"]
 
-// Returns the known words that a spelling seems to be made from. It may find too many, as "corn" in
-// "corner", which only costs the writer an answer.
-pub fn roots_in(spelling: Str, is_known: fn(Str) -> Bool) -> List<Text> {
+// Returns what a spelling might be without its ending. Most of these won't be words.
+pub fn stems_in(spelling: Str) -> List<Text> {
   var found = List<Text>()
   if spelling.cut('\'') is (start, some(_)) { found.push(start) }
-  for prefix in prefixes {
-    if spelling.strip_prefix(prefix) is some(rest) { found.push(rest) }
-  }
-
   for suffix in suffixes {
     stem = spelling.strip_suffix(suffix) else continue
     found.append([stem, "{stem}e"])
@@ -190,6 +188,17 @@ pub fn roots_in(spelling: Str, is_known: fn(Str) -> Bool) -> List<Text> {
     if stem.bytes.last_items(2) is [one, two] and one == two {
       found.push(stem.first_bytes(stem.size - 1))
     }
+  }
+
+  found
+}
+
+// Returns the known words that a spelling seems to be made from. It may find too many, as "corn" in
+// "corner", which only costs the writer an answer.
+pub fn roots_in(spelling: Str, is_known: fn(Str) -> Bool) -> List<Text> {
+  var found = stems_in(spelling)
+  for prefix in prefixes {
+    if spelling.strip_prefix(prefix) is some(rest) { found.push(rest) }
   }
 
   for at in 3..spelling.size - 2 {

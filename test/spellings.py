@@ -43,3 +43,21 @@ expect_never(
     "dream dreams dreamed dreamt dreaming dreamer dreamers",
     "/subject night", "I keep on dreamin", "DREE-min",
 )
+
+# The word that it's said to be like
+expect_never("whiskey", "whisky", "like whiskey")
+expect_never("cafe cafes", "café", "like cafe")
+expect_never("neighbor neighbors", "/subject home", "neighbour", "like neighbor")
+
+converse("/say harbour like harbor", "/quit")
+expect_never("harbor harbors", "/subject sea", "harbour", is_fresh=False)
+others = offered("/subject sea", "harbour", "/new", "/subject sea", "garden", is_fresh=False)
+assert others & {"harbor", "harbors"}, others
+
+retaught = offered("/say harbour like harbor", "/say harbour like garden", "/subject sea", "harbour")
+assert retaught & {"harbor", "harbors"} and not retaught & {"garden", "gardens"}, retaught
+
+# A notebook from before these were kept
+NOTEBOOK.write_text('{"words":{"harbour":"AR-uh"},"leanings":[]}')
+[answer] = converse("harbour", is_fresh=False)
+assert len(answers_in(answer)) == 5 and re.search(r"vowels +AR +uh\n", answer), answer

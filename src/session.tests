@@ -209,3 +209,79 @@ test "a word in the vocabulary hasn't dropped a g, even once it's been taught" {
   expect ruled_out_by("thin", [each("", "/say thin THEEN")]) == Set.of(["thin"])
   expect ruled_out_by("kin") == Set.of(["king", "kings"])
 }
+
+// Each has a respelling that sounds like no other word. Those with forms are in the vocabulary.
+table Name | respelling: Str | forms: Str {
+  harbor   | "HOY-ber"       | "harbor harbors"
+  garden   | "GOY-dun"       | "garden gardens"
+  rob      | "ROYB"          | "rob robs robbing robbed"
+  zorb     | "ZOYB"          | ""
+  blat     | "BLOYT"         | ""
+}
+
+type Step = like(Name, first: Name, second: Name?, is_reply: Bool) | respell(Name) | forget(Name)
+type Steps = List<Step> where it.size <= 8
+
+// Returns the forms of the word, of the words that it's like, of those that they're like, and so
+// on.
+fn forms_reached(name: Name, likes: Map<Name, List<Name>>) -> Set<Text> {
+  var reached = Set.of([name]), forms = Set<Text>()
+  for _ in Name.all {
+    for one in reached.keys() { reached.extend(likes.get(one) else []) }
+  }
+
+  for one in reached {
+    for form in one.forms.words() { forms.add(form) }
+  }
+
+  forms
+}
+
+test "a word rules out just its own forms and those of the words that it's like" (steps: Steps) {
+  var session = spelling_session(), likes = Map<Name, List<Name>>()
+  for step in steps {
+    known = Name.all.filter(name => not name.forms.is_empty() or likes.has(name))
+    match step {
+      :like(name, first, second, is_reply) => {
+        models: List<Name> = if second is some(other) { [first, other] } else { [first] }
+        description = "like " + models.map(model => model.name).join(" ")
+        _ = if is_reply and not known.has(name) {
+          session.after([name.name, description, "/new"])
+        } else {
+          session.after(["/say {name.name} {description}"])
+        }
+
+        if models.all(model => known.has(model)) { likes[name] = models }
+      }
+      :respell(name) => {
+        _ = session.after(["/say {name.name} {name.respelling}"])
+        likes[name] = []
+      }
+      :forget(name) => {
+        _ = session.after(["/forget {name.name}"])
+        _ = likes.swap_remove(name)
+      }
+    }
+  }
+
+  _ = session.after(["/forget"])
+  for name in Name.all {
+    if name.forms.is_empty() and not likes.has(name) { continue }
+    expect session.ruled_out_after([name.name]) == forms_reached(name, likes)
+  }
+}
+
+test "a line has a taught word if it has one of its forms, but not if it only has its letters" {
+  lessons = ["/say moon like harbor", "/say run like harbor", "/say zorbing like harbor"]
+  for form in ["moons", "moon's", "moonin", "ran", "runnin", "runnin'", "zorbin", "zorbings"] {
+    expect ruled_out_by(form, lessons).has_all(Set.of(["harbor", "harbors"]))
+  }
+
+  expect ruled_out_by("moonlight", lessons) == ruled_out_by("moonlight")
+}
+
+test "a named word rules out all that it would in a line" {
+  named = each("ran", "moonlight", "harbors", "king's", "cryin'", "goin")
+  lesson = "/say goin GOH-in"
+  expect ruled_out_by("zorb", [lesson, "/say zorb like {named}"]) == ruled_out_by(named, [lesson])
+}

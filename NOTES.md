@@ -1,7 +1,9 @@
 # Notes
 
 ## Open questions about the spec
-None.
+- **Does a line with "harbours" have the taught word "harbour"?** What I said it's like only affects
+  lines that have it. We say yes for its forms, or "harbor" would come back, but not for a compound:
+  what "moon" is like doesn't affect "moonlight".
 
 ## Rules that must always hold
 1. An answer called exact has my line's vowels and stresses, in the same order.
@@ -11,7 +13,7 @@ None.
 4. The partner never guesses how a word sounds. It asks me, and builds nothing until it knows.
 5. Answers are grammatical, and keep to my verse's subject or say that they don't.
 6. Keeping a loose match never makes its kind less welcome, and refusing one never makes it more so.
-7. What I've taught the partner isn't lost.
+7. What I've taught the partner isn't lost, and that includes which words I said a word is like.
 
 ## Other rules that a writer would notice
 - The accent is General American, with two levels of stress.
@@ -31,6 +33,10 @@ None.
 - Saying the same of one answer twice counts once. An exact answer teaches nothing.
 - Homophones, and compounds that share a part, count as the same word. Roots are found by spelling, so
   a few unrelated words, such as "corn" and "corner", count too.
+- Spellings chain. If "harbur" is like "harbour", which is like "harbor", then "harbur" doesn't get
+  "harbor". They only go one way: what "runnin" is like doesn't affect a line with "running".
+- A word that was taught with "like" before notebooks kept the named words has only its vowels, until
+  it's taught again.
 - The answers to one line share no words but little ones.
 - A word with two readings, such as "wind", is asked about each time, unless `/say` has settled it.
 - A taught word isn't used in answers unless it's in the vocabulary. Teaching or forgetting a word

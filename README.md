@@ -43,8 +43,8 @@ Capitals show stress. In a loose answer, `~` marks another vowel and `!` another
 | `/sounds`, `/help`, `/quit` | see the key to the vowels, see the commands, or stop |
 
 When it meets a word that it doesn't know, it asks. Respell the word (`ZOR-blat`), or name words with
-the same vowels (`like forecast`). Taught words and your taste are kept in
-`~/.local/share/vowels/notebook.json` (or under `$XDG_DATA_HOME`), or in the file that
+the same vowels (`like forecast`). Taught words, the words that they're like and your taste are kept
+in `~/.local/share/vowels/notebook.json` (or under `$XDG_DATA_HOME`), or in the file that
 `--notebook FILE` names. The verse isn't saved.
 
 It knows about 3,000 words and their regular forms. It knows which kinds of word go together, but not
@@ -54,6 +54,9 @@ what they mean, so short phrases get the best answers, and those to long lines a
 No answer has a word of your line, or a form of it. These count as the same word:
 - A word that ends in "in" and isn't in the vocabulary, and that spelling with a g: `runnin` is
   "running". You're still asked how it sounds.
+- A word that you teach with `like`, and each word that you name there, even if you only meant a
+  rhyme. After `/say harbour like harbor`, a line with "harbour" never gets "harbor" or "harbors".
+  This lasts until you teach "harbour" again or forget it, and doesn't affect lines without it.
 
 Other spellings may slip through.
 

@@ -1,4 +1,4 @@
-import ./lexicon { Lexicon }
+import ./lexicon { Description, Lexicon }
 import ./sounds
 import ./taste { Taste }
 import ./terms { Subject }
@@ -10,7 +10,8 @@ const sample = """
   """
 
 fn batches(subject: Subject?) -> List<List<Text>> {
-  lexicon = Lexicon(vocabulary.parse(sample, none), Map.of_pairs([("cat", sounds.parse("KAT"))]))
+  cat = Description { syllables: sounds.parse("KAT") }
+  lexicon = Lexicon(vocabulary.parse(sample, none), Map.of_pairs([("cat", cat)]))
   var exchange = Exchange(Request { line: lexicon.readings("cat"), subject, taste: Taste {} })
   var rng = random.new(1)
   first = exchange.show_more(lexicon.terms, edit rng)

@@ -1,5 +1,5 @@
 // Works out how a typed line sounds, and what to ask the writer when it can't.
-import ./lexicon { Lexicon }
+import ./lexicon { Description, Lexicon }
 import ./lines { Typed }
 import ./sounds { Syllable, Vowel }
 import ./words { Word }
@@ -81,7 +81,7 @@ pub fn Question.lines(self) -> List<Text> {
 pub data Unclear { reason: Text }
 
 // Reads the writer's account of a word: a respelling, or "like" and words with the same vowels.
-pub fn described(description: Str, lexicon: Lexicon) -> List<Syllable> {
+pub fn described(description: Str, lexicon: Lexicon) -> Description {
   if description.lower_ascii().strip_prefix("like ") is some(models) {
     var draft = Draft(models, lexicon)
     match draft.listen(lexicon) {
@@ -90,7 +90,10 @@ pub fn described(description: Str, lexicon: Lexicon) -> List<Syllable> {
         fail Unclear { reason: "\"{readings[0].spelling}\" can be said in more than one way." }
       }
       none if draft.heard.is_empty() => fail Unclear { reason: "Like which words?" }
-      none => return words.sounds_of(draft.heard).map(sound => sound.bare_syllable())
+      none => return Description {
+        syllables: words.sounds_of(draft.heard).map(sound => sound.bare_syllable()),
+        like: draft.heard.map(word => word.spelling),
+      }
     }
   }
 
@@ -103,7 +106,7 @@ pub fn described(description: Str, lexicon: Lexicon) -> List<Syllable> {
     fail Unclear { reason: "Put the stressed syllable in capitals." }
   }
 
-  syllables
+  Description { syllables }
 }
 
 // Says a word's vowels back in familiar words, so that the writer can catch a mistake.

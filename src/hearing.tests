@@ -27,7 +27,9 @@ test "a star stresses a little word, and leaves others alone" {
   expect draft.listen(sample_lexicon()) is none and draft.said() == "fer FOR yoo YOO tuh-NIGHT"
 }
 
-fn understood(description: Str) -> Text { sounds.respell(described(description, sample_lexicon())) }
+fn understood(description: Str) -> Text {
+  sounds.respell(described(description, sample_lexicon()).syllables)
+}
 
 test "a word is described by a respelling or by other words" {
   expect understood(each("ZOR-blat", "ZOR blat")) == "ZOR-blat"

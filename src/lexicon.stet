@@ -4,12 +4,18 @@ import ./terms { Role, Subject, Term, Verb }
 import ./vocabulary { Entry }
 import ./words { Word }
 
-// How the writer says some words, by their spelling. It takes the place of the vocabulary's way.
-pub type Taught = Map<Text, List<Syllable>>
+// How the writer says a word. It takes the place of the vocabulary's way.
+pub data Description {
+  syllables: List<Syllable>,
+  like: List<Text> = [],  // the words that were named after "like", if it wasn't respelled
+}
+
+pub type Taught = Map<Text, Description>  // by spelling
 
 pub type Lexicon {
   pub readonly terms: List<Term> = [],  // the ones that an answer can use
   listings: Map<Text, Listing> = Map(),
+  taught: Taught,
 }
 
 // All that's known of one spelling, over all of its uses.
@@ -21,7 +27,8 @@ type Listing {
 }
 
 fn as_taught(take word: Word, taught: Taught) -> Word {
-  syllables = taught.get(word.spelling) else return word
+  description = taught.get(word.spelling) else return word
+  syllables = description.syllables
   usual = replace(edit word.syllables, syllables)
 
   // If only the vowels were taught, the outer consonants stay, for "a" or "an" and for endings.
@@ -91,7 +98,7 @@ fn Lexicon.find_roots(edit self) {
 }
 
 pub fn Lexicon.new(entries: [Entry], taught: Taught) -> Lexicon {
-  var lexicon = Lexicon {}
+  var lexicon = Lexicon { taught }
   for entry in entries {
     for (word, role) in forms_of(entry, taught) {
       lexicon.list(word, entry)
@@ -101,7 +108,9 @@ pub fn Lexicon.new(entries: [Entry], taught: Taught) -> Lexicon {
     }
   }
 
-  for spelling, syllables in taught { lexicon.list(Word { spelling, syllables }, none) }
+  for spelling, description in taught {
+    lexicon.list(Word { spelling, syllables: description.syllables }, none)
+  }
 
   // These come last and only fill gaps, so that "number" isn't taken for "more numb".
   for entry in entries {
@@ -165,11 +174,12 @@ fn Lexicon.with_dropped_g(self, spelling: Str) -> List<Text> {
   if letters.ends_with("in") and not @is_built_in(spelling) { ["{letters}g"] } else { [] }
 }
 
-// Returns the other spellings of a word, and of any word that it's a form of.
+// Returns the other spellings of a word and of any word that it's a form of, then theirs, and so
+// on. There's no telling whether "like" named a spelling or only a rhyme, so it always counts.
 fn Lexicon.other_spellings(self, spelling: Str) -> List<Text> {
   var found = List<Text>(), reached: List<Text> = [spelling], at = 0
   while at < reached.size {
-    others = @with_dropped_g(reached[at])
+    others = @with_dropped_g(reached[at]) + (@taught.get(reached[at])?.like else [])
     for next in others + @stems_of(reached[at]) { reached.push_unique(next) }
     found.append(others)
     at += 1

@@ -17,6 +17,8 @@ fn sample_lexicon(taught: Taught = Map()) -> Lexicon {
   Lexicon(vocabulary.parse(sample, none), taught)
 }
 
+fn respelled(respelling: Str) -> Description { Description { syllables: sounds.parse(respelling) } }
+
 fn Lexicon.said(self, spelling: Str) -> Text {
   @readings(spelling).map(word => sounds.respell(word.syllables)).join(" or ")
 }
@@ -39,14 +41,14 @@ test "a spelling has one reading for each way to say it" {
 }
 
 test "the writer's way to say a word replaces the built-in one, in answers and in its forms" {
-  lexicon = sample_lexicon(Map.of_pairs([("route", sounds.parse("ROWT"))]))
+  lexicon = sample_lexicon(Map.of_pairs([("route", respelled("ROWT"))]))
   expect lexicon.said("route") == "ROWT" and lexicon.said("routes") == "ROWTS"
   in_answers = lexicon.terms.filter(term => term.word.spelling == "route")
   expect in_answers.map(term => sounds.respell(term.word.syllables)) == ["ROWT"]
 }
 
 test "a word that's taught by its vowels alone isn't given endings by guesswork" {
-  vowels = sounds.parse("OW")
+  vowels = respelled("OW")
   lexicon = sample_lexicon(Map.of_pairs([("route", vowels), ("strauss", vowels)]))
   expect lexicon.said("routes") == "ROWTS"
   expect lexicon.knows("strauss") and not lexicon.knows("strauss's")
@@ -60,7 +62,7 @@ table Relatives | one: Str    | other: Str {
 }
 
 test "related words repeat each other" {
-  lexicon = sample_lexicon(Map.of_pairs([("moonish", sounds.parse("MOON-ish"))]))
+  lexicon = sample_lexicon(Map.of_pairs([("moonish", respelled("MOON-ish"))]))
   pair = each(Relatives.all)
   expect lexicon.readings(pair.one)[0].repeats(lexicon.readings(pair.other)[0])
 }

@@ -39,6 +39,17 @@ test "words and taste are remembered in the next conversation" with scenarios {
   })
 }
 
+test "what a word is like is kept through later lessons, until it's taught again" with scenarios {
+  with_wordless_tool(() => {
+    _ = talk("/say zorb ZORB\n/say blat like zorb\n")
+    _ = talk("/say glim like zorb blat\n/forget zorb\n/forget\n")
+    saved = read_file("notes") else panic("expected a notebook")
+    expect saved.contains(`"blat":["zorb"]`) and saved.contains(`"glim":["zorb","blat"]`)
+    _ = talk("/say blat BLAT\n/forget glim\n")
+    expect read_file("notes")?.contains("zorb") == false
+  })
+}
+
 test "a damaged notebook is reported and left alone" with scenarios {
   with_tool(() => {
     write_file("notes", "oops")

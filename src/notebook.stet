@@ -1,19 +1,18 @@
 // All that the writer has taught the partner.
 import ./answers { Slip }
-import ./lexicon { Taught }
-import ./sounds { Syllable }
+import ./lexicon { Description, Taught }
 import ./taste { Opinion, Taste }
 
 pub data Notebook { taught: Taught = Map(), taste: Taste = Taste {} }
 
 pub type Lesson =
-  | say(spelling: Text, List<Syllable>)
+  | say(spelling: Text, Description)
   | judge(List<Slip>, Opinion)
   | forget_word(spelling: Text)
   | forget_taste
 
 pub fn Notebook.learn(edit self, lesson: Lesson) {
-  claim if lesson is :say(spelling, syllables) { @taught.get(spelling) == syllables }
+  claim if lesson is :say(spelling, description) { @taught.get(spelling) == description }
 
   // A word stays as it was taught, until a lesson names that very word.
   claim every word: Text {
@@ -23,7 +22,7 @@ pub fn Notebook.learn(edit self, lesson: Lesson) {
   }
 
   match lesson {
-    :say(spelling, syllables) => @taught[spelling] = syllables
+    :say(spelling, description) => @taught[spelling] = description
     :judge(slips, opinion) => for slip in slips { @taste.learn(slip, opinion) }
     :forget_word(spelling) => _ = @taught.swap_remove(spelling)
     :forget_taste => @taste = Taste {}

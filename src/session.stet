@@ -172,13 +172,13 @@ fn Session.forget(edit self, word: Str) -> Text {
   "I've forgotten how you say \"{spelling}\"."
 }
 
-fn Session.teach(edit self, spelling: Str, description: Str) -> Text {
-  syllables = hearing.described(description, @lexicon) catch Unclear(unclear) {
+fn Session.teach(edit self, spelling: Str, account: Str) -> Text {
+  description = hearing.described(account, @lexicon) catch Unclear(unclear) {
     return unclear.reason
   }
 
-  @learn(:say(spelling, syllables))
-  hearing.read_back(spelling, syllables)
+  @learn(:say(spelling, description))
+  hearing.read_back(spelling, description.syllables)
 }
 
 fn Session.take_reply(edit self, take waiting: Waiting, reply: Str) -> List<Text> {

@@ -2,12 +2,14 @@
 import io
 import json { Json }
 import ./answers { Slip }
+import ./lexicon { Description }
 import ./notebook { Lesson, Notebook }
 import ./sounds
 import ./taste { Leaning, Taste }
 
 data Saved {
-  words: Map<Text, Text> = Map(),  // respellings, by spelling
+  words: Map<Text, Text> = Map(),       // respellings, by spelling
+  like: Map<Text, List<Text>> = Map(),  // for those of the words that were said to be like others
   leanings: Map<Slip, Leaning> = Map(),
 }
 
@@ -23,9 +25,17 @@ fn decode(contents: [u8]) -> Notebook {
   saved = json.decode_saved<Saved>(contents) catch e { fail Damaged { reason: "{e}" } }
   var book = Notebook { taste: Taste { leanings: saved.leanings } }
   for spelling, respelling in saved.words {
-    book.taught[spelling] = sounds.parse(respelling) catch e {
+    syllables = sounds.parse(respelling) catch e {
       fail Damaged { reason: "{spelling}: {e.message()}" }
     }
+
+    book.taught[spelling] = Description { syllables }
+  }
+
+  for spelling, like in saved.like {
+    edit description = book.taught.get(spelling)
+      else fail Damaged { reason: "{spelling}: it has no respelling" }
+    description.like = like
   }
 
   book
@@ -33,7 +43,11 @@ fn decode(contents: [u8]) -> Notebook {
 
 fn encode(book: Notebook) -> List<u8> {
   var saved = Saved { leanings: book.taste.leanings }
-  for spelling, syllables in book.taught { saved.words[spelling] = sounds.respell(syllables) }
+  for spelling, description in book.taught {
+    saved.words[spelling] = sounds.respell(description.syllables)
+    if not description.like.is_empty() { saved.like[spelling] = description.like }
+  }
+
   concat([json.encode(saved), "\n"])
 }
 

@@ -74,3 +74,9 @@ test "only these built-in words have more than one reading" {
   expect ambiguous.sorted().join(" ")
     == "bow lead live lives read record records tear tears wind winds wound"
 }
+
+test "a word's forms keep their spelling when its stress is taught" {
+  entries = vocabulary.parse("[verb person > thing]\nopen OH-pun", none)
+  lexicon = Lexicon(entries, Map.of_pairs([("open", respelled("oh-PEN"))]))
+  expect lexicon.said("opened") == "oh-PEND" and not lexicon.knows("openned")
+}

@@ -80,3 +80,19 @@ test "a word's forms keep their spelling when its stress is taught" {
   lexicon = Lexicon(entries, Map.of_pairs([("open", respelled("oh-PEN"))]))
   expect lexicon.said("opened") == "oh-PEND" and not lexicon.knows("openned")
 }
+
+test "no way to say a word changes how a word in an answer is spelled" (
+  first: sounds.Sound,
+  rest: List<sounds.Sound>,
+) {
+  entries = vocabulary.parse(
+    "[verb person > thing]\nopen OH-pun, rob RAHB, kiss KIS\n[noun thing]\nbox BAHKS, cat KAT",
+    none,
+  )
+
+  var syllables = ([first] + rest).map(sound => sound.bare_syllable())
+  syllables[syllables.size - 1].coda = each("", "t", "s")
+  taught = Map.of(entries, entry => (entry.word.spelling, Description { syllables }))
+  expect Lexicon(entries, taught).terms.map(term => term.word.spelling)
+    == Lexicon(entries, Map()).terms.map(term => term.word.spelling)
+}

@@ -40,9 +40,8 @@ fn as_taught(take word: Word, taught: Taught) -> Word {
   word
 }
 
-// Returns the entry's word and its forms, each with its role.
-fn forms_of(entry: Entry, taught: Taught) -> List<(Word, Role)> {
-  word = as_taught(entry.word, taught)
+// Returns the entry's word, said in this way, and its forms, each with its role.
+fn inflected(entry: Entry, word: Word) -> List<(Word, Role)> {
   irregular =
     entry.irregular_forms.map(form => Word { ..form, roots: form.roots + [word.spelling] })
   var forms: List<(Word, Role)> = [(word, entry.role)]
@@ -57,6 +56,16 @@ fn forms_of(entry: Entry, taught: Taught) -> List<(Word, Role)> {
   }
 
   for form in irregular { forms.push((form, :heard)) }
+  forms
+}
+
+// The forms take their sound from the writer's way to say the word, but keep their usual spelling.
+fn forms_of(entry: Entry, taught: Taught) -> List<(Word, Role)> {
+  var forms = inflected(entry, as_taught(entry.word, taught))
+  if taught.has(entry.word.spelling) {
+    for at, (usual, _) in inflected(entry, entry.word) { forms[at].0.spelling = usual.spelling }
+  }
+
   forms.map(((form, role)) => (as_taught(form, taught), role))
 }
 

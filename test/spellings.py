@@ -61,3 +61,12 @@ assert retaught & {"harbor", "harbors"} and not retaught & {"garden", "gardens"}
 NOTEBOOK.write_text('{"words":{"harbour":"AR-uh"},"leanings":[]}')
 [answer] = converse("harbour", is_fresh=False)
 assert len(answers_in(answer)) == 5 and re.search(r"vowels +AR +uh\n", answer), answer
+
+# A form of a homophone
+for lines in [["knight"], ["knights"], ["nite", "NIGHT"]]:
+    expect_never("night nights", "/subject night", *lines)
+expect_never("sea seas", "/subject sea", "see")
+
+# A homophone whose syllables are divided in another place
+expect_never("morning mornings", "mourning")
+expect_never("whiskey", "whisky", "WISK-ee")

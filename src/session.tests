@@ -1,3 +1,7 @@
+import ./sounds
+import ./terms { Term }
+import ./words { Word }
+
 const sample = """
   [modifier habit]
   table TAY-bul +home
@@ -284,4 +288,63 @@ test "a named word rules out all that it would in a line" {
   named = each("ran", "moonlight", "harbors", "king's", "cryin'", "goin")
   lesson = "/say goin GOH-in"
   expect ruled_out_by("zorb", [lesson, "/say zorb like {named}"]) == ruled_out_by(named, [lesson])
+}
+
+fn unbroken(word: Word) -> Text { sounds.respell(word.syllables).replace("-", "") }
+
+// Returns every form of each word that has a form with this sound.
+fn forms_of_homophones(terms: [Term], sound: Str) -> Set<Text> {
+  headwords =
+    terms.filter(term => unbroken(term.word).equals_no_case_ascii(sound)).map(term => term.headword)
+  Set.of(terms.filter(term => headwords.has(term.headword)).map(term => term.word.spelling))
+}
+
+test "a respelled word rules out each word that sounds like it, and their forms" {
+  var session = spelling_session()
+  terms = copy session.lexicon.terms
+  word = each(terms.map(term => term.word))
+  ruled_out = session.ruled_out_after(["zorb", sounds.respell(word.syllables)])
+
+  var expected = forms_of_homophones(terms, unbroken(word))
+
+  // The words in each of these groups share a root, or are spelled as if they did.
+  for group in ["moon moons moonlight moonlights", "see sees seeing saw seed seeds"] {
+    related: Set<Text> = Set.of(group.words().map(spelling => "{spelling}"))
+    if expected.has_any(related) { expected.add_all(related) }
+  }
+
+  expect ruled_out == expected
+}
+
+test "a listed word rules out the same, by the sound that it's heard with" {
+  lexicon = spelling_session().lexicon
+  spelling = each(lexicon.terms.map(term => term.word.spelling))
+  [word] = lexicon.readings(spelling) else panic("expected one reading")
+  expect ruled_out_by(spelling).has_all(forms_of_homophones(lexicon.terms, unbroken(word)))
+}
+
+test "only the reading that the writer chose, or starred, has homophones" {
+  listed =
+    "[noun thing]\nwind WIND, wind WIGHND, two TOO\n[verb person]\nwhine WIGHN\n[heard]\nto tuh"
+  var session = Session(vocabulary.parse(listed, none), Notebook {})
+  expect session.ruled_out_after(["wind", "2"]).has("whining")
+  expect not session.ruled_out_after(["wind", "1"]).has("whining")
+  expect session.ruled_out_after(["*to"]).has("twos")
+  expect not session.ruled_out_after(["to"]).has("twos")
+}
+
+test "the rules for other spellings reach homophones too" {
+  expect ruled_out_by("mournin").has("mornings")
+  expect ruled_out_by("nite", ["/say nite like night"]).has("knights")
+  expect ruled_out_by("robin", ["/say robbin RAHB-in"]).has("robbed")
+
+  // But what a homophone is like only affects the lines that have it.
+  expect ruled_out_by("knight", ["/say night like cry"]) == ruled_out_by("knight")
+}
+
+test "a word whose consonants weren't given isn't known to be a homophone" {
+  expect not ruled_out_by("zite", ["/say zite like night"]).has("eyes")
+  expect ruled_out_by("eye", ["/say moonite like night", "/say king like night"])
+    == ruled_out_by("eye")
+  expect ruled_out_by("aye", ["/say aye IGH", "/say eye like night"]).has("eyes")
 }

@@ -31,8 +31,11 @@
 - A kind of loose match is a pair of vowels in either order, stressed or not, or a change of stress.
   Two more refusals than keeps rule it out until `/forget`. Keeps count up to three ahead.
 - Saying the same of one answer twice counts once. An exact answer teaches nothing.
-- Homophones, and compounds that share a part, count as the same word. Roots are found by spelling, so
-  a few unrelated words, such as "corn" and "corner", count too.
+- Compounds that share a part count as the same word. Roots are found by spelling, so a few unrelated
+  words, such as "corn" and "corner", count too.
+- Homophones have the same vowels and consonants, whatever their stress and wherever their syllables
+  are divided. One rules out its compounds as well as its forms, so "knight" doesn't get "midnight".
+  It has to sound like the word as I typed it, so "seeing" can get "sea".
 - Spellings chain. If "harbur" is like "harbour", which is like "harbor", then "harbur" doesn't get
   "harbor". They only go one way: what "runnin" is like doesn't affect a line with "running".
 - A word that was taught with "like" before notebooks kept the named words has only its vowels, until

@@ -57,8 +57,11 @@ No answer has a word of your line, or a form of it. These count as the same word
 - A word that you teach with `like`, and each word that you name there, even if you only meant a
   rhyme. After `/say harbour like harbor`, a line with "harbour" never gets "harbor" or "harbors".
   This lasts until you teach "harbour" again or forget it, and doesn't affect lines without it.
+- Words that sound just alike, whether they're in the vocabulary or you've respelled them: `knight`,
+  and `nite` as `NIGHT`, get neither "night" nor "nights".
 
-Other spellings may slip through.
+Other spellings may slip through. If you respell "nite" as `NIGHD`, or say that it's `like light`, it
+can still get "night".
 
 ## What's proved, and what's tested
 Proved:

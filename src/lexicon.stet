@@ -15,6 +15,7 @@ pub type Taught = Map<Text, Description>  // by spelling
 pub type Lexicon {
   pub readonly terms: List<Term> = [],  // the ones that an answer can use
   listings: Map<Text, Listing> = Map(),
+  spellings_by_sound: Map<Text, List<Text>> = Map(),
   taught: Taught,
 }
 
@@ -78,6 +79,17 @@ fn rarer_forms(word: Word, role: Role) -> List<Word> {
   }
 }
 
+fn Lexicon.is_built_in(self, spelling: Str) -> Bool {
+  @listings.get(spelling) is some(listing) and not listing.headwords.is_empty()
+}
+
+fn Lexicon.named_for(self, spelling: Str) -> List<Text> { @taught.get(spelling)?.like else [] }
+
+// A new word that's "like night" is heard as IGH, but that doesn't make it a homophone of "eye".
+fn Lexicon.has_known_consonants(self, spelling: Str) -> Bool {
+  @is_built_in(spelling) or @named_for(spelling).is_empty()
+}
+
 // A word that's only been taught has no entry.
 fn Lexicon.list(edit self, word: Word, entry: read Entry?) {
   edit listing = @listings.get_or_insert(word.spelling, Listing {})
@@ -87,9 +99,14 @@ fn Lexicon.list(edit self, word: Word, entry: read Entry?) {
   }
 
   for root in word.roots { listing.roots.push_unique(root) }
-  source = entry else return
-  listing.headwords.push_unique(source.word.spelling)
-  for subject in source.subjects { listing.subjects.push_unique(subject) }
+  if entry is some(source) {
+    listing.headwords.push_unique(source.word.spelling)
+    for subject in source.subjects { listing.subjects.push_unique(subject) }
+  }
+
+  if @has_known_consonants(word.spelling) {
+    @spellings_by_sound.get_or_insert(word.sound_key(), []).push_unique(word.spelling)
+  }
 }
 
 // Adds the roots that spellings show, and then the roots of roots: "moonlit" has "lit" and "light".
@@ -118,6 +135,7 @@ pub fn Lexicon.new(entries: [Entry], taught: Taught) -> Lexicon {
   }
 
   for spelling, description in taught {
+    if lexicon.is_built_in(spelling) { continue }
     lexicon.list(Word { spelling, syllables: description.syllables }, none)
   }
 
@@ -160,10 +178,6 @@ pub fn Lexicon.subjects_of(self, word: Word) -> List<Subject> {
   listing.subjects
 }
 
-fn Lexicon.is_built_in(self, spelling: Str) -> Bool {
-  @listings.get(spelling) is some(listing) and not listing.headwords.is_empty()
-}
-
 // Returns the known words that this is a form of. Unlike its roots, they aren't just parts of it.
 fn Lexicon.stems_of(self, spelling: Str) -> List<Text> {
   if @is_built_in(spelling) { return @listings[spelling].headwords }
@@ -188,7 +202,7 @@ fn Lexicon.with_dropped_g(self, spelling: Str) -> List<Text> {
 fn Lexicon.other_spellings(self, spelling: Str) -> List<Text> {
   var found = List<Text>(), reached: List<Text> = [spelling], at = 0
   while at < reached.size {
-    others = @with_dropped_g(reached[at]) + (@taught.get(reached[at])?.like else [])
+    others = @with_dropped_g(reached[at]) + @named_for(reached[at])
     for next in others + @stems_of(reached[at]) { reached.push_unique(next) }
     found.append(others)
     at += 1
@@ -197,12 +211,25 @@ fn Lexicon.other_spellings(self, spelling: Str) -> List<Text> {
   found
 }
 
+// What a homophone is like isn't followed, since that's only for the lines that have it.
+fn Lexicon.homophones_of(self, word: Word) -> List<Text> {
+  if not @has_known_consonants(word.spelling) { return [] }
+  found = @spellings_by_sound.get(word.sound_key()) else return []
+  others = found.filter(spelling => spelling != word.spelling)
+  others + others.flat_map(spelling => @with_dropped_g(spelling))
+}
+
 // Readies a word of the writer's line, so that it repeats whatever its other spellings would.
 pub fn Lexicon.with_other_spellings(self, word: Word) -> Word {
   claim result.spelling == word.spelling and result.syllables == word.syllables
   claim every root in word.roots { result.roots.has(root) }
 
+  spellings = @other_spellings(word.spelling)
+  said = [word] + spellings.flat_map(spelling => @readings(spelling))
   var roots = copy word.roots
-  for other in @other_spellings(word.spelling) { roots.append([other] + @roots_of(other)) }
+  for other in spellings + said.flat_map(one => @homophones_of(one)) {
+    roots.append([other] + @roots_of(other))
+  }
+
   Word { ..word, roots }
 }

@@ -24,13 +24,25 @@ pub fn Word.written(self) -> Text {
   if @spelling == "i" or @spelling.starts_with("i'") { "I{@spelling[1..]}" } else { @spelling }
 }
 
+// Homophones have the same key. It leaves out the stresses and where the syllables are divided, so
+// MORN-ing is MOR-ning.
+pub fn Word.sound_key(self) -> Text {
+  var key = ""
+  for syllable in @syllables {
+    key.add("{syllable.onset}({syllable.sound.vowel.spelling}){syllable.coda}")
+  }
+
+  key
+}
+
+// The search asks this often, so most words are told apart before any key is made.
 fn Word.sounds_just_like(self, other: Word) -> Bool {
   @syllables.size == other.syllables.size
     and (every at, mine in @syllables {
       mine.sound.vowel == other.syllables[at].sound.vowel
-        and mine.onset == other.syllables[at].onset
-        and mine.coda == other.syllables[at].coda
+        and (at > 0 or mine.onset == other.syllables[at].onset)
     })
+    and @sound_key() == other.sound_key()
 }
 
 // To the ear, "lanterns" is "lantern" again, "moonlight" is "sunlight" and "knight" is "night".

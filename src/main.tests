@@ -78,6 +78,18 @@ test "two conversations at once lose neither's lesson" with scenarios {
   )
 }
 
+test "two conversations at once both keep what their words are like" with scenarios {
+  with_wordless_tool(() => {
+    _ = talk("/say zorb ZORB\n")
+    check_concurrent(
+      "--notebook notes",
+      "--notebook notes",
+      first_input: "/say blat like zorb\n",
+      second_input: "/say glim like zorb\n",
+    )
+  })
+}
+
 test "whatever fails during a save, the notebook is the old one or the new one" with scenarios {
   with_wordless_tool(() => {
     _ = talk("/say zorb ZORB\n")

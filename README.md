@@ -69,17 +69,19 @@ Proved:
   order. Otherwise it begins with "loose". A syllable gets a mark just when it differs.
 - Keeping a loose match never makes its kind count more against an answer, and refusing one never
   makes it count less. Neither changes your leaning on another kind.
-- In the notebook in memory, a taught word stays as it was taught until you teach or forget that word.
+- In the notebook in memory, a taught word's sound and the words that it's like stay as they were
+  taught, until you teach or forget that word.
 
 Checked on every answer, with a proof that none can be made without the check:
 - It has as many syllables as the line, and none of its words has the spelling or a known root of a
-  word in the line. Finding the roots is only tested.
+  word in the line. Finding the roots is only tested, and so is finding a word's other spellings and
+  homophones, which are added to its roots.
 
 Only tested: hearing a line and asking about unknown words, gathering the words' sounds and printing
 the verdicts and marks in their places, homophones, the grammar, the subject, the search, and saving
 the notebook, including two conversations at once and a crash during a save. test/rules.py checks
-what is printed for 200 random lines. The pronunciations were written by hand, and haven't been
-compared with a dictionary.
+what is printed for 200 random lines, and test/spellings.py for words that are spelled another way.
+The pronunciations were written by hand, and haven't been compared with a dictionary.
 
 ## Adding words
 The files in vocabulary/ are built into the program. One that's named after a subject gives that

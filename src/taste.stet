@@ -48,6 +48,12 @@ fn are_neighbors(one: Vowel, other: Vowel) -> Bool {
   neighbors.has((one, other)) or neighbors.has((other, one))
 }
 
+// A stressed vowel may only give way to a neighbor, and no syllable may differ in both ways.
+pub spec fn is_no_rhyme(slip: Slip) -> Bool {
+  slip == :vowel_and_stress
+    or (slip is :stressed_vowels(one, other) and not are_neighbors(one, other))
+}
+
 type Cost = Int where 0 <= it <= 100
 
 // Returns how much a slip jars before anything is learned, or none if it's no rhyme at all.
@@ -77,6 +83,8 @@ pub fn Taste.describe(self, slip: Slip) -> Text { "{slip.description()}: {regard
 
 // Returns how much a slip counts against an answer, or none if it isn't to be offered.
 pub fn Taste.cost(self, slip: Slip) -> Int? {
+  claim (result is none) == (@leaning(slip) == -2 or is_no_rhyme(slip))
+
   usual = try usual_cost(slip)
   match @leaning(slip) {
     -2 => none
@@ -88,7 +96,7 @@ pub fn Taste.cost(self, slip: Slip) -> Int? {
   }
 }
 
-spec fn is_as_welcome(cost: Int?, than: Int?) -> Bool {
+pub spec fn is_as_welcome(cost: Int?, than: Int?) -> Bool {
   other = than else return true
   cost is some(own) and own <= other
 }
@@ -101,6 +109,10 @@ pub fn Taste.learn(edit self, slip: Slip, opinion: Opinion) {
   claim if (old self).cost(slip) is not none and (old self).leaning(slip) < 3 {
     @cost(slip) != (old self).cost(slip)
   }
+
+  // A keep is one step up, as far as three ahead. A refusal is one down, as far as two behind.
+  claim if opinion == :kept { @leaning(slip) == min((old self).leaning(slip) + 1, 3) }
+  claim if opinion == :refused { @leaning(slip) == max((old self).leaning(slip) - 1, -2) }
 
   // The writer's opinion of one kind of slip says nothing about another.
   claim every other: Slip {

@@ -1,4 +1,5 @@
 // These tests run the real main on a simulated machine.
+import json { Json }
 import server/scenarios {
   CommandResult, check_all_or_nothing, check_concurrent, read_file, run_command, write_file,
 }
@@ -94,5 +95,63 @@ test "whatever fails during a save, the notebook is the old one or the new one" 
   with_wordless_tool(() => {
     _ = talk("/say zorb ZORB\n")
     check_all_or_nothing("--notebook notes", input: "/say blat BLAT\n")
+  })
+}
+
+type Name = zorb | blat | glim
+
+table Respelling | text: Str       | vowels: Str {
+  one            | "ZOYB"          | "OY"
+  two            | "skweer-BERT"   | "eer-ER"
+  three          | "YOO-ner-TIGHZ" | "OO-uh-IGH"
+}
+
+type Step = respell(Name, Respelling) | like(Name, Name) | forget(Name) | restart
+type Steps = List<Step> where it.size <= 10
+
+data Remembered { respelling: Text, vowels: Text, like: List<Text> = [] }
+
+data NotebookFile {
+  words: Map<Text, Text> = Map(),
+  like: Map<Text, List<Text>> = Map(),
+  leanings: List<(Text, Int)>,
+}
+
+NotebookFile is Json
+
+test "after any lessons in any number of conversations, the notebook has just what was taught" (
+  steps: Steps,
+) with scenarios {
+  var expected = Map<Text, Remembered>(), conversations: List<Text> = [""]
+  for step in steps {
+    edit typed = conversations[conversations.size - 1]
+    match step {
+      :respell(name, respelling) => {
+        typed.add("/say {name.name} {respelling.text}\n")
+        expected[name.name] = Remembered { respelling: respelling.text, vowels: respelling.vowels }
+      }
+      :like(name, model) => {
+        typed.add("/say {name.name} like {model.name}\n")
+        vowels: Text = expected.get(model.name)?.vowels else continue
+        expected[name.name] = Remembered { respelling: vowels, vowels, like: [model.name] }
+      }
+      :forget(name) => {
+        typed.add("/forget {name.name}\n")
+        _ = expected.swap_remove(name.name)
+      }
+      :restart => conversations.push("")
+    }
+  }
+
+  with_wordless_tool(() => {
+    write_file("notes", `{"leanings":[["stress",2]]}`)
+    for typed in conversations { expect talk(typed).exit_code == 0 }
+
+    saved = json.decode<NotebookFile>(read_file("notes") else panic("expected a notebook"))
+    expect saved.leanings == [("stress", 2)] and saved.words.size == expected.size
+    for spelling, word in expected {
+      expect saved.words.get(spelling) == word.respelling
+      expect (saved.like.get(spelling) else []) == word.like
+    }
   })
 }

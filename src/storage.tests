@@ -21,3 +21,47 @@ test "a damaged notebook is refused" {
   expect decode(damaged) fails Damaged { .. }
   expect decode(`{"like":{"a":["b"]}}`) fails Damaged { .. }
 }
+
+// Generated syllables would seldom be ones that a respelling can give, so they're built from parts.
+table Consonants | onset: Str | coda: Str {
+  bare           | ""         | ""
+  open           | "y"        | ""
+  closed         | ""         | "t"
+  clusters       | "skw"      | "ngkths"
+  with_h         | "sh"       | "zh"
+}
+
+data Spoken { sound: sounds.Sound, consonants: Consonants }
+
+fn Spoken.respelling(self) -> Text {
+  letters = "{@consonants.onset}{@sound.vowel.spelling}{@consonants.coda}"
+  if @sound.is_stressed { letters.upper_ascii() } else { letters }
+}
+
+data Listed { first: Spoken, rest: List<Spoken>, like: List<Text> }
+
+test "a notebook of any words, with any sounds, reads back whole" (
+  listed: Map<Text, Listed>,
+  leanings: Map<Slip, Leaning>,
+) {
+  var book = Notebook { taste: Taste { leanings } }
+  for spelling, word in listed {
+    respelling = ([word.first] + word.rest).map(spoken => spoken.respelling()).join("-")
+    book.taught[spelling] = Description { syllables: sounds.parse(respelling), like: word.like }
+  }
+
+  expect decode(encode(book)) == book
+}
+
+test "each way to spell a vowel reads back, with or without a stress" {
+  others = ["e", "i", "o", "u", "ur", "ir", "ahr", "ehr", "ayr", "ihr", "ohr", "awr", "oi", "eye"]
+  vowel = each(sounds.Vowel.all.map(vowel => vowel.spelling) + others)
+  syllables = sounds.parse("Z{vowel.upper_ascii()}B-z{vowel}b")
+
+  // A word that's like this one has just its vowels.
+  bare = syllables.map(syllable => syllable.sound.bare_syllable())
+  var book = Notebook {}
+  book.taught["zorb"] = Description { syllables }
+  book.taught["blat"] = Description { syllables: bare, like: ["zorb"] }
+  expect decode(encode(book)) == book
+}

@@ -35,14 +35,44 @@ pub fn Word.sound_key(self) -> Text {
   key
 }
 
-// The search asks this often, so most words are told apart before any key is made.
+// Returns the consonants before a vowel, whichever syllable they're in. The position after the last
+// vowel has those that end the word.
+spec fn consonants_before(word: Word, at: Int) -> [u8] {
+  (if at > 0 { word.syllables[at - 1].coda.bytes } else { [] })
+    + (if at < word.syllables.size { word.syllables[at].onset.bytes } else { [] })
+}
+
+// The words have the same vowels with the same consonants around them, whatever their stresses.
+pub spec fn are_homophones(one: Word, other: Word) -> Bool {
+  one.syllables.size == other.syllables.size
+    and (every at, syllable in one.syllables {
+      syllable.sound.vowel == other.syllables[at].sound.vowel
+    })
+    and (every at in 0..one.syllables.size + 1 {
+      consonants_before(one, at) == consonants_before(other, at)
+    })
+}
+
+// The search asks this often, so most words are told apart before any text is made.
 fn Word.sounds_just_like(self, other: Word) -> Bool {
+  claim result == are_homophones(self, other)
+
   @syllables.size == other.syllables.size
     and (every at, mine in @syllables {
       mine.sound.vowel == other.syllables[at].sound.vowel
         and (at > 0 or mine.onset == other.syllables[at].onset)
     })
-    and @sound_key() == other.sound_key()
+    and (every at in 0..@syllables.size { @consonants_after(at) == other.consonants_after(at) })
+}
+
+fn Word.consonants_after(self, at: Size) -> Text {
+  coda = @syllables[at].coda
+  if at + 1 < @syllables.size { coda + @syllables[at + 1].onset } else { coda }
+}
+
+// The word has this spelling, or is made from a word that has.
+pub spec fn goes_by(word: Word, name: Text) -> Bool {
+  word.spelling == name or word.roots.has(name)
 }
 
 // To the ear, "lanterns" is "lantern" again, "moonlight" is "sunlight" and "knight" is "night".
@@ -50,6 +80,14 @@ pub fn Word.repeats(self, other: Word) -> Bool {
   claim if @spelling == other.spelling { result }
   claim if @roots.has(other.spelling) or other.roots.has(@spelling) { result }
   claim if (any root in @roots { other.roots.has(root) }) { result }
+  claim if are_homophones(self, other) { result }
+
+  // Nothing else is a repeat, so a word that only rhymes is never ruled out.
+  claim if result {
+    are_homophones(self, other)
+      or goes_by(other, @spelling)
+      or any root in @roots { goes_by(other, root) }
+  }
 
   @spelling == other.spelling
     or @roots.has(other.spelling)

@@ -59,3 +59,28 @@ test "roots are found in compounds, and under prefixes and suffixes" {
 test "any spelling can be searched for roots" (spelling: Text) {
   expect not roots_in(spelling, _ => true).has(spelling)
 }
+
+// With so few parts, two words are often homophones, or differ in just one place.
+fn small_words() -> List<Word> {
+  firsts = ["AH", "AHS", "TAHS", "tahst", "TEES"]
+  seconds = ["", "-ee", "-TEE", "-stee", "-teez", "-toh"]
+  var all = List<Word>()
+  for first in firsts {
+    for second in seconds { all.push(Word("{all.size}", first + second)) }
+  }
+
+  all
+}
+
+// The lexicon looks homophones up by their key, and the search compares them directly.
+test "two words have the same key just when they sound alike" {
+  for one in small_words() {
+    for other in small_words() {
+      is_alike = sounds.respell(one.syllables)
+        .replace("-", "")
+        .equals_no_case_ascii(sounds.respell(other.syllables).replace("-", ""))
+      expect one.repeats(other) == is_alike
+      expect (one.sound_key() == other.sound_key()) == is_alike
+    }
+  }
+}

@@ -16,7 +16,7 @@ pub type Lexicon {
   pub readonly terms: List<Term> = [],  // the ones that an answer can use
   listings: Map<Text, Listing> = Map(),
   spellings_by_sound: Map<Text, List<Text>> = Map(),
-  taught: Taught,
+  pub readonly taught: Taught,
 }
 
 // All that's known of one spelling, over all of its uses.
@@ -124,6 +124,8 @@ fn Lexicon.find_roots(edit self) {
 }
 
 pub fn Lexicon.new(entries: [Entry], taught: Taught) -> Lexicon {
+  claim identical(result.taught, taught)
+
   var lexicon = Lexicon { taught }
   for entry in entries {
     for (word, role) in forms_of(entry, taught) {
@@ -191,19 +193,57 @@ fn Lexicon.roots_of(self, spelling: Str) -> List<Text> {
   found + found.flat_map(root => @listings[root].roots)
 }
 
+spec fn Lexicon.has_dropped_g(self, spelling: Str) -> Bool {
+  spelling.ends_with("in") and not @is_built_in(spelling)
+}
+
 // Returns "running" for "runnin", but nothing for "thin", which is a word of its own.
 fn Lexicon.with_dropped_g(self, spelling: Str) -> List<Text> {
+  claim if @has_dropped_g(spelling) { result == ["{spelling}g"] }
+
   letters = spelling.trim_suffix("'")
   if letters.ends_with("in") and not @is_built_in(spelling) { ["{letters}g"] } else { [] }
+}
+
+fn add_new(edit list: List<Text>, items: [Text]) {
+  claim (old list).is_prefix_of(list)
+  claim every item in items { list.has(item) }
+  claim every item in old list { list.has(item) }
+
+  for item in items { list.push_unique(item) }
+}
+
+// The list has each word that this one was said to be like, and its spelling with a dropped g.
+spec fn Lexicon.lists_others(self, list: [Text], spelling: Str) -> Bool {
+  (every named in @named_for(spelling) { list.has(named) })
+    and (every with_g in @with_dropped_g(spelling) { list.has(with_g) })
+}
+
+// The list has those of the word, and those of each word that it's a form of.
+spec fn Lexicon.has_spellings_of(self, list: [Text], spelling: Str) -> Bool {
+  @lists_others(list, spelling)
+    and (every stem in @stems_of(spelling) { @lists_others(list, stem) })
 }
 
 // Returns the other spellings of a word and of any word that it's a form of, then theirs, and so
 // on. There's no telling whether "like" named a spelling or only a rhyme, so it always counts.
 fn Lexicon.other_spellings(self, spelling: Str) -> List<Text> {
+  claim if @has_dropped_g(spelling) { result.has("{spelling}g") }
+  claim @has_spellings_of(result, spelling)
+  claim every other in result { @has_spellings_of(result, other) }
+
   var found = List<Text>(), reached: List<Text> = [spelling], at = 0
   while at < reached.size {
+    invariant at <= reached.size and reached.size > 0 and reached[0] == spelling
+    invariant if at > 0 and @has_dropped_g(spelling) { found.has("{spelling}g") }
+    invariant every other in found { reached.has(other) }
+    invariant every done in 0..at { @lists_others(found, reached[done]) }
+    invariant every done in 0..at {
+      every stem in @stems_of(reached[done]) { reached.has(stem) }
+    }
+
     others = @with_dropped_g(reached[at]) + @named_for(reached[at])
-    for next in others + @stems_of(reached[at]) { reached.push_unique(next) }
+    add_new(edit reached, others + @stems_of(reached[at]))
     found.append(others)
     at += 1
   }
@@ -213,10 +253,20 @@ fn Lexicon.other_spellings(self, spelling: Str) -> List<Text> {
 
 // What a homophone is like isn't followed, since that's only for the lines that have it.
 fn Lexicon.homophones_of(self, word: Word) -> List<Text> {
+  claim if @has_known_consonants(word.spelling) {
+    every other in (@spellings_by_sound.get(word.sound_key()) else []) {
+      other == word.spelling or result.has(other)
+    }
+  }
+
   if not @has_known_consonants(word.spelling) { return [] }
   found = @spellings_by_sound.get(word.sound_key()) else return []
   others = found.filter(spelling => spelling != word.spelling)
   others + others.flat_map(spelling => @with_dropped_g(spelling))
+}
+
+spec fn Lexicon.adds(self, roots: [Text], spelling: Text) -> Bool {
+  roots.has(spelling) and every root in @roots_of(spelling) { roots.has(root) }
 }
 
 // Readies a word of the writer's line, so that it repeats whatever its other spellings would.
@@ -224,10 +274,34 @@ pub fn Lexicon.with_other_spellings(self, word: Word) -> Word {
   claim result.spelling == word.spelling and result.syllables == word.syllables
   claim every root in word.roots { result.roots.has(root) }
 
+  // It gains each word that it was said to be like, and its spelling with a dropped g.
+  claim if @taught.get(word.spelling) is some(description) {
+    every named in description.like { result.roots.has(named) }
+  }
+
+  claim if @has_dropped_g(word.spelling) { result.roots.has("{word.spelling}g") }
+
+  // It gains every spelling that those lead on to, with the roots of each.
+  claim every other in @other_spellings(word.spelling) { @adds(result.roots, other) }
+
+  // It gains each word that's listed under its sound, with the roots of each.
+  claim if @has_known_consonants(word.spelling) {
+    every other in (@spellings_by_sound.get(word.sound_key()) else []) {
+      other == word.spelling or @adds(result.roots, other)
+    }
+  }
+
   spellings = @other_spellings(word.spelling)
   said = [word] + spellings.flat_map(spelling => @readings(spelling))
   var roots = copy word.roots
-  for other in spellings + said.flat_map(one => @homophones_of(one)) {
+  others = spellings + said.flat_map(one => @homophones_of(one))
+  prove said[0] == word
+  prove every other in @homophones_of(word) { others.has(other) }
+  prove every other in @other_spellings(word.spelling) { others.has(other) }
+  for at, other in others {
+    invariant every root in word.roots { roots.has(root) }
+    invariant every done in others[..at] { @adds(roots, done) }
+
     roots.append([other] + @roots_of(other))
   }
 

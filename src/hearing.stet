@@ -7,9 +7,16 @@ import ./words { Word }
 pub type Question = unknown(Text) | ambiguous(List<Word>)
 
 // A line whose first words have been heard.
-pub type Draft { pub readonly text: Text, typed: List<Typed>, pub readonly heard: List<Word> = [] }
+pub type Draft {
+  pub readonly text: Text,
+  pub readonly typed: List<Typed>,
+  pub readonly heard: List<Word> = [],
+}
+  claim @heard.size <= @typed.size
 
 pub fn Draft.new(text: Str, lexicon: Lexicon) -> Draft {
+  claim result.heard.is_empty()
+
   Draft { text, typed: lines.split(text, spelling => lexicon.knows(spelling)) }
 }
 
@@ -26,6 +33,9 @@ table strong_form(weak: Str) -> Str? {
 }
 
 fn stressed(word: Word) -> Word {
+  claim result.spelling == word.spelling and result.roots == word.roots
+  claim if word.syllables.any(syllable => syllable.sound.is_stressed) { result == word }
+
   if word.syllables.any(syllable => syllable.sound.is_stressed) { return word }
   respelling: Text = if strong_form(word.spelling) is some(strong) {
     strong
@@ -37,16 +47,45 @@ fn stressed(word: Word) -> Word {
   Word { ..word, syllables }
 }
 
+// Only a star can make the word that's heard differ from its reading.
+spec fn is_heard_as(heard: Word, typed: Typed, reading: Word) -> Bool {
+  if typed.is_starred { heard == stressed(reading) } else { heard == reading }
+}
+
 // Takes this as the way to say the next word.
 pub fn Draft.accept(edit self, word: Word) {
+  claim @typed == old @typed and @heard.size == (old @heard).size + 1
+  claim (old @heard).is_prefix_of(@heard)
+  claim is_heard_as(@heard[@heard.size - 1], @typed[@heard.size - 1], word)
+
   @heard.push(if @typed[@heard.size].is_starred { stressed(word) } else { word })
 }
 
 // Hears as much of the line as it can. Returns none once it has heard all of it.
 pub fn Draft.listen(edit self, lexicon: Lexicon) -> Question? {
-  claim if result is none { @heard.size >= @typed.size }
+  claim (result is none) == (@heard.size == @typed.size)
+  claim @typed == old @typed and (old @heard).is_prefix_of(@heard)
+
+  // Each word that it hears has just one known reading, and is heard as that.
+  claim every at in (old @heard).size..@heard.size {
+    lexicon.readings(@typed[at].spelling) is [only] and is_heard_as(@heard[at], @typed[at], only)
+  }
+
+  // It only stops at a word that has no reading or several, and it asks about that word.
+  claim if result is some(:unknown(spelling)) {
+    spelling == @typed[@heard.size].spelling and lexicon.readings(spelling).is_empty()
+  }
+
+  claim if result is some(:ambiguous(readings)) {
+    readings == lexicon.readings(@typed[@heard.size].spelling) and readings.size > 1
+  }
 
   while @heard.size < @typed.size {
+    invariant @typed == old @typed and (old @heard).is_prefix_of(@heard)
+    invariant every at in (old @heard).size..@heard.size {
+      lexicon.readings(@typed[at].spelling) is [only] and is_heard_as(@heard[at], @typed[at], only)
+    }
+
     spelling = @typed[@heard.size].spelling
     readings = lexicon.readings(spelling)
     if readings.is_empty() { return :unknown(spelling) }

@@ -27,6 +27,20 @@ test "a star stresses a little word, and leaves others alone" {
   expect draft.listen(sample_lexicon()) is none and draft.said() == "fer FOR yoo YOO tuh-NIGHT"
 }
 
+test "a star gives any word a stress, and only these another vowel" {
+  var changed = Set<Text>()
+  for entry in vocabulary.built_in() {
+    (before, after) = (words.sounds_of([entry.word]), words.sounds_of([stressed(entry.word)]))
+    expect after.any(sound => sound.is_stressed)
+    if after.map(sound => sound.vowel) != before.map(sound => sound.vowel) {
+      changed.add("{entry.word.spelling} {sounds.respell(stressed(entry.word).syllables)}")
+    }
+  }
+
+  expect changed.keys().sorted().join(", ")
+    == "a AY, an AN, and AND, can KAN, for FOR, her HER, the THEE, to TOO, were WER"
+}
+
 fn understood(description: Str) -> Text {
   sounds.respell(described(description, sample_lexicon()).syllables)
 }

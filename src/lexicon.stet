@@ -160,6 +160,17 @@ fn Lexicon.listed_readings(self, spelling: Str) -> List<Word> {
 
 // Returns each way to say a word: none if it's unknown, and several for a word such as "wind".
 pub fn Lexicon.readings(self, spelling: Str) -> List<Word> {
+  claim every word in result { word.spelling == spelling }
+
+  // A listed word has just its listed readings. No other is known, unless it ends in 's or in'.
+  claim if @listings.get(spelling) is some(listing) {
+    result.map(word => word.syllables) == listing.readings
+  } else {
+    result.is_empty()
+      or (spelling.strip_suffix("'s") is some(owner) and @listings.has(owner))
+      or (spelling.strip_suffix("in'") is some(start) and @listings.has("{start}ing"))
+  }
+
   if @listings.has(spelling) { return @listed_readings(spelling) }
   if spelling.strip_suffix("'s") is some(owner) {
     // Without the last consonant, there's no telling whether the 's adds a syllable.

@@ -61,6 +61,14 @@ pub fn Session.prompt(self) -> Str {
 
 // Answers the line if all of it can be heard, and otherwise asks about the next word.
 fn Session.take_up(edit self, take draft: Draft) -> List<Text> {
+  // While there's a question, the line hasn't joined the verse and no answer has been sought.
+  claim if @waiting is not none { identical(self, Session { ..old self, waiting: @waiting }) }
+
+  // If any word that's left has no reading or several, there's a question.
+  claim every at in draft.heard.size..draft.typed.size {
+    if (old @lexicon).readings(draft.typed[at].spelling).size != 1 { @waiting is not none }
+  }
+
   if draft.listen(@lexicon) is some(question) {
     @waiting = Waiting { draft, question }
     return question.lines()

@@ -52,6 +52,16 @@ pub fn mark(wanted: Sound, given: Sound) -> Str {
   }
 }
 
+// The runs are as long as each other, and differ in at most half of their syllables, or in one.
+spec fn is_close(wanted: [Sound], given: [Sound]) -> Bool {
+  if given.size != wanted.size { return false }
+  differences = range_list(0, wanted.size).count(at => given[at] != wanted[at])
+  differences <= 1 or 2 * differences <= wanted.size
+}
+
+// Returns how many syllables of a loose answer may differ from the line's.
+pub fn max_slips(syllable_count: Size) -> Size { max(syllable_count / 2, 1) }
+
 pub type Answer {
   pub readonly line: List<Word>,
   pub readonly words: List<Word>,
@@ -59,6 +69,7 @@ pub type Answer {
 }
   // An answer covers the line's whole run of vowels.
   claim sounds_of(@words).size == sounds_of(@line).size
+  claim is_close(sounds_of(@line), sounds_of(@words))
   // No word is rhymed with itself.
   claim every word in @words {
     every own in @line { not word.repeats(own) }
@@ -67,8 +78,19 @@ pub type Answer {
 // Returns none unless the words can answer the line. This is the only way to make an Answer.
 pub fn Answer.of(line: [Word], words: [Word], pauses: [Size] = []) -> Answer? {
   claim if result is some(answer) { answer.line == line and answer.words == words }
+  claim if result is none {
+    not is_close(sounds_of(line), sounds_of(words))
+      or words.any(word => line.any(own => word.repeats(own)))
+  }
 
-  if sounds_of(words).size != sounds_of(line).size { return none }
+  (wanted, given) = (sounds_of(line), sounds_of(words))
+  if given.size != wanted.size { return none }
+  var differences = 0
+  for at, sound in wanted {
+    if given[at] != sound { differences += 1 }
+  }
+
+  if differences > max_slips(wanted.size) { return none }
   if words.any(word => line.any(own => word.repeats(own))) { return none }
   Answer { line, words, pauses }
 }

@@ -26,6 +26,19 @@ test "an answer that's too short, or that repeats a word of the line, is refused
   expect verdict_on([table_word, Word("lantern", "LAN-tern").with_s()]) is none
 }
 
+// Returns an answer to a line of this many syllables, of which the first few differ.
+fn answer_with(syllable_count: Size, differences: Size) -> Answer? {
+  said = List.filled(differences, Word("net", "NET"))
+    + List.filled(syllable_count - differences, Word("map", "MAP"))
+  Answer.of(List.filled(syllable_count, Word("cat", "KAT")), said)
+}
+
+test "an answer may differ in half of its syllables, or in one, and no more" {
+  (syllable_count, limit) = each((1, 1), (2, 1), (3, 1), (4, 2), (5, 2), (6, 3))
+  differences = each(0..=syllable_count)
+  expect (answer_with(syllable_count, differences) is not none) == (differences <= limit)
+}
+
 test "a slip is the same in both directions" (one: Sound, other: Sound) {
   expect slip_between(one, other) == slip_between(other, one)
 }

@@ -185,7 +185,7 @@ fn Search.extended(self, partial: Partial, candidate: Candidate) -> Partial? {
 
 // Returns the partial answers that reach the end of the line.
 fn Search.run(edit self) -> List<Partial> {
-  max_slips = max(@syllables.size / 2, 1)
+  max_slips = answers.max_slips(@syllables.size)
   var beams = List.filled(@syllables.size + 1, Beam {})
   beams[0].offer(Partial { state: State() }, () => true)
   for at in 0..@syllables.size {

@@ -74,3 +74,16 @@ test "a pair that's often heard is preferred" {
   found = best(Lexicon(entries, Map()).terms, paper_lantern(), exact, [], edit rng)
   expect found?.answer.text() is "able captain" | "able captains"
 }
+
+fn loose_answer_to(respelling: Str) -> Text? {
+  listed = "[plural fire]\nembers EM-berz\n[plural person]\nelders EL-derz"
+  terms = Lexicon(vocabulary.parse(listed, none), Map()).terms
+  request = Request { line: [Word("zorb", respelling)], subject: none, taste: Taste {} }
+  var rng = random.new(1)
+  best(terms, request, loose, [], edit rng)?.answer.text()
+}
+
+test "the search offers an answer that differs in half of its syllables, but not in more" {
+  expect loose_answer_to("AM-per-AM-per") is "embers, elders" | "elders, embers"
+  expect loose_answer_to("AM-per-AM-pee") is none
+}

@@ -16,6 +16,8 @@ pub Slip is Json
 pub fn slip_between(wanted: Sound, given: Sound) -> Slip? {
   claim (result is none)
     == (wanted.vowel == given.vowel and wanted.is_stressed == given.is_stressed)
+  claim (result == :vowel_and_stress)
+    == (wanted.vowel != given.vowel and wanted.is_stressed != given.is_stressed)
 
   if wanted.is_stressed != given.is_stressed {
     return if wanted.vowel == given.vowel { :stress } else { :vowel_and_stress }
@@ -65,7 +67,7 @@ pub fn max_slips(syllable_count: Size) -> Size { max(syllable_count / 2, 1) }
 pub type Answer {
   pub readonly line: List<Word>,
   pub readonly words: List<Word>,
-  pauses: List<Size>,  // the positions of the words that a comma follows
+  pub readonly pauses: List<Size>,  // the positions of the words that a comma follows
 }
   // An answer covers the line's whole run of vowels.
   claim sounds_of(@words).size == sounds_of(@line).size
@@ -104,6 +106,11 @@ pub fn Answer.text(self) -> Text {
 // Returns each kind of slip in the answer, once.
 pub fn Answer.slips(self) -> List<Slip> {
   claim result.is_empty() == (sounds_of(@words) == sounds_of(@line))
+  claim every at, sound in sounds_of(@line) {
+    if slip_between(sound, sounds_of(@words)[at]) is some(slip) { result.has(slip) }
+  }
+
+  claim every slip in result { result.count_of(slip) == 1 }
 
   (wanted, given) = (sounds_of(@line), sounds_of(@words))
   var slips = List<Slip>()

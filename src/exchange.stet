@@ -32,14 +32,27 @@ fn Exchange.spent_words(self) -> List<Word> {
   used.filter(term => not term.role.is_little()).map(term => term.word)
 }
 
+// The earlier answers keep their numbers, and each new one suits the request.
+pub spec fn Exchange.adds_to(self, before: Exchange) -> Bool {
+  identical(@request, before.request)
+    and before.found.is_prefix_of(@found)
+    and every at in before.found.size..@found.size { @found[at].suits(@request) }
+}
+
 fn Exchange.fill(edit self, terms: [Term], goal: Goal, size: Int, edit rng: Rng) {
+  claim @adds_to(old self)
+
   while @found.size < size {
+    invariant @adds_to(old self)
+
     @found.push(search.best(terms, @request, goal, @spent_words(), edit rng) else return)
   }
 }
 
 // Answers on the subject are preferred, but one exact answer is shown even if it strays.
 fn Exchange.find_more(edit self, terms: [Term], edit rng: Rng) {
+  claim @adds_to(old self)
+
   start = @found.size
   needs_subject = @request.subject is not none
   @fill(terms, Goal { is_exact: true, needs_subject }, start + exact_answers_first, edit rng)
@@ -66,6 +79,8 @@ fn Exchange.listing(self, number: Int, found: Found) -> List<Text> {
 
 // Finds the next few answers, and returns the lines that show them.
 pub fn Exchange.show_more(edit self, terms: [Term], edit rng: Rng) -> List<Text> {
+  claim @adds_to(old self)
+
   start = @found.size
   @find_more(terms, edit rng)
   if @found.size == start {

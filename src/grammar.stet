@@ -266,3 +266,14 @@ pub fn State.after(self, term: Term) -> State? {
     :unused_noun | :heard => none
   }
 }
+
+// Whether the terms make a whole answer, with a comma after those at the given positions.
+pub fn is_grammatical(terms: [Term], pauses: [Size]) -> Bool {
+  var state = State()
+  for at, term in terms {
+    state = state.after(term) else return false
+    if pauses.has(at) { state = state.after_pause() else return false }
+  }
+
+  state.can_end()
+}

@@ -229,8 +229,24 @@ fn Search.read_back(self, last: Partial, line: [Word]) -> Found {
   Found { answer, terms: used }
 }
 
+// The search keeps to these rules as it goes, and its answer is checked against them at the end.
+pub fn Found.suits(self, request: Request) -> Bool {
+  claim if result {
+    every slip in @answer.slips() {
+      request.taste.leaning(slip) > -2 and not taste.is_no_rhyme(slip)
+    }
+  }
+
+  @answer.line == request.line
+    and @answer.words == @terms.map(term => term.word)
+    and grammar.is_grammatical(@terms, @answer.pauses)
+    and @answer.slips().all(slip => request.taste.cost(slip) is not none)
+}
+
 // Returns the best answer that it finds, which uses neither the line's words nor the spent ones.
 pub fn best(terms: [Term], request: Request, goal: Goal, spent: [Word], edit rng: Rng) -> Found? {
+  claim if result is some(found) { found.suits(request) }
+
   var priced = List<Candidate>()
   for index, term in terms {
     if request.line.any(own => term.word.repeats(own)) { continue }
@@ -253,5 +269,10 @@ pub fn best(terms: [Term], request: Request, goal: Goal, spent: [Word], edit rng
       and (partial.is_on_subject or not goal.needs_subject)
   })
 
-  search.read_back(try whole.min_by(partial => partial.cost), request.line)
+  found = search.read_back(try whole.min_by(partial => partial.cost), request.line)
+  if not found.suits(request) {
+    panic("the search keeps to the grammar and the writer's taste")
+  }
+
+  found
 }

@@ -87,3 +87,26 @@ test "the search offers an answer that differs in half of its syllables, but not
   expect loose_answer_to("AM-per-AM-per") is "embers, elders" | "elders, embers"
   expect loose_answer_to("AM-per-AM-pee") is none
 }
+
+fn found_for(request: Request, spellings: [Str], pauses: [Size] = []) -> Found {
+  known = Lexicon(vocabulary.parse(sample, none), Map()).terms
+  used = spellings.flat_map(spelling => known.filter(term => term.word.spelling == spelling))
+  answer = Answer.of(request.line, used.map(term => term.word), pauses) else panic("it should fit")
+  Found { answer, terms: used }
+}
+
+test "the last check refuses bad grammar, and a kind of match that's ruled out" {
+  var request = paper_lantern()
+  expect found_for(request, ["table", "manners"]).suits(request)
+  expect found_for(request, ["embers", "manners"], [0]).suits(request)
+  expect not found_for(request, ["embers", "manners"]).suits(request)
+  expect not found_for(request, ["table", "manners"], [0]).suits(request)
+  expect not found_for(request, ["faded", "manners"]).suits(request)
+
+  for _ in 0..2 {
+    expect found_for(request, ["faded", "ember"]).suits(request)
+    request.taste.learn(:stressed_vowels(:cat, :bed), :refused)
+  }
+
+  expect not found_for(request, ["faded", "ember"]).suits(request)
+}

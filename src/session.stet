@@ -110,6 +110,15 @@ fn Session.start_verse(edit self) -> List<Text> {
 }
 
 fn Session.show_more(edit self) -> List<Text> {
+  // New answers go by the subject and the taste as they are now, and not when the line was typed.
+  claim if (old @exchange) is some(before) {
+    @exchange is some(after)
+      and after.request.line == before.request.line
+      and after.request.subject == @verse.subject()
+      and identical(after.request.taste, @notebook.taste)
+      and every at in before.found.size..after.found.size { after.found[at].suits(after.request) }
+  }
+
   edit exchange = @exchange else return ["Type a line first."]
   exchange.request.subject = @verse.subject()
   exchange.request.taste = @notebook.taste

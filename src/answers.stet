@@ -45,6 +45,8 @@ pub fn Slip.description(self) -> Text {
 // Returns what is printed before a syllable of an answer.
 pub fn mark(wanted: Sound, given: Sound) -> Str {
   claim result.is_empty() == (wanted == given)
+  claim result.starts_with("~") == (wanted.vowel != given.vowel)
+  claim result.ends_with("!") == (wanted.is_stressed != given.is_stressed)
 
   match slip_between(wanted, given) {
     none => ""

@@ -11,19 +11,31 @@ data Cell { left: Text, right: Text }
 pub data Row { label: Text, cells: List<Cell> }
 
 fn cell_of(syllable: Syllable, prefix: Str, suffix: Str) -> Cell {
+  claim result.left + result.right == "{prefix}{syllable.text()}{suffix}"
+
   text = syllable.text()
   cut = syllable.onset.size
   Cell { left: "{prefix}{text[..cut]}", right: "{text[cut..]}{suffix}" }
 }
 
+// Returns what is printed after each of the word's syllables.
+fn hyphens(word: Word) -> List<Text> {
+  List.filled_by(word.syllables.size, at => if at < word.syllables.size - 1 { "-" } else { "" })
+}
+
 fn row_of(label: Str, said: [Word], line: [Word]) -> Row {
-  wanted = words.sounds_of(line)
+  claim result.label == label and result.cells.size == words.syllables_of(said).size
+
+  // Each syllable has its own cell, with the mark that it gets in the place of the line's.
+  claim every at, syllable in words.syllables_of(said) {
+    prefix = mark(words.sounds_of(line)[at], syllable.sound)
+    (result.cells[at].left + result.cells[at].right).starts_with("{prefix}{syllable.text()}")
+  }
+
+  (wanted, suffixes) = (words.sounds_of(line), said.flat_map(hyphens))
   var cells = List<Cell>()
-  for word in said {
-    for at, syllable in word.syllables {
-      hyphen = if at < word.syllables.size - 1 { "-" } else { "" }
-      cells.push(cell_of(syllable, mark(wanted[cells.size], syllable.sound), hyphen))
-    }
+  for at, syllable in words.syllables_of(said) {
+    cells.push(cell_of(syllable, mark(wanted[at], syllable.sound), suffixes[at]))
   }
 
   Row { label, cells }

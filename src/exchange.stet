@@ -72,6 +72,16 @@ fn Exchange.find_more(edit self, terms: [Term], edit rng: Rng) {
 }
 
 fn Exchange.listing(self, number: Int, found: Found) -> List<Text> {
+  claim result.size == 3 and result[1] == found.answer.text()
+
+  // It has the answer's own verdict, and says "off subject" just when no word has the subject.
+  claim if @request.subject is some(subject)
+      and (every term in found.terms { not term.subjects.has(subject) }) {
+    result[2] == "({found.answer.verdict()}; off subject)"
+  } else {
+    result[2] == "({found.answer.verdict()})"
+  }
+
   strays = @request.subject is some(subject) and not found.is_about(subject)
   note = if strays { "; off subject" } else { "" }
   ["{number}.".pad_start(4), found.answer.text(), "({found.answer.verdict()}{note})"]

@@ -6,19 +6,75 @@ pub data Line { text: Text, subjects: List<Subject>, is_answer: Bool = false }
 
 pub data Verse { lines: List<Line> = [], chosen_subject: Subject? = none }
 
-// Unless the writer has chosen one, it's the subject of the most words. A tie goes to the one that
-// got there first, so a verse isn't turned aside by a passing word.
-pub fn Verse.subject(self) -> Subject? {
-  claim if @chosen_subject is not none { result == @chosen_subject }
+// How many words have each subject, and the subject that's ahead.
+type Tally { votes: Map<Subject, Int> = Map(), leader: Subject? = none }
 
-  if @chosen_subject is not none { return @chosen_subject }
-  var votes = Map<Subject, Int>(), leader: Subject? = none, most = 0
-  for subject in @lines.flat_map(line => line.subjects) {
-    votes.increment(subject)
-    if votes[subject] > most { (leader, most) = (subject, votes[subject]) }
+fn Tally.votes_for(self, subject: Subject?) -> Int {
+  if subject is some(named) { @votes.get(named) else 0 } else { 0 }
+}
+
+spec fn Tally.is_led_by_most(self) -> Bool {
+  every other: Subject { @votes_for(other) <= @votes_for(@leader) }
+}
+
+fn Tally.add_word(edit self, subject: Subject) {
+  claim if (old self).is_led_by_most() { @is_led_by_most() }
+  claim every other: Subject {
+    @votes_for(other) == (old self).votes_for(other) + if other == subject { 1 } else { 0 }
   }
 
-  leader
+  @votes[subject] = @votes_for(subject) + 1
+  if @votes_for(subject) > @votes_for(@leader) { @leader = subject }
+}
+
+// A line only changes the leader by putting another ahead, so a verse isn't turned aside by a
+// passing word.
+fn Tally.add_line(edit self, subjects: [Subject]) {
+  claim if (old self).is_led_by_most() { @is_led_by_most() }
+  claim every other: Subject {
+    @votes_for(other) == (old self).votes_for(other) + subjects.count_of(other)
+  }
+
+  claim @leader == old @leader or @votes_for(@leader) > @votes_for(old @leader)
+
+  before = @leader
+  for at, subject in subjects {
+    invariant if (old self).is_led_by_most() { @is_led_by_most() }
+    invariant every other: Subject {
+      @votes_for(other) == (old self).votes_for(other) + subjects[..at].count_of(other)
+    }
+
+    @add_word(subject)
+  }
+
+  if @votes_for(before) >= @votes_for(@leader) { @leader = before }
+}
+
+spec fn Verse.words_about(self, subject: Subject) -> Int {
+  @lines.sum(line => line.subjects.count_of(subject))
+}
+
+// Unless the writer has chosen one, it's the subject of the most words.
+pub fn Verse.subject(self) -> Subject? {
+  claim if @chosen_subject is not none { result == @chosen_subject }
+  claim if @chosen_subject is none {
+    every other: Subject {
+      @words_about(other) <= if result is some(leader) { @words_about(leader) } else { 0 }
+    }
+  }
+
+  if @chosen_subject is not none { return @chosen_subject }
+  var tally = Tally {}
+  for at, line in @lines {
+    invariant tally.is_led_by_most()
+    invariant every other: Subject {
+      tally.votes_for(other) == @lines[..at].sum(done => done.subjects.count_of(other))
+    }
+
+    tally.add_line(line.subjects)
+  }
+
+  tally.leader
 }
 
 pub fn Verse.shown(self) -> List<Text> {

@@ -33,6 +33,12 @@ fn Shelf.save(self, lessons: [Lesson]) {
 
 // Returns false if any lesson couldn't be saved.
 fn converse(edit partner: Session, shelf: Shelf) -> Bool {
+  // Whatever a line has taught the partner is handed over to be saved.
+  claim after Session.respond(_, _) returned _ { Session.take_lessons called }
+  claim after Session.take_lessons(_) returned taken {
+    taken.is_empty() or Shelf.save(lessons: taken) called
+  }
+
   var input = io.stdin(), has_saved_all = true
   is_interactive = Terminal.is_terminal(:input)
   if is_interactive { Console.print(session.greeting) }

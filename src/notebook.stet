@@ -62,3 +62,10 @@ pub fn Notebook.learn(edit self, lesson: Lesson) {
     :forget_taste => @taste = Taste {}
   }
 }
+
+// Returns the notebook as a lesson would leave it. Claims use this, since they can't edit one.
+pub fn Notebook.after(self, lesson: Lesson) -> Notebook {
+  var changed = self
+  changed.learn(lesson)
+  changed
+}

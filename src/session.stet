@@ -43,6 +43,8 @@ pub type Session {
   exchange: Exchange? = none,
   pub readonly is_over: Bool = false,
 }
+  // Words are always heard as the notebook has them now.
+  claim identical(@lexicon.taught, @notebook.taught)
 
 // A line that can't be answered until the writer has answered a question.
 data Waiting { draft: Draft, question: Question }
@@ -53,7 +55,11 @@ pub fn Session.new(take entries: List<Entry>, take book: Notebook) -> Session {
 }
 
 // Returns what has been learned since the last call, for the caller to save.
-pub fn Session.take_lessons(edit self) -> List<Lesson> { replace(edit @new_lessons, []) }
+pub fn Session.take_lessons(edit self) -> List<Lesson> {
+  claim result == old @new_lessons and @new_lessons.is_empty()
+
+  replace(edit @new_lessons, [])
+}
 
 pub fn Session.prompt(self) -> Str {
   if @waiting is none { "> " } else { "? " }
@@ -242,7 +248,17 @@ fn Session.obey(edit self, command: Str) -> List<Text> {
   }
 }
 
+// The notebook is as it was, or has learned just one lesson, which is waiting to be saved.
+spec fn Session.has_noted_changes_since(self, before: Session) -> Bool {
+  if @new_lessons == before.new_lessons { return identical(@notebook, before.notebook) }
+  @new_lessons.last() is some(lesson)
+    and @new_lessons == before.new_lessons + [lesson]
+    and identical(@notebook, before.notebook.after(lesson))
+}
+
 pub fn Session.respond(edit self, input: Str) -> List<Text> {
+  claim @has_noted_changes_since(old self)
+
   line = input.trim()
   if line.strip_prefix("/") is some(command) {
     said = @obey(command)

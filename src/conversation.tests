@@ -1,0 +1,297 @@
+// Holds generated conversations, and judges all that's printed by a plain model of the rules. The
+// model only reads printed text, and uses none of the program's code for sounds or verdicts.
+import ./notebook { Notebook }
+import ./session { Session }
+import ./vocabulary
+
+// No consonant here is also a letter of a vowel, so trimming a syllable leaves just its vowel.
+const consonants = ascii_set("bdfgklmnpstvzBDFGKLMNPSTVZ")
+
+table Name | heading: Str      | respellings: Str | subject: Str {
+  cats     | "plural thing"    | "KATS"           | "home"
+  maps     | "plural thing"    | "MAPS"           | "sea"
+  nets     | "plural thing"    | "NEHTS"          | "sea"
+  pens     | "plural thing"    | "PEHNZ"          | ""
+  plates   | "plural thing"    | "PLAYTS"         | "home"
+  pins     | "plural thing"    | "PIHNZ"          | ""
+  tables   | "plural thing"    | "TAY-buhlz"      | "home"
+  paddles  | "plural thing"    | "PAD-uhlz"       | "sea"
+  kettles  | "plural thing"    | "KEHT-uhlz"      | "home"
+  pennies  | "plural thing"    | "PEHN-eez"       | ""
+  balloons | "plural thing"    | "buh-LOONZ"      | ""
+  boot     | "noun thing"      | "BOOT"           | "road"
+  black    | "adjective thing" | "BLAK"           | ""
+  damp     | "adjective thing" | "DAMP"           | "sea"
+  dull     | "adjective thing" | "DUHL"           | ""
+  steady   | "adjective thing" | "STEHD-ee"       | ""
+  that     | "determiner the"  | "duht"           | ""
+  to       | "heard"           | "tuh"            | ""
+  bass     | "heard"           | "BAS BAYS"       | "music"
+  zoob     | ""                | ""               | ""
+  glim     | ""                | ""               | ""
+}
+
+fn new_session(book: Notebook) -> Session {
+  var listed = ""
+  for name in Name.all {
+    tag = if name.subject.is_empty() { "" } else { " +{name.subject}" }
+    for respelling in name.respellings.words() {
+      listed.add("[{name.heading}]\n{name.name} {respelling}{tag}\n")
+    }
+  }
+
+  Session(vocabulary.parse(listed, none), book)
+}
+
+// A vowel is in capitals if it's stressed.
+type Vowels = List<Text>
+
+fn vowel_in(syllable: Str) -> Text { syllable.trim_chars(ascii_set("~!-")).trim_chars(consonants) }
+fn vowels_in(respelling: Str) -> Vowels { respelling.split('-').map(vowel_in) }
+fn is_stressed(vowel: Str) -> Bool { vowel == vowel.upper_ascii() }
+
+fn with_star(name: Name, vowels: Vowels) -> Vowels {
+  if vowels.any(vowel => is_stressed(vowel)) { return vowels }
+  if name == :to { ["OO"] } else { vowels.map(vowel => vowel.upper_ascii()) }
+}
+
+fn mark_for(wanted: Str, given: Str) -> Text {
+  (if wanted.equals_no_case_ascii(given) { "" } else { "~" })
+    + (if is_stressed(wanted) == is_stressed(given) { "" } else { "!" })
+}
+
+// Returns the name of each kind of loose match, once. Among these vowels, only EH has neighbors.
+fn kinds_between(wanted: Vowels, given: Vowels) -> List<Text> {
+  var kinds = List<Text>()
+  for at, own in wanted {
+    other = given[at]
+    if own == other { continue }
+    if own.equals_no_case_ascii(other) {
+      kinds.push_unique("stress")
+      continue
+    }
+
+    expect is_stressed(own) == is_stressed(other)
+    kind = [own, other].sorted().join("/")
+    expect not is_stressed(own) or kind is "A/EH" | "AY/EH" | "EH/IH" | "EH/UH"
+    kinds.push_unique(kind)
+  }
+
+  kinds
+}
+
+table Respelling | text: Str {
+  short          | "ZAF"
+  falling        | "ZEH-fuhl"
+  rising         | "zih-FAYM"
+}
+
+type Account = respelled(Respelling) | like(Name)
+
+// A word of a line, and how the writer replies if asked about it. With no account, they drop it.
+data Typed { name: Name, is_starred: Bool, takes_second: Bool, account: Account? }
+
+type Step = line(Typed, Typed?, Typed?) | say(Name, Account) | forget(Name) | more
+
+data Offer { text: Text, names: List<Name>, kinds: List<Text> }
+
+// A line that has been heard, and the answers to it so far.
+data Answering { vowels: Vowels, ruled_out: Set<Name>, offers: List<Offer> = [] }
+
+data Lesson { vowels: Vowels, like: Name? = none }
+
+type Model { session: Session, taught: Map<Name, Lesson> = Map(), answering: Answering? = none }
+
+fn Model.new() -> Model { Model { session: new_session(Notebook {}) } }
+
+fn Model.readings(self, name: Name) -> List<Vowels> {
+  if @taught.get(name) is some(lesson) { return [lesson.vowels] }
+  name.respellings.words().map(vowels_in)
+}
+
+fn Account.text(self) -> Text {
+  match self {
+    :respelled(respelling) => respelling.text
+    :like(name) => "like {name.name}"
+  }
+}
+
+// Returns false if the account leaves any doubt, and then nothing is learned.
+fn Model.teach(edit self, name: Name, account: Account) -> Bool {
+  lesson = match account {
+    :respelled(respelling) => Lesson { vowels: vowels_in(respelling.text) }
+    :like(other) => {
+      [vowels] = @readings(other) else return false
+      Lesson { vowels, like: other }
+    }
+  }
+
+  @taught[name] = lesson
+  @answering = none
+  true
+}
+
+// Returns the cells of the chart's row that has this label.
+fn row(printed: [Text], label: Str) -> List<Text> {
+  rows = printed.map(line => line.words().map(cell => "{cell}"))
+  rows.filter(cells => cells.first() == label).flat_map(cells => copy cells[1..])
+}
+
+fn Model.check_answer(self, listed: Str, printed: [Text], answering: Answering) -> Offer {
+  number = "{answering.offers.size + 1}"
+  rest = listed.trim().strip_prefix("{number}.") else panic("misnumbered: {listed}")
+  (text, note) = rest.cut('(')
+  names = text
+    .replace(",", "")
+    .replace("boots", "boot")
+    .words()
+    .map(word => Name.from_name(word) else panic("{word} isn't a word"))
+  expect not names.any(name => name.heading.is_empty() or answering.ruled_out.has(name))
+  for earlier in answering.offers {
+    expect names.all(name => name == :that or not earlier.names.has(name))
+  }
+
+  (wanted, given) = (answering.vowels, names.flat_map(name => @readings(name)[0]))
+  cells = row(printed, number)
+  expect given.size == wanted.size and cells.map(cell => vowel_in(cell)) == given
+  var differences = 0
+  for at, cell in cells {
+    expect cell[..cell.bytes.skip(0, ascii_set("~!"))] == mark_for(wanted[at], given[at])
+    if wanted[at] != given[at] { differences += 1 }
+  }
+
+  expect differences <= 1 or differences * 2 <= wanted.size
+  kinds = kinds_between(wanted, given)
+  verdict: Text = if given == wanted { "exact" } else { "loose: {kinds.join(", ")}" }
+  expect note?.replace("; off subject", "") == "{verdict})"
+  Offer { text: text.trim(), names, kinds }
+}
+
+fn is_answer(line: Str) -> Bool { line.contains("(exact") or line.contains("(loose") }
+
+fn Model.check_answers(edit self, printed: [Text]) {
+  var answering = @answering else panic("expected a line")
+  listed = printed.filter(line => is_answer(line))
+  if listed.is_empty() {
+    expect printed.last()
+      == if answering.offers.is_empty() {
+        "I have no answer to that."
+      } else {
+        "I have no more answers."
+      }
+
+    return
+  }
+
+  expect listed.size <= 5 and row(printed, "vowels") == answering.vowels
+  expect row(printed, "you").map(cell => vowel_in(cell)) == answering.vowels
+  expect not row(printed, "you").any(cell => cell.has('~') or cell.has('!'))
+  for line in listed {
+    answering.offers.push(@check_answer(line, printed, answering))
+  }
+
+  @answering = answering
+}
+
+fn Model.expect_question(self, printed: [Text], question: Str) {
+  expect printed.any(line => line.starts_with(question)) and @session.prompt() == "? "
+  expect not printed.any(line => is_answer(line) or line.starts_with("Subject"))
+}
+
+// Returns the names, those that they were said to be like, and so on.
+fn Model.with_likes(self, names: [Name]) -> Set<Name> {
+  var reached = Set.of(names)
+  for _ in 0..@taught.size {
+    reached.extend(reached.keys().filter_map(name => @taught.get(name)?.like))
+  }
+
+  reached
+}
+
+fn Model.type_line(edit self, line: [Typed]) {
+  text = line.map(word => "{if word.is_starred { "*" } else { "" }}{word.name.name}").join(" ")
+  var printed = @session.respond(text), vowels = List<Text>()
+  for word in line {
+    if @readings(word.name).is_empty() {
+      question = "I don't know \"{word.name.name}\""
+      @expect_question(printed, question)
+      if word.account is some(account) {
+        printed = @session.respond(account.text())
+        if not @teach(word.name, account) { @expect_question(printed, question) }
+      }
+
+      if not @taught.has(word.name) {
+        expect @session.respond("") == ["I've dropped that line."]
+        return
+      }
+    }
+
+    readings = @readings(word.name)
+    chosen = if readings.size > 1 and word.takes_second { 1 } else { 0 }
+    if readings.size > 1 {
+      @expect_question(printed, "Which \"{word.name.name}\"")
+      printed = @session.respond("{chosen + 1}")
+    }
+
+    vowels.append(
+      if word.is_starred { with_star(word.name, readings[chosen]) } else { readings[chosen] }
+    )
+  }
+
+  expect @session.prompt() == "> "
+  @answering = Answering { vowels, ruled_out: @with_likes(line.map(word => word.name)) }
+  @check_answers(printed)
+}
+
+fn Model.follow(edit self, step: Step) {
+  match step {
+    :line(first, second, third) => @type_line([some(first), second, third].filter_map(word => word))
+    :say(name, account) => {
+      printed = @session.respond("/say {name.name} {account.text()}")
+      expect printed[0].starts_with("So ") == @teach(name, account)
+    }
+    :forget(name) => {
+      _ = @session.respond("/forget {name.name}")
+      if @taught.swap_remove(name) is not none { @answering = none }
+    }
+    :more => {
+      printed = @session.respond("/more")
+      if @answering is none {
+        expect printed == ["Type a line first."]
+      } else {
+        @check_answers(printed)
+      }
+    }
+  }
+}
+
+// Short conversations would seldom have one step that depends on another.
+type Steps = List<Step> where 20 <= it.size <= 40
+
+test "all that's printed in a conversation agrees with the model" (steps: Steps) {
+  var model = Model()
+  for step in steps { model.follow(step) }
+}
+
+fn plain(name: Name) -> Typed {
+  Typed { name, is_starred: false, takes_second: false, account: none }
+}
+
+fn Model.offers(self) -> List<Offer> { @answering?.offers else [] }
+
+// The model lets the partner find nothing, so this shows that it has answers to judge.
+test "a line with a star, a chosen reading and a new word gets exact and loose answers" {
+  var model = Model()
+  model.follow(:say(:pins, :like(:plates)))
+  model.follow(
+    :line(
+      Typed { ..plain(:that), is_starred: true },
+      Typed { ..plain(:bass), takes_second: true },
+      Typed { ..plain(:zoob), account: :respelled(:falling) },
+    )
+  )
+  model.follow(:more)
+  expect model.answering?.vowels == ["UH", "AY", "EH", "uh"]
+  expect model.offers().any(offer => offer.kinds.is_empty())
+  expect model.offers().any(offer => not offer.kinds.is_empty())
+}

@@ -91,16 +91,42 @@ type Account = respelled(Respelling) | like(Name)
 // A word of a line, and how the writer replies if asked about it. With no account, they drop it.
 data Typed { name: Name, is_starred: Bool, takes_second: Bool, account: Account? }
 
-type Step = line(Typed, Typed?, Typed?) | say(Name, Account) | forget(Name) | more
+type Number = Int where 1 <= it <= 7
+type Topic = home | sea | money | auto
 
-data Offer { text: Text, names: List<Name>, kinds: List<Text> }
+type Step =
+  | line(Typed, Typed?, Typed?)
+  | say(Name, Account)
+  | forget(Name)
+  | more
+  | keep(Number)
+  | refuse(Number)
+  | refuse_all
+  | forget_taste
+  | subject(Topic)
+  | undo
+  | new
+  | restart
+
+data Offer { text: Text, names: List<Name>, kinds: List<Text>, is_kept: Bool? = none }
+
+// A line of the verse, with the verse's own subject once it had joined.
+data Written { subjects: List<Text>, leader: Text?, is_answer: Bool }
 
 // A line that has been heard, and the answers to it so far.
 data Answering { vowels: Vowels, ruled_out: Set<Name>, offers: List<Offer> = [] }
 
 data Lesson { vowels: Vowels, like: Name? = none }
 
-type Model { session: Session, taught: Map<Name, Lesson> = Map(), answering: Answering? = none }
+type Model {
+  session: Session,
+  saved: Notebook = Notebook {},  // made from the lessons that the session hands over
+  taught: Map<Name, Lesson> = Map(),
+  leanings: Map<Text, Int> = Map(),
+  verse: List<Written> = [],
+  chosen_subject: Text? = none,
+  answering: Answering? = none,
+}
 
 fn Model.new() -> Model { Model { session: new_session(Notebook {}) } }
 
@@ -129,6 +155,64 @@ fn Model.teach(edit self, name: Name, account: Account) -> Bool {
   @taught[name] = lesson
   @answering = none
   true
+}
+
+fn Model.subject(self) -> Text? { @chosen_subject else @verse.last()?.leader }
+
+fn Model.subject_line(self) -> Text { "Subject: {@subject() else "none yet"}" }
+
+// Of the subjects with the most words, the verse keeps its own, or takes the first to get there.
+fn Model.add_to_verse(edit self, names: [Name], is_answer: Bool) {
+  subjects = names.filter(name => not name.subject.is_empty()).map(name => "{name.subject}")
+  all = @verse.flat_map(line => line.subjects) + subjects
+  most = all.map(subject => all.count(other => other == subject)).max() else 0
+  var leader = copy @verse.last()?.leader
+  if all.count(subject => leader == subject) < most {
+    for at, subject in reverse all {
+      if all[..at + 1].count(other => other == subject) == most { leader = subject }
+    }
+  }
+
+  @verse.push(Written { subjects, leader, is_answer })
+}
+
+fn Model.regard(self, kind: Str) -> Text {
+  words = [
+    "no longer offered", "offered less", "offered as usual", "offered more", "offered more",
+    "a favorite",
+  ]
+  "  {kind}: {words[(@leanings.get(kind) else 0) + 2]}"
+}
+
+fn Model.judge(edit self, number: Int, is_kept: Bool) {
+  printed = @session.respond(if is_kept { "{number}" } else { "/no {number}" })
+  edit answering = @answering else {
+    expect printed == ["Type a line first."]
+    return
+  }
+
+  offer = answering.offers.get(number - 1) else {
+    expect printed == ["There's no answer {number}."]
+    return
+  }
+
+  if offer.is_kept != is_kept {
+    for kind in offer.kinds {
+      @leanings[kind] = ((@leanings.get(kind) else 0) + if is_kept { 1 } else { -1 }).clamp(-2, 3)
+    }
+  }
+
+  answering.offers[number - 1].is_kept = is_kept
+  if is_kept { @add_to_verse(offer.names, true) }
+  heading: Text = if is_kept {
+    "Kept: {offer.text}"
+  } else if offer.kinds.is_empty() {
+    "That one is exact, so it has no loose match to refuse."
+  } else {
+    "Refused: {offer.text}"
+  }
+
+  expect printed == [heading] + offer.kinds.map(kind => @regard(kind))
 }
 
 // Returns the cells of the chart's row that has this label.
@@ -163,7 +247,9 @@ fn Model.check_answer(self, listed: Str, printed: [Text], answering: Answering) 
   expect differences <= 1 or differences * 2 <= wanted.size
   kinds = kinds_between(wanted, given)
   verdict: Text = if given == wanted { "exact" } else { "loose: {kinds.join(", ")}" }
-  expect note?.replace("; off subject", "") == "{verdict})"
+  strays = @subject() is some(subject) and not names.any(name => name.subject == subject)
+  expect note == "{verdict}{if strays { "; off subject" } else { "" }})"
+  expect not kinds.any(kind => @leanings.get(kind) == -2)
   Offer { text: text.trim(), names, kinds }
 }
 
@@ -238,10 +324,15 @@ fn Model.type_line(edit self, line: [Typed]) {
     )
   }
 
-  expect @session.prompt() == "> "
+  @add_to_verse(line.map(word => word.name), false)
+  expect @session.prompt() == "> " and printed.has(@subject_line())
   @answering = Answering { vowels, ruled_out: @with_likes(line.map(word => word.name)) }
   @check_answers(printed)
 }
+
+fn Model.offers(self) -> List<Offer> { @answering?.offers else [] }
+
+fn Model.start_verse(edit self) { (@verse, @chosen_subject, @answering) = ([], none, none) }
 
 fn Model.follow(edit self, step: Step) {
   match step {
@@ -262,6 +353,34 @@ fn Model.follow(edit self, step: Step) {
         @check_answers(printed)
       }
     }
+    :keep(number) => @judge(number, true)
+    :refuse(number) => @judge(number, false)
+    :refuse_all => for number in 1..=@offers().size { @judge(number, false) }
+    :forget_taste => {
+      _ = @session.respond("/forget")
+      @leanings = Map()
+    }
+    :subject(topic) => {
+      @chosen_subject = if topic == :auto { none } else { "{topic.name}" }
+      expect @session.respond("/subject {topic.name}") == [@subject_line()]
+    }
+    :undo => {
+      _ = @session.respond("/undo")
+      if @verse.pop() is some(line) and not line.is_answer { @answering = none }
+    }
+    :new => {
+      _ = @session.respond("/new")
+      @start_verse()
+    }
+    :restart => {
+      for lesson in @session.take_lessons() { @saved.learn(lesson) }
+      @session = new_session(@saved)
+      @start_verse()
+    }
+  }
+
+  if not @leanings.is_empty() {
+    expect Set.of(@session.respond("/taste")) == Set.of(@leanings.keys().map(kind => @regard(kind)))
   }
 }
 
@@ -276,8 +395,6 @@ test "all that's printed in a conversation agrees with the model" (steps: Steps)
 fn plain(name: Name) -> Typed {
   Typed { name, is_starred: false, takes_second: false, account: none }
 }
-
-fn Model.offers(self) -> List<Offer> { @answering?.offers else [] }
 
 // The model lets the partner find nothing, so this shows that it has answers to judge.
 test "a line with a star, a chosen reading and a new word gets exact and loose answers" {
@@ -294,4 +411,22 @@ test "a line with a star, a chosen reading and a new word gets exact and loose a
   expect model.answering?.vowels == ["UH", "AY", "EH", "uh"]
   expect model.offers().any(offer => offer.kinds.is_empty())
   expect model.offers().any(offer => not offer.kinds.is_empty())
+}
+
+test "a kind that's ruled out stays out of the next conversation" {
+  line: Step = :line(plain(:cats), none, none)
+  var model = Model()
+  for step in [line, :refuse_all] { model.follow(step) }
+  expect model.leanings.get("A/EH") == -2
+  for step in [Step.restart, line, :more] { model.follow(step) }
+  expect model.offers().map(offer => offer.text) == ["maps"]
+}
+
+test "keeping an answer that's still on the list lets a ruled-out kind back" {
+  var model = Model()
+  for step in [Step.line(plain(:cats), none, none), :refuse_all] { model.follow(step) }
+  expect model.leanings.get("A/EH") == -2
+  at = model.offers().find_where(offer => offer.kinds == ["A/EH"]) else panic("expected one")
+  model.judge(at + 1, true)
+  expect model.leanings.get("A/EH") == -1
 }

@@ -3,6 +3,7 @@
 
 It checks what is printed against the vocabulary's files, which it reads in a way of its own.
 """
+import collections
 import os
 import pathlib
 import random
@@ -11,6 +12,13 @@ import subprocess
 
 VOWEL = re.compile("air|eer|igh|ah|ar|aw|ay|ee|eh|er|ih|oh|oo|or|ow|oy|uh|uu|a|e|i|u")
 SHORT_VOWELS = {"e": "eh", "i": "ih", "u": "uh"}
+
+# The stressed vowels that may stand for each other. Each pair is listed once.
+NEIGHBORS = {
+    "a": "ah eh ow", "ah": "ar aw igh ow uh", "air": "ay eer eh", "ar": "or", "aw": "oh or",
+    "ay": "ee eh igh", "ee": "eer ih", "eh": "ih uh", "er": "uh uu", "igh": "oy", "oh": "oo or oy",
+    "oo": "uu", "or": "oy", "uh": "uu",
+}
 
 
 def sound(syllable):
@@ -42,8 +50,19 @@ def stem(word):
     return re.sub("(ing|ed|es|s)$", "", word) if len(word) > 4 else word
 
 
+def kind_of_match(wanted, given):
+    if wanted[0] == given[0]:
+        return "stress"
+    assert wanted[1] == given[1], f"{given} differs from {wanted} in both ways"
+    first, second = sorted([wanted[0], given[0]])
+    if not wanted[1]:
+        return f"{first}/{second}"
+    assert second in NEIGHBORS.get(first, "").split(), f"{first} and {second} aren't neighbors"
+    return f"{first}/{second}".upper()
+
+
 def check_exchange(exchange, words):
-    """Returns how many of the answers are exact."""
+    """Returns the kinds of loose match in each answer, by its number."""
     line, *printed = exchange.splitlines()
     wanted = [each for word in line.split() for each in words[word]]
     answers, rows = {}, {}
@@ -55,12 +74,15 @@ def check_exchange(exchange, words):
     assert answers, exchange
     assert [sound(cell) for cell in rows["you"]] == wanted, exchange
 
+    kinds = {}
     for number, (text, verdict) in answers.items():
         given = [sound(cell) for cell in rows[number]]
         assert len(given) == len(wanted), exchange
         assert (verdict == "exact") == (given == wanted), exchange
         marks = [cell[0] in "~!" for cell in rows[number]]
         assert marks == [one != other for one, other in zip(given, wanted)], exchange
+        assert sum(marks) <= max(len(wanted) / 2, 1), exchange
+        kinds[number] = {kind_of_match(*pair) for pair in zip(wanted, given) if pair[0] != pair[1]}
 
         used = text.lower().replace(",", "").split()
         assert not set(map(stem, used)) & set(map(stem, line.split())), exchange
@@ -71,24 +93,36 @@ def check_exchange(exchange, words):
         for word, respelling in zip(used, charted):
             if word in words:
                 assert words[word] == [sound(part) for part in respelling.split("-")], exchange
-    return sum(verdict == "exact" for _, verdict in answers.values())
+    return kinds
 
 
-def converse(lines):
-    typed = "".join(f"{line}\n/new\n" for line in lines)
+def converse(lines, then="/new"):
+    typed = "".join(f"{line}\n{then}\n" for line in lines)
     command = [os.environ["PROGRAM"], "--notebook", "notebook.json"]
     printed = subprocess.run(command, input=typed, text=True, capture_output=True, check=True).stdout
-    return [part for part in re.split("^> ", printed, flags=re.M)[1:] if not part.startswith("/new")]
+    return [part for part in re.split("^> ", printed, flags=re.M)[1:] if not part.startswith("/")]
 
 
 words = listed_words()
 spellings = sorted(words)
 rng = random.Random(1)
 lines = [" ".join(rng.sample(spellings, rng.randint(1, 4))) for _ in range(200)]
-exact_counts = [check_exchange(exchange, words) for exchange in converse(lines)]
+exact_counts = [
+    sum(not kinds for kinds in check_exchange(exchange, words).values()) for exchange in converse(lines)
+]
 assert len(exact_counts) == len(lines)
 print(sum(count > 0 for count in exact_counts), "of", len(lines), "lines have an exact answer")
 assert sum(count > 0 for count in exact_counts) >= len(lines) / 2
 
 [exchange] = converse([" ".join(rng.choices(spellings, k=100))])
 check_exchange(exchange, words)
+
+# A writer who refuses every loose answer is never offered a kind that they've refused twice.
+refusals = collections.Counter()
+refuse_all = "".join(f"/no {number}\n" for number in range(1, 6)) + "/new"
+for exchange in converse(lines[:80], then=refuse_all):
+    if not exchange.rstrip().endswith("I have no answer to that."):
+        offered = [kind for kinds in check_exchange(exchange, words).values() for kind in kinds]
+        assert all(refusals[kind] < 2 for kind in offered), exchange
+        refusals.update(offered)
+assert sum(count >= 2 for count in refusals.values()) >= 20, refusals

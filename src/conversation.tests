@@ -7,11 +7,11 @@ import ./vocabulary
 // No consonant here is also a letter of a vowel, so trimming a syllable leaves just its vowel.
 const consonants = ascii_set("bdfgklmnpstvzBDFGKLMNPSTVZ")
 
-table Name | heading: Str      | respellings: Str | subject: Str {
+table Name | heading: Str      | respellings: Str | subjects: Str {
   cats     | "plural thing"    | "KATS"           | "home"
   maps     | "plural thing"    | "MAPS"           | "sea"
   nets     | "plural thing"    | "NEHTS"          | "sea"
-  pens     | "plural thing"    | "PEHNZ"          | ""
+  pens     | "plural thing"    | "PEHNZ"          | "money home"
   plates   | "plural thing"    | "PLAYTS"         | "home"
   pins     | "plural thing"    | "PIHNZ"          | ""
   tables   | "plural thing"    | "TAY-buhlz"      | "home"
@@ -19,7 +19,7 @@ table Name | heading: Str      | respellings: Str | subject: Str {
   kettles  | "plural thing"    | "KEHT-uhlz"      | "home"
   pennies  | "plural thing"    | "PEHN-eez"       | ""
   balloons | "plural thing"    | "buh-LOONZ"      | ""
-  boot     | "noun thing"      | "BOOT"           | "road"
+  boot     | "noun thing"      | "BOOT"           | "road sea"
   black    | "adjective thing" | "BLAK"           | ""
   damp     | "adjective thing" | "DAMP"           | "sea"
   dull     | "adjective thing" | "DUHL"           | ""
@@ -34,9 +34,9 @@ table Name | heading: Str      | respellings: Str | subject: Str {
 fn new_session(book: Notebook) -> Session {
   var listed = ""
   for name in Name.all {
-    tag = if name.subject.is_empty() { "" } else { " +{name.subject}" }
+    tags = name.subjects.words().map(subject => " +{subject}").join("")
     for respelling in name.respellings.words() {
-      listed.add("[{name.heading}]\n{name.name} {respelling}{tag}\n")
+      listed.add("[{name.heading}]\n{name.name} {respelling}{tags}\n")
     }
   }
 
@@ -98,6 +98,7 @@ type Step =
   | line(Typed, Typed?, Typed?)
   | say(Name, Account)
   | forget(Name)
+  | forget_latest
   | more
   | keep(Number)
   | refuse(Number)
@@ -163,7 +164,7 @@ fn Model.subject_line(self) -> Text { "Subject: {@subject() else "none yet"}" }
 
 // Of the subjects with the most words, the verse keeps its own, or takes the first to get there.
 fn Model.add_to_verse(edit self, names: [Name], is_answer: Bool) {
-  subjects = names.filter(name => not name.subject.is_empty()).map(name => "{name.subject}")
+  subjects = names.flat_map(name => name.subjects.words().map(subject => "{subject}"))
   all = @verse.flat_map(line => line.subjects) + subjects
   most = all.map(subject => all.count(other => other == subject)).max() else 0
   var leader = copy @verse.last()?.leader
@@ -247,7 +248,7 @@ fn Model.check_answer(self, listed: Str, printed: [Text], answering: Answering) 
   expect differences <= 1 or differences * 2 <= wanted.size
   kinds = kinds_between(wanted, given)
   verdict: Text = if given == wanted { "exact" } else { "loose: {kinds.join(", ")}" }
-  strays = @subject() is some(subject) and not names.any(name => name.subject == subject)
+  strays = @subject() is some(subject) and not names.any(name => name.subjects.words().has(subject))
   expect note == "{verdict}{if strays { "; off subject" } else { "" }})"
   expect not kinds.any(kind => @leanings.get(kind) == -2)
   Offer { text: text.trim(), names, kinds }
@@ -345,6 +346,7 @@ fn Model.follow(edit self, step: Step) {
       _ = @session.respond("/forget {name.name}")
       if @taught.swap_remove(name) is not none { @answering = none }
     }
+    :forget_latest => if @taught.keys().last() is some(name) { @follow(:forget(name)) }
     :more => {
       printed = @session.respond("/more")
       if @answering is none {
@@ -379,6 +381,8 @@ fn Model.follow(edit self, step: Step) {
     }
   }
 
+  expect @session.respond("/subject")[0] == @subject_line()
+  expect (@session.respond("/no 0") == ["Type a line first."]) == (@answering is none)
   if not @leanings.is_empty() {
     expect Set.of(@session.respond("/taste")) == Set.of(@leanings.keys().map(kind => @regard(kind)))
   }

@@ -132,6 +132,8 @@ fn Session.show_more(edit self) -> List<Text> {
 }
 
 fn Session.learn(edit self, lesson: Lesson) {
+  claim if lesson is :say(_, _) | :forget_word(_) { @exchange is none }
+
   @notebook.learn(lesson)
   @new_lessons.push(lesson)
   if lesson is not :say(_, _) | :forget_word(_) { return }

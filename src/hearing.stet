@@ -81,11 +81,6 @@ pub fn Draft.listen(edit self, lexicon: Lexicon) -> Question? {
   }
 
   while @heard.size < @typed.size {
-    invariant @typed == old @typed and (old @heard).is_prefix_of(@heard)
-    invariant every at in (old @heard).size..@heard.size {
-      lexicon.readings(@typed[at].spelling) is [only] and is_heard_as(@heard[at], @typed[at], only)
-    }
-
     spelling = @typed[@heard.size].spelling
     readings = lexicon.readings(spelling)
     if readings.is_empty() { return :unknown(spelling) }

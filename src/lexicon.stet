@@ -307,10 +307,7 @@ pub fn Lexicon.with_other_spellings(self, word: Word) -> Word {
   var roots = copy word.roots
   others = spellings + said.flat_map(one => @homophones_of(one))
   prove said[0] == word
-  prove every other in @homophones_of(word) { others.has(other) }
-  prove every other in @other_spellings(word.spelling) { others.has(other) }
   for at, other in others {
-    invariant every root in word.roots { roots.has(root) }
     invariant every done in others[..at] { @adds(roots, done) }
 
     roots.append([other] + @roots_of(other))

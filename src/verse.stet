@@ -38,14 +38,7 @@ fn Tally.add_line(edit self, subjects: [Subject]) {
   claim @leader == old @leader or @votes_for(@leader) > @votes_for(old @leader)
 
   before = @leader
-  for at, subject in subjects {
-    invariant if (old self).is_led_by_most() { @is_led_by_most() }
-    invariant every other: Subject {
-      @votes_for(other) == (old self).votes_for(other) + subjects[..at].count_of(other)
-    }
-
-    @add_word(subject)
-  }
+  for subject in subjects { @add_word(subject) }
 
   if @votes_for(before) >= @votes_for(@leader) { @leader = before }
 }

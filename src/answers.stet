@@ -18,6 +18,10 @@ pub fn slip_between(wanted: Sound, given: Sound) -> Slip? {
     == (wanted.vowel == given.vowel and wanted.is_stressed == given.is_stressed)
   claim (result == :vowel_and_stress)
     == (wanted.vowel != given.vowel and wanted.is_stressed != given.is_stressed)
+  claim if wanted.is_stressed and given.is_stressed and wanted.vowel != given.vowel {
+    result == :stressed_vowels(wanted.vowel, given.vowel)
+      or result == :stressed_vowels(given.vowel, wanted.vowel)
+  }
 
   if wanted.is_stressed != given.is_stressed {
     return if wanted.vowel == given.vowel { :stress } else { :vowel_and_stress }

@@ -75,6 +75,18 @@ fn Session.take_up(edit self, take draft: Draft) -> List<Text> {
     if (old @lexicon).readings(draft.typed[at].spelling).size != 1 { @waiting is not none }
   }
 
+  // Otherwise the answers are to the whole line, and each word has its other spellings.
+  claim if @waiting is none and not draft.typed.is_empty() {
+    @exchange is some(exchange)
+      and exchange.request.line.size == draft.typed.size
+      and every at in draft.heard.size..draft.typed.size {
+        draft.typed[at].is_starred
+          or exchange.request.line[at] == (old @lexicon).with_other_spellings(
+            (old @lexicon).readings(draft.typed[at].spelling)[0]
+          )
+      }
+  }
+
   if draft.listen(@lexicon) is some(question) {
     @waiting = Waiting { draft, question }
     return question.lines()

@@ -4,6 +4,12 @@
 - **Does a line with "harbours" have the taught word "harbour"?** What I said it's like only affects
   lines that have it. We say yes for its forms, or "harbor" would come back, but not for a compound:
   what "moon" is like doesn't affect "moonlight".
+- **Should keeping an answer bring back a kind of loose match that's ruled out?** The rule below says
+  "until `/forget`", but README.md says that a keep welcomes its kind. It only comes up when I keep
+  an answer that was listed before I ruled its kind out. Today that keep brings it back as "offered
+  less", however often I refused it.
+- **Is "my" a form of "I"?** The vocabulary counts "me" and "mine" as forms, but not "my", "your",
+  "his", "her", "our" or "their". So "I wait" can get "my plate".
 
 ## Rules that must always hold
 1. An answer called exact has my line's vowels and stresses, in the same order.
@@ -24,12 +30,14 @@
 - Answers come five at a time: up to three exact ones first, then loose ones, with those on the
   subject preferred. If no exact answer is on the subject, one that isn't still leads.
 - An answer is on the subject if one of its words is. Otherwise it says "off subject".
-- The subject is the one that most words of the verse have. On a tie, it stays as it was.
+- The subject is the one that most words of the verse have. On a tie, it stays as it was
+  before the line. If two others pass it together, the one that got there first takes over.
 - Every line that's heard joins the verse, as does every answer that's kept.
 - A loose answer has the line's number of syllables, and differs in at most half of them (or in one).
   A stressed vowel may only give way to a neighboring one, and no syllable differs in both ways.
 - A kind of loose match is a pair of vowels in either order, stressed or not, or a change of stress.
-  Two more refusals than keeps rule it out until `/forget`. Keeps count up to three ahead.
+  Two more refusals than keeps rule it out until `/forget`. Keeps count up to three ahead. (See the
+  open question on a keep that comes later.)
 - Saying the same of one answer twice counts once. An exact answer teaches nothing.
 - Compounds that share a part count as the same word. Roots are found by spelling, so a few unrelated
   words, such as "corn" and "corner", count too.

@@ -64,23 +64,54 @@ Other spellings may slip through. If you respell "nite" as `NIGHD`, or say that 
 can still get "night".
 
 ## What's proved, and what's tested
-Proved:
-- An answer's verdict is "exact" just when its vowels and stresses are those heard in the line, in
-  order. Otherwise it begins with "loose". A syllable gets a mark just when it differs.
-- Keeping a loose match never makes its kind count more against an answer, and refusing one never
-  makes it count less. Neither changes your leaning on another kind.
-- In the notebook in memory, a taught word's sound and the words that it's like stay as they were
-  taught, until you teach or forget that word.
+Proved, and where each proof stops:
+- **Verdicts and marks.** An answer's verdict is "exact" just when its vowels and stresses are those
+  heard in the line, in order. Otherwise it begins with "loose". In its row of the chart, a syllable
+  has `~` just when its vowel differs, and `!` just when its stress does. Putting the rows and
+  verdicts on the page, and naming the kinds of loose match, are only tested.
+- **Hearing.** A word is only heard without a question if it has just one known reading, and it's
+  heard as that, unless it's starred. A word with none or several is asked about, and until that's
+  settled, the line doesn't join the verse and gets no answers. Dividing a line into words, making
+  the readings from the vocabulary and your lessons, what a star does to a little word, and taking
+  your reply are only tested.
+- **The same word.** Two words count as one just when they share a spelling or a root, or have the
+  same vowels and consonants. Before the search, a word of your line gains as roots the words that
+  you said it's like, its spelling with a g, the spellings that those lead on to, and, if its
+  consonants are known, the words that are filed under its sound. Finding roots and filing words by
+  sound are only tested. So is doing this for a starred word, or one that comes before a question or
+  is a chosen reading.
+- **The subject.** Unless you've chosen it, no subject has more of the verse's words. An answer's
+  note says "off subject" just when there's a subject and none of its words has it. Which subjects a
+  word has is only tested. That a tie leaves the subject alone is proved of counting one line, and
+  tested of whole verses.
+- **Taste.** Keeping an answer moves each of its kinds of loose match one step up, and refusing it
+  moves each one step down, as far as the limits. No other kind moves, a keep never makes a kind
+  count more against an answer, and a refusal never makes one count less. That a number or `/no`
+  gives that lesson, for that answer and just once, is only tested.
+- **The notebook.** In memory, a taught word's sound and the words that it's like stay as they were
+  taught, until you teach or forget that word. Teaching or forgetting a word leaves your taste alone.
+  Every change to the notebook is handed over to be saved. Writing it and reading it back are only
+  tested.
 
-Checked on every answer, with a proof that none can be made without the check:
-- It has as many syllables as the line, and none of its words has the spelling or a known root of a
-  word in the line. Finding the roots is only tested, and so is finding a word's other spellings and
-  homophones, which are added to its roots.
+Checked on every answer, with a proof that none can join the list without the check. If the search
+ever broke one of these, the program would stop rather than print the answer:
+- It has as many syllables as the line, and differs in at most half of them, or in one.
+- None of its words is the same word as one in the line, in the sense above.
+- It has no kind of loose match that's ruled out by your taste as it is now, no stressed vowel that
+  isn't a neighbor of yours, and no syllable that differs in both ways.
+- The program's grammar accepts it. That this grammar is good English is only tested.
 
-Only tested: hearing a line and asking about unknown words, gathering the words' sounds and printing
-the verdicts and marks in their places, homophones, the grammar, the subject, the search, and saving
-the notebook, including two conversations at once and a crash during a save. test/rules.py checks
-what is printed for 200 random lines, and test/spellings.py for words that are spelled another way.
+Nothing proves that the search finds an answer, or the best one. These are the broadest tests:
+- src/conversation.tests holds generated conversations on a small vocabulary, with taught words,
+  stars, chosen readings, keeps, refusals, `/more`, subjects and restarts. A plain model judges every
+  verdict, mark, question and subject that's printed.
+- test/grammar.py judges about 2,000 answers from the whole vocabulary, by a grammar of its own, and
+  checks each "off subject". It trusts the vocabulary's headings and irregular forms.
+- test/rules.py checks the sounds, marks and looseness that are printed for 200 random lines, and
+  that refused kinds stay out. test/spellings.py tries words that are spelled another way.
+- src/storage.tests and src/main.tests save generated notebooks and lessons, and try two
+  conversations at once and a crash during a save.
+
 The pronunciations were written by hand, and haven't been compared with a dictionary.
 
 ## Adding words

@@ -165,7 +165,7 @@ test "no conversation panics, or prints a character that's unsafe" (inputs: List
   }
 }
 
-// The rest of the tests are about which spellings are one word.
+// The rest of the tests are about which spellings are one word, and which are two.
 const spelling_sample = """
   [adjective thing]
   thin THIN, close KLOHS
@@ -347,4 +347,11 @@ test "a word whose consonants weren't given isn't known to be a homophone" {
   expect ruled_out_by("eye", ["/say moonite like night", "/say king like night"])
     == ruled_out_by("eye")
   expect ruled_out_by("aye", ["/say aye IGH", "/say eye like night"]).has("eyes")
+}
+
+test "settling how \"live\" is said in a line leaves the verb alone" {
+  listed = "[verb person]\nlive LIV\n[heard]\nlive LIGHV, five FIGHV"
+  var session = Session(vocabulary.parse(listed, none), Notebook {})
+  expect not session.after(["/say live LIGHV", "five"]).contains("exact")
+  expect sounds.respell(session.lexicon.readings("living")[0].syllables) == "LIV-ing"
 }

@@ -96,3 +96,24 @@ test "no way to say a word changes how a word in an answer is spelled" (
   expect Lexicon(entries, taught).terms.map(term => term.word.spelling)
     == Lexicon(entries, Map()).terms.map(term => term.word.spelling)
 }
+
+test "choosing among a spelling's readings changes no answer's sound, and no other spelling's" {
+  entries = vocabulary.built_in()
+  usual = Lexicon(entries, Map())
+  for spelling, listing in usual.listings {
+    if listing.readings.size == 1 { continue }
+    related = entries.filter(entry => listing.headwords.has(entry.word.spelling))
+    before = Lexicon(related, Map())
+    for reading in listing.readings {
+      for syllables in [reading, reading.map(syllable => syllable.sound.bare_syllable())] {
+        after = Lexicon(related, Map.of_pairs([(spelling, Description { syllables })]))
+        expect words.sounds_of(after.readings(spelling)) == reading.map(syllable => syllable.sound)
+        for other in before.listings.keys() {
+          expect other == spelling or after.said(other) == before.said(other)
+        }
+
+        expect after.terms == before.terms
+      }
+    }
+  }
+}

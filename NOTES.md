@@ -50,6 +50,8 @@
   it's taught again.
 - The answers to one line share no words but little ones.
 - A word with two readings, such as "wind", is asked about each time, unless `/say` has settled it.
+  Giving the vowels of one reading only settles that spelling in my lines. Its forms, and both words
+  in answers, sound as they did. Any other vowels correct both words.
 - A taught word isn't used in answers unless it's in the vocabulary. Teaching or forgetting a word
   closes the list of answers, which may have rested on its old sound.
 - The search isn't exhaustive, so it may miss an answer. The same conversation gets the same answers.

@@ -70,6 +70,26 @@ fn forms_of(entry: Entry, taught: Taught) -> List<(Word, Role)> {
   forms.map(((form, role)) => (as_taught(form, taught), role))
 }
 
+// Where two words share a spelling, a lesson with the vowels of one only says which the writer
+// means. Returns the words that have been chosen in that way, by spelling.
+fn chosen_readings(entries: [Entry], taught: Taught) -> Map<Text, Word> {
+  var chosen = Map<Text, Word>(), said_otherwise = Set<Text>()
+  for entry in entries {
+    for (usual, _) in inflected(entry, entry.word) {
+      if not taught.has(usual.spelling) { continue }
+      said = as_taught(usual, taught)
+      if words.sounds_of([said]) == words.sounds_of([usual]) {
+        chosen[usual.spelling] = said
+      } else {
+        said_otherwise.add(usual.spelling)
+      }
+    }
+  }
+
+  chosen.retain((spelling, _) => said_otherwise.has(spelling))
+  chosen
+}
+
 // Returns the forms that are understood, but not used in answers: "darker" or "troubles".
 fn rarer_forms(word: Word, role: Role) -> List<Word> {
   match role {
@@ -126,9 +146,13 @@ fn Lexicon.find_roots(edit self) {
 pub fn Lexicon.new(entries: [Entry], taught: Taught) -> Lexicon {
   claim identical(result.taught, taught)
 
+  chosen = chosen_readings(entries, taught)
+  var corrections = copy taught
+  corrections.retain((spelling, _) => not chosen.has(spelling))
+
   var lexicon = Lexicon { taught }
   for entry in entries {
-    for (word, role) in forms_of(entry, taught) {
+    for (word, role) in forms_of(entry, corrections) {
       lexicon.list(word, entry)
       if not role.is_usable() { continue }
       (headword, subjects, followers) = (entry.word.spelling, entry.subjects, entry.followers)
@@ -136,6 +160,7 @@ pub fn Lexicon.new(entries: [Entry], taught: Taught) -> Lexicon {
     }
   }
 
+  for spelling, word in chosen { lexicon.listings[spelling].readings = [word.syllables] }
   for spelling, description in taught {
     if lexicon.is_built_in(spelling) { continue }
     lexicon.list(Word { spelling, syllables: description.syllables }, none)
@@ -143,7 +168,7 @@ pub fn Lexicon.new(entries: [Entry], taught: Taught) -> Lexicon {
 
   // These come last and only fill gaps, so that "number" isn't taken for "more numb".
   for entry in entries {
-    for form in rarer_forms(as_taught(entry.word, taught), entry.role) {
+    for form in rarer_forms(as_taught(entry.word, corrections), entry.role) {
       if not lexicon.listings.has(form.spelling) { lexicon.list(form, entry) }
     }
   }

@@ -355,3 +355,9 @@ test "settling how \"live\" is said in a line leaves the verb alone" {
   expect not session.after(["/say live LIGHV", "five"]).contains("exact")
   expect sounds.respell(session.lexicon.readings("living")[0].syllables) == "LIV-ing"
 }
+
+test "a closing quotation mark doesn't turn \"sin\" into \"sing\"" {
+  var session = Session(vocabulary.parse("[verb person]\nsin SIN, sing SING", none), Notebook {})
+  expect session.ruled_out_after(["'sin, sin'"]) == session.ruled_out_after(["sin"])
+  expect session.ruled_out_after(["'sing, sin'"]).has("sin")
+}

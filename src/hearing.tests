@@ -55,3 +55,20 @@ test "a description that leaves any doubt is refused" {
     each("skip", "zor-blat", "KITE", "like zorb", "like wind", "like ?", "")
   ) fails Unclear { .. }
 }
+
+test "a word that ends a quotation is heard as itself, or that's offered as a reading" {
+  entries = vocabulary.built_in()
+  lexicon = Lexicon(entries, Map())
+  var misheard = List<Text>()
+  for entry in entries {
+    spelling = entry.word.spelling
+    typed = Draft("'oh {spelling}'", lexicon).typed[1]
+    is_offered = lexicon.readings(spelling).all(own => {
+      lexicon.readings(typed.spelling).any(word => word.syllables == own.syllables)
+    })
+
+    if not is_offered { misheard.push_unique(spelling) }
+  }
+
+  expect misheard == []
+}

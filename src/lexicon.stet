@@ -204,9 +204,14 @@ pub fn Lexicon.readings(self, spelling: Str) -> List<Word> {
       .map(word => word.possessive())
   }
 
+  // Only an ending drops its g, so sin' isn't "sing".
   start = spelling.strip_suffix("in'") else return []
-  @listed_readings("{start}ing")
-    .map(word => Word { ..word, spelling, roots: word.roots + [word.spelling] })
+  var meant = @listed_readings("{start}ing").filter(word => word.syllables.size > 1)
+  if meant.is_empty() { return [] }
+
+  // The apostrophe may close a quotation, so raisin' could be "raising" or "raisin".
+  if @is_built_in("{start}in") { meant.append(@listed_readings("{start}in")) }
+  meant.map(word => Word { ..word, spelling, roots: word.roots + [word.spelling] })
 }
 
 pub fn Lexicon.knows(self, spelling: Str) -> Bool { not @readings(spelling).is_empty() }

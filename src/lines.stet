@@ -13,15 +13,20 @@ fn is_separator(character: Char) -> Bool {
 }
 
 // An apostrophe at a word's edge is a quotation mark, unless the word is known with it: 'cause.
-fn without_quotes(spelling: Str, is_known: fn(Str) -> Bool) -> Str {
-  if is_known(spelling) { spelling } else { spelling.trim_chars("'") }
+fn without_quotes(spelling: Str, is_quoting: Bool, is_known: fn(Str) -> Bool) -> Str {
+  if is_known(spelling) { return spelling }
+
+  // A word's own apostrophe may be next to a quotation mark, or opposite one: 'go get 'em'.
+  inner = if is_quoting { spelling.trim_suffix("'") } else { spelling.trim_prefix("'") }
+  if is_known(inner) { inner } else { spelling.trim_chars("'") }
 }
 
 pub fn split(line: Str, is_known: fn(Str) -> Bool) -> List<Typed> {
   plain = unicode.lower(unicode.nfc(line)).replace("’", "'").replace("‘", "'").replace("*", " *")
-  var typed = List<Typed>()
+  var typed = List<Typed>(), is_quoting = false
   for part in unicode.split_where(plain, is_separator) {
-    spelling = without_quotes(part.trim_prefix("*"), is_known)
+    spelling = without_quotes(part.trim_prefix("*"), is_quoting, is_known)
+    if spelling != part and part.has('\'') { is_quoting = not part.ends_with("'") }
     if not spelling.is_empty() {
       typed.push(Typed { spelling, is_starred: part.starts_with("*") })
     }

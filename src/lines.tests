@@ -24,3 +24,8 @@ test "no word is empty or holds a character that's unsafe to print" (line: Text)
     expect not spelling.is_empty() and not spelling.char_list().any(c => c.is_unsafe_to_print())
   }
 }
+
+test "a word keeps its own apostrophe at either end of a quotation" {
+  expect spellings("''cause I said'") == ["'cause", "i", "said"]
+  expect spellings("'just 'cause' has no 'cause'") == ["just", "'cause", "has", "no", "cause"]
+}

@@ -72,3 +72,8 @@ test "a word that ends a quotation is heard as itself, or that's offered as a re
 
   expect misheard == []
 }
+
+test "an ampersand isn't passed over" {
+  var draft = Draft("you & you", sample_lexicon())
+  expect draft.listen(sample_lexicon()) == :unknown("&")
+}

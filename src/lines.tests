@@ -29,3 +29,34 @@ test "a word keeps its own apostrophe at either end of a quotation" {
   expect spellings("''cause I said'") == ["'cause", "i", "said"]
   expect spellings("'just 'cause' has no 'cause'") == ["just", "'cause", "has", "no", "cause"]
 }
+
+// What a line may be made of, and what each piece leaves of itself in the words.
+table Piece   | typed: Str | left: Str {
+  letter      | "a"        | "a"
+  capital     | "É"        | "é"
+  digit       | "7"        | "7"
+  ampersand   | "&"        | "&"
+  percent     | "%"        | "%"
+  plus        | "+"        | "+"
+  equals      | "="        | "="
+  at          | "@"        | "@"
+  number      | "#"        | "#"
+  degrees     | "°"        | "°"
+  times       | "×"        | "×"
+  dollars     | "$"        | "$"
+  euros       | "€"        | "€"
+  soft_hyphen | "\u{ad}"   | ""
+  space       | " "        | " "
+  comma       | ","        | " "
+  dash        | "—"        | " "
+  slash       | "/"        | " "
+  ornament    | "♪"        | " "
+}
+
+test "all that's said aloud is kept, and words are only divided where a reader would" (
+  pieces: List<Piece>,
+) {
+  expected = pieces.map(piece => piece.left).join("")
+  expect spellings(pieces.map(piece => piece.typed).join(""))
+    == expected.words().map(word => "{word}")
+}

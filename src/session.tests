@@ -361,3 +361,12 @@ test "a closing quotation mark doesn't turn \"sin\" into \"sing\"" {
   expect session.ruled_out_after(["'sin, sin'"]) == session.ruled_out_after(["sin"])
   expect session.ruled_out_after(["'sing, sin'"]).has("sin")
 }
+
+test "a homophone is found whichever letters its consonants are respelled with" {
+  listed = "[noun thing]\ncolor KUL-er, misery MIZ-er-ee, box BAHKS"
+  var session = Session(vocabulary.parse(listed, none), Notebook {})
+  expect session.ruled_out_after(["colour", "CUL-er"]).has("color")
+  expect session.ruled_out_after(["mizery", "MIZ-uh-ree"]).has("misery")
+  _ = session.after(["/say box BOX"])
+  expect session.lexicon.readings("boxes")[0].syllables.size == 2
+}

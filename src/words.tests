@@ -1,3 +1,5 @@
+import ./vocabulary
+
 fn shown(word: Word) -> Text { "{word.spelling} {sounds.respell(word.syllables)}" }
 
 test "plurals" {
@@ -83,4 +85,42 @@ test "two words have the same key just when they sound alike" {
       expect (one.sound_key() == other.sound_key()) == is_alike
     }
   }
+}
+
+// Other ways that a writer might respell the vocabulary's consonants. A space is a word's edge.
+table Variant | usual: Str | other: Str {
+  c           | "k"        | "c"
+  ck          | "k "       | "ck "
+  split_ck    | "k-"       | "c-k"
+  q           | "kw"       | "qw"
+  x           | "ks"       | "x"
+  ph          | "f"        | "ph"
+  wh          | " w"       | " wh"
+  wr          | " r"       | " wr"
+  kn          | " n"       | " kn"
+  tch         | "ch "      | "tch "
+  dg          | "j "       | "dg "
+  nk          | "ngk"      | "nk"
+  split_nk    | "ng-k"     | "n-k"
+  ss          | "s "       | "ss "
+  ll          | "l "       | "ll "
+  split_pp    | "p-"       | "p-p"
+  split_rr    | "r-ee"     | "r-ree"
+}
+
+test "other letters for a word's consonants change neither its homophones nor its endings" {
+  variant = each(Variant.all)
+  var tried = 0
+  for entry in vocabulary.built_in() {
+    letters = " {sounds.respell(entry.word.syllables).lower_ascii()} "
+    if not letters.contains(variant.usual) { continue }
+    usual = Word("one", letters.trim().upper_ascii())
+    other = Word("other", letters.replace(variant.usual, variant.other).trim().upper_ascii())
+    expect other.sound_key() == usual.sound_key() and other.repeats(usual)
+    expect other.with_s().sound_key() == usual.with_s().sound_key()
+    expect other.with_ed().sound_key() == usual.with_ed().sound_key()
+    tried += 1
+  }
+
+  expect tried > 0
 }

@@ -44,6 +44,8 @@
 - Homophones have the same vowels and consonants, whatever their stress and wherever their syllables
   are divided. One rules out its compounds as well as its forms, so "knight" doesn't get "midnight".
   It has to sound like the form that I used, so "seeing" can get "sea".
+- In a respelling, c is always k. Doubled letters, ck, q, x, ph, wh, wr, kn, tch and dg sound as they
+  usually do. The r of a weak "er" isn't counted, so "gangsta" doesn't get "gangster".
 - Spellings chain. If "harbur" is like "harbour", which is like "harbor", then "harbur" doesn't get
   "harbor". They only go one way: what "runnin" is like doesn't affect a line with "running".
 - A word that was taught with "like" before notebooks kept the named words has only its vowels, until

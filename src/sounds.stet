@@ -58,6 +58,43 @@ pub fn respell(syllables: [Syllable]) -> Text {
   syllables.map(syllable => syllable.text()).join("-")
 }
 
+// Letters that a respelling may have, and what they're compared as. These apply in order, and a
+// capital keeps the c of "ch" from becoming a k.
+const same_consonants: List<(Text, Text)> = [
+  ("tch", "ch"),
+  ("ch", "Ch"),
+  ("c", "k"),
+  ("Ch", "ch"),
+  ("q", "k"),
+  ("x", "ks"),
+  ("ph", "f"),
+  ("wh", "w"),
+  ("wr", "r"),
+  ("dg", "j"),
+  ("ngk", "nk"),
+]
+
+// Returns one spelling for all the ways to write a run of consonants, such as "ks" for "x" and
+// "cks". `previous` is the vowel before them, or none at the start of a word.
+pub fn plain_consonants(letters: Str, previous: Vowel?) -> Text {
+  var written: Text = letters
+  for (other, usual) in same_consonants {
+    if written.contains(other) { written = written.replace(other, usual) }
+  }
+
+  var plain = ""
+  for letter in written.chars {
+    if not plain.ends_with("{letter}") { plain.push_char(letter) }
+  }
+
+  match previous {
+    none => plain.replace("kn", "n")
+    // An r may be written with one of these vowels or after it: MIZ-er-ee is MIZ-uh-ree.
+    some(:hair | :star | :near | :bird | :more | :cup) => plain.trim_prefix("r")
+    else => plain
+  }
+}
+
 pub fn is_vowel_letter(letter: u8) -> Bool { letter is 'a' | 'e' | 'i' | 'o' | 'u' }
 
 // A lone e, i, o or u is only clear before a consonant: GOT is, but GO could be two things.

@@ -27,9 +27,9 @@ pub fn Word.written(self) -> Text {
 // Homophones have the same key. It leaves out the stresses and where the syllables are divided, so
 // MORN-ing is MOR-ning.
 pub fn Word.sound_key(self) -> Text {
-  var key = ""
-  for syllable in @syllables {
-    key.add("{syllable.onset}({syllable.sound.vowel.spelling}){syllable.coda}")
+  var key = @first_consonants()
+  for at, syllable in @syllables {
+    key.add("({syllable.sound.vowel.spelling}){@consonants_after(at)}")
   }
 
   key
@@ -37,9 +37,16 @@ pub fn Word.sound_key(self) -> Text {
 
 // Returns the consonants before a vowel, whichever syllable they're in. The position after the last
 // vowel has those that end the word.
-spec fn consonants_before(word: Word, at: Int) -> [u8] {
-  (if at > 0 { word.syllables[at - 1].coda.bytes } else { [] })
-    + (if at < word.syllables.size { word.syllables[at].onset.bytes } else { [] })
+spec fn consonants_before(word: Word, at: Int) -> Text {
+  if at == 0 {
+    return sounds.plain_consonants(word.syllables.first()?.onset else "", none)
+  }
+
+  previous = word.syllables[at - 1]
+  sounds.plain_consonants(
+    if at < word.syllables.size { previous.coda + word.syllables[at].onset } else { previous.coda },
+    previous.sound.vowel,
+  )
 }
 
 // The words have the same vowels with the same consonants around them, whatever their stresses.
@@ -58,17 +65,22 @@ fn Word.sounds_just_like(self, other: Word) -> Bool {
   claim result == are_homophones(self, other)
 
   @syllables.size == other.syllables.size
-    and (every at, mine in @syllables {
-      mine.sound.vowel == other.syllables[at].sound.vowel
-        and (at > 0 or mine.onset == other.syllables[at].onset)
+    and (every at, mine in @syllables { mine.sound.vowel == other.syllables[at].sound.vowel })
+    and (every at in 0..@syllables.size {
+      (at > 0 or @first_consonants() == other.first_consonants())
+        and @consonants_after(at) == other.consonants_after(at)
     })
-    and (every at in 0..@syllables.size { @consonants_after(at) == other.consonants_after(at) })
 }
+
+fn Word.first_consonants(self) -> Text { sounds.plain_consonants(@syllables[0].onset, none) }
 
 fn Word.consonants_after(self, at: Size) -> Text {
   coda = @syllables[at].coda
-  if at + 1 < @syllables.size { coda + @syllables[at + 1].onset } else { coda }
+  letters = if at + 1 < @syllables.size { coda + @syllables[at + 1].onset } else { coda }
+  sounds.plain_consonants(letters, @syllables[at].sound.vowel)
 }
+
+fn Word.last_consonants(self) -> Text { @consonants_after(@syllables.size - 1) }
 
 // The word has this spelling, or is made from a word that has.
 pub spec fn goes_by(word: Word, name: Text) -> Bool {
@@ -156,11 +168,11 @@ fn Word.stem(self) -> Text {
 }
 
 fn Word.ends_in_hiss(self) -> Bool {
-  ends_with_any(@last_syllable().coda, ["s", "z", "sh", "ch", "zh", "j"])
+  ends_with_any(@last_consonants(), ["s", "z", "sh", "ch", "zh", "j"])
 }
 
 fn Word.ends_voiceless(self) -> Bool {
-  ends_with_any(@last_syllable().coda, ["p", "t", "k", "f", "th", "s", "sh", "ch"])
+  ends_with_any(@last_consonants(), ["p", "t", "k", "f", "th", "s", "sh", "ch"])
 }
 
 fn Word.with_s_sound(self, spelling: Str) -> Word {
@@ -180,7 +192,7 @@ pub fn Word.possessive(self) -> Word { @with_s_sound("{@spelling}'s") }
 
 pub fn Word.with_ed(self) -> Word {
   spelling = "{@stem()}ed"
-  if ends_with_any(@last_syllable().coda, ["t", "d"]) { return @with_syllable(spelling, "ud") }
+  if ends_with_any(@last_consonants(), ["t", "d"]) { return @with_syllable(spelling, "ud") }
   @with_consonants(spelling, if @ends_voiceless() { "t" } else { "d" })
 }
 

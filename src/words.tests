@@ -74,13 +74,17 @@ fn small_words() -> List<Word> {
   all
 }
 
+// A doubled letter is said once, so AHS-stee is AHS-tee.
+fn run_together(word: Word) -> Text {
+  letters = sounds.respell(word.syllables).lower_ascii().replace("-", "")
+  letters.replace("ss", "s").replace("tt", "t")
+}
+
 // The lexicon looks homophones up by their key, and the search compares them directly.
 test "two words have the same key just when they sound alike" {
   for one in small_words() {
     for other in small_words() {
-      is_alike = sounds.respell(one.syllables)
-        .replace("-", "")
-        .equals_no_case_ascii(sounds.respell(other.syllables).replace("-", ""))
+      is_alike = run_together(one) == run_together(other)
       expect one.repeats(other) == is_alike
       expect (one.sound_key() == other.sound_key()) == is_alike
     }

@@ -370,3 +370,8 @@ test "a homophone is found whichever letters its consonants are respelled with" 
   _ = session.after(["/say box BOX"])
   expect session.lexicon.readings("boxes")[0].syllables.size == 2
 }
+
+test "a listed word keeps its homophones when its own vowels are taught with \"like\"" {
+  lessons = ["/say warning WOR-ning", "/say mourning like warning"]
+  expect ruled_out_by("mourning", lessons).has("morning")
+}

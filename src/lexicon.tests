@@ -117,3 +117,11 @@ test "choosing among a spelling's readings changes no answer's sound, and no oth
     }
   }
 }
+
+test "teaching a word the vowels that it has leaves its sound as it was" {
+  for entry in vocabulary.built_in() {
+    syllables = entry.word.syllables.map(syllable => syllable.sound.bare_syllable())
+    taught = Map.of_pairs([(entry.word.spelling, Description { syllables })])
+    expect as_taught(entry.word, taught).sound_key() == entry.word.sound_key()
+  }
+}

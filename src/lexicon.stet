@@ -31,9 +31,15 @@ fn as_taught(take word: Word, taught: Taught) -> Word {
   description = taught.get(word.spelling) else return word
   syllables = description.syllables
   usual = replace(edit word.syllables, syllables)
+  if not word.has_only_vowels() { return word }
 
-  // If only the vowels were taught, the outer consonants stay, for "a" or "an" and for endings.
-  if word.has_only_vowels() {
+  // Only the vowels were taught, so the consonants stay. With another number of syllables, only the
+  // outer ones have a place, which is enough for "a" or "an" and for endings.
+  if syllables.size == usual.size {
+    for at, own in usual {
+      word.syllables[at] = Syllable { ..syllables[at], onset: own.onset, coda: own.coda }
+    }
+  } else {
     word.syllables[0].onset = usual[0].onset
     word.syllables[syllables.size - 1].coda = usual[usual.size - 1].coda
   }

@@ -77,3 +77,7 @@ test "an ampersand isn't passed over" {
   var draft = Draft("you & you", sample_lexicon())
   expect draft.listen(sample_lexicon()) == :unknown("&")
 }
+
+test "a respelling with y for a vowel is refused" {
+  expect understood(each("TYLER", "MYSTIK", "CRYIN")) fails Unclear { .. }
+}

@@ -81,3 +81,25 @@ test "an ampersand isn't passed over" {
 test "a respelling with y for a vowel is refused" {
   expect understood(each("TYLER", "MYSTIK", "CRYIN")) fails Unclear { .. }
 }
+
+test "a word with a y, typed in capitals as it's spelled, never loses a syllable" {
+  lexicon = sample_lexicon()
+  var shortened = List<Text>()
+  for term in Lexicon(vocabulary.built_in(), Map()).terms {
+    if not term.word.spelling.trim_prefix("y").has('y') { continue }
+    description = described(term.word.spelling.upper_ascii(), lexicon) catch _ { continue }
+    if description.syllables.size < term.word.syllables.size {
+      shortened.push_unique(term.word.spelling)
+    }
+  }
+
+  expect shortened == []
+}
+
+test "the writer can respell a stressed word just as the vocabulary does" {
+  lexicon = sample_lexicon()
+  for entry in vocabulary.built_in() {
+    syllables = stressed(entry.word).syllables
+    expect described(sounds.respell(syllables), lexicon).syllables == syllables
+  }
+}

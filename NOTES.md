@@ -46,6 +46,8 @@
   It has to sound like the form that I used, so "seeing" can get "sea".
 - In a respelling, c is always k. Doubled letters, ck, q, x, ph, wh, wr, kn, tch and dg sound as they
   usually do. The r of a weak "er" isn't counted, so "gangsta" doesn't get "gangster".
+- A respelling can't use y as a vowel, so TYLER is refused. After a consonant, y may only lead into
+  oo, uu, uh, er, or and oh, as in KYOOT. So FLYER is still read as one syllable, like KYER.
 - Spellings chain. If "harbur" is like "harbour", which is like "harbor", then "harbur" doesn't get
   "harbor". They only go one way: what "runnin" is like doesn't affect a line with "running".
 - A word that was taught with "like" before notebooks kept the named words has only its vowels, until

@@ -1,7 +1,7 @@
 // Works out how a typed line sounds, and what to ask the writer when it can't.
 import ./lexicon { Description, Lexicon }
 import ./lines { Typed }
-import ./sounds { Syllable, Vowel }
+import ./sounds { RespellingError, Syllable, Vowel }
 import ./words { Word }
 
 pub type Question = unknown(Text) | ambiguous(List<Word>)
@@ -114,6 +114,14 @@ pub fn Question.lines(self) -> List<Text> {
 
 pub data Unclear { reason: Text }
 
+// A y is a consonant in YES, KYOOT and KYER, but a vowel of its own in TYLER and CRYING.
+fn hides_a_vowel(syllable: Syllable) -> Bool {
+  (before, some(after)) = syllable.onset.cut('y') else return false
+  can_glide =
+    before.is_empty() or syllable.sound.vowel is :moon | :book | :cup | :bird | :more | :go
+  not (after.is_empty() and can_glide)
+}
+
 // Reads the writer's account of a word: a respelling, or "like" and words with the same vowels.
 pub fn described(description: Str, lexicon: Lexicon) -> Description {
   if description.lower_ascii().strip_prefix("like ") is some(models) {
@@ -133,6 +141,11 @@ pub fn described(description: Str, lexicon: Lexicon) -> Description {
 
   syllables = sounds.parse(description.words().list().join("-")) catch error {
     fail Unclear { reason: error.message() }
+  }
+
+  // This isn't left to `parse`, which has to read whatever a notebook already holds.
+  if syllables.first_where(hides_a_vowel) is some(unclear) {
+    fail Unclear { reason: RespellingError.unclear_vowel(unclear.text()).message() }
   }
 
   // Without this, a stray word such as "skip" would be learned as a respelling.

@@ -70,3 +70,8 @@ expect_never("sea seas", "/subject sea", "see")
 # A homophone whose syllables are divided in another place
 expect_never("morning mornings", "mourning")
 expect_never("whiskey", "whisky", "WISK-ee")
+
+# An irregular form, and a form of a short word
+expect_never("burn burns burned burning", "/subject night", "rain burnt")
+expect_never("drink drinks drank drinking", "/subject food", "big wine drunk")
+expect_never("up", "high ups", "UPS")

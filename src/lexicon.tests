@@ -125,3 +125,36 @@ test "teaching a word the vowels that it has leaves its sound as it was" {
     expect as_taught(entry.word, taught).sound_key() == entry.word.sound_key()
   }
 }
+
+// This is written from English, and not from the vocabulary. Each group has the forms of one word,
+// or the compounds that share one part.
+const families = """
+  be am is are was were been ain't | this these | that those | my mine | good better best
+  bad worse worst | far farther further | many much more most | burn burned burnt | drink drank drunk
+  learn learned learnt | spill spilled spilt | spoil spoiled spoilt | spell spelt | smell smelt
+  lean leant | leap leapt | dream dreamt | kneel knelt | sink sank sunk sunken | wake woke awoke
+  spring sprang sprung | ring rang rung | swell swelled swollen | melt melted molten | die dying
+  go goes went gone goer | up ups upon upside upstairs uptown | if ifs | it its it'd itself
+  on upon onto onward onstage | in into inside within income | to into onto | my myself
+  no nobody nothing nowhere | other another | man woman fisherman watchman | airport passport
+  post lamppost signpost postcard | light lit twilight | foot feet footstep
+  """
+
+test "a word rules out all of its family, whether it's listed or has to be taught" {
+  entries = vocabulary.built_in()
+  usual = Lexicon(entries, Map())
+  unknown = families.words().filter(spelling => spelling != "|" and not usual.knows(spelling))
+  with_all = Lexicon(entries, Map.of(unknown, spelling => ("{spelling}", respelled("ZOYB"))))
+  var missed = List<Text>()
+  for family in families.replace("\n", "|").split('|') {
+    for typed in family.words() {
+      lexicon = if usual.knows(typed) { usual } else { with_all }
+      own = lexicon.with_other_spellings(lexicon.readings(typed)[0])
+      for other in family.words().filter(spelling => usual.knows(spelling)) {
+        if not lexicon.readings(other)[0].repeats(own) { missed.push("{typed}/{other}") }
+      }
+    }
+  }
+
+  expect missed == []
+}

@@ -139,7 +139,10 @@ fn Lexicon.list(edit self, word: Word, entry: read Entry?) {
 fn Lexicon.find_roots(edit self) {
   spellings = @listings.keys()
   for spelling in spellings {
-    found = words.roots_in(spelling, part => @listings.has(part))
+    var found = words.roots_in(spelling, part => @listings.has(part))
+
+    // The vocabulary names its own words' short roots, but nothing else would find "up" in "ups".
+    if not @is_built_in(spelling) { found.append(@stems_of(spelling)) }
     for root in found { @listings[spelling].roots.push_unique(root) }
   }
 

@@ -18,7 +18,7 @@ pavement PAYV-munt, concrete KAHN-kreet
 [noun vehicle]
 taxi TAK-see, cab KAB, bus BUS +road, trolley TRAHL-ee, limousine LIM-uh-ZEEN, ambulance AM-byuh-luns
 [noun fixture]
-billboard BIL-bord, statue STACH-oo, fountain FOWN-tun, bench BENCH, lamppost LAMP-pohst, skyscraper SKIGH-skray-per
+billboard BIL-bord, statue STACH-oo, fountain FOWN-tun, bench BENCH, lamppost LAMP-pohst =post, skyscraper SKIGH-skray-per
 storefront STOR-frunt, railing RAY-ling
 [noun thing]
 brick BRIK, cigarette SIG-uh-RET, poster POH-ster, newspaper NOOZ-pay-per, camera KAM-ruh, phone FOHN
@@ -69,4 +69,4 @@ buzz BUZ
 [verb person > vehicle]
 park PARK, hail HAYL
 [way]
-downtown DOWN-town, uptown UP-town, underground UN-der-GROWND
+downtown DOWN-town, uptown UP-town =up, underground UN-der-GROWND

@@ -38,7 +38,7 @@ ripe RIGHP, juicy JOO-see, crispy KRIS-pee, roasted ROH-stud, rotten RAHT-un, ra
 [adjective creature]
 hungry HUNG-gree, thirsty THER-stee
 [adjective person]
-drunk DRUNGK, sober SOH-ber, tipsy TIP-see
+drunk DRUNGK =drink, sober SOH-ber, tipsy TIP-see
 
 [verb creature > food]
 eat EET / ate AYT / eaten EE-tun, chew CHOO, bite BIGHT / bit BIT / bitten BIT-un, devour dih-VOW-er, nibble NIB-ul

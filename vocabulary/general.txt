@@ -1,6 +1,6 @@
 # Words that suit any subject.
 [noun person]
-friend FREND, man MAN / men MEN, woman WUUM-un / women WIM-un, girl GERL, boy BOY, teacher TEE-cher, doctor DAHK-ter
+friend FREND, man MAN / men MEN, woman WUUM-un =man / women WIM-un, girl GERL, boy BOY, teacher TEE-cher, doctor DAHK-ter
 person PER-sun / people PEE-pul, writer RIGH-ter, painter PAYN-ter, actor AK-ter, master MAS-ter, giant JIGH-unt
 leader LEE-der, keeper KEE-per, student STOO-dunt, clown KLOWN, nurse NERS, prince PRINS, artist AR-tust
 [noun body]

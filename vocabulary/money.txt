@@ -7,7 +7,7 @@ dollar DAHL-er, penny PEN-ee, dime DIGHM, nickel NIK-ul, coin KOYN, fortune FOR-
 profit PRAHF-ut, quarter KWOR-ter, bonus BOH-nus, ransom RAN-sum, salary SAL-uh-ree, diamond DIGH-mund, jewel JOO-ul
 reward rih-WORD, jackpot JAK-paht, ruby ROO-bee, prize PRIGHZ, pension PEN-shun, cent SENT
 [mass money]
-money MUN-ee, cash KASH, gold GOHLD, silver SIL-ver, rent RENT, wealth WELTH, credit KRED-ut, income IN-kum
+money MUN-ee, cash KASH, gold GOHLD, silver SIL-ver, rent RENT, wealth WELTH, credit KRED-ut, income IN-kum =in
 [plural money]
 riches RICH-uz, savings SAY-vingz
 [noun place]

@@ -52,6 +52,6 @@ tune TOON
 [verb sound instrument]
 ring RING / rang RANG / rung RUNG, echo EK-oh, chime CHIGHM, resound rih-ZOWND
 [how]
-aloud uh-LOWD, loudly LOWD-lee, onstage ahn-STAYJ
+aloud uh-LOWD, loudly LOWD-lee, onstage ahn-STAYJ =on
 [verb]
 record rih-KORD, strum STRUM

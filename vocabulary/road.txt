@@ -12,22 +12,22 @@ gravel GRAV-ul, asphalt AS-fawlt
 [mass weather]
 dust DUST
 [noun place]
-motel moh-TEL, country KUN-tree, county KOWN-tee, airport AIR-port, depot DEE-poh, village VIL-ij, garage guh-RAHZH
+motel moh-TEL, country KUN-tree, county KOWN-tee, airport AIR-port =port, depot DEE-poh, village VIL-ij, garage guh-RAHZH
 [noun thing]
-map MAP, ticket TIK-ut, suitcase SOOT-kays, wheel WEEL, tire TIGH-er, saddle SAD-ul, passport PAS-port
+map MAP, ticket TIK-ut, suitcase SOOT-kays, wheel WEEL, tire TIGH-er, saddle SAD-ul, passport PAS-port =port
 backpack BAK-pak, windshield WIND-sheeld, souvenir SOO-vuh-NEER, brake BRAYK, bag BAG
 [mass thing]
 luggage LUG-ij, gasoline GAS-uh-LEEN, diesel DEE-zul, fuel FYOO-ul
 [noun clothing]
 boot BOOT
 [noun fixture]
-sign SIGHN, signpost SIGHN-pohst, exit EG-zut
+sign SIGHN, signpost SIGHN-pohst =post, exit EG-zut
 [noun light]
 headlight HED-light, taillight TAYL-light, mirage muh-RAHZH
 [noun time]
 journey JER-nee, trip TRIP, mile MIGHL, vacation vay-KAY-shun
 [noun words]
-postcard POHST-kard
+postcard POHST-kard =post
 [noun idea]
 adventure ud-VEN-cher, direction duh-REK-shun, destination DES-tuh-NAY-shun, escape ih-SKAYP
 [mass feeling]

@@ -25,17 +25,19 @@ unfold un-FOHLD, ignite ig-NIGHT, inspire in-SPIGH-er, relax rih-LAKS, rescue RE
 [heard]
 say SAY, says SEZ =say, said SED =say, saying SAY-ing =say, close KLOHS, live LIGHV, bow BOH, tears TAIRZ =tear
 likes LIGHKS =like, liked LIGHKT =like, liking LIGH-king =like, hearted HAR-tud, lead LED
-better BET-er, best BEST, worse WERS, worst WERST, first FERST, next NEKST, other UTH-er, others UTH-erz
+better BET-er =good, best BEST =good, worse WERS =bad, worst WERST =bad, first FERST, next NEKST, other UTH-er, others UTH-erz
 same SAYM, half HAF, whole HOHL, right RIGHT, several SEV-rul, third THERD, four FOR, five FIGHV, six SIKS
 eight AYT, nine NIGHN, ten TEN, eleven ih-LEV-un, twelve TWELV, thirteen ther-TEEN, fifteen fif-TEEN, sixteen siks-TEEN
 seventeen SEV-un-TEEN, thirty THER-tee, forty FOR-tee, fifty FIF-tee, zero ZEER-oh, well WEL, really REE-lee, soon SOON
 tomorrow tuh-MAR-oh, yesterday YES-ter-DAY, someday SUM-day, everyday EV-ree-DAY, ago uh-GOH, noon NOON, forward FOR-werd
 monday MUN-day, tuesday TOOZ-day, wednesday WENZ-day, thursday THERZ-day, friday FRIGH-day, saturday SAT-er-DAY
 alive uh-LIGHV, afraid uh-FRAYD, aware uh-WAIR, aside uh-SIGHD, born BORN, worth WERTH, rather RATH-er, truly TROO-lee
-finally FIGH-nuh-lee, simply SIM-plee, probably PRAH-buh-blee, exactly ig-ZAKT-lee, happily HAP-uh-lee, upstairs up-STAIRZ
-upside UP-sighd, despite dih-SPIGHT, throughout throo-OWT, stuff STUF, folks FOHKS, police puh-LEES
+finally FIGH-nuh-lee, simply SIM-plee, probably PRAH-buh-blee, exactly ig-ZAKT-lee, happily HAP-uh-lee, upstairs up-STAIRZ =up
+upside UP-sighd =up, despite dih-SPIGHT, throughout throo-OWT, stuff STUF, folks FOHKS, police puh-LEES
 longer LAWNG-ger, longest LAWNG-gust, stronger STRAWNG-ger, strongest STRAWNG-gust, younger YUNG-ger, youngest YUNG-gust
-further FER-ther, farther FAR-ther, burnt BERNT, bye BIGH, whoa WOH, kinda KIGHN-duh, ya yuh =you, y'all YAWL =you
+further FER-ther =far, farther FAR-ther =far, burnt BERNT =burn, bye BIGH, whoa WOH, kinda KIGHN-duh, ya yuh =you, y'all YAWL =you
+learnt LERNT =learn, spilt SPILT =spill, spoilt SPOYLT =spoil, spelt SPELT =spell, smelt SMELT =smell, leant LENT =lean
+sprang SPRANG =spring, sprung SPRUNG =spring, swollen SWOH-lun =swell, molten MOHL-tun =melt
 [adjective]
 high HIGH, low LOH, hard HARD, easy EE-zee, real REEL, wrong RAWNG, fine FIGHN, nice NIGHS, full FUUL, late LAYT, large LARJ
 early ER-lee, ready RED-ee, sure SHER, safe SAYF, clear KLEER, clean KLEEN, quick KWIK, glad GLAD, tight TIGHT, loose LOOS

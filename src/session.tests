@@ -375,3 +375,9 @@ test "a listed word keeps its homophones when its own vowels are taught with \"l
   lessons = ["/say warning WOR-ning", "/say mourning like warning"]
   expect ruled_out_by("mourning", lessons).has("morning")
 }
+
+test "sailin' is about the sea" {
+  listed = "[verb person]\nsail SAYL +sea"
+  var session = Session(vocabulary.parse(listed, none), Notebook {})
+  expect session.after(["sailin'", "/subject"]).starts_with("Subject: sea")
+}

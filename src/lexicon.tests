@@ -158,3 +158,20 @@ test "a word rules out all of its family, whether it's listed or has to be taugh
 
   expect missed == []
 }
+
+test "each form of a word has its subjects, however it's written and whether or not it's taught" {
+  listed =
+    "[verb person]\nsail SAYL +sea\n[adjective place]\ndeep DEEP +sea\n[mass water]\nfoam FOHM +sea"
+  entries = vocabulary.parse(listed, none)
+  form = each(Lexicon(entries, Map()).listings.keys())
+  spelling = form.replace("ing", each("ing", "in'", "in")) + each("", "'s")
+  if spelling.contains("''") { return }
+  lexicon = Lexicon(entries, Map.of_pairs([(each(spelling, "zorb"), respelled("ZOY-bin"))]))
+  expect lexicon.readings(spelling).all(word => lexicon.subjects_of(word) == [:sea])
+}
+
+test "a word of one syllable doesn't get a subject by a dropped g" {
+  entries = vocabulary.parse("[noun person]\nking KING +battle", none)
+  lexicon = Lexicon(entries, Map.of_pairs([("kin", respelled("KIN"))]))
+  expect lexicon.subjects_of(lexicon.readings("kin")[0]) == []
+}

@@ -170,16 +170,19 @@ pub fn Lexicon.new(entries: [Entry], taught: Taught) -> Lexicon {
   }
 
   for spelling, word in chosen { lexicon.listings[spelling].readings = [word.syllables] }
+
+  // These only fill gaps, so that "number" isn't taken for "more numb".
+  for entry in entries {
+    for form in rarer_forms(as_taught(entry.word, corrections), entry.role) {
+      if not lexicon.listings.has(form.spelling) {
+        lexicon.list(as_taught(form, corrections), entry)
+      }
+    }
+  }
+
   for spelling, description in taught {
     if lexicon.is_built_in(spelling) { continue }
     lexicon.list(Word { spelling, syllables: description.syllables }, none)
-  }
-
-  // These come last and only fill gaps, so that "number" isn't taken for "more numb".
-  for entry in entries {
-    for form in rarer_forms(as_taught(entry.word, corrections), entry.role) {
-      if not lexicon.listings.has(form.spelling) { lexicon.list(form, entry) }
-    }
   }
 
   lexicon.find_roots()
@@ -190,6 +193,11 @@ pub fn Lexicon.new(entries: [Entry], taught: Taught) -> Lexicon {
 fn Lexicon.listed_readings(self, spelling: Str) -> List<Word> {
   listing = @listings.get(spelling) else return []
   listing.readings.map(syllables => Word { spelling, syllables, roots: listing.roots })
+}
+
+// Returns the words that may have dropped a g. Only an ending does, so sin' isn't "sing".
+fn Lexicon.readings_with_ing(self, start: Str) -> List<Word> {
+  @listed_readings("{start}ing").filter(word => word.syllables.size > 1)
 }
 
 // Returns each way to say a word: none if it's unknown, and several for a word such as "wind".
@@ -213,9 +221,8 @@ pub fn Lexicon.readings(self, spelling: Str) -> List<Word> {
       .map(word => word.possessive())
   }
 
-  // Only an ending drops its g, so sin' isn't "sing".
   start = spelling.strip_suffix("in'") else return []
-  var meant = @listed_readings("{start}ing").filter(word => word.syllables.size > 1)
+  var meant = @readings_with_ing(start)
   if meant.is_empty() { return [] }
 
   // The apostrophe may close a quotation, so raisin' could be "raising" or "raisin".
@@ -226,8 +233,11 @@ pub fn Lexicon.readings(self, spelling: Str) -> List<Word> {
 pub fn Lexicon.knows(self, spelling: Str) -> Bool { not @readings(spelling).is_empty() }
 
 pub fn Lexicon.subjects_of(self, word: Word) -> List<Subject> {
-  listing = @listings.get(word.spelling.trim_suffix("'s")) else return []
-  listing.subjects
+  spelling = word.spelling.trim_suffix("'s")
+  if @is_built_in(spelling) { return @listings[spelling].subjects }
+  start = spelling.trim_suffix("'").strip_suffix("in") else return []
+  with_g = @readings_with_ing(start).first() else return []
+  @listings[with_g.spelling].subjects
 }
 
 // Returns the known words that this is a form of. Unlike its roots, they aren't just parts of it.

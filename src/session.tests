@@ -81,6 +81,7 @@ test "answers keep to the subject of the verse's earlier lines" {
 test "the writer can choose the subject, and hand it back" {
   expect first_answer(["kitchen", "/subject sea", "paper lantern"]).contains("able captain")
   expect response_to(["kitchen", "/subject sea", "/subject auto"]) == "Subject: home"
+  expect response_to(["kitchen", "/subject SEA", "/subject AUTO"]) == "Subject: home"
   expect response_to(["/subject cars"]).starts_with("Subject: none yet\nI know love, sorrow")
 }
 

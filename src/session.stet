@@ -106,7 +106,7 @@ fn Session.subject_line(self) -> Text { "Subject: {@verse.subject()?.name else "
 
 fn Session.choose_subject(edit self, name: Str) -> List<Text> {
   chosen = Subject.from_name(name.lower_ascii())
-  if chosen is none and name != "auto" {
+  if chosen is none and not name.equals_no_case_ascii("auto") {
     return [@subject_line(), "I know {Subject.all.map(subject => subject.name).join(", ")}."]
   }
 

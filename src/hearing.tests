@@ -103,3 +103,9 @@ test "the writer can respell a stressed word just as the vocabulary does" {
     expect described(sounds.respell(syllables), lexicon).syllables == syllables
   }
 }
+
+test "\"desert\" is asked about, since it may be the verb" {
+  lexicon = Lexicon(vocabulary.built_in(), Map())
+  var draft = Draft("don't desert me", lexicon)
+  expect draft.listen(lexicon) is some(:ambiguous(_))
+}

@@ -75,6 +75,17 @@ test "only these built-in words have more than one reading" {
     == "bow lead live lives read record records tear tears wind winds wound"
 }
 
+test "a spelling that English commonly says in two ways is never heard without a question" {
+  spellings = """
+    attribute bass bow bows buffet combine compound conduct conflict console content contest convert
+    convict desert deserts dove entrance insult invalid lead live lives object permit present produce
+    progress project protest read rebel rebels record records reject resume sow subject suspect tear
+    tears wind winds wound
+    """
+  lexicon = Lexicon(vocabulary.built_in(), Map())
+  expect spellings.words().filter(spelling => lexicon.readings(spelling).size == 1) == []
+}
+
 test "a word's forms keep their spelling when its stress is taught" {
   entries = vocabulary.parse("[verb person > thing]\nopen OH-pun", none)
   lexicon = Lexicon(entries, Map.of_pairs([("open", respelled("oh-PEN"))]))

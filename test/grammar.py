@@ -294,7 +294,10 @@ def check_answers(printed):
 
 check_the_judge()
 rng = random.Random(2)
-asked_about = "bow lead live lives read record records tear tears wind winds wound".split()
+asked_about = """
+    bow bows desert deserts dove lead live lives read rebel rebels record records tear tears
+    wind winds wound
+    """.split()
 spellings = [
     spelling for spelling, uses in USES.items()
     if spelling not in asked_about and any(use.details for use in uses)

@@ -53,7 +53,7 @@ leaky LEE-kee
 [motion person vehicle]
 sail SAYL, drift DRIFT, float FLOHT
 [motion person animal]
-swim SWIM / swam SWAM / swum SWUM, dive DIGHV, wade WAYD, paddle PAD-ul
+swim SWIM / swam SWAM / swum SWUM, dive DIGHV / dived DIGHVD / dove DOHV, wade WAYD, paddle PAD-ul
 [verb person vehicle light]
 sink SINGK / sank SANGK / sunk SUNGK
 [verb person]

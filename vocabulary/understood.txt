@@ -22,8 +22,9 @@ scare SKAIR, fear FEER, doubt DOWT, mind MIGHND, act AKT, fake FAYK, mess MES, p
 bounce BOWNS, flip FLIP, choke CHOHK, circle SER-kul, carve KARV, claim KLAYM, land LAND, sound SOWND, name NAYM, plan PLAN
 smell SMEL, sweat SWET, stain STAYN, dress DRES, flash FLASH, roar ROR, bark BARK, text TEKST, test TEST, study STUD-ee
 unfold un-FOHLD, ignite ig-NIGHT, inspire in-SPIGH-er, relax rih-LAKS, rescue RES-kyoo, bow BOW, crush KRUSH
+desert dih-ZERT, rebel rih-BEL
 [heard]
-say SAY, says SEZ =say, said SED =say, saying SAY-ing =say, close KLOHS, live LIGHV, bow BOH, tears TAIRZ =tear
+say SAY, says SEZ =say, said SED =say, saying SAY-ing =say, close KLOHS, live LIGHV, tears TAIRZ =tear
 likes LIGHKS =like, liked LIGHKT =like, liking LIGH-king =like, hearted HAR-tud, lead LED
 better BET-er =good, best BEST =good, worse WERS =bad, worst WERST =bad, first FERST, next NEKST, other UTH-er, others UTH-erz
 same SAYM, half HAF, whole HOHL, right RIGHT, several SEV-rul, third THERD, four FOR, five FIGHV, six SIKS
@@ -65,4 +66,4 @@ gas GAS, tape TAYP, knot NAHT, beam BEEM, heel HEEL, wrist RIST, chin CHIN, bell
 animal AN-uh-mul, creature KREE-cher, beast BEEST, pig PIG, duck DUK, monkey MUNG-kee, elephant EL-uh-funt, photograph FOH-tuh-GRAF
 surface SER-fus, level LEV-ul, square SKWAIR, inch INCH, phrase FRAYZ, vowel VOW-ul, syllable SIL-uh-bul, disguise dis-GIGHZ
 throat THROHT, chest CHEST, neck NEK, leg LEG, ear EER, tooth TOOTH / teeth TEETH, lung LUNG, toe TOH, thumb THUM
-pane PAYN, ankle ANG-kul, elbow EL-boh, hip HIP, nose NOHZ, brain BRAYN
+pane PAYN, ankle ANG-kul, elbow EL-boh, hip HIP, nose NOHZ, brain BRAYN, bow BOH

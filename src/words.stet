@@ -266,7 +266,9 @@ pub fn roots_in(spelling: Str, is_known: fn(Str) -> Bool) -> List<Text> {
   for at in 3..spelling.size - 2 {
     (some(start), some(end)) =
       (spelling.slice(0, at), spelling.slice(at, spelling.size)) else continue
-    if end != "her" and is_known(start) and is_known(end) { found.append([start, end]) }
+    (knows_start, knows_end) = (is_known(start), is_known(end))
+    if not knows_start and not knows_end { continue }
+    if end != "her" and knows_start and knows_end { found.append([start, end]) }
 
     // One known half is enough, if it's unlikely to be chance, as "win" is in "winter".
     if start.size >= 4 or end.size >= 4 { found.push(start) }

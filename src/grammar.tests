@@ -74,3 +74,11 @@ test "prepositions that would be awkward are refused" {
   expect misjudged("she is by the fire | we dream in the night", true) == []
   expect misjudged("she is for thieves | we dream in nights", false) == []
 }
+
+test "a clause has at most one negative" {
+  good = "we won't sleep | nobody can sleep | we never sleep when nobody dreams | no stars, no moon"
+  expect misjudged(good, true) == []
+  bad =
+    "he won't never dream | nobody can't sleep | we never mend no sweater | dream without no love"
+  expect misjudged(bad, false) == []
+}

@@ -100,6 +100,7 @@ NUMBERS_AFTER = {
     "these": "plural",
     "more": "plural mass",
 }
+NEGATIVE = re.compile("no|nobody|nothing|nowhere|not|never|hardly|barely|rarely|seldom|without|.*n't")
 PRESENT_FORMS = {"first": "base", "third": "s", "plural": "base"}
 
 
@@ -226,6 +227,8 @@ class Reader:
                 last = self.predicate(*self.subject())
 
     def answer(self):
+        for _, clause in itertools.groupby(self.rest, lambda use: use.role in [",", "and", "conjunction"]):
+            need(sum(bool(NEGATIVE.fullmatch(use.headword)) for use in clause) <= 1)
         self.phrase(is_first=True)
         while self.take(","):
             self.phrase(is_first=False)
@@ -307,6 +310,10 @@ typed = []
 for _ in range(200):
     words = [rng.choice(little if rng.random() < 0.4 else spellings) for _ in range(rng.randint(1, 7))]
     typed += ["/new", f"/subject {rng.choice(SUBJECTS + ['auto'] * 7)}", " ".join(words), "/more"]
+
+# Random lines would seldom tempt the partner as these do.
+for line in ["we won't ever sleep", "I stand ever free"]:
+    typed += ["/new", line] + ["/more"] * 5
 printed = converse(typed)
 assert "\n? " not in printed, "a word was asked about"
 counts = check_answers(printed)

@@ -25,7 +25,7 @@
 - The accent is General American, with two levels of stress.
 - An unstressed "er" is the weak vowel "uh", so "table manners" is exact for "paper lantern".
 - Answers need grammar, a subject and fitting kinds of word, so nobody drinks a ladder. They needn't
-  make more sense than that.
+  make more sense than that. No clause has two negatives, as "won't never" does.
 - Not even a little word, such as "the", is reused from my line.
 - Answers come five at a time: up to three exact ones first, then loose ones, with those on the
   subject preferred. If no exact answer is on the subject, one that isn't still leads.

@@ -46,6 +46,7 @@ pub type State {
   needs_verb: Bool = false,      // a conjunction has promised a whole clause
   is_subordinate: Bool = false,  // so it takes no modal, as "till I'll go" would
   has_verb: Bool = false,        // it has a verb with a tense, or is a command
+  is_negated: Bool = false,
 }
 
 pub fn State.new() -> State { State {} }
@@ -180,6 +181,7 @@ fn State.after_conjunction(self, stage: Stage) -> State? {
     manner: none,
     needs_verb: true,
     has_verb: false,
+    is_negated: false,
     takes_of: false,
   }
 }
@@ -194,8 +196,7 @@ fn State.after_frequency(self) -> State? {
   if @stage == :after_modal { @at(:wants_base) } else { none }
 }
 
-// Returns the state after one more word, or none if that word can't come next.
-pub fn State.after(self, term: Term) -> State? {
+fn State.after_role(self, term: Term) -> State? {
   has_subject = @stage is :subject | :pronoun
   is_moving = @stage == :predicate and @manner == :motion
   can_take_adverb = @stage is :predicate | :placed and @manner is not none
@@ -265,6 +266,13 @@ pub fn State.after(self, term: Term) -> State? {
     :conjunction => @after_conjunction(:wants_clause)
     :unused_noun | :heard => none
   }
+}
+
+// Returns the state after one more word, or none if that word can't come next.
+pub fn State.after(self, term: Term) -> State? {
+  after = try @after_role(term)
+  if not term.is_negative() { return after }
+  if @is_negated { none } else { State { ..after, is_negated: true } }
 }
 
 // Whether the terms make a whole answer, with a comma after those at the given positions.

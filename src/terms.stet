@@ -133,3 +133,8 @@ pub data Term {
   subjects: List<Subject>,
   followers: List<Text>,  // the headwords that are often heard after it
 }
+
+pub fn Term.is_negative(self) -> Bool {
+  @headword is "no" | "nobody" | "never" | "rarely" | "barely" | "without"
+    or @headword.ends_with("n't")
+}

@@ -82,3 +82,8 @@ test "a clause has at most one negative" {
     "he won't never dream | nobody can't sleep | we never mend no sweater | dream without no love"
   expect misjudged(bad, false) == []
 }
+
+test "a noun that has no singular takes no number" {
+  expect misjudged("seven coats | these clothes | some jeans | the clothes are wet", true) == []
+  expect misjudged("seven clothes | two jeans | twenty riches | seven coat", false) == []
+}

@@ -100,6 +100,7 @@ NUMBERS_AFTER = {
     "these": "plural",
     "more": "plural mass",
 }
+NUMERALS = "one two three four five six seven eight nine ten twenty".split()
 NEGATIVE = re.compile("no|nobody|nothing|nowhere|not|never|hardly|barely|rarely|seldom|without|.*n't")
 PRESENT_FORMS = {"first": "base", "third": "s", "plural": "base"}
 
@@ -126,6 +127,8 @@ class Reader:
         noun = need(self.take("noun"))
         kind = need(noun.details)[0]
         need(fits(kind, kinds) and all(fits(kind, word.details) for word in before if word))
+        if determiner and determiner.headword in NUMERALS:
+            need(any(use.form == "singular" for use in USES[noun.headword]))
         is_whole_title = is_title and not determiner and not self.rest
         need(noun.form in NUMBERS_AFTER[like].split() or is_whole_title)
         return noun
@@ -312,7 +315,7 @@ for _ in range(200):
     typed += ["/new", f"/subject {rng.choice(SUBJECTS + ['auto'] * 7)}", " ".join(words), "/more"]
 
 # Random lines would seldom tempt the partner as these do.
-for line in ["we won't ever sleep", "I stand ever free"]:
+for line in ["we won't ever sleep", "I stand ever free", "heaven knows"]:
     typed += ["/new", line] + ["/more"] * 5
 printed = converse(typed)
 assert "\n? " not in printed, "a word was asked about"

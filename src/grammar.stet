@@ -97,6 +97,7 @@ fn allows(determiner: Determiner?, number: Number) -> Bool {
   match number {
     :singular => given.singular
     :plural => given.plural
+    :only_plural => given.only_plural
     :mass => given.mass
   }
 }
@@ -111,7 +112,7 @@ fn State.after_noun(self, kind: Kind, number: Number) -> State? {
   }
 
   after = State { ..self, takes_of: kinds_that_take_of.has(kind) }
-  agreement: Agreement = if number == :plural { :plural } else { :third }
+  agreement: Agreement = if number is :plural | :only_plural { :plural } else { :third }
   match @slot {
     :subject => State { ..after, stage: :subject, subject: kind, agreement }
     :object => after.at(:predicate)

@@ -60,21 +60,23 @@ pub fn Kinds.has(self, kind: Kind) -> Bool { ((@bits >> Int(kind)) & 1) == 1 }
 pub fn Kinds.is_empty(self) -> Bool { @bits == 0 }
 pub fn Kinds.shared_with(self, other: Kinds) -> Kinds { Kinds { bits: @bits & other.bits } }
 
-pub type Number = singular | plural | mass
+// "Clothes" is plural, but has no singular and can't be counted.
+pub type Number = singular | plural | only_plural | mass
 
 // Which verb a subject takes: I am, she is, or we are.
 pub type Agreement = first | third | plural
 
 pub type Tense = present | past
 
-pub table Determiner | singular: Bool | plural: Bool | mass: Bool {
-  the                | true           | true         | true
-  a                  | true           | false        | false
-  an                 | true           | false        | false
-  every              | true           | false        | false
-  this               | true           | false        | true
-  these              | false          | true         | false
-  more               | false          | true         | true
+pub table Determiner | singular: Bool | plural: Bool | only_plural: Bool | mass: Bool {
+  the                | true           | true         | true              | true
+  a                  | true           | false        | false             | false
+  an                 | true           | false        | false             | false
+  every              | true           | false        | false             | false
+  this               | true           | false        | false             | true
+  these              | false          | true         | true              | false
+  two                | false          | true         | false             | false
+  more               | false          | true         | true              | true
 }
 
 pub type Form = base | with_s | past | with_ing

@@ -52,7 +52,7 @@ fn parse_heading(heading: Str) -> Role {
   match names {
     ["noun"] => :unused_noun
     ["noun", kind] => :noun(parse_kind(kind), :singular)
-    ["plural", kind] => :noun(parse_kind(kind), :plural)
+    ["plural", kind] => :noun(parse_kind(kind), :only_plural)
     ["mass", kind] => :noun(parse_kind(kind), :mass)
     ["adjective", ..] => :adjective(parse_kinds(names[1..]))
     ["modifier", ..] => :modifier(parse_kinds(names[1..]))

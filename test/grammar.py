@@ -98,6 +98,7 @@ NUMBERS_AFTER = {
     "every": "singular",
     "this": "singular mass",
     "these": "plural",
+    "two": "plural",
     "more": "plural mass",
 }
 NUMERALS = "one two three four five six seven eight nine ten twenty".split()

@@ -11,7 +11,9 @@ every EV-ree, each EECH, one WUN, another uh-NUTH-er =other
 [determiner this]
 this this, that that
 [determiner these]
-these theez =this, those thohz =that, two TOO, three THREE, seven SEV-un, many MEN-ee, twenty TWEN-tee
+these theez =this, those thohz =that, many MEN-ee
+[determiner two]
+two TOO, three THREE, seven SEV-un, twenty TWEN-tee
 [determiner more]
 some sum, more MOR =many, all AWL
 

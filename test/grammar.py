@@ -316,7 +316,7 @@ for _ in range(200):
     typed += ["/new", f"/subject {rng.choice(SUBJECTS + ['auto'] * 7)}", " ".join(words), "/more"]
 
 # Random lines would seldom tempt the partner as these do.
-for line in ["we won't ever sleep", "I stand ever free", "heaven knows"]:
+for line in ["we won't ever sleep", "i stand ever free", "heaven knows"]:
     typed += ["/new", line] + ["/more"] * 5
 printed = converse(typed)
 assert "\n? " not in printed, "a word was asked about"

@@ -74,10 +74,10 @@ const same_consonants: List<(Text, Text)> = [
   ("ngk", "nk"),
 ]
 
-// Returns one spelling for all the ways to write a run of consonants, such as "ks" for "x" and
-// "cks". `previous` is the vowel before them, or none at the start of a word.
-pub fn plain_consonants(letters: Str, previous: Vowel?) -> Text {
-  var written: Text = letters
+// Joins the consonants that end one syllable and start the next, and spells them in just one way:
+// "ks" for "x" and "cks". `previous` is the vowel before them, or none at the start of a word.
+pub fn plain_consonants(coda: Str, onset: Str, previous: Vowel?) -> Text {
+  var written = "{coda}{onset}"
   for (other, usual) in same_consonants {
     if written.contains(other) { written = written.replace(other, usual) }
   }

@@ -38,15 +38,9 @@ pub fn Word.sound_key(self) -> Text {
 // Returns the consonants before a vowel, whichever syllable they're in. The position after the last
 // vowel has those that end the word.
 spec fn consonants_before(word: Word, at: Int) -> Text {
-  if at == 0 {
-    return sounds.plain_consonants(word.syllables.first()?.onset else "", none)
-  }
-
-  previous = word.syllables[at - 1]
-  sounds.plain_consonants(
-    if at < word.syllables.size { previous.coda + word.syllables[at].onset } else { previous.coda },
-    previous.sound.vowel,
-  )
+  onset: Str = if at < word.syllables.size { word.syllables[at].onset } else { "" }
+  if at == 0 { return sounds.plain_consonants("", onset, none) }
+  sounds.plain_consonants(word.syllables[at - 1].coda, onset, word.syllables[at - 1].sound.vowel)
 }
 
 // The words have the same vowels with the same consonants around them, whatever their stresses.
@@ -64,20 +58,27 @@ pub spec fn are_homophones(one: Word, other: Word) -> Bool {
 fn Word.sounds_just_like(self, other: Word) -> Bool {
   claim result == are_homophones(self, other)
 
-  @syllables.size == other.syllables.size
-    and (every at, mine in @syllables { mine.sound.vowel == other.syllables[at].sound.vowel })
-    and (every at in 0..@syllables.size {
-      (at > 0 or @first_consonants() == other.first_consonants())
-        and @consonants_after(at) == other.consonants_after(at)
-    })
+  has_same_vowels = @syllables.size == other.syllables.size
+    and every at, mine in @syllables { mine.sound.vowel == other.syllables[at].sound.vowel }
+  if not has_same_vowels or @first_consonants() != other.first_consonants() { return false }
+  for at in 0..@syllables.size {
+    invariant every done in 0..at + 1 {
+      consonants_before(self, done) == consonants_before(other, done)
+    }
+
+    if @consonants_after(at) != other.consonants_after(at) { return false }
+  }
+
+  true
 }
 
-fn Word.first_consonants(self) -> Text { sounds.plain_consonants(@syllables[0].onset, none) }
+fn Word.first_consonants(self) -> Text { sounds.plain_consonants("", @syllables[0].onset, none) }
 
 fn Word.consonants_after(self, at: Size) -> Text {
-  coda = @syllables[at].coda
-  letters = if at + 1 < @syllables.size { coda + @syllables[at + 1].onset } else { coda }
-  sounds.plain_consonants(letters, @syllables[at].sound.vowel)
+  claim result == consonants_before(self, at + 1)
+
+  onset: Str = if at + 1 < @syllables.size { @syllables[at + 1].onset } else { "" }
+  sounds.plain_consonants(@syllables[at].coda, onset, @syllables[at].sound.vowel)
 }
 
 fn Word.last_consonants(self) -> Text { @consonants_after(@syllables.size - 1) }

@@ -27,6 +27,8 @@ fn find_shelf(options: Options) -> Shelf {
 }
 
 fn Shelf.save(self, lessons: [Lesson]) {
+  claim if succeeds { storage.record(@file, lessons) returned _ }
+
   if @folder is some(folder) { io.make_private_folders(folder) }
   storage.record(@file, lessons)
 }

@@ -237,6 +237,13 @@ pub fn Found.suits(self, request: Request) -> Bool {
     }
   }
 
+  // The verdict is about this very line, and the words that are printed are the ones that parse.
+  claim if result { @answer.line == request.line }
+  claim if result {
+    @answer.words == @terms.map(term => term.word)
+      and grammar.is_grammatical(@terms, @answer.pauses)
+  }
+
   @answer.line == request.line
     and @answer.words == @terms.map(term => term.word)
     and grammar.is_grammatical(@terms, @answer.pauses)

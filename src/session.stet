@@ -157,6 +157,13 @@ fn Session.learn(edit self, lesson: Lesson) {
 }
 
 fn Session.judge(edit self, choice: Str, opinion: Opinion) -> List<Text> {
+  // If anything is learned, it's this opinion, of the answer that has this number.
+  claim @new_lessons == old @new_lessons
+    or ((old @exchange) is some(before)
+      and choice.to_int() is some(chosen)
+      and before.found.get(chosen - 1) is some(judged)
+      and @new_lessons == (old @new_lessons) + [Lesson.judge(judged.answer.slips(), opinion)])
+
   edit exchange = @exchange else return ["Type a line first."]
   number = choice.to_int() else return ["Give an answer's number, as in: /no 2"]
   if not (1 <= number <= exchange.found.size) { return ["There's no answer {number}."] }

@@ -57,6 +57,8 @@ pub fn load(path: Path) -> Notebook {
 
 // The lessons are applied to the file as it is now, so another conversation's aren't overwritten.
 pub fn record(path: Path, lessons: [Lesson]) {
+  claim if succeeds { io.update(path, _) returned _ }
+
   io.update(path, contents => {
     var book = if contents is some(saved) { decode(saved) } else { Notebook {} }
     for lesson in lessons { book.learn(lesson) }

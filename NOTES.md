@@ -4,12 +4,15 @@
 - **Does a line with "harbours" have the taught word "harbour"?** What I said it's like only affects
   lines that have it. We say yes for its forms, or "harbor" would come back, but not for a compound:
   what "moon" is like doesn't affect "moonlight".
-- **Should keeping an answer bring back a kind of loose match that's ruled out?** The rule below says
-  "until `/forget`", but README.md says that a keep welcomes its kind. It only comes up when I keep
-  an answer that was listed before I ruled its kind out. Today that keep brings it back as "offered
-  less", however often I refused it.
+- **Should keeping an answer bring back a kind of loose match that's ruled out?** It only comes up
+  when I keep an answer that was listed before I ruled its kind out. Today that keep brings it back
+  as "offered less", however often I refused it. Otherwise only `/forget` would.
 - **Is "my" a form of "I"?** The vocabulary counts "me" and "mine" as forms, but not "my", "your",
-  "his", "her", "our" or "their". So "I wait" can get "my plate".
+  "his", "her", "our" or "their". So "I wait" can get "my plate", though "mine" doesn't get "my".
+  Counting them would keep "my" out of every answer to a line with "I".
+- **Is "sailor" a form of "sail"?** Common endings count, as in "singer" and "sadness". Other derived
+  words don't, so "sailor" can get "sail", "warmth" "warm", and "hungry" "hunger". Counting them
+  would mean naming each one's root in the vocabulary.
 
 ## Rules that must always hold
 1. An answer called exact has my line's vowels and stresses, in the same order.
@@ -36,8 +39,8 @@
 - A loose answer has the line's number of syllables, and differs in at most half of them (or in one).
   A stressed vowel may only give way to a neighboring one, and no syllable differs in both ways.
 - A kind of loose match is a pair of vowels in either order, stressed or not, or a change of stress.
-  Two more refusals than keeps rule it out until `/forget`. Keeps count up to three ahead. (See the
-  open question on a keep that comes later.)
+  Two more refusals than keeps rule it out until `/forget`, or until I keep an answer of that kind
+  that's still on the list. Keeps count up to three ahead.
 - Saying the same of one answer twice counts once. An exact answer teaches nothing.
 - Compounds that share a part count as the same word. Roots are found by spelling, so a few unrelated
   words, such as "corn" and "corner", count too.

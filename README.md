@@ -77,21 +77,22 @@ Proved, and where each proof stops:
 - **The same word.** Two words count as one just when they share a spelling or a root, or have the
   same vowels and consonants. Before the search, a word of your line gains as roots the words that
   you said it's like, its spelling with a g, the spellings that those lead on to, and, if its
-  consonants are known, the words that are filed under its sound. Finding roots and filing words by
-  sound are only tested. So is doing this for a starred word, or one that comes before a question or
-  is a chosen reading.
+  consonants are known, the words that are filed under its sound. Finding roots, telling which
+  letters make the same consonant, and filing words by sound are only tested. So is doing this for a
+  starred word, or one that comes before a question or is a chosen reading.
 - **The subject.** Unless you've chosen it, no subject has more of the verse's words. An answer's
   note says "off subject" just when there's a subject and none of its words has it. Which subjects a
   word has is only tested. That a tie leaves the subject alone is proved of counting one line, and
   tested of whole verses.
 - **Taste.** Keeping an answer moves each of its kinds of loose match one step up, and refusing it
   moves each one step down, as far as the limits. No other kind moves, a keep never makes a kind
-  count more against an answer, and a refusal never makes one count less. That a number or `/no`
-  gives that lesson, for that answer and just once, is only tested.
+  count more against an answer, and a refusal never makes one count less. Judging an answer can
+  only teach that opinion of that answer. That it does teach it, just once, and that a number means
+  a keep and `/no` a refusal, are only tested.
 - **The notebook.** In memory, a taught word's sound and the words that it's like stay as they were
   taught, until you teach or forget that word. Teaching or forgetting a word leaves your taste alone.
-  Every change to the notebook is handed over to be saved. Writing it and reading it back are only
-  tested.
+  Every change to the notebook is handed over to be saved, and a save only succeeds if it has
+  updated the file. What's written there, and reading it back, are only tested.
 
 Checked on every answer, with a proof that none can join the list without the check. If the search
 ever broke one of these, the program would stop rather than print the answer:
@@ -109,6 +110,8 @@ Nothing proves that the search finds an answer, or the best one. These are the b
   checks each "off subject". It trusts the vocabulary's headings and irregular forms.
 - test/rules.py checks the sounds, marks and looseness that are printed for 200 random lines, and
   that refused kinds stay out. test/spellings.py tries words that are spelled another way.
+- src/lexicon.tests checks the vocabulary against lists of irregular forms, compounds and words
+  with two readings. The lists were written by hand, and aren't complete.
 - src/storage.tests and src/main.tests save generated notebooks and lessons, and try two
   conversations at once and a crash during a save.
 
@@ -125,4 +128,5 @@ These verbs take a person as their subject and food as their object. After a `/`
 plural or past tense, and then any other forms. `+home` adds a subject, and `=moon` names a root that
 the spelling doesn't show. `parse_heading` in src/vocabulary.stet lists the headings, and `Kind` in
 src/terms.stet the kinds of noun. A verb, adjective or noun with no kinds is understood, but isn't
-used in answers. pairs.txt lists words that are often heard together.
+used in answers. A `[plural]` noun has no singular, and takes no number. A new negative word has to be
+added to `Term.is_negative`. pairs.txt lists words that are often heard together.

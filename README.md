@@ -11,21 +11,21 @@ run of vowels and stresses, on your verse's subject, with the sounds lined up un
 Subject: home
   1.  table manners       (exact)
   2.  break her habits    (exact)
-  3.  neighbors answered  (exact)
-  4.  paint her fences    (loose: A/EH)
-  5.  taking ladders      (loose: ih/uh)
+  3.  cradles rattled     (exact)
+  4.  painting ladders    (loose: ih/uh)
+  5.  neighbors vanished  (loose: ih/uh)
 
-  vowels    AY    uh    A     uh
-     you   PAY-  per   LAN-  tern
-       1   TAY-  bul   MAN-   erz
-       2  BRAYK  her   HAB-   uts
-       3   NAY-  berz   AN-  serd
-       4   PAYNT her  ~FENS-  uz
-       5   TAYK- ~ing  LAD-   erz
+  vowels    AY     uh   A    uh
+     you   PAY-   per  LAN- tern
+       1   TAY-   bul  MAN-  erz
+       2  BRAYK   her  HAB-  uts
+       3  KRAY-   dulz RAT-  uld
+       4   PAYNT- ~ing LAD-  erz
+       5   NAY-   berz VAN- ~isht
 
 > 4
-Kept: paint her fences
-  A/EH: offered more
+Kept: painting ladders
+  ih/uh: offered more
 ```
 
 Capitals show stress. In a loose answer, `~` marks another vowel and `!` another stress.

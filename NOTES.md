@@ -1,15 +1,6 @@
 # Notes
 
 ## Open questions about the spec
-- **Does a line with "harbours" have the taught word "harbour"?** What I said it's like only affects
-  lines that have it. We say yes for its forms, or "harbor" would come back, but not for a compound:
-  what "moon" is like doesn't affect "moonlight".
-- **Should keeping an answer bring back a kind of loose match that's ruled out?** It only comes up
-  when I keep an answer that was listed before I ruled its kind out. Today that keep brings it back
-  as "offered less", however often I refused it. Otherwise only `/forget` would.
-- **Is "my" a form of "I"?** The vocabulary counts "me" and "mine" as forms, but not "my", "your",
-  "his", "her", "our" or "their". So "I wait" can get "my plate", though "mine" doesn't get "my".
-  Counting them would keep "my" out of every answer to a line with "I".
 - **Is "sailor" a form of "sail"?** Common endings count, as in "singer" and "sadness". Other derived
   words don't, so "sailor" can get "sail", "warmth" "warm", and "hungry" "hunger". Counting them
   would mean naming each one's root in the vocabulary.
@@ -39,8 +30,8 @@
 - A loose answer has the line's number of syllables, and differs in at most half of them (or in one).
   A stressed vowel may only give way to a neighboring one, and no syllable differs in both ways.
 - A kind of loose match is a pair of vowels in either order, stressed or not, or a change of stress.
-  Two more refusals than keeps rule it out until `/forget`, or until I keep an answer of that kind
-  that's still on the list. Keeps count up to three ahead.
+  Two more refusals than keeps rule it out until `/forget`. Keeping an answer of that kind that's
+  still on the list also brings it back, as "offered less". Keeps count up to three ahead.
 - Saying the same of one answer twice counts once. An exact answer teaches nothing.
 - Compounds that share a part count as the same word. Roots are found by spelling, so a few unrelated
   words, such as "corn" and "corner", count too.
@@ -51,6 +42,8 @@
   usually do. The r of a weak "er" isn't counted, so "gangsta" doesn't get "gangster".
 - A respelling can't use y as a vowel, so TYLER is refused. After a consonant, y may only lead into
   oo, uu, uh, er, or and oh, as in KYOOT. So FLYER is still read as one syllable, like KYER.
+- What a taught word is like only affects lines that have it. A line with "harbours" has "harbour",
+  but one with a compound doesn't: what "moon" is like doesn't affect "moonlight".
 - Spellings chain. If "harbur" is like "harbour", which is like "harbor", then "harbur" doesn't get
   "harbor". They only go one way: what "runnin" is like doesn't affect a line with "running".
 - A word that was taught with "like" before notebooks kept the named words has only its vowels, until

@@ -63,6 +63,8 @@ No answer has a word of your line, or a form of it. These count as the same word
 Other spellings may slip through. If you respell "nite" as `NIGHD`, or say that it's `like light`, it
 can still get "night".
 
+"My" isn't a form of "I", nor "your" of "you", and so on. So `I wait` can get "my plate".
+
 ## What's proved, and what's tested
 Proved, and where each proof stops:
 - **Verdicts and marks.** An answer's verdict is "exact" just when its vowels and stresses are those

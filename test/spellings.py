@@ -75,3 +75,7 @@ expect_never("whiskey", "whisky", "WISK-ee")
 expect_never("burn burns burned burning", "/subject night", "rain burnt")
 expect_never("drink drinks drank drinking", "/subject food", "big wine drunk")
 expect_never("up", "high ups", "UPS")
+
+# "My" isn't a form of "I"
+answers = answers_in("".join(converse("I wait", *["/more"] * 5)))
+assert any(answer.startswith("my ") for answer in answers), answers

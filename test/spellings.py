@@ -1,5 +1,5 @@
 #!/usr/bin/env python3
-"""Checks that the built program, $PROGRAM, doesn't hand a word back in another spelling."""
+"""Checks that the built program, $PROGRAM, doesn't hand a word back in another guise."""
 import os
 import pathlib
 import re
@@ -22,9 +22,9 @@ def answers_in(printed):
     return re.findall(r"^ +\d+\. +(.*?) +\((?:exact|loose)", printed, flags=re.M)
 
 
-def offered(*lines, is_fresh=True):
-    """Returns the words in the answers to the last line, and in those of ten /more's."""
-    lists = converse(*lines, *["/more"] * 10, is_fresh=is_fresh)[-11:]
+def offered(*lines, is_fresh=True, mores=10):
+    """Returns the words in the answers to the last line, and in those of some /more's."""
+    lists = converse(*lines, *["/more"] * mores, is_fresh=is_fresh)[-1 - mores:]
     assert len(answers_in(lists[0])) == 5, (lines, lists[0])
     return set(re.findall(r"[\w']+", " ".join(answers_in("".join(lists))).lower()))
 
@@ -79,3 +79,17 @@ expect_never("up", "high ups", "UPS")
 # "My" isn't a form of "I"
 answers = answers_in("".join(converse("I wait", *["/more"] * 5)))
 assert any(answer.startswith("my ") for answer in answers), answers
+
+# A word of the same family
+expect_never("belief", "believe")
+expect_never("silence", "silent")
+expect_never("death", "dead")
+expect_never("imagine", "imagination")
+expect_never("sailing", "sailor")
+expect_never("anger", "angry")
+expect_never("judgment", "judges")
+expect_never("sailor sailors", "sailin'")
+expect_never("sailor sailors", "sailin", "SAY-lin")
+expect_never("belief", "/say believe bee-LEEV", "believe")
+expect_never("believe believes believed believing", "/say believe bee-LEEV", "belief")
+assert "pasture" in offered("/subject wild", "pastor", mores=5)

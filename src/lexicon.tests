@@ -171,6 +171,104 @@ test "a word rules out all of its family, whether it's listed or has to be taugh
   expect missed == []
 }
 
+// This is written from English too. The words in each group are made from one another, or from the
+// same word.
+const derived_words = """
+  act actor action | anger angry | apology apologize | art artist | bake baker bakery | beg beggar
+  believe belief believer | betray betrayal | blood bleed bloody | breath breathe
+  celebrate celebration | child childhood | coast coastal | command commandment commander
+  confess confession | confuse confusion | danger dangerous | decide decision | defy defiant
+  die dead death deadly | distant distance | explode explosion | fail failure | fame famous
+  fool foolish | free freedom | god goddess | gold golden | harmony harmonize | hate hatred
+  hot heat | hunger hungry | imagine imagination | judge judgment | king kingdom | laugh laughter
+  live life alive lifetime | lose loss loser | marry marriage | music musical musician
+  nature natural | neighbor neighborhood | nerve nervous | patient patience | please pleasure
+  poet poem | proud pride | real reality | rhythm rhythmic | ripe ripen | sail sailor sailboat
+  save savior safe | silent silence | sing song singer | strong strength | survive survivor
+  tempt temptation | tide tidal | true truth | war warrior | warm warmth | winter wintry
+  wise wisdom | wood wooden | young youth | choose choice | eternal eternity | food feed
+  freeze frost | give gift | grief grieve | redeem redemption | romance romantic | shade shadow
+  tell tale | tragedy tragic
+  """
+
+// Returns each way to write a word, whether or not the vocabulary makes that form of it.
+fn written_forms(headword: Str, entries: [Entry]) -> List<Text> {
+  var forms = List<Word>()
+  for entry in entries {
+    word = entry.word
+    if word.spelling != headword { continue }
+    forms.append([word, word.with_s(), word.possessive(), word.with_ed(), word.with_ing()])
+    forms.append(entry.irregular_forms + rarer_forms(word, entry.role))
+  }
+
+  expect not forms.is_empty()
+  spellings = forms.map(form => form.spelling)
+  without_g =
+    spellings.filter_map(spelling => spelling.strip_suffix("ing").map(start => "{start}in"))
+  spellings + without_g + without_g.map(spelling => "{spelling}'")
+}
+
+// Returns the vocabulary with these words taught, unless it has them already.
+fn lexicon_with(spellings: [Text], take taught: Taught = Map()) -> Lexicon {
+  entries = vocabulary.built_in()
+  before = Lexicon(entries, taught)
+  for spelling in spellings {
+    if not before.knows(spelling) { taught[spelling] = respelled("ZOYB") }
+  }
+
+  Lexicon(entries, taught)
+}
+
+fn Lexicon.in_line(self, spelling: Str) -> Word { @with_other_spellings(@readings(spelling)[0]) }
+
+test "no form of a word can get a form of one that's made from it, however either is said" {
+  entries = vocabulary.built_in()
+  groups = derived_words.replace("\n", "|").split('|').map(group => {
+    group.words().list().flat_map(headword => written_forms(headword, entries))
+  })
+
+  var corrections: Taught = Map()
+  if each(false, true) {
+    // Each gets a sound of its own, so that no two are homophones.
+    for at, headword in derived_words.words().filter(spelling => spelling != "|") {
+      vowels = [at / 19, at % 19].map(index => sounds.Vowel.all[index].spelling)
+      corrections[headword] = respelled("ZOYB-z{vowels[0]}b-z{vowels[1]}b")
+    }
+  }
+
+  lexicon = lexicon_with(groups.flat_map(group => group), corrections)
+  var missed = List<Text>()
+  for group in groups {
+    in_answers = lexicon.terms.map(term => term.word).filter(word => group.has(word.spelling))
+    for typed in group {
+      own = lexicon.in_line(typed)
+      for word in in_answers {
+        if not word.repeats(own) { missed.push_unique("{typed}/{word.spelling}") }
+      }
+    }
+  }
+
+  expect missed == []
+}
+
+// The first word of each pair needn't be in the vocabulary.
+const unrelated_words = """
+  pastor/pasture single/song heather/hot attraction/actor stranger/angry notice/icicle forgive/gift
+  tailor/tail diet/death livery/life heathen/hot
+  """
+
+test "a word that only looks like one of a family can still be answered with it" {
+  pairs = unrelated_words.words().map(pair => pair.split('/').map(spelling => "{spelling}"))
+  lexicon = lexicon_with(pairs.map(pair => pair[0]))
+  var linked = List<Text>()
+  for pair in pairs {
+    term = lexicon.terms.first_where(term => term.word.spelling == pair[1]) else panic("{pair[1]}")
+    if term.word.repeats(lexicon.in_line(pair[0])) { linked.push(pair.join("/")) }
+  }
+
+  expect linked == []
+}
+
 test "each form of a word has its subjects, however it's written and whether or not it's taught" {
   listed =
     "[verb person]\nsail SAYL +sea\n[adjective place]\ndeep DEEP +sea\n[mass water]\nfoam FOHM +sea"

@@ -1,14 +1,12 @@
 # Notes
 
 ## Open questions about the spec
-- **Is "sailor" a form of "sail"?** Common endings count, as in "singer" and "sadness". Other derived
-  words don't, so "sailor" can get "sail", "warmth" "warm", and "hungry" "hunger". Counting them
-  would mean naming each one's root in the vocabulary.
+None.
 
 ## Rules that must always hold
 1. An answer called exact has my line's vowels and stresses, in the same order.
 2. Every other answer is called loose, and each syllable that differs is marked.
-3. No answer rhymes a word of my line with itself, or with another form of itself, under any of
+3. No answer gives me back a word of my line, a form of it, or a word of its family, under any of
    the spellings that README.md lists.
 4. The partner never guesses how a word sounds. It asks me, and builds nothing until it knows.
 5. Answers are grammatical, and keep to my verse's subject or say that they don't.
@@ -35,9 +33,13 @@
 - Saying the same of one answer twice counts once. An exact answer teaches nothing.
 - Compounds that share a part count as the same word. Roots are found by spelling, so a few unrelated
   words, such as "corn" and "corner", count too.
+- A family includes the compounds that plainly have one of its words, so "live" doesn't get
+  "lifeboat". It doesn't spread to words that only look like one, so "song" can get "single".
+- A word outside the vocabulary only has a family as a regular form of a listed word, as "heated" is
+  of "heat", or through a word that it sounds just like or was said to be like.
 - Homophones have the same vowels and consonants, whatever their stress and wherever their syllables
-  are divided. One rules out its compounds as well as its forms, so "knight" doesn't get "midnight".
-  It has to sound like the form that I used, so "seeing" can get "sea".
+  are divided. One rules out its compounds and family as well as its forms, so "knight" doesn't get
+  "midnight". It has to sound like the form that I used, so "seeing" can get "sea".
 - In a respelling, c is always k. Doubled letters, ck, q, x, ph, wh, wr, kn, tch and dg sound as they
   usually do. The r of a weak "er" isn't counted, so "gangsta" doesn't get "gangster".
 - A respelling can't use y as a vowel, so TYLER is refused. After a consonant, y may only lead into

@@ -52,6 +52,9 @@ what they mean, so short phrases get the best answers, and those to long lines a
 
 ## Which spellings are one word
 No answer has a word of your line, or a form of it. These count as the same word:
+- The words of a family, which are plainly made from one another or from the same word: "believe"
+  and "belief", or "die", "dead" and "death". The families are listed by hand, in
+  vocabulary/families.txt, and some may be missing. None is guessed for a word that you teach.
 - A word that ends in "in" and isn't in the vocabulary, and that spelling with a g: `runnin` is
   "running". You're still asked how it sounds.
 - A word that you teach with `like`, and each word that you name there, even if you only meant a
@@ -76,12 +79,14 @@ Proved, and where each proof stops:
   settled, the line doesn't join the verse and gets no answers. Dividing a line into words, making
   the readings from the vocabulary and your lessons, what a star does to a little word, and taking
   your reply are only tested.
-- **The same word.** Two words count as one just when they share a spelling or a root, or have the
-  same vowels and consonants. Before the search, a word of your line gains as roots the words that
-  you said it's like, its spelling with a g, the spellings that those lead on to, and, if its
-  consonants are known, the words that are filed under its sound. Finding roots, telling which
-  letters make the same consonant, and filing words by sound are only tested. So is doing this for a
-  starred word, or one that comes before a question or is a chosen reading.
+- **The same word.** Two words count as one just when they share a spelling, a root or a family, or
+  have the same vowels and consonants. Before the search, a word of your line gains as roots the
+  words that you said it's like, its spelling with a g, the spellings that those lead on to, and, if
+  its consonants are known, the words that are filed under its sound. It also gains the families
+  that are found for it and for each of those. Finding roots and families, giving them to the words
+  of answers, telling which letters make the same consonant, and filing words by sound are only
+  tested. So is doing this for a starred word, or one that comes before a question or is a chosen
+  reading.
 - **The subject.** Unless you've chosen it, no subject has more of the verse's words. An answer's
   note says "off subject" just when there's a subject and none of its words has it. Which subjects a
   word has is only tested. That a tie leaves the subject alone is proved of counting one line, and
@@ -111,9 +116,9 @@ Nothing proves that the search finds an answer, or the best one. These are the b
 - test/grammar.py judges about 2,000 answers from the whole vocabulary, by a grammar of its own, and
   checks each "off subject". It trusts the vocabulary's headings and irregular forms.
 - test/rules.py checks the sounds, marks and looseness that are printed for 200 random lines, and
-  that refused kinds stay out. test/spellings.py tries words that are spelled another way.
-- src/lexicon.tests checks the vocabulary against lists of irregular forms, compounds and words
-  with two readings. The lists were written by hand, and aren't complete.
+  that refused kinds stay out. test/spellings.py tries other spellings and families.
+- src/lexicon.tests checks the vocabulary against lists of irregular forms, compounds, families and
+  words with two readings. The lists were written by hand, and aren't complete.
 - src/storage.tests and src/main.tests save generated notebooks and lessons, and try two
   conversations at once and a crash during a save.
 
@@ -131,4 +136,5 @@ plural or past tense, and then any other forms. `+home` adds a subject, and `=mo
 the spelling doesn't show. `parse_heading` in src/vocabulary.stet lists the headings, and `Kind` in
 src/terms.stet the kinds of noun. A verb, adjective or noun with no kinds is understood, but isn't
 used in answers. A `[plural]` noun has no singular, and takes no number. A new negative word has to be
-added to `Term.is_negative`. pairs.txt lists words that are often heard together.
+added to `Term.is_negative`. pairs.txt lists words that are often heard together, and families.txt
+those that are made from one another.

@@ -24,6 +24,7 @@ type Listing {
   readings: List<List<Syllable>> = [],  // no two with the same vowels and stresses
   headwords: List<Text> = [],           // the vocabulary's words that it's a form of
   roots: List<Text> = [],
+  families: List<Text> = [],  // those of its headwords, and never those of its roots
   subjects: List<Subject> = [],
 }
 
@@ -127,6 +128,7 @@ fn Lexicon.list(edit self, word: Word, entry: read Entry?) {
   for root in word.roots { listing.roots.push_unique(root) }
   if entry is some(source) {
     listing.headwords.push_unique(source.word.spelling)
+    for family in source.families { listing.families.push_unique(family) }
     for subject in source.subjects { listing.subjects.push_unique(subject) }
   }
 
@@ -186,7 +188,12 @@ pub fn Lexicon.new(entries: [Entry], taught: Taught) -> Lexicon {
   }
 
   lexicon.find_roots()
-  for edit term in lexicon.terms { term.word.roots = lexicon.listings[term.word.spelling].roots }
+  for edit term in lexicon.terms {
+    listing = lexicon.listings[term.word.spelling]
+    term.word.roots = listing.roots
+    term.word.families = listing.families
+  }
+
   lexicon
 }
 
@@ -251,6 +258,14 @@ fn Lexicon.roots_of(self, spelling: Str) -> List<Text> {
   if @readings(spelling).first() is some(word) { return word.roots }
   found = words.roots_in(spelling, part => @listings.has(part))
   found + found.flat_map(root => @listings[root].roots)
+}
+
+// A word outside the vocabulary only has a family as a regular form, as "heated" is of "heat".
+fn Lexicon.families_of(self, spelling: Str) -> List<Text> {
+  if @is_built_in(spelling) { return @listings[spelling].families }
+  (start, _) = spelling.cut('\'')
+  stems = words.stems_in(start, words.regular_endings) + ["{start}"]
+  stems.flat_map(stem => @listings.get(stem)?.families else [])
 }
 
 spec fn Lexicon.has_dropped_g(self, spelling: Str) -> Bool {
@@ -325,14 +340,17 @@ fn Lexicon.homophones_of(self, word: Word) -> List<Text> {
   others + others.flat_map(spelling => @with_dropped_g(spelling))
 }
 
-spec fn Lexicon.adds(self, roots: [Text], spelling: Text) -> Bool {
-  roots.has(spelling) and every root in @roots_of(spelling) { roots.has(root) }
+spec fn Lexicon.adds(self, roots: [Text], families: [Text], spelling: Text) -> Bool {
+  roots.has(spelling)
+    and (every root in @roots_of(spelling) { roots.has(root) })
+    and every family in @families_of(spelling) { families.has(family) }
 }
 
 // Readies a word of the writer's line, so that it repeats whatever its other spellings would.
 pub fn Lexicon.with_other_spellings(self, word: Word) -> Word {
   claim result.spelling == word.spelling and result.syllables == word.syllables
   claim every root in word.roots { result.roots.has(root) }
+  claim every family in @families_of(word.spelling) { result.families.has(family) }
 
   // It gains each word that it was said to be like, and its spelling with a dropped g.
   claim if @taught.get(word.spelling) is some(description) {
@@ -341,26 +359,29 @@ pub fn Lexicon.with_other_spellings(self, word: Word) -> Word {
 
   claim if @has_dropped_g(word.spelling) { result.roots.has("{word.spelling}g") }
 
-  // It gains every spelling that those lead on to, with the roots of each.
-  claim every other in @other_spellings(word.spelling) { @adds(result.roots, other) }
+  // It gains every spelling that those lead on to, with the roots and families of each.
+  claim every other in @other_spellings(word.spelling) {
+    @adds(result.roots, result.families, other)
+  }
 
-  // It gains each word that's listed under its sound, with the roots of each.
+  // It gains each word that's listed under its sound, with the roots and families of each.
   claim if @has_known_consonants(word.spelling) {
     every other in (@spellings_by_sound.get(word.sound_key()) else []) {
-      other == word.spelling or @adds(result.roots, other)
+      other == word.spelling or @adds(result.roots, result.families, other)
     }
   }
 
   spellings = @other_spellings(word.spelling)
   said = [word] + spellings.flat_map(spelling => @readings(spelling))
-  var roots = copy word.roots
+  var roots = copy word.roots, families = @families_of(word.spelling)
   others = spellings + said.flat_map(one => @homophones_of(one))
   prove said[0] == word
   for at, other in others {
-    invariant every done in others[..at] { @adds(roots, done) }
+    invariant every done in others[..at] { @adds(roots, families, done) }
 
     roots.append([other] + @roots_of(other))
+    families.append(@families_of(other))
   }
 
-  Word { ..word, roots }
+  Word { ..word, roots, families }
 }

@@ -193,19 +193,20 @@ const derived_words = """
 
 // Returns each way to write a word, whether or not the vocabulary makes that form of it.
 fn written_forms(headword: Str, entries: [Entry]) -> List<Text> {
-  var forms = List<Word>()
+  var forms = List<Word>(), without_g = List<Text>()
   for entry in entries {
     word = entry.word
     if word.spelling != headword { continue }
-    forms.append([word, word.with_s(), word.possessive(), word.with_ed(), word.with_ing()])
-    forms.append(entry.irregular_forms + rarer_forms(word, entry.role))
+    forms.append([word, word.with_s(), word.possessive(), word.with_ing()])
+    forms.append(
+      if entry.irregular_forms.is_empty() { [word.with_ed()] } else { entry.irregular_forms }
+    )
+    forms.append(rarer_forms(word, entry.role))
+    without_g.push(word.with_ing().spelling.trim_suffix("g"))
   }
 
   expect not forms.is_empty()
-  spellings = forms.map(form => form.spelling)
-  without_g =
-    spellings.filter_map(spelling => spelling.strip_suffix("ing").map(start => "{start}in"))
-  spellings + without_g + without_g.map(spelling => "{spelling}'")
+  forms.map(form => form.spelling) + without_g + without_g.map(spelling => "{spelling}'")
 }
 
 // Returns the vocabulary with these words taught, unless it has them already.
@@ -249,6 +250,37 @@ test "no form of a word can get a form of one that's made from it, however eithe
   }
 
   expect missed == []
+}
+
+// A form such as "stronger" has its own entry, so the family has to name it.
+test "each form of a word in families.txt is in that word's families" {
+  entries = vocabulary.built_in()
+  lexicon = Lexicon(entries, Map())
+  var missed = List<Text>()
+  for entry in entries.filter(entry => not entry.families.is_empty()) {
+    for form in written_forms(entry.word.spelling, entries) {
+      if not lexicon.knows(form) { continue }
+      found = lexicon.in_line(form).families
+      if not entry.families.all(family => found.has(family)) { missed.push_unique(form) }
+    }
+  }
+
+  expect missed == []
+}
+
+test "a word that sounds like one of a family, or is said to be like it, rules the family out" {
+  lexicon = Lexicon(
+    vocabulary.built_in(),
+    Map.of_pairs([
+      ("judgement", respelled("JUJ-munt")),
+      ("saviour", Description { ..respelled("AY-uh"), like: ["savior"] }),
+    ]),
+  )
+
+  for (typed, relative) in [("judgement", "judges"), ("saviour", "saving")] {
+    term = lexicon.terms.first_where(term => term.word.spelling == relative) else panic("no term")
+    expect term.word.repeats(lexicon.in_line(typed))
+  }
 }
 
 // The first word of each pair needn't be in the vocabulary.

@@ -8,6 +8,7 @@ pub data Entry {
   role: Role,
   subjects: List<Subject>,
   followers: List<Text> = [],
+  families: List<Text> = [],
 
   // The first is the plural or the past tense. Any others, such as "broken", are only heard.
   irregular_forms: List<Word>,
@@ -136,14 +137,29 @@ fn parse_pairs(text: Str) -> Map<Text, List<Text>> {
   pairs
 }
 
+// Reads lines such as "sail sailor", and returns each word's families, named by their first words.
+fn parse_families(text: Str) -> Map<Text, List<Text>> {
+  var families = Map<Text, List<Text>>()
+  for line in text.lines() {
+    if line.starts_with("#") { continue }
+    members = line.words().list()
+    for member in members { families.get_or_insert(member, []).push(members[0]) }
+  }
+
+  families
+}
+
 // A file that's named after a subject gives that subject to all of its words.
 pub fn built_in() -> List<Entry> {
   var entries = List<Entry>(), pairs = Map<Text, List<Text>>()
+  var families = Map<Text, List<Text>>()
   for (name, contents) in files {
     text = contents.utf8() else panic("vocabulary/{name} isn't UTF-8")
     {
       if name == "pairs.txt" {
         pairs = parse_pairs(text)
+      } else if name == "families.txt" {
+        families = parse_families(text)
       } else {
         entries.append(parse(text, Subject.from_name(name.trim_suffix(".txt"))))
       }
@@ -152,6 +168,10 @@ pub fn built_in() -> List<Entry> {
     }
   }
 
-  for edit entry in entries { entry.followers = pairs.get(entry.word.spelling) else [] }
+  for edit entry in entries {
+    entry.followers = pairs.get(entry.word.spelling) else []
+    entry.families = families.get(entry.word.spelling) else []
+  }
+
   entries
 }

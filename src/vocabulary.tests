@@ -37,3 +37,14 @@ test "both words of each pair can be used in answers" {
   paired = pairs.keys() + pairs.values().flat_map(followers => followers)
   expect paired.filter(spelling => not usable.has(spelling)) == []
 }
+
+test "each family has its own first word, and several words that are all in the vocabulary" {
+  headwords = Set.of(built_in().map(entry => entry.word.spelling))
+  (_, contents) = files.first_where(((name, _)) => name == "families.txt") else panic("no families")
+  text = contents.utf8_lossy()
+  expect parse_families(text).keys().filter(spelling => not headwords.has(spelling)) == []
+
+  families = text.lines().filter(line => not line.starts_with("#")).map(line => line.words().list())
+  expect families.all(members => members.size > 1)
+  expect Set.of(families.map(members => members[0])).size == families.size
+}

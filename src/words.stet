@@ -8,6 +8,10 @@ pub data Word {
   // The words that it's made from: "moon" and "light" for "moonlight". In a line that's being
   // answered, these also have its other spellings and their roots.
   roots: List<Text> = [],
+
+  // The lines of families.txt that it belongs to, each by its first word: "sail" for "sailors". The
+  // lexicon adds them to the words of answers, and to those of a line that's being answered.
+  families: List<Text> = [],
 }
 
 pub fn Word.new(spelling: Str, respelling: Str) -> Word {
@@ -88,24 +92,28 @@ pub spec fn goes_by(word: Word, name: Text) -> Bool {
   word.spelling == name or word.roots.has(name)
 }
 
-// To the ear, "lanterns" is "lantern" again, "moonlight" is "sunlight" and "knight" is "night".
+// To the ear, "lanterns" is "lantern" again, "moonlight" is "sunlight", "belief" is "believe" and
+// "knight" is "night".
 pub fn Word.repeats(self, other: Word) -> Bool {
   claim if @spelling == other.spelling { result }
   claim if @roots.has(other.spelling) or other.roots.has(@spelling) { result }
   claim if (any root in @roots { other.roots.has(root) }) { result }
+  claim if (any family in @families { other.families.has(family) }) { result }
   claim if are_homophones(self, other) { result }
 
   // Nothing else is a repeat, so a word that only rhymes is never ruled out.
   claim if result {
     are_homophones(self, other)
       or goes_by(other, @spelling)
-      or any root in @roots { goes_by(other, root) }
+      or (any root in @roots { goes_by(other, root) })
+      or any family in @families { other.families.has(family) }
   }
 
   @spelling == other.spelling
     or @roots.has(other.spelling)
     or other.roots.has(@spelling)
     or @roots.any(root => other.roots.has(root))
+    or @families.any(family => other.families.has(family))
     or @sounds_just_like(other)
 }
 
@@ -230,10 +238,9 @@ pub fn Word.adjective_forms(self) -> List<Word> {
   forms
 }
 
-const suffixes: List<Text> = [
-  "s", "es", "ed", "ing", "er", "ers", "est", "en", "y", "ly", "ful", "less", "ness", "ish", "al",
-  "ar",
-]
+// These make the regular forms of a word. The other suffixes make new words.
+pub const regular_endings: List<Text> = ["s", "es", "ed", "ing", "er", "est", "ly", "ness"]
+const suffixes: List<Text> = regular_endings + ["ers", "en", "y", "ful", "less", "ish", "al", "ar"]
 
 const prefixes: List<Text> = ["un", "re", "a", "be", "to", "in", "up", "no", "al", "im", "on"]
 
@@ -241,11 +248,11 @@ const prefixes: List<Text> = ["un", "re", "a", "be", "to", "in", "up", "no", "al
 const short_ends: List<Text> = ["day", "way", "box", "pot", "toe", "man", "men", "one"]
 
 // Returns what a spelling might be without its ending. Most of these won't be words.
-pub fn stems_in(spelling: Str) -> List<Text> {
+pub fn stems_in(spelling: Str, endings: [Text] = suffixes) -> List<Text> {
   var found = List<Text>()
   if spelling.cut('\'') is (start, some(_)) { found.push(start) }
-  for suffix in suffixes {
-    stem = spelling.strip_suffix(suffix) else continue
+  for ending in endings {
+    stem = spelling.strip_suffix(ending) else continue
     found.append([stem, "{stem}e"])
     if stem.strip_suffix("i") is some(start) { found.push("{start}y") }
     if stem.bytes.last_items(2) is [one, two] and one == two {

@@ -61,7 +61,7 @@ def forms_of(role, spelling, respelling, irregular):
 def read_vocabulary():
     uses = collections.defaultdict(list)
     for path in sorted((pathlib.Path(__file__).resolve().parent.parent / "vocabulary").glob("*.txt")):
-        lines = [] if path.name == "pairs.txt" else path.read_text().splitlines()
+        lines = [] if path.name in ["pairs.txt", "families.txt"] else path.read_text().splitlines()
         for line in lines:
             if line.startswith("["):
                 role, *details = " ".join(GROUPS.get(name, name) for name in line[1:-1].split()).split()

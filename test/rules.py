@@ -33,7 +33,7 @@ def listed_words():
     """Returns the sounds of each listed word that has only one reading."""
     readings = {}
     for path in (pathlib.Path(__file__).resolve().parent.parent / "vocabulary").glob("*.txt"):
-        if path.name == "pairs.txt":
+        if path.name in ["pairs.txt", "families.txt"]:
             continue
         for line in path.read_text().splitlines():
             if line and line[0] not in "#[":

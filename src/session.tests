@@ -382,3 +382,10 @@ test "sailin' is about the sea" {
   var session = Session(vocabulary.parse(listed, none), Notebook {})
   expect session.after(["sailin'", "/subject"]).starts_with("Subject: sea")
 }
+
+test "FLYER is refused, and the question is put again" {
+  var session = sample_session()
+  refusal = session.after(["flyer", "FLYER"])
+  expect refusal.contains("I don't know \"flyer\"") and session.take_lessons().is_empty()
+  expect session.after(["FLIGH-er"]).starts_with("So \"flyer\" has IGH as in night, uh as in cup.")
+}

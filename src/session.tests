@@ -389,3 +389,45 @@ test "FLYER is refused, and the question is put again" {
   expect refusal.contains("I don't know \"flyer\"") and session.take_lessons().is_empty()
   expect session.after(["FLIGH-er"]).starts_with("So \"flyer\" has IGH as in night, uh as in cup.")
 }
+
+// Teaches "zorb" by a reply or by /say, and returns the response's first line if it's refused.
+fn refusal_of(respelling: Str, is_reply: Bool) -> Text? {
+  var session = Session([], Notebook {})
+  response = session.after(if is_reply { ["zorb", respelling] } else { ["/say zorb {respelling}"] })
+  if response.starts_with("So ") { return none }
+
+  // Nothing is learned, and nothing is built on it.
+  expect session.take_lessons().is_empty() and session.notebook == Notebook {}
+  expect session.exchange is none and session.verse.lines.is_empty()
+  expect (if is_reply { response } else { session.after(["zorb"]) }).contains("How does it sound?")
+  "{response.lines()[0]}"
+}
+
+fn says_what_to_do(refusal: Text?) -> Bool {
+  refusal is some(text) and ["igh or ih", "begin a syllable", "like"].all(way => text.contains(way))
+}
+
+test "after a consonant in its own syllable, a y only leads into oo or uu" {
+  others = ["e", "i", "o", "u", "ur", "ir", "ahr", "ehr", "ayr", "ihr", "ohr", "awr", "oi", "eye"]
+  (onset, is_reply) = (each("", "b", "fl", "r", "sh"), each(false, true))
+  for vowel in sounds.Vowel.all.map(vowel => vowel.spelling) + others {
+    syllable = "{onset}y{vowel}n"
+    for respelling in [syllable.upper_ascii(), "DIM-{syllable}", "{syllable} DIM"] {
+      refusal = refusal_of(respelling, is_reply)
+      is_allowed = onset == "" or vowel is "oo" | "uu"
+      expect if is_allowed { refusal is none } else { says_what_to_do(refusal) }
+    }
+  }
+}
+
+test "wherever a y stands for a vowel, the refusal says what to do" {
+  respelling = each("FLY", "MYTH", "TYLER", "CRYIN", "HAPPY", "HAP-py", "KYOOTY", "KYYOO", "YLEM")
+  expect says_what_to_do(refusal_of(respelling, each(false, true)))
+}
+
+test "a y that's part of a vowel, or begins its syllable, is taken" {
+  respelling =
+    each("PLAY-er", "BOYZ", "SKEYE", "MYOOT", "BYUU-roh", "UN-yun", "dim-YER", "dim YER", "YAY")
+
+  expect refusal_of(respelling, each(false, true)) is none
+}

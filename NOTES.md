@@ -8,10 +8,12 @@ None.
 2. Every other answer is called loose, and each syllable that differs is marked.
 3. No answer gives me back a word of my line, a form of it, or a word of its family, under any of
    the spellings that README.md lists.
-4. The partner never guesses how a word sounds. It asks me, and builds nothing until it knows.
+4. The partner never guesses how a word sounds. It asks me, and builds nothing until it knows. A
+   respelling that's refused teaches nothing, and nothing is built on it.
 5. Answers are grammatical, and keep to my verse's subject or say that they don't.
 6. Keeping a loose match never makes its kind less welcome, and refusing one never makes it more so.
 7. What I've taught the partner isn't lost, and that includes which words I said a word is like.
+   A notebook that has opened before still opens, with its words as I taught them.
 
 ## Other rules that a writer would notice
 - The accent is General American, with two levels of stress.
@@ -42,8 +44,7 @@ None.
   "midnight". It has to sound like the form that I used, so "seeing" can get "sea".
 - In a respelling, c is always k. Doubled letters, ck, q, x, ph, wh, wr, kn, tch and dg sound as they
   usually do. The r of a weak "er" isn't counted, so "gangsta" doesn't get "gangster".
-- A respelling can't use y as a vowel, so TYLER is refused. After a consonant, y may only lead into
-  oo, uu, uh, er, or and oh, as in KYOOT. So FLYER is still read as one syllable, like KYER.
+- A y that begins its syllable has to lead into a vowel, so YLEM is refused.
 - What a taught word is like only affects lines that have it. A line with "harbours" has "harbour",
   but one with a compound doesn't: what "moon" is like doesn't affect "moonlight".
 - Spellings chain. If "harbur" is like "harbour", which is like "harbor", then "harbur" doesn't get

@@ -47,6 +47,12 @@ the same vowels (`like forecast`). Taught words, the words that they're like and
 in `~/.local/share/vowels/notebook.json` (or under `$XDG_DATA_HOME`), or in the file that
 `--notebook FILE` names. The verse isn't saved.
 
+In a respelling that you type, a y that follows a consonant in its own syllable may only lead into oo
+or uu, as in `MYOOT` and `BYUU-roh`. Any other is refused, since there's no telling `FLYER` from
+`KYER`. Write a vowel y as `igh` or `ih` (`FLIGH-er`), or else begin a syllable with the y
+(`dim-YER`), or use `like` (`like cure`). The vocabulary, and what's already in your notebook, aren't
+held to this.
+
 It knows about 3,000 words and their regular forms. It knows which kinds of word go together, but not
 what they mean, so short phrases get the best answers, and those to long lines are dreamlike.
 
@@ -76,9 +82,10 @@ Proved, and where each proof stops:
   verdicts on the page, and naming the kinds of loose match, are only tested.
 - **Hearing.** A word is only heard without a question if it has just one known reading, and it's
   heard as that, unless it's starred. A word with none or several is asked about, and until that's
-  settled, the line doesn't join the verse and gets no answers. Dividing a line into words, making
-  the readings from the vocabulary and your lessons, what a star does to a little word, and taking
-  your reply are only tested.
+  settled, the line doesn't join the verse and gets no answers. Trying to teach a word with a
+  respelling that's refused changes nothing. Dividing a line into words, making the readings from the
+  vocabulary and your lessons, what a star does to a little word, taking your reply, and which
+  respellings are refused are only tested.
 - **The same word.** Two words count as one just when they share a spelling, a root or a family, or
   have the same vowels and consonants. Before the search, a word of your line gains as roots the
   words that you said it's like, its spelling with a g, the spellings that those lead on to, and, if

@@ -1,7 +1,7 @@
 // Works out how a typed line sounds, and what to ask the writer when it can't.
 import ./lexicon { Description, Lexicon }
 import ./lines { Typed }
-import ./sounds { RespellingError, Syllable, Vowel }
+import ./sounds { Syllable, Vowel }
 import ./words { Word }
 
 pub type Question = unknown(Text) | ambiguous(List<Word>)
@@ -114,12 +114,23 @@ pub fn Question.lines(self) -> List<Text> {
 
 pub data Unclear { reason: Text }
 
-// A y is a consonant in YES, KYOOT and KYER, but a vowel of its own in TYLER and CRYING.
-fn hides_a_vowel(syllable: Syllable) -> Bool {
-  (before, some(after)) = syllable.onset.cut('y') else return false
-  can_glide =
-    before.is_empty() or syllable.sound.vowel is :moon | :book | :cup | :bird | :more | :go
-  not (after.is_empty() and can_glide)
+// A y is a consonant in YES and KYOOT, and part of a vowel in DAY. Elsewhere it may be a vowel of
+// its own, since there's no telling FLYER from KYER.
+fn has_unclear_y(syllable: Str) -> Bool {
+  letters = syllable.bytes.lower_ascii()
+  for at, letter in letters {
+    if letter != 'y' { continue }
+    rest = letters[at + 1..]
+    is_clear = if at == 0 {
+      rest.first() is some(next) and sounds.is_vowel_letter(next)
+    } else {
+      sounds.is_vowel_letter(letters[at - 1]) or rest.starts_with("oo") or rest.starts_with("uu")
+    }
+
+    if not is_clear { return true }
+  }
+
+  false
 }
 
 // Reads the writer's account of a word: a respelling, or "like" and words with the same vowels.
@@ -139,14 +150,16 @@ pub fn described(description: Str, lexicon: Lexicon) -> Description {
     }
   }
 
-  syllables = sounds.parse(description.words().list().join("-")) catch error {
-    fail Unclear { reason: error.message() }
+  // This isn't left to `parse`, which also reads the vocabulary and whatever a notebook holds.
+  respelling = description.words().list().join("-")
+  if respelling.split('-').first_where(has_unclear_y) is some(unclear) {
+    fail Unclear {
+      reason: "I can't tell how the y in \"{unclear}\" sounds. Write a vowel y as igh or ih "
+        + "(FLIGH-er), or else begin a syllable with the y (UN-yun), or use \"like\" (like cure).",
+    }
   }
 
-  // This isn't left to `parse`, which has to read whatever a notebook already holds.
-  if syllables.first_where(hides_a_vowel) is some(unclear) {
-    fail Unclear { reason: RespellingError.unclear_vowel(unclear.text()).message() }
-  }
+  syllables = sounds.parse(respelling) catch error { fail Unclear { reason: error.message() } }
 
   // Without this, a stray word such as "skip" would be learned as a respelling.
   if not syllables.any(syllable => syllable.sound.is_stressed) {

@@ -96,12 +96,20 @@ test "a word with a y, typed in capitals as it's spelled, never loses a syllable
   expect shortened == []
 }
 
-test "the writer can respell a stressed word just as the vocabulary does" {
+test "the writer can respell a stressed word just as the vocabulary does, unless its y is unclear" {
   lexicon = sample_lexicon()
+  var refused = List<Text>()
   for entry in vocabulary.built_in() {
     syllables = stressed(entry.word).syllables
-    expect described(sounds.respell(syllables), lexicon).syllables == syllables
+    description = described(sounds.respell(syllables), lexicon) catch _ {
+      refused.push(sounds.respell(syllables))
+      continue
+    }
+
+    expect description.syllables == syllables
   }
+
+  expect refused.sorted() == ["AM-byuh-luns", "FYER-ee", "KYER", "KYER-ee-us", "PYER"]
 }
 
 test "\"desert\" is asked about, since it may be the verb" {

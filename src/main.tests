@@ -51,6 +51,36 @@ test "what a word is like is kept through later lessons, until it's taught again
   })
 }
 
+test "a word whose y is refused is still asked about, and nothing is saved" with scenarios {
+  with_tool(() => {
+    ran = talk(
+      "/say dryer DRYER\n/say buyer BYER\n/say ryan RYUN\n/say demure dih-MYER\n"
+        + "dryer\n\nbuyer\n\nryan\n\ndemure\n\n"
+    )
+    expect ran.stdout.count("igh or ih") == 4 and ran.stdout.count("How does it sound?") == 4
+    expect read_file("notes") is none
+  })
+}
+
+test "the vocabulary's own y is heard as it's listed, and \"like\" can borrow it" with scenarios {
+  with_tool(() => {
+    ran = talk("/say lure like cure\ncure\n")
+    expect ran.stdout.contains("So \"lure\" has ER as in bird.") and not ran.stdout.contains("\n? ")
+    expect ran.stdout.lines().any(line => line.words().list() == ["you", "KYER"])
+  })
+}
+
+test "a notebook keeps a respelling that could no longer be typed" with scenarios {
+  with_tool(() => {
+    write_file("notes", `{"words":{"flyer":"FLYER","demure":"dih-MYER"},"leanings":[]}`)
+    ran = talk("demure\n/say mute MYOOT\n")
+    expect ran.exit_code == 0 and not ran.stdout.contains("How does it sound?")
+    expect ran.stdout.lines().any(line => line.words().list() == ["vowels", "ih", "ER"])
+    expect read_file("notes")?.contains(`{"flyer":"FLYER","demure":"dih-MYER","mute":"MYOOT"}`)
+      == true
+  })
+}
+
 test "a damaged notebook is reported and left alone" with scenarios {
   with_tool(() => {
     write_file("notes", "oops")

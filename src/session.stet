@@ -217,6 +217,9 @@ fn Session.forget(edit self, word: Str) -> Text {
 }
 
 fn Session.teach(edit self, spelling: Str, account: Str) -> Text {
+  // An account that's refused teaches nothing, and changes nothing else.
+  claim identical(self, old self) or hearing.described(account, _) returned _
+
   description = hearing.described(account, @lexicon) catch Unclear(unclear) {
     return unclear.reason
   }

@@ -117,3 +117,10 @@ test "\"desert\" is asked about, since it may be the verb" {
   var draft = Draft("don't desert me", lexicon)
   expect draft.listen(lexicon) is some(:ambiguous(_))
 }
+
+test "\"tearing\" is asked about, since it may be tears that I mean" {
+  lexicon = Lexicon(vocabulary.built_in(), Map())
+  var draft = Draft(each("I'm tearing up", "tearin' up"), lexicon)
+  some(:ambiguous(readings)) = draft.listen(lexicon) else panic("expected a question")
+  expect readings.map(word => sounds.respell(word.syllables)) == ["TEER-ing", "TAIR-ing"]
+}

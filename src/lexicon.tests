@@ -87,6 +87,30 @@ test "a spelling that English commonly says in two ways is never heard without a
   expect spellings.words().filter(spelling => lexicon.readings(spelling).size == 1) == []
 }
 
+test "each form of a word with two readings is asked about, unless it has just one common sound" {
+  one_sound = """
+    bowed bowing bowin' deserted deserting desertin' doves leads leading leadin' lived living livin'
+    reads reading readin' rebelled rebelling rebellin' recorded recording recordin' winding windin'
+    wounds wounded
+    """
+  lexicon = Lexicon(vocabulary.built_in(), Map())
+  var guessed = List<Text>()
+  for spelling in lexicon.listings.keys() {
+    readings = lexicon.readings(spelling)
+    if readings.size == 1 { continue }
+    for word in readings {
+      forms = [word.with_s(), word.possessive(), word.with_ed(), word.with_ing()]
+      for form in forms.flat_map(form => [form.spelling, form.spelling.replace("ing", "in'")]) {
+        if lexicon.readings(form).size == 1 and not one_sound.words().has(form) {
+          guessed.push_unique(form)
+        }
+      }
+    }
+  }
+
+  expect guessed == []
+}
+
 test "a word's forms keep their spelling when its stress is taught" {
   entries = vocabulary.parse("[verb person > thing]\nopen OH-pun", none)
   lexicon = Lexicon(entries, Map.of_pairs([("open", respelled("oh-PEN"))]))

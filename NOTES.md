@@ -55,8 +55,6 @@ None.
 - A word with two readings, such as "wind", is asked about each time, unless `/say` has settled it.
   Giving the vowels of one reading only settles that spelling in my lines. Its forms, and both words
   in answers, sound as they did. Any other vowels correct both words.
-- A word's rarer reading isn't listed, so "minute", "refuse" and "row" are heard in their usual way
-  until `/say` corrects them.
 - Digits, currency signs and & % + = @ # ° × are words, or parts of them, and are asked about. Other
   symbols, emoji included, are silent.
 - An apostrophe at a word's edge is a quotation mark, unless the word is known with it, as 'cause and

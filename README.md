@@ -53,6 +53,10 @@ or uu, as in `MYOOT` and `BYUU-roh`. Any other is refused, since there's no tell
 (`dim-YER`), or use `like` (`like cure`). The vocabulary, and what's already in your notebook, aren't
 held to this.
 
+It asks which you mean of a word with two common readings, such as "wind" or "tearing". Rare readings,
+as of "minute", "refuse" and "row", aren't listed, so those words are heard in their usual way with no
+question. `/say` corrects them: `/say row ROW`.
+
 It knows about 3,000 words and their regular forms. It knows which kinds of word go together, but not
 what they mean, so short phrases get the best answers, and those to long lines are dreamlike.
 

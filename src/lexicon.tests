@@ -72,8 +72,8 @@ test "only these built-in words have more than one reading" {
   lexicon = Lexicon(vocabulary.built_in(), Map())
   ambiguous = lexicon.listings.keys().filter(spelling => lexicon.readings(spelling).size > 1)
   expect ambiguous.sorted().join(" ")
-    == "bow bows desert deserts dove lead live lives read rebel rebels record records tear tears "
-      + "wind winds wound"
+    == "bow bows desert deserts dove lead live lives read rebel rebels record records tear "
+      + "tearing tears wind winds wound"
 }
 
 test "a spelling that English commonly says in two ways is never heard without a question" {

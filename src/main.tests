@@ -81,6 +81,16 @@ test "a notebook keeps a respelling that could no longer be typed" with scenario
   })
 }
 
+test "\"tearing\" has the vowels that the writer chooses, and /say settles it" with scenarios {
+  with_tool(() => {
+    ran = talk("I'm tearing up\n1\nI'm tearing up\n2\n/say tearing TAIR-ing\ntearing me apart\n")
+    expect ran.stdout.count("Which \"tearing\"") == 2
+    charted = ran.stdout.lines().filter(line => line.trim().starts_with("vowels"))
+    expect charted.map(line => line.words().list().join(" "))
+      == ["vowels igh EER ih UH", "vowels igh AIR ih UH", "vowels AIR ih ee uh AR"]
+  })
+}
+
 test "a damaged notebook is reported and left alone" with scenarios {
   with_tool(() => {
     write_file("notes", "oops")

@@ -64,4 +64,5 @@ blame BLAYM, betray bih-TRAY, abandon uh-BAN-dun, hurt HERT / hurt HERT, deceive
 [verb person > feeling idea thing]
 bury BAIR-ee, lose LOOZ / lost LAWST
 [heard]
-ashamed uh-SHAYMD, apart uh-PART, ash ASH, tear TAIR / tore TOR / torn TORN, tearing TAIR-ing =tear
+ashamed uh-SHAYMD, apart uh-PART, ash ASH, tear TAIR / tore TOR / torn TORN
+tearing TEER-ing =tear, tearing TAIR-ing =tear

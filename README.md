@@ -64,7 +64,8 @@ what they mean, so short phrases get the best answers, and those to long lines a
 No answer has a word of your line, or a form of it. These count as the same word:
 - The words of a family, which are plainly made from one another or from the same word: "believe"
   and "belief", or "die", "dead" and "death". The families are listed by hand, in
-  vocabulary/families.txt, and some may be missing. None is guessed for a word that you teach.
+  vocabulary/families.txt, and some may be missing. A word outside the vocabulary isn't given one
+  by its looks, unless it's a regular form, as "heated" is.
 - A word that ends in "in" and isn't in the vocabulary, and that spelling with a g: `runnin` is
   "running". You're still asked how it sounds.
 - A word that you teach with `like`, and each word that you name there, even if you only meant a

@@ -118,6 +118,9 @@ pub data Unclear { reason: Text }
 // its own, since there's no telling FLYER from KYER.
 fn has_unclear_y(syllable: Str) -> Bool {
   letters = syllable.bytes.lower_ascii()
+
+  // Anything else has a refusal of its own, which doesn't print it.
+  if not letters.all(letter => letter.is_letter()) { return false }
   for at, letter in letters {
     if letter != 'y' { continue }
     rest = letters[at + 1..]

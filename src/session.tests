@@ -431,3 +431,8 @@ test "a y that's part of a vowel, or begins its syllable, is taken" {
 
   expect refusal_of(respelling, each(false, true)) is none
 }
+
+test "a respelling that isn't all letters is refused as that, even if it has a y" {
+  expect refusal_of(each("\u{202e}y", "FLY!"), each(false, true))
+    == "Use the letters a to z, with a hyphen between syllables."
+}

@@ -4,16 +4,22 @@
 None.
 
 ## Rules that must always hold
-1. An answer called exact has my line's vowels and stresses, in the same order.
-2. Every other answer is called loose, and each syllable that differs is marked.
-3. No answer gives me back a word of my line, a form of it, or a word of its family, under any of
-   the spellings that README.md lists.
-4. The partner never guesses how a word sounds. It asks me, and builds nothing until it knows. A
-   respelling that's refused teaches nothing, and nothing is built on it.
+The *part* of a line is its bracketed words, or else the ending that `/end` asks for, or else all of it.
+1. An answer called exact has the part's vowels and stresses, in the same order.
+2. Every other answer is called loose, and each syllable that differs is marked. A verdict and its
+   marks speak of exactly the part that's named, and no word outside it changes them.
+3. No answer gives me back a word of my line, inside the part or outside it, a form of it, or a word
+   of its family, under any of the spellings that README.md lists.
+4. The partner never guesses how a word of the part sounds. It asks me, and builds nothing until it
+   knows. A respelling that's refused teaches nothing, and nothing is built on it.
 5. Answers are grammatical, and keep to my verse's subject or say that they don't.
 6. Keeping a loose match never makes its kind less welcome, and refusing one never makes it more so.
 7. What I've taught the partner isn't lost, and that includes which words I said a word is like.
    A notebook that has opened before still opens, with its words as I taught them.
+8. My own words reach the verse in my order and spelling. Nothing is lost but a line's brackets, and
+   nothing is added but the kept answer in its place.
+9. A line or command that's refused changes nothing: the verse, the open list, the `/end` setting and
+   the notebook stay as they were.
 
 ## Other rules that a writer would notice
 - The accent is General American, with two levels of stress.
@@ -26,13 +32,22 @@ None.
 - An answer is on the subject if one of its words is. Otherwise it says "off subject".
 - The subject is the one that most words of the verse have. On a tie, it stays as it was
   before the line. If two others pass it together, the one that got there first takes over.
-- Every line that's heard joins the verse, as does every answer that's kept.
-- A loose answer has the line's number of syllables, and differs in at most half of them (or in one).
+- Every line whose part is heard joins the verse, as does every answer that's kept. Stars stay, and
+  so do brackets in the words of `/keep`. A control character, even a tab, is shown as U+FFFD.
+- `Rhyming:` names the part's words as answers are written: in small letters but for "I", with no
+  stars or punctuation.
+- A bracket may stand next to a hyphen, a star or a quotation mark. One that cuts a word off from its
+  own apostrophe, as in `[lantern]'s` or `[runnin]'`, is in the middle of that word.
+- The N of `/end` is only digits. One above 2^56, which no line could reach, is shown as 2^56.
+- While a question is open, `/end` leaves the part of the waiting line alone, and `/keep N` keeps from
+  the list that's still open, though a bare N is a reply. The question is then asked again.
+- A loose answer has the part's number of syllables, and differs in at most half of them (or in one).
   A stressed vowel may only give way to a neighboring one, and no syllable differs in both ways.
 - A kind of loose match is a pair of vowels in either order, stressed or not, or a change of stress.
   Two more refusals than keeps rule it out until `/forget`. Keeping an answer of that kind that's
   still on the list also brings it back, as "offered less". Keeps count up to three ahead.
-- Saying the same of one answer twice counts once. An exact answer teaches nothing.
+- Saying the same of one answer twice counts once, with or without `/keep`. An exact answer teaches
+  nothing.
 - Compounds that share a part count as the same word. Roots are found by spelling, so a few unrelated
   words, such as "corn" and "corner", count too.
 - A family includes the compounds that plainly have one of its words, so "live" doesn't get
@@ -52,9 +67,9 @@ None.
 - A word that was taught with "like" before notebooks kept the named words has only its vowels, until
   it's taught again.
 - The answers to one line share no words but little ones.
-- A word with two readings, such as "wind", is asked about each time, unless `/say` has settled it.
-  Giving the vowels of one reading only settles that spelling in my lines. Its forms, and both words
-  in answers, sound as they did. Any other vowels correct both words.
+- A word with two readings, such as "wind", is asked about each time that it's in the part, unless
+  `/say` has settled it. Giving the vowels of one reading only settles that spelling in my lines. Its
+  forms, and both words in answers, sound as they did. Any other vowels correct both words.
 - Digits, currency signs and & % + = @ # ° × are words, or parts of them, and are asked about. Other
   symbols, emoji included, are silent.
 - An apostrophe at a word's edge is a quotation mark, unless the word is known with it, as 'cause and

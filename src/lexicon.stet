@@ -260,6 +260,32 @@ fn Lexicon.roots_of(self, spelling: Str) -> List<Text> {
   found + found.flat_map(root => @listings[root].roots)
 }
 
+// Returns the listed words that would have this unknown one as a root, were it taught: "butterfly"
+// for "butter".
+fn Lexicon.made_from(self, unknown: Str) -> List<Text> {
+  start = unknown.first_bytes(unknown.size - 1)  // An ending may change a root's last letter.
+  var found = List<Text>()
+  for spelling, _ in @listings {
+    if not spelling.contains(start) { continue }
+    roots = words.roots_in(spelling, part => part == unknown or @listings.has(part))
+    if roots.has(unknown) { found.push(spelling) }
+  }
+
+  found
+}
+
+// Returns each word that a spelling may stand for, when the writer isn't asked. One that's unknown
+// has no sound, and only the roots that its spelling shows.
+pub fn Lexicon.possible_words(self, spelling: Str) -> List<Word> {
+  claim not result.is_empty() and every word in result { word.spelling == spelling }
+  claim if @knows(spelling) { result == @readings(spelling) }
+
+  if @knows(spelling) { return @readings(spelling) }
+  stems = @stems_of(spelling)
+  roots = @roots_of(spelling) + stems + stems.flat_map(stem => @roots_of(stem))
+  [Word { spelling, syllables: [], roots: roots + @made_from(spelling) }]
+}
+
 // A word outside the vocabulary only has a family as a regular form, as "heated" is of "heat".
 fn Lexicon.families_of(self, spelling: Str) -> List<Text> {
   if @is_built_in(spelling) { return @listings[spelling].families }

@@ -341,3 +341,51 @@ test "a word of one syllable doesn't get a subject by a dropped g" {
   lexicon = Lexicon(entries, Map.of_pairs([("kin", respelled("KIN"))]))
   expect lexicon.subjects_of(lexicon.readings("kin")[0]) == []
 }
+
+// Returns the spellings in answers that a word rules out, if the writer isn't asked about it.
+fn Lexicon.ruled_out_by(self, spelling: Str) -> Set<Text> {
+  own = @possible_words(spelling).map(word => @with_other_spellings(word))
+  repeating = @terms.filter(term => own.any(word => term.word.repeats(word)))
+  Set.of(repeating.map(term => term.word.spelling))
+}
+
+test "a word that isn't asked about stands for each of its readings, or else has no sound" {
+  lexicon = sample_lexicon()
+  expect lexicon.possible_words("wind").map(word => sounds.respell(word.syllables))
+    == ["WIND", "WIGHND"]
+  expect lexicon.possible_words("zorb") == [Word { spelling: "zorb", syllables: [] }]
+}
+
+test "an unknown word rules out what it would if it were taught with a sound like no other" {
+  listed = """
+    [noun thing]
+    butterfly BUT-er-fligh, fly FLIGH, moon MOON, moonlight MOON-light, light LIGHT, ox AHKS
+    [adjective thing]
+    icy IGH-see, lonely LOHN-lee, hazier HAY-zee-er
+    [verb person]
+    run RUN / ran RAN
+    """
+  (spelling, expected) = each(
+    ("butter", "butterflies butterfly"),
+    ("lone", "lonely"),
+    ("ice", "icy"),
+    ("hazy", "hazier"),
+    ("oxen", "ox oxes"),
+    ("runnin", "ran run running runs"),
+    ("moonbeam", "moon moonlight moonlights moons"),
+    ("zorb", ""),
+    ("é", ""),
+  )
+
+  entries = vocabulary.parse(listed, none)
+  ruled_out = Lexicon(entries, Map()).ruled_out_by(spelling)
+  expect ruled_out.keys().sorted().join(" ") == expected
+  expect ruled_out
+    == Lexicon(entries, Map.of_pairs([("{spelling}", respelled("ZOYB"))])).ruled_out_by(spelling)
+}
+
+test "an unknown word rules out its family, but not a word that it may sound like" {
+  lexicon = Lexicon(vocabulary.built_in(), Map())
+  expect not lexicon.knows("heated") and lexicon.ruled_out_by("heated").has("hot")
+  expect not lexicon.ruled_out_by("nite").has("night")
+}

@@ -2,8 +2,8 @@
 import ./sounds { Sound, Syllable }
 
 pub data Word {
-  spelling: Text,  // in lower case
-  syllables: List<Syllable>,
+  spelling: Text,             // in lower case
+  syllables: List<Syllable>,  // none for an unknown word that isn't asked about
 
   // The words that it's made from: "moon" and "light" for "moonlight". In a line that's being
   // answered, these also have its other spellings and their roots.
@@ -76,7 +76,9 @@ fn Word.sounds_just_like(self, other: Word) -> Bool {
   true
 }
 
-fn Word.first_consonants(self) -> Text { sounds.plain_consonants("", @syllables[0].onset, none) }
+fn Word.first_consonants(self) -> Text {
+  sounds.plain_consonants("", @syllables.first()?.onset else "", none)
+}
 
 fn Word.consonants_after(self, at: Size) -> Text {
   claim result == consonants_before(self, at + 1)

@@ -1,4 +1,4 @@
-// Divides a line that the writer typed into words.
+// Divides a line that the writer typed into words, and finds its brackets.
 import unicode
 
 // A star before a word asks for it to be stressed, as in "only *you".
@@ -45,4 +45,38 @@ pub fn split(line: Str, is_known: fn(Str) -> Bool) -> List<Typed> {
   }
 
   typed
+}
+
+// A line without its brackets, and the positions of the words that were between them.
+pub data Bracketed { text: Text, start: Size, end: Size }
+
+pub table BadBrackets | message: Str {
+  unmatched           | "That has an unmatched bracket. Put [ before the part to rhyme, and ] after it."
+  several             | "A line may have only one pair of brackets."
+  empty               | "There's no word between those brackets."
+  inside_word         | "That has a bracket in the middle of a word. Put them around whole words."
+}
+
+// Returns the words with any apostrophes at their edges, be they quotation marks or not.
+fn with_quotes(text: Str) -> List<Typed> {
+  split(text, spelling => not spelling.trim_chars("'").is_empty())
+}
+
+// Returns none if the line has no brackets.
+pub fn bracketed(line: Str, is_known: fn(Str) -> Bool) -> Bracketed? {
+  (opened, closed) = (line.count("["), line.count("]"))
+  if opened != closed { fail BadBrackets.unmatched }
+  if opened > 1 { fail BadBrackets.several }
+  (before, some(rest)) = line.cut('[') else return none
+  (inside, some(after)) = rest.cut(']') else fail BadBrackets.unmatched
+
+  // Each word of the line has to be whole on one side of a bracket, with its own apostrophe.
+  text = "{before}{inside}{after}"
+  (leading, part) = (with_quotes(before), with_quotes(inside))
+  (typed, pieces) = (split(text, is_known), leading + part + with_quotes(after))
+  are_whole = pieces.size == typed.size
+    and every at, word in typed { pieces[at].spelling.contains(word.spelling) }
+  if not are_whole { fail BadBrackets.inside_word }
+  if part.is_empty() { fail BadBrackets.empty }
+  Bracketed { text, start: leading.size, end: leading.size + part.size }
 }

@@ -60,3 +60,73 @@ test "all that's said aloud is kept, and words are only divided where a reader w
   expect spellings(pieces.map(piece => piece.typed).join(""))
     == expected.words().map(word => "{word}")
 }
+
+fn has_own_apostrophe(word: Str) -> Bool { word is "'cause" | "runnin'" }
+
+fn part_of(line: Str) -> Text? {
+  marked = try bracketed(line, has_own_apostrophe)
+  expect marked.text == line.replace("[", "").replace("]", "")
+  part = copy split(marked.text, has_own_apostrophe)[marked.start..marked.end]
+  part.map(typed => "{if typed.is_starred { "*" } else { "" }}{typed.spelling}").join(" ")
+}
+
+test "brackets may be anywhere in a line, and next to anything that isn't a word" {
+  expect part_of("a paper lantern") is none
+  expect part_of(
+    each(
+      "[paper lantern]",
+      "We built a [Paper lantern], didn't we?",
+      "a[ paper lantern ]glows",
+      "tissue-[paper lantern]—oh",
+      "oh, '[paper lantern]' it's not",
+      "[“paper lantern…”]",
+    )
+  ) == "paper lantern"
+  expect part_of(each("was [only *you]", "was [only *you]*")) == "only *you"
+  expect part_of("only *[you]") == "*you"
+  expect part_of(each("['cause I'm runnin']", "'['cause I'm runnin']'")) == "'cause i'm runnin'"
+}
+
+test "brackets that don't make one pair around whole words are refused" {
+  expect part_of(each("a [paper", "a paper] lantern", "a] paper [b", "[a [b]")) fails :unmatched
+  expect part_of(each("[a] paper [lantern]", "[a [paper] lantern]")) fails :several
+  expect part_of(each("[]", "paper [...] lantern", "a [*] b", "a [ ' ] b")) fails :empty
+  expect part_of(
+    each(
+      "pa[per lantern]",
+      "[paper lan]tern",
+      "pa[]per",
+      "[lantern]'s",
+      "[don']t",
+      "don[']t",
+      "'[cause]",
+      "[runnin]’",
+      "[cafe]\u{301}",
+      "pa\u{ad}[per]",
+      "$[5]",
+    )
+  ) fails :inside_word
+}
+
+fn typed_as(pieces: [Piece]) -> Text { pieces.map(piece => piece.typed).join("") }
+fn left_by(pieces: [Piece]) -> Text { pieces.map(piece => piece.left).join("") }
+
+fn would_join(left: Str, right: Str) -> Bool {
+  not (left.is_empty() or left.ends_with(" ") or right.is_empty() or right.starts_with(" "))
+}
+
+test "the part is just what's between the brackets, unless they divide a word or have none" (
+  before: List<Piece>,
+  inside: List<Piece>,
+  after: List<Piece>,
+) {
+  line = "{typed_as(before)}[{typed_as(inside)}]{typed_as(after)}"
+  if would_join(left_by(before), left_by(inside + after))
+      or would_join(left_by(before + inside), left_by(after)) {
+    expect part_of(line) fails :inside_word
+  } else if left_by(inside).is_blank() {
+    expect part_of(line) fails :empty
+  } else {
+    expect part_of(line) == left_by(inside).words().list().join(" ")
+  }
+}

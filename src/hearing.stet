@@ -6,18 +6,46 @@ import ./words { Word }
 
 pub type Question = unknown(Text) | ambiguous(List<Word>)
 
-// A line whose first words have been heard.
+// Which words of a line are its part. Only they are heard and answered.
+pub type Scope = whole | between(start: Size, end: Size)
+
+// A line, and as much of its part as has been heard.
 pub type Draft {
   pub readonly text: Text,
   pub readonly typed: List<Typed>,
+  pub readonly scope: Scope,
   pub readonly heard: List<Word> = [],
 }
-  claim @heard.size <= @typed.size
+  claim @start() + @heard.size <= @typed.size
 
-pub fn Draft.new(text: Str, lexicon: Lexicon) -> Draft {
-  claim result.heard.is_empty()
+pub fn Draft.new(text: Str, lexicon: Lexicon, scope: Scope = :whole) -> Draft {
+  claim result.text == text and result.scope == scope and result.heard.is_empty()
 
-  Draft { text, typed: lines.split(text, spelling => lexicon.knows(spelling)) }
+  typed = lines.split(text, spelling => lexicon.knows(spelling))
+  if scope is :between(start, end) and not (start <= end <= typed.size) {
+    panic("brackets are around words of the line")
+  }
+
+  Draft { text, typed, scope }
+}
+
+// Returns the position in the line of the first word that's heard.
+pub fn Draft.start(self) -> Int {
+  match @scope {
+    :whole => 0
+    :between(start, _) => start
+  }
+}
+
+pub spec fn Draft.has_heard(self, at: Int) -> Bool { @start() <= at < @start() + @heard.size }
+
+// Returns the position of the word to hear next, or none once the whole part has been heard.
+pub fn Draft.next(self) -> Int? {
+  after = @start() + @heard.size
+  match @scope {
+    :whole => if after < @typed.size { after } else { none }
+    :between(_, end) => if after < end { after } else { none }
+  }
 }
 
 // Under a stress, these words get back a vowel that they otherwise lose.
@@ -36,7 +64,10 @@ fn stressed(word: Word) -> Word {
   claim result.spelling == word.spelling and result.roots == word.roots
   claim if word.syllables.any(syllable => syllable.sound.is_stressed) { result == word }
 
-  if word.syllables.any(syllable => syllable.sound.is_stressed) { return word }
+  if word.syllables.is_empty() or word.syllables.any(syllable => syllable.sound.is_stressed) {
+    return word
+  }
+
   respelling: Text = if strong_form(word.spelling) is some(strong) {
     strong
   } else {
@@ -52,36 +83,58 @@ spec fn is_heard_as(heard: Word, typed: Typed, reading: Word) -> Bool {
   if typed.is_starred { heard == stressed(reading) } else { heard == reading }
 }
 
-// Takes this as the way to say the next word.
-pub fn Draft.accept(edit self, word: Word) {
-  claim @typed == old @typed and @heard.size == (old @heard).size + 1
-  claim (old @heard).is_prefix_of(@heard)
-  claim is_heard_as(@heard[@heard.size - 1], @typed[@heard.size - 1], word)
+fn as_typed(reading: Word, typed: Typed) -> Word {
+  claim is_heard_as(result, typed, reading)
 
-  @heard.push(if @typed[@heard.size].is_starred { stressed(word) } else { word })
+  if typed.is_starred { stressed(reading) } else { reading }
 }
 
-// Hears as much of the line as it can. Returns none once it has heard all of it.
+// It's the same line, and each word that had been heard still is, in the same way.
+pub spec fn Draft.continues(self, before: Draft) -> Bool {
+  @text == before.text
+    and @typed == before.typed
+    and @scope == before.scope
+    and every at in before.start()..before.start() + before.heard.size {
+      @has_heard(at) and @heard[at - @start()] == before.heard[at - before.start()]
+    }
+}
+
+// Takes this as the way to say the next word.
+pub fn Draft.accept(edit self, word: Word) {
+  claim @continues(old self) and @heard.size == (old @heard).size + 1
+  claim (old self).next() is some(at)
+    and @has_heard(at)
+    and is_heard_as(@heard[at - @start()], @typed[at], word)
+
+  at = @next() else panic("a word is left to hear")
+  @heard.push(as_typed(word, @typed[at]))
+}
+
+// Hears as much of the part as it can. Returns none once it has heard all of it.
 pub fn Draft.listen(edit self, lexicon: Lexicon) -> Question? {
-  claim (result is none) == (@heard.size == @typed.size)
-  claim @typed == old @typed and (old @heard).is_prefix_of(@heard)
+  claim (result is none) == (@next() is none)
+  claim @continues(old self)
 
   // Each word that it hears has just one known reading, and is heard as that.
-  claim every at in (old @heard).size..@heard.size {
-    lexicon.readings(@typed[at].spelling) is [only] and is_heard_as(@heard[at], @typed[at], only)
+  claim every at, typed in @typed {
+    if @has_heard(at) and not (old self).has_heard(at) {
+      lexicon.readings(typed.spelling) is [only] and is_heard_as(@heard[at - @start()], typed, only)
+    }
   }
 
   // It only stops at a word that has no reading or several, and it asks about that word.
   claim if result is some(:unknown(spelling)) {
-    spelling == @typed[@heard.size].spelling and lexicon.readings(spelling).is_empty()
+    @next() is some(at)
+      and spelling == @typed[at].spelling
+      and lexicon.readings(spelling).is_empty()
   }
 
   claim if result is some(:ambiguous(readings)) {
-    readings == lexicon.readings(@typed[@heard.size].spelling) and readings.size > 1
+    @next() is some(at) and readings == lexicon.readings(@typed[at].spelling) and readings.size > 1
   }
 
-  while @heard.size < @typed.size {
-    spelling = @typed[@heard.size].spelling
+  while @next() is some(at) {
+    spelling = @typed[at].spelling
     readings = lexicon.readings(spelling)
     if readings.is_empty() { return :unknown(spelling) }
     if readings.size > 1 { return :ambiguous(readings) }
@@ -89,6 +142,14 @@ pub fn Draft.listen(edit self, lexicon: Lexicon) -> Question? {
   }
 
   none
+}
+
+// Returns all that the words outside the part may be, since the writer isn't asked about them.
+pub fn Draft.outside(self, lexicon: Lexicon) -> List<Word> {
+  others = @typed[..@start()] + @typed[@start() + @heard.size..]
+  others.flat_map(
+    typed => lexicon.possible_words(typed.spelling).map(word => as_typed(word, typed))
+  )
 }
 
 fn with_example(word: Word) -> Text {

@@ -239,8 +239,8 @@ pub fn Lexicon.readings(self, spelling: Str) -> List<Word> {
 
 pub fn Lexicon.knows(self, spelling: Str) -> Bool { not @readings(spelling).is_empty() }
 
-pub fn Lexicon.subjects_of(self, word: Word) -> List<Subject> {
-  spelling = word.spelling.trim_suffix("'s")
+pub fn Lexicon.subjects_of(self, typed: Str) -> List<Subject> {
+  spelling = typed.trim_suffix("'s")
   if @is_built_in(spelling) { return @listings[spelling].subjects }
   start = spelling.trim_suffix("'").strip_suffix("in") else return []
   with_g = @readings_with_ing(start).first() else return []

@@ -333,13 +333,13 @@ test "each form of a word has its subjects, however it's written and whether or 
   spelling = form.replace("ing", each("ing", "in'", "in")) + each("", "'s")
   if spelling.contains("''") { return }
   lexicon = Lexicon(entries, Map.of_pairs([(each(spelling, "zorb"), respelled("ZOY-bin"))]))
-  expect lexicon.readings(spelling).all(word => lexicon.subjects_of(word) == [:sea])
+  expect lexicon.readings(spelling).all(word => lexicon.subjects_of(word.spelling) == [:sea])
 }
 
 test "a word of one syllable doesn't get a subject by a dropped g" {
   entries = vocabulary.parse("[noun person]\nking KING +battle", none)
   lexicon = Lexicon(entries, Map.of_pairs([("kin", respelled("KIN"))]))
-  expect lexicon.subjects_of(lexicon.readings("kin")[0]) == []
+  expect lexicon.subjects_of("kin") == []
 }
 
 // Returns the spellings in answers that a word rules out, if the writer isn't asked about it.

@@ -7,7 +7,16 @@ import ./taste { Taste }
 import ./terms { Subject, Term }
 import ./words { Word }
 
-pub data Request { line: List<Word>, subject: Subject?, taste: Taste }
+pub data Request {
+  line: List<Word>,          // the part of it that's answered, which may be all of it
+  outside: List<Word> = [],  // its other words, which only have to be kept out of the answers
+  subject: Subject?,
+  taste: Taste,
+}
+
+fn Request.rules_out(self, word: Word) -> Bool {
+  @line.any(own => word.repeats(own)) or @outside.any(own => word.repeats(own))
+}
 
 // What one search has to find: an exact answer or a loose one, and maybe one on the subject.
 pub data Goal { is_exact: Bool, needs_subject: Bool }
@@ -244,7 +253,15 @@ pub fn Found.suits(self, request: Request) -> Bool {
       and grammar.is_grammatical(@terms, @answer.pauses)
   }
 
+  // No word of the writer's comes back, from inside the part or outside it.
+  claim if result {
+    every word in @answer.words {
+      every own in request.line + request.outside { not word.repeats(own) }
+    }
+  }
+
   @answer.line == request.line
+    and not @answer.words.any(word => request.rules_out(word))
     and @answer.words == @terms.map(term => term.word)
     and grammar.is_grammatical(@terms, @answer.pauses)
     and @answer.slips().all(slip => request.taste.cost(slip) is not none)
@@ -256,7 +273,7 @@ pub fn best(terms: [Term], request: Request, goal: Goal, spent: [Word], edit rng
 
   var priced = List<Candidate>()
   for index, term in terms {
-    if request.line.any(own => term.word.repeats(own)) { continue }
+    if request.rules_out(term.word) { continue }
     if spent.any(used => term.word.repeats(used)) { continue }
     cost = term_cost(term, request.subject) + rng.below(jitter)
     priced.push(Candidate {
@@ -278,7 +295,7 @@ pub fn best(terms: [Term], request: Request, goal: Goal, spent: [Word], edit rng
 
   found = search.read_back(try whole.min_by(partial => partial.cost), request.line)
   if not found.suits(request) {
-    panic("the search keeps to the grammar and the writer's taste")
+    panic("the search keeps to the grammar and the writer's taste, and avoids their words")
   }
 
   found

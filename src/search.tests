@@ -110,3 +110,10 @@ test "the last check refuses bad grammar, and a kind of match that's ruled out" 
 
   expect not found_for(request, ["faded", "ember"]).suits(request)
 }
+
+test "a word outside the part is kept out of answers, and fails the last check" {
+  request = Request { ..paper_lantern(:home), outside: [Word("table", "TAY-bul").with_s()] }
+  expect best_text(request, exact) == "able captain"
+  expect found_for(request, ["able", "captain"]).suits(request)
+  expect not found_for(request, ["table", "manners"]).suits(request)
+}

@@ -4,18 +4,20 @@ import random { Rng }
 import ./exchange { Exchange }
 import ./hearing { Draft, Question, Unclear }
 import ./lexicon { Lexicon }
-import ./lines
+import ./lines { BadBrackets }
 import ./notebook { Lesson, Notebook }
 import ./search { Request }
 import ./taste { Opinion }
 import ./terms { Subject }
 import ./verse { Line, Verse }
 import ./vocabulary { Entry }
+import ./words { Word }
 
 pub const greeting = "Type a line, and I'll answer with its vowels in new words. /help says more."
 
 const help = """
   any words       get answers with the same vowels
+  my [own words]  get answers to just the words in brackets
   *word           stress a little word in your line, as in: only *you
   2               keep answer 2 for the verse, and welcome its kind of loose match
   /no 2           refuse answer 2's kind of loose match
@@ -65,26 +67,29 @@ pub fn Session.prompt(self) -> Str {
   if @waiting is none { "> " } else { "? " }
 }
 
-// Answers the line if all of it can be heard, and otherwise asks about the next word.
+// These words are the draft's whole part. Each that was still to be heard has just one reading, and
+// unless it's starred, it's that reading with its other spellings.
+spec fn is_part_of(part: [Word], draft: Draft, lexicon: Lexicon) -> Bool {
+  (start, end) = match draft.scope {
+    :whole => (0, draft.typed.size)
+    :between(start, end) => (start, end)
+  }
+
+  part.size == end - start and every at in start..end {
+    draft.has_heard(at)
+      or (lexicon.readings(draft.typed[at].spelling) is [only]
+        and (draft.typed[at].is_starred or part[at - start] == lexicon.with_other_spellings(only)))
+  }
+}
+
+// Answers the line if all of its part can be heard, and otherwise asks about the next word.
 fn Session.take_up(edit self, take draft: Draft) -> List<Text> {
   // While there's a question, the line hasn't joined the verse and no answer has been sought.
   claim if @waiting is not none { identical(self, Session { ..old self, waiting: @waiting }) }
 
-  // If any word that's left has no reading or several, there's a question.
-  claim every at in draft.heard.size..draft.typed.size {
-    if (old @lexicon).readings(draft.typed[at].spelling).size != 1 { @waiting is not none }
-  }
-
-  // Otherwise the answers are to the whole line, and each word has its other spellings.
+  // Otherwise the answers are to the whole part, so no word of it had no reading or several.
   claim if @waiting is none and not draft.typed.is_empty() {
-    @exchange is some(exchange)
-      and exchange.request.line.size == draft.typed.size
-      and every at in draft.heard.size..draft.typed.size {
-        draft.typed[at].is_starred
-          or exchange.request.line[at] == (old @lexicon).with_other_spellings(
-            (old @lexicon).readings(draft.typed[at].spelling)[0]
-          )
-      }
+    @exchange is some(exchange) and is_part_of(exchange.request.line, draft, old @lexicon)
   }
 
   if draft.listen(@lexicon) is some(question) {
@@ -93,13 +98,28 @@ fn Session.take_up(edit self, take draft: Draft) -> List<Text> {
   }
 
   @waiting = none
-  if draft.heard.is_empty() { return ["There are no words in that."] }
-  subjects = draft.heard.flat_map(word => @lexicon.subjects_of(word))
+  if draft.typed.is_empty() { return ["There are no words in that."] }
+  subjects = draft.typed.flat_map(word => @lexicon.subjects_of(word.spelling))
   @verse.lines.push(Line { text: printf.replace_control_chars(draft.text), subjects })
   line = draft.heard.map(word => @lexicon.with_other_spellings(word))
-  request = Request { line, subject: @verse.subject(), taste: @notebook.taste }
+  outside = draft.outside(@lexicon).map(word => @lexicon.with_other_spellings(word))
+  request = Request { line, outside, subject: @verse.subject(), taste: @notebook.taste }
   @exchange = Exchange(request)
-  [@subject_line()] + @show_more()
+  var said: List<Text> = [@subject_line()]
+  if draft.scope != :whole {
+    said.push("Rhyming: {line.map(word => word.written()).join(" ")}")
+  }
+
+  said + @show_more()
+}
+
+fn Session.take_line(edit self, line: Str) -> List<Text> {
+  marked = lines.bracketed(line, spelling => @lexicon.knows(spelling)) catch BadBrackets(bad) {
+    return [bad.message]
+  }
+
+  some(part) = marked else return @take_up(Draft(line, @lexicon))
+  @take_up(Draft(part.text, @lexicon, :between(part.start, part.end)))
 }
 
 fn Session.subject_line(self) -> Text { "Subject: {@verse.subject()?.name else "none yet"}" }
@@ -132,6 +152,7 @@ fn Session.show_more(edit self) -> List<Text> {
   claim if (old @exchange) is some(before) {
     @exchange is some(after)
       and after.request.line == before.request.line
+      and after.request.outside == before.request.outside
       and after.request.subject == @verse.subject()
       and identical(after.request.taste, @notebook.taste)
       and every at in before.found.size..after.found.size { after.found[at].suits(after.request) }
@@ -153,7 +174,9 @@ fn Session.learn(edit self, lesson: Lesson) {
 
   // What was heard before may no longer be how the writer says it.
   @exchange = none
-  if edit @waiting is some(waiting) { waiting.draft = Draft(waiting.draft.text, @lexicon) }
+  if edit @waiting is some(waiting) {
+    waiting.draft = Draft(waiting.draft.text, @lexicon, waiting.draft.scope)
+  }
 }
 
 fn Session.judge(edit self, choice: Str, opinion: Opinion) -> List<Text> {
@@ -295,5 +318,5 @@ pub fn Session.respond(edit self, input: Str) -> List<Text> {
   if @waiting.take() is some(waiting) { return @take_reply(waiting, line) }
   if line.is_empty() { return [] }
   if line.to_int() is not none { return @judge(line, :kept) }
-  @take_up(Draft(line, @lexicon))
+  @take_line(line)
 }

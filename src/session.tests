@@ -1,6 +1,5 @@
 import ./sounds
 import ./terms { Term }
-import ./words { Word }
 
 const sample = """
   [modifier habit]
@@ -135,7 +134,59 @@ test "nothing more is built on a word as it sounded before a correction" {
   expect response_to(["paper phantom", "/say paper PEP-er", "FAN-tum"]).contains("PEP-")
 }
 
-type Input = text(Text) | usual(UsualInput) | command(UsualInput, Text)
+// Returns the cells of the chart's first row.
+fn vowels_in(response: Str) -> Text {
+  row = response.lines().first_where(line => line.trim().starts_with("vowels ")) else return ""
+  row.words().list()[1..].join(" ")
+}
+
+test "only the words in brackets are asked about and answered, and the whole line joins the verse" {
+  var session = sample_session()
+  response = session.after(["Wind, zorb: a [Paper lantern], KITCHEN!"])
+  expect response.starts_with("Subject: home\nRhyming: paper lantern\n  1.  table manners")
+  expect vowels_in(response) == "AY uh A uh"
+  expect session.after(["/verse"]) == "    Wind, zorb: a Paper lantern, KITCHEN!"
+  expect not session.after(["paper lantern"]).contains("Rhyming")
+}
+
+test "a line keeps its part through questions and lessons" {
+  var session = sample_session()
+  expect session.after(["zorb [wind vapor] zorb"]).starts_with("Which \"wind\"")
+  expect session.after(["/say paper PEP-er"]).contains("Which \"wind\"")
+  expect session.after(["2"]).starts_with("I don't know \"vapor\"")
+  response = session.after(["VAY-per"])
+  expect response.contains("\nRhyming: wind vapor\n")
+  expect session.after(["/verse"]) == "    zorb wind vapor zorb"
+}
+
+// Returns the response to an input that has to change nothing.
+fn refusal_after(inputs: [Str], refused: Str) -> Text {
+  var session = sample_session()
+  _ = session.after(inputs)
+  before = copy session
+  response = session.after([refused])
+  expect session.verse == before.verse and session.waiting == before.waiting
+  expect session.notebook == before.notebook and session.new_lessons == before.new_lessons
+  expect session.exchange == before.exchange
+  response
+}
+
+test "a line whose brackets are refused is told why, and changes nothing" {
+  (line, reason) = each(
+    ("a [paper lantern", "unmatched"),
+    ("[a] paper [lantern]", "only one pair"),
+    ("paper [...] lantern", "no word"),
+    ("pa[per lantern]", "middle of a word"),
+  )
+
+  expect refusal_after(["paper lantern"], line).contains(reason)
+}
+
+type Input =
+  | text(Text)
+  | bracketed(Text, Text, Text)
+  | usual(UsualInput)
+  | command(UsualInput, Text)
 
 table UsualInput | text: Str {
   line           | "paper lantern"
@@ -156,6 +207,7 @@ test "no conversation panics, or prints a character that's unsafe" (inputs: List
   for input in inputs {
     typed: Text = match input {
       :text(text) => text
+      :bracketed(before, inside, after) => "{before} *zorb [{inside} paper] {after}"
       :usual(usual) => usual.text
       :command(usual, text) => "{usual.text} {text}"
     }
@@ -189,8 +241,8 @@ fn spelling_session() -> Session {
 fn Session.ruled_out_after(edit self, inputs: [Str]) -> Set<Text> {
   expect @after(inputs).contains("Subject: ")
   exchange = @exchange else panic("expected an exchange")
-  repeating =
-    @lexicon.terms.filter(term => exchange.request.line.any(own => term.word.repeats(own)))
+  line = exchange.request.line + exchange.request.outside
+  repeating = @lexicon.terms.filter(term => line.any(own => term.word.repeats(own)))
   Set.of(repeating.map(term => term.word.spelling))
 }
 
@@ -332,6 +384,43 @@ test "only the reading that the writer chose, or starred, has homophones" {
   expect not session.ruled_out_after(["wind", "1"]).has("whining")
   expect session.ruled_out_after(["*to"]).has("twos")
   expect not session.ruled_out_after(["to"]).has("twos")
+}
+
+test "outside the part, a word rules out what it does inside it" {
+  lessons = ["/say nite NIGHT", "/say harbour like harbor", "/say zorb ZOYB"]
+  spelling = each(
+    "knight",
+    "nite",
+    "harbours",
+    "harbour's",
+    "ran",
+    "runnin",
+    "mournin",
+    "cryin'",
+    "moonlight",
+    "kin",
+    "thin",
+    "*zorbs",
+  )
+  var session = spelling_session()
+  line = each("{spelling} [zorb]", "[zorb] {spelling}")
+  expect session.ruled_out_after(lessons + [line]) == ruled_out_by(spelling, lessons)
+}
+
+test "outside the part, a word counts in both of its readings, and a star still stresses it" {
+  listed = """
+    [noun thing]
+    wind WIND, wind WIGHND, two TOO, oar OR
+    [verb person]
+    whine WIGHN, win WIN / won WUN / winned WIND
+    [heard]
+    to tuh
+    """
+  var session = Session(vocabulary.parse(listed, none), Notebook {})
+  expect session.ruled_out_after(["wind [oar]"]).has_all(Set.of(["winds", "whining", "won"]))
+  expect session.ruled_out_after(["wind [wind]", "1"]).has("whining")
+  expect session.ruled_out_after(["*to [oar]"]).has("twos")
+  expect not session.ruled_out_after(["to [oar]"]).has("twos")
 }
 
 test "the rules for other spellings reach homophones too" {

@@ -7,7 +7,10 @@ import ./words { Word }
 pub type Question = unknown(Text) | ambiguous(List<Word>)
 
 // Which words of a line are its part. Only they are heard and answered.
-pub type Scope = whole | between(start: Size, end: Size)
+pub type Scope =
+  | whole
+  | between(start: Size, end: Size)
+  | ending(syllables: Size)  // the fewest last words that have this many, heard from the last one
 
 // A line, and as much of its part as has been heard.
 pub type Draft {
@@ -16,7 +19,11 @@ pub type Draft {
   pub readonly scope: Scope,
   pub readonly heard: List<Word> = [],
 }
-  claim @start() + @heard.size <= @typed.size
+  claim 0 <= @start() and @start() + @heard.size <= @typed.size
+  // An ending has no word to spare.
+  claim if @scope is :ending(syllables) and not @heard.is_empty() {
+    @heard[1..].sum(word => word.syllables.size) < syllables
+  }
 
 pub fn Draft.new(text: Str, lexicon: Lexicon, scope: Scope = :whole) -> Draft {
   claim result.text == text and result.scope == scope and result.heard.is_empty()
@@ -34,6 +41,7 @@ pub fn Draft.start(self) -> Int {
   match @scope {
     :whole => 0
     :between(start, _) => start
+    :ending(_) => @typed.size - @heard.size
   }
 }
 
@@ -45,6 +53,10 @@ pub fn Draft.next(self) -> Int? {
   match @scope {
     :whole => if after < @typed.size { after } else { none }
     :between(_, end) => if after < end { after } else { none }
+    :ending(syllables) => {
+      is_short = @heard.sum(word => word.syllables.size) < syllables
+      if is_short and @start() > 0 { @start() - 1 } else { none }
+    }
   }
 }
 
@@ -107,7 +119,8 @@ pub fn Draft.accept(edit self, word: Word) {
     and is_heard_as(@heard[at - @start()], @typed[at], word)
 
   at = @next() else panic("a word is left to hear")
-  @heard.push(as_typed(word, @typed[at]))
+  heard = as_typed(word, @typed[at])
+  if @scope is :ending(_) { @heard.insert(0, heard) } else { @heard.push(heard) }
 }
 
 // Hears as much of the part as it can. Returns none once it has heard all of it.

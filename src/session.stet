@@ -2,7 +2,7 @@
 import printf
 import random { Rng }
 import ./exchange { Exchange }
-import ./hearing { Draft, Question, Unclear }
+import ./hearing { Draft, Question, Scope, Unclear }
 import ./lexicon { Lexicon }
 import ./lines { BadBrackets }
 import ./notebook { Lesson, Notebook }
@@ -21,6 +21,7 @@ const help = """
   *word           stress a little word in your line, as in: only *you
   2               keep answer 2 for the verse, and welcome its kind of loose match
   /no 2           refuse answer 2's kind of loose match
+  /end 3          answer the last 3 syllables of each line, in whole words. /end all stops that
   /more           get more answers
   /verse          show the verse
   /undo           take back the verse's last line
@@ -41,6 +42,7 @@ pub type Session {
   lexicon: Lexicon,
   rng: Rng = random.new(0),  // The seed is fixed, so the same conversation gets the same answers.
   verse: Verse = Verse {},
+  scope: Scope = :whole,  // of a line that has no brackets
   waiting: Waiting? = none,
   exchange: Exchange? = none,
   pub readonly is_over: Bool = false,
@@ -73,9 +75,10 @@ spec fn is_part_of(part: [Word], draft: Draft, lexicon: Lexicon) -> Bool {
   (start, end) = match draft.scope {
     :whole => (0, draft.typed.size)
     :between(start, end) => (start, end)
+    :ending(_) => (draft.typed.size - part.size, draft.typed.size)
   }
 
-  part.size == end - start and every at in start..end {
+  0 <= start and part.size == end - start and every at in start..end {
     draft.has_heard(at)
       or (lexicon.readings(draft.typed[at].spelling) is [only]
         and (draft.typed[at].is_starred or part[at - start] == lexicon.with_other_spellings(only)))
@@ -118,7 +121,7 @@ fn Session.take_line(edit self, line: Str) -> List<Text> {
     return [bad.message]
   }
 
-  some(part) = marked else return @take_up(Draft(line, @lexicon))
+  some(part) = marked else return @take_up(Draft(line, @lexicon, @scope))
   @take_up(Draft(part.text, @lexicon, :between(part.start, part.end)))
 }
 
@@ -132,6 +135,24 @@ fn Session.choose_subject(edit self, name: Str) -> List<Text> {
 
   @verse.chosen_subject = chosen
   [@subject_line()]
+}
+
+fn Session.scope_line(self) -> Text {
+  :ending(syllables) = @scope else return "I'm answering all of each line."
+  "I'm answering the last {syllables.with_noun("syllable", "syllables")} of each line, in whole words."
+}
+
+fn Session.choose_ending(edit self, choice: Str) -> Text {
+  // Clamping a number that no line could reach doesn't change any line's part.
+  if choice.bytes.parse_size_clamped() is some(syllables) and syllables >= 1 {
+    @scope = :ending(syllables)
+  } else if choice.equals_no_case_ascii("all") {
+    @scope = :whole
+  } else if not choice.is_empty() {
+    return "Give a number of syllables from 1 up, as in /end 3, or else type /end all."
+  }
+
+  @scope_line()
 }
 
 fn Session.undo(edit self) -> Text {
@@ -277,6 +298,7 @@ fn Session.obey(edit self, command: Str) -> List<Text> {
   arguments = (rest else "").trim()
   match name.lower_ascii()[..] {
     "help" => help.lines().map(line => "{line}")
+    "end" => [@choose_ending(arguments)]
     "more" => @show_more()
     "no" => @judge(arguments, :refused)
     "taste" => @show_taste()

@@ -167,7 +167,7 @@ fn refusal_after(inputs: [Str], refused: Str) -> Text {
   response = session.after([refused])
   expect session.verse == before.verse and session.waiting == before.waiting
   expect session.notebook == before.notebook and session.new_lessons == before.new_lessons
-  expect session.exchange == before.exchange
+  expect session.exchange == before.exchange and session.scope == before.scope
   response
 }
 
@@ -182,6 +182,67 @@ test "a line whose brackets are refused is told why, and changes nothing" {
   expect refusal_after(["paper lantern"], line).contains(reason)
 }
 
+fn part_in(response: Str) -> Text? {
+  "{try response.lines().filter_map(line => line.strip_prefix("Rhyming: ")).first()}"
+}
+
+test "after /end, the part is the fewest last words with enough syllables, or the whole line" {
+  (syllables, part) = each(
+    ("1", "lantern"),
+    ("2", "lantern"),
+    ("3", "wise lantern"),
+    ("4", "paper wise lantern"),
+    ("5", "paper wise lantern"),
+    ("6", "table paper wise lantern"),
+    ("8", "table paper wise lantern"),
+    ("99999999999999999999", "table paper wise lantern"),
+  )
+
+  var session = sample_session()
+  expect part_in(session.after(["/end {syllables}", "Table, paper, wise lantern!"])) == part
+  expect session.after(["/verse"]) == "    Table, paper, wise lantern!"
+}
+
+test "an ending is asked about from its last word, and only until it's long enough" {
+  var session = sample_session()
+  expect session.after(["/end 3", "Memphis zorblat"]).starts_with("I don't know \"zorblat\"")
+  expect part_in(session.after(["ZOR-buh-lat"])) == "zorblat"
+  expect session.after(["Memphis wind"]).starts_with("Which \"wind\"")
+  expect session.after(["2"]).starts_with("I don't know \"memphis\"")
+  expect part_in(session.after(["MEM-fis"])) == "memphis wind"
+  expect words.sounds_of(session.exchange?.request.line else []).map(sound => sound.text())
+    == ["EH", "ih", "IGH"]
+}
+
+test "a correction during a question may make the ending shorter" {
+  inputs = ["/end 3", "zorb paper", "/say paper PAY-uh-per"]
+  expect part_in(response_to(inputs)) == "paper"
+}
+
+test "/end lasts through /new until /end all, and gives way to brackets" {
+  var session = sample_session()
+  expect session.after(["/end"]) == "I'm answering all of each line."
+  expect session.after(["/end 1", "/new", "/end"])
+    == "I'm answering the last 1 syllable of each line, in whole words."
+  expect part_in(session.after(["[paper lantern] zorb"])) == "paper lantern"
+  expect part_in(session.after(["paper lantern"])) == "lantern"
+  expect part_in(session.after([each("/end all", "/END ALL"), "paper lantern"])) is none
+  expect session.take_lessons().is_empty()
+}
+
+test "a line that was typed before /end keeps its part" {
+  expect response_to(["paper lantern", "/end 1", "/more"])
+    == response_to(["paper lantern", "/more"])
+  expect part_in(response_to(["/end 4", "zorb vapor lantern", "/end 1", "VAY-per"]))
+    == "vapor lantern"
+}
+
+test "/end refuses anything but a number from 1 up or \"all\", and changes nothing" {
+  choice = each("0", "00", "-1", "+3", "two", "2.5", "3 4", "3x", "all 3", "٣")
+  inputs = ["/end 2", "paper lantern", each("", "zorb")]
+  expect refusal_after(inputs, "/end {choice}").starts_with("Give a number of syllables")
+}
+
 type Input =
   | text(Text)
   | bracketed(Text, Text, Text)
@@ -194,6 +255,8 @@ table UsualInput | text: Str {
   respelling     | "VAY-per"
   number         | "1"
   empty          | ""
+  end            | "/end"
+  end_3          | "/end 3"
   more           | "/more"
   no             | "/no"
   undo           | "/undo"

@@ -1,4 +1,4 @@
-// Divides a line that the writer typed into words, and finds its brackets.
+// Divides a line that the writer typed into words, and finds its brackets or its blank.
 import unicode
 
 // A star before a word asks for it to be stressed, as in "only *you".
@@ -79,4 +79,15 @@ pub fn bracketed(line: Str, is_known: fn(Str) -> Bool) -> Bracketed? {
   if not are_whole { fail BadBrackets.inside_word }
   if part.is_empty() { fail BadBrackets.empty }
   Bracketed { text, start: leading.size, end: leading.size + part.size }
+}
+
+// The writer's own words on either side of an answer that they keep.
+pub data Frame { before: Text = "", after: Text = "" }
+
+// Returns none if the text has more than one blank. With no blank, the answer goes last.
+pub fn frame(text: Str) -> Frame? {
+  if text.is_empty() { return Frame {} }
+  start = text.find('_') else return Frame { before: "{text} " }
+  after = text[text.bytes.skip(start, "_")..]
+  if after.has('_') { none } else { Frame { before: text[..start], after } }
 }

@@ -130,3 +130,12 @@ test "the part is just what's between the brackets, unless they divide a word or
     expect part_of(line) == left_by(inside).words().list().join(" ")
   }
 }
+
+test "an answer goes in the place of the one blank, or else last" {
+  expect frame("") == Frame {}
+  expect frame("And  [so]") == Frame { before: "And  [so] " }
+  expect frame(each("(Oh) _, café", "(Oh) ____, café"))
+    == Frame { before: "(Oh) ", after: ", café" }
+  expect frame("__'s") == Frame { after: "'s" } and frame("_") == Frame {}
+  expect frame(each("_ and _", "__ __", "a_b_")) is none
+}

@@ -4,7 +4,7 @@ import random { Rng }
 import ./exchange { Exchange }
 import ./hearing { Draft, Question, Scope, Unclear }
 import ./lexicon { Lexicon }
-import ./lines { BadBrackets }
+import ./lines { BadBrackets, Frame }
 import ./notebook { Lesson, Notebook }
 import ./search { Request }
 import ./taste { Opinion }
@@ -20,6 +20,7 @@ const help = """
   my [own words]  get answers to just the words in brackets
   *word           stress a little word in your line, as in: only *you
   2               keep answer 2 for the verse, and welcome its kind of loose match
+  /keep 2 WORDS   keep it inside words of your own: in the place of a blank (___), or else last
   /no 2           refuse answer 2's kind of loose match
   /end 3          answer the last 3 syllables of each line, in whole words. /end all stops that
   /more           get more answers
@@ -102,7 +103,7 @@ fn Session.take_up(edit self, take draft: Draft) -> List<Text> {
 
   @waiting = none
   if draft.typed.is_empty() { return ["There are no words in that."] }
-  subjects = draft.typed.flat_map(word => @lexicon.subjects_of(word.spelling))
+  subjects = @subjects_in(draft.text)
   @verse.lines.push(Line { text: printf.replace_control_chars(draft.text), subjects })
   line = draft.heard.map(word => @lexicon.with_other_spellings(word))
   outside = draft.outside(@lexicon).map(word => @lexicon.with_other_spellings(word))
@@ -200,7 +201,7 @@ fn Session.learn(edit self, lesson: Lesson) {
   }
 }
 
-fn Session.judge(edit self, choice: Str, opinion: Opinion) -> List<Text> {
+fn Session.judge(edit self, choice: Str, opinion: Opinion, frame: Frame = Frame {}) -> List<Text> {
   // If anything is learned, it's this opinion, of the answer that has this number.
   claim @new_lessons == old @new_lessons
     or ((old @exchange) is some(before)
@@ -227,13 +228,27 @@ fn Session.judge(edit self, choice: Str, opinion: Opinion) -> List<Text> {
     }
   }
 
-  @verse.lines.push(Line {
-    text,
-    subjects: found.terms.flat_map(term => term.subjects),
-    is_answer: true,
-  })
+  kept = printf.replace_control_chars("{frame.before}{text}{frame.after}")
+  subjects = @subjects_in(frame.before)
+    + found.terms.flat_map(term => term.subjects)
+    + @subjects_in(frame.after)
+  @verse.lines.push(Line { text: kept, subjects, is_answer: true })
+  ["Kept: {kept}"] + learned
+}
 
-  ["Kept: {text}"] + learned
+fn Session.subjects_in(self, text: Str) -> List<Subject> {
+  typed = lines.split(text, spelling => @lexicon.knows(spelling))
+  typed.flat_map(word => @lexicon.subjects_of(word.spelling))
+}
+
+fn Session.keep(edit self, arguments: Str) -> List<Text> {
+  (choice, own) = arguments.cut(' ')
+  if choice.to_int() is none {
+    return ["Give an answer's number, as in: /keep 2 and all of my ___"]
+  }
+
+  frame = lines.frame((own else "").trim()) else return ["Leave only one blank for the answer."]
+  @judge(choice, :kept, frame)
 }
 
 fn Session.show_taste(self) -> List<Text> {
@@ -300,6 +315,7 @@ fn Session.obey(edit self, command: Str) -> List<Text> {
     "help" => help.lines().map(line => "{line}")
     "end" => [@choose_ending(arguments)]
     "more" => @show_more()
+    "keep" => @keep(arguments)
     "no" => @judge(arguments, :refused)
     "taste" => @show_taste()
     "forget" => [@forget(arguments)]

@@ -243,6 +243,57 @@ test "/end refuses anything but a number from 1 up or \"all\", and changes nothi
   expect refusal_after(inputs, "/end {choice}").starts_with("Give a number of syllables")
 }
 
+test "/keep puts an answer inside the writer's words, as one line that /undo takes back" {
+  (own, kept) = each(
+    ("", "table manners"),
+    ("Zorblat never learned her", "Zorblat never learned her table manners"),
+    ("(Oh) ___, my paper!", "(Oh) table manners, my paper!"),
+    ("  _ in the  *wind [sic", "table manners in the  *wind [sic"),
+  )
+
+  var session = sample_session()
+  expect session.after(["kitchen [paper lantern]", "/keep 1 {own}"]) == "Kept: {kept}"
+  expect session.after(["/verse"]) == "    kitchen paper lantern\n    {kept}"
+  expect session.after(["/undo"]) == "I've taken back: {kept}"
+  expect session.after(["1", "/verse"]) == "    kitchen paper lantern\n    table manners"
+}
+
+test "the words of /keep count toward the subject, along with the answer's" {
+  inputs = ["kitchen [paper lantern]"]
+  expect response_to(inputs + ["/keep 1 sailor, ___ captain sailors", "/subject"])
+    .starts_with("Subject: home")
+  expect response_to(inputs + ["/keep 1 sailor, able ___ captain sailors", "/subject"])
+    .starts_with("Subject: sea")
+}
+
+test "an answer counts once toward the writer's taste, whichever way it's kept" {
+  var session = sample_session()
+  number = session.number_of("faded ember") else panic("expected a loose answer")
+  for input in ["/keep {number} and", number, "/keep {number}", "/keep {number} _ or"] {
+    expect session.after([input]).ends_with("\n  A/EH: offered more")
+  }
+
+  expect session.take_lessons().size == 1 and session.verse.lines.size == 5
+}
+
+test "a /keep that's refused changes nothing" {
+  (arguments, reason) = each(
+    ("", "Give an answer's number"),
+    ("and 3", "Give an answer's number"),
+    ("0 and", "There's no answer 0."),
+    ("9 and", "There's no answer 9."),
+    ("3 _ and _", "Leave only one blank"),
+  )
+
+  expect refusal_after(["paper lantern", each("", "zorb")], "/keep {arguments}").starts_with(reason)
+  expect refusal_after([], "/keep 1 and") == "Type a line first."
+}
+
+test "during a question, /keep keeps from the open list, and the question is asked again" {
+  expect response_to(["kitchen [paper lantern]", "wind", "/keep 1 her"])
+    .starts_with("Kept: her table manners\nWhich \"wind\"")
+}
+
 type Input =
   | text(Text)
   | bracketed(Text, Text, Text)
@@ -258,6 +309,7 @@ table UsualInput | text: Str {
   end            | "/end"
   end_3          | "/end 3"
   more           | "/more"
+  keep           | "/keep 1"
   no             | "/no"
   undo           | "/undo"
   say            | "/say paper"

@@ -94,8 +94,27 @@ data Typed { name: Name, is_starred: Bool, takes_second: Bool, account: Account?
 type Number = Int where 1 <= it <= 7
 type Topic = home | sea | money | auto
 
+// Words of the writer's own, which nothing is asked about.
+type Names = List<Name> where it.size <= 2
+
+table Mistake | text: Str {
+  unclosed    | "cats [maps"
+  unopened    | "cats] maps"
+  two_pairs   | "[cats] [maps]"
+  no_word     | "cats [!] maps"
+  inside_word | "c[ats]"
+  end_zero    | "/end 0"
+  end_word    | "/end two"
+  no_number   | "/keep cats"
+  two_blanks  | "/keep 2 _ and _"
+}
+
 type Step =
   | line(Typed, Typed?, Typed?)
+  | bracketed(before: Names, Typed, Typed?, after: Names)
+  | end(Number?)
+  | keep_inside(Number, before: Names, after: Names)
+  | mistake(Mistake)
   | say(Name, Account)
   | forget(Name)
   | forget_latest
@@ -112,7 +131,7 @@ type Step =
 data Offer { text: Text, names: List<Name>, kinds: List<Text>, is_kept: Bool? = none }
 
 // A line of the verse, with the verse's own subject once it had joined.
-data Written { subjects: List<Text>, leader: Text?, is_answer: Bool }
+data Written { text: Text, subjects: List<Text>, leader: Text?, is_answer: Bool }
 
 // A line that has been heard, and the answers to it so far.
 data Answering { vowels: Vowels, ruled_out: Set<Name>, offers: List<Offer> = [] }
@@ -126,6 +145,7 @@ type Model {
   leanings: Map<Text, Int> = Map(),
   verse: List<Written> = [],
   chosen_subject: Text? = none,
+  ending: Number? = none,
   answering: Answering? = none,
 }
 
@@ -163,7 +183,7 @@ fn Model.subject(self) -> Text? { @chosen_subject else @verse.last()?.leader }
 fn Model.subject_line(self) -> Text { "Subject: {@subject() else "none yet"}" }
 
 // Of the subjects with the most words, the verse keeps its own, or takes the first to get there.
-fn Model.add_to_verse(edit self, names: [Name], is_answer: Bool) {
+fn Model.add_to_verse(edit self, text: Str, names: [Name], is_answer: Bool) {
   subjects = names.flat_map(name => name.subjects.words().map(subject => "{subject}"))
   all = @verse.flat_map(line => line.subjects) + subjects
   most = all.map(subject => all.count(other => other == subject)).max() else 0
@@ -174,7 +194,7 @@ fn Model.add_to_verse(edit self, names: [Name], is_answer: Bool) {
     }
   }
 
-  @verse.push(Written { subjects, leader, is_answer })
+  @verse.push(Written { text, subjects, leader, is_answer })
 }
 
 fn Model.regard(self, kind: Str) -> Text {
@@ -185,8 +205,14 @@ fn Model.regard(self, kind: Str) -> Text {
   "  {kind}: {words[(@leanings.get(kind) else 0) + 2]}"
 }
 
-fn Model.judge(edit self, number: Int, is_kept: Bool) {
-  printed = @session.respond(if is_kept { "{number}" } else { "/no {number}" })
+fn between(before: [Name], middle: Str, after: [Name]) -> Text {
+  before.map(name => "{name.name} ").join("") + middle + after.map(name => ", {name.name}").join("")
+}
+
+fn Model.judge(edit self, number: Int, is_kept: Bool, before: [Name] = [], after: [Name] = []) {
+  own = between(before, if after.is_empty() { "" } else { "__" }, after)
+  command: Text = if own.is_empty() { "{number}" } else { "/keep {number} {own}" }
+  printed = @session.respond(if is_kept { command } else { "/no {number}" })
   edit answering = @answering else {
     expect printed == ["Type a line first."]
     return
@@ -204,9 +230,10 @@ fn Model.judge(edit self, number: Int, is_kept: Bool) {
   }
 
   answering.offers[number - 1].is_kept = is_kept
-  if is_kept { @add_to_verse(offer.names, true) }
+  kept = between(before, offer.text, after)
+  if is_kept { @add_to_verse(kept, before + offer.names + after, true) }
   heading: Text = if is_kept {
-    "Kept: {offer.text}"
+    "Kept: {kept}"
   } else if offer.kinds.is_empty() {
     "That one is exact, so it has no loose match to refuse."
   } else {
@@ -295,10 +322,17 @@ fn Model.with_likes(self, names: [Name]) -> Set<Name> {
   reached
 }
 
-fn Model.type_line(edit self, line: [Typed]) {
-  text = line.map(word => "{if word.is_starred { "*" } else { "" }}{word.name.name}").join(" ")
-  var printed = @session.respond(text), vowels = List<Text>()
-  for word in line {
+// The words are in brackets if there's a pair of lists to put around them.
+fn Model.type_line(edit self, line: [Typed], around: (Names, Names)? = none) {
+  (before, after) = around else ([], [])
+  inner = line.map(word => "{if word.is_starred { "*" } else { "" }}{word.name.name}").join(" ")
+  text = between(before, inner, after)
+  ending: Number? = if around is none { @ending } else { none }
+  var printed =
+    @session.respond(if around is none { text } else { between(before, "[{inner}]", after) })
+  var heard = List<(Name, Vowels)>()
+  for word in if ending is none { copy line } else { line.reversed() } {
+    if ending is some(enough) and heard.flat_map(one => one.1).size >= enough { break }
     if @readings(word.name).is_empty() {
       question = "I don't know \"{word.name.name}\""
       @expect_question(printed, question)
@@ -320,14 +354,22 @@ fn Model.type_line(edit self, line: [Typed]) {
       printed = @session.respond("{chosen + 1}")
     }
 
-    vowels.append(
-      if word.is_starred { with_star(word.name, readings[chosen]) } else { readings[chosen] }
-    )
+    reading = readings[chosen]
+    heard.push((word.name, if word.is_starred { with_star(word.name, reading) } else { reading }))
   }
 
-  @add_to_verse(line.map(word => word.name), false)
-  expect @session.prompt() == "> " and printed.has(@subject_line())
-  @answering = Answering { vowels, ruled_out: @with_likes(line.map(word => word.name)) }
+  if ending is not none { heard.reverse() }
+  names = before + line.map(word => word.name) + after
+  @add_to_verse(text, names, false)
+  subject_at = printed.find(@subject_line()) else panic("expected the subject")
+  expect @session.prompt() == "> "
+  if around is none and ending is none {
+    expect not printed.any(said => said.starts_with("Rhyming"))
+  } else {
+    expect printed[subject_at + 1] == "Rhyming: {heard.map(one => one.0.name).join(" ")}"
+  }
+
+  @answering = Answering { vowels: heard.flat_map(one => one.1), ruled_out: @with_likes(names) }
   @check_answers(printed)
 }
 
@@ -338,6 +380,15 @@ fn Model.start_verse(edit self) { (@verse, @chosen_subject, @answering) = ([], n
 fn Model.follow(edit self, step: Step) {
   match step {
     :line(first, second, third) => @type_line([some(first), second, third].filter_map(word => word))
+    :bracketed(before, first, second, after) => {
+      @type_line([some(first), second].filter_map(word => word), (before, after))
+    }
+    :end(syllables) => {
+      _ = @session.respond(if syllables is some(count) { "/end {count}" } else { "/end all" })
+      @ending = syllables
+    }
+    :keep_inside(number, before, after) => @judge(number, true, before, after)
+    :mistake(mistake) => expect @session.respond(mistake.text).size == 1
     :say(name, account) => {
       printed = @session.respond("/say {name.name} {account.text()}")
       expect printed[0].starts_with("So ") == @teach(name, account)
@@ -377,10 +428,16 @@ fn Model.follow(edit self, step: Step) {
     :restart => {
       for lesson in @session.take_lessons() { @saved.learn(lesson) }
       @session = new_session(@saved)
+      @ending = none
       @start_verse()
     }
   }
 
+  shown: List<Text> = @verse.map(line => "    {line.text}")
+  expect @session.respond("/verse")
+    == if shown.is_empty() { ["The verse is empty."] } else { shown }
+  expect @session.respond("/end")[0]
+    .contains(if @ending is some(count) { " {count} " } else { "all" })
   expect @session.respond("/subject")[0] == @subject_line()
   expect (@session.respond("/no 0") == ["Type a line first."]) == (@answering is none)
   if not @leanings.is_empty() {
@@ -389,7 +446,7 @@ fn Model.follow(edit self, step: Step) {
 }
 
 // Short conversations would seldom have one step that depends on another.
-type Steps = List<Step> where 20 <= it.size <= 40
+type Steps = List<Step> where 25 <= it.size <= 50
 
 test "all that's printed in a conversation agrees with the model" (steps: Steps) {
   var model = Model()
@@ -433,4 +490,16 @@ test "keeping an answer that's still on the list lets a ruled-out kind back" {
   at = model.offers().find_where(offer => offer.kinds == ["A/EH"]) else panic("expected one")
   model.judge(at + 1, true)
   expect model.leanings.get("A/EH") == -1
+}
+
+test "a bracketed part, an ending and an answer inside the writer's words are all judged" {
+  var model = Model()
+  model.follow(:bracketed([:zoob, :maps], plain(:cats), none, [:bass]))
+  expect model.offers().map(offer => offer.text).sorted() == ["nets", "pens"]
+  model.follow(:keep_inside(1, [:glim], [:cats]))
+  model.follow(:end(3))
+  model.follow(:line(plain(:zoob), plain(:tables), Typed { ..plain(:bass), takes_second: true }))
+  expect model.answering?.vowels == ["AY", "uh", "AY"] and not model.offers().is_empty()
+  expect model.verse.map(line => line.text)
+    == ["zoob maps cats, bass", "glim nets, cats", "zoob tables bass"]
 }

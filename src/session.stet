@@ -140,7 +140,8 @@ fn Session.choose_subject(edit self, name: Str) -> List<Text> {
 
 fn Session.scope_line(self) -> Text {
   :ending(syllables) = @scope else return "I'm answering all of each line."
-  "I'm answering the last {syllables.with_noun("syllable", "syllables")} of each line, in whole words."
+  noun = if syllables == 1 { "syllable" } else { "syllables" }
+  "I'm answering the last {syllables} {noun} of each line, in whole words."
 }
 
 fn Session.choose_ending(edit self, choice: Str) -> Text {

@@ -222,6 +222,7 @@ test "a correction during a question may make the ending shorter" {
 test "/end lasts through /new until /end all, and gives way to brackets" {
   var session = sample_session()
   expect session.after(["/end"]) == "I'm answering all of each line."
+  expect session.after(["/end 1000"]).contains(" 1000 syllables ")
   expect session.after(["/end 1", "/new", "/end"])
     == "I'm answering the last 1 syllable of each line, in whole words."
   expect part_in(session.after(["[paper lantern] zorb"])) == "paper lantern"

@@ -20,6 +20,7 @@ pub type Draft {
   pub readonly heard: List<Word> = [],
 }
   claim 0 <= @start() and @start() + @heard.size <= @typed.size
+  claim if @scope is :between(start, end) { start + @heard.size <= end <= @typed.size }
   // An ending has no word to spare.
   claim if @scope is :ending(syllables) and not @heard.is_empty() {
     @heard[1..].sum(word => word.syllables.size) < syllables
@@ -95,7 +96,7 @@ spec fn is_heard_as(heard: Word, typed: Typed, reading: Word) -> Bool {
   if typed.is_starred { heard == stressed(reading) } else { heard == reading }
 }
 
-fn as_typed(reading: Word, typed: Typed) -> Word {
+pub fn as_typed(reading: Word, typed: Typed) -> Word {
   claim is_heard_as(result, typed, reading)
 
   if typed.is_starred { stressed(reading) } else { reading }
@@ -159,6 +160,11 @@ pub fn Draft.listen(edit self, lexicon: Lexicon) -> Question? {
 
 // Returns all that the words outside the part may be, since the writer isn't asked about them.
 pub fn Draft.outside(self, lexicon: Lexicon) -> List<Word> {
+  claim every at, typed in @typed {
+    @has_heard(at)
+      or every word in lexicon.possible_words(typed.spelling) { result.has(as_typed(word, typed)) }
+  }
+
   others = @typed[..@start()] + @typed[@start() + @heard.size..]
   others.flat_map(
     typed => lexicon.possible_words(typed.spelling).map(word => as_typed(word, typed))

@@ -64,6 +64,19 @@ fn with_quotes(text: Str) -> List<Typed> {
 
 // Returns none if the line has no brackets.
 pub fn bracketed(line: Str, is_known: fn(Str) -> Bool) -> Bracketed? {
+  claim if succeeds {
+    (result is none) == (not line.has('[') and not line.has(']'))
+  }
+
+  // The text is the whole line in order, less one bracket of each kind.
+  claim if succeeds and result is some(marked) {
+    line.find('[') is some(open)
+      and line.find(']') is some(close)
+      and open < close
+      and marked.text.bytes
+        == line.bytes[..open] + line.bytes[open + 1..close] + line.bytes[close + 1..]
+  }
+
   (opened, closed) = (line.count("["), line.count("]"))
   if opened != closed { fail BadBrackets.unmatched }
   if opened > 1 { fail BadBrackets.several }
@@ -84,8 +97,26 @@ pub fn bracketed(line: Str, is_known: fn(Str) -> Bool) -> Bracketed? {
 // The writer's own words on either side of an answer that they keep.
 pub data Frame { before: Text = "", after: Text = "" }
 
+pub fn Frame.around(self, answer: Str) -> Text { "{@before}{answer}{@after}" }
+
 // Returns none if the text has more than one blank. With no blank, the answer goes last.
 pub fn frame(text: Str) -> Frame? {
+  claim if not text.has('_') {
+    result is some(own)
+      and own.before == (if text.is_empty() { "" } else { "{text} " })
+      and own.after == ""
+  }
+
+  // Only the blank is left out.
+  claim if text.has('_') and result is some(own) {
+    text.starts_with(own.before)
+      and text.ends_with(own.after)
+      and own.before.size + own.after.size < text.size
+      and every at in 0..text.size {
+        (text[at] == '_') == (own.before.size <= at < text.size - own.after.size)
+      }
+  }
+
   if text.is_empty() { return Frame {} }
   start = text.find('_') else return Frame { before: "{text} " }
   after = text[text.bytes.skip(start, "_")..]

@@ -70,15 +70,20 @@ pub fn Session.prompt(self) -> Str {
   if @waiting is none { "> " } else { "? " }
 }
 
+// Returns where in the draft's line these words begin, if they're its part.
+spec fn start_of(part: [Word], draft: Draft) -> Int {
+  match draft.scope {
+    :whole => 0
+    :between(start, _) => start
+    :ending(_) => draft.typed.size - part.size
+  }
+}
+
 // These words are the draft's whole part. Each that was still to be heard has just one reading, and
 // unless it's starred, it's that reading with its other spellings.
 spec fn is_part_of(part: [Word], draft: Draft, lexicon: Lexicon) -> Bool {
-  (start, end) = match draft.scope {
-    :whole => (0, draft.typed.size)
-    :between(start, end) => (start, end)
-    :ending(_) => (draft.typed.size - part.size, draft.typed.size)
-  }
-
+  start = start_of(part, draft)
+  end = if draft.scope is :between(_, close) { close } else { draft.typed.size }
   0 <= start and part.size == end - start and every at in start..end {
     draft.has_heard(at)
       or (lexicon.readings(draft.typed[at].spelling) is [only]
@@ -96,6 +101,32 @@ fn Session.take_up(edit self, take draft: Draft) -> List<Text> {
     @exchange is some(exchange) and is_part_of(exchange.request.line, draft, old @lexicon)
   }
 
+  // An ending is long enough unless it's the whole line, and wouldn't be without its first word.
+  claim if @waiting is none and not draft.typed.is_empty() and draft.scope is :ending(enough) {
+    @exchange is some(exchange)
+      and (exchange.request.line.size == draft.typed.size
+        or exchange.request.line.sum(word => word.syllables.size) >= enough)
+      and (exchange.request.line.is_empty()
+        or exchange.request.line[1..].sum(word => word.syllables.size) < enough)
+  }
+
+  // All that each other word may be is kept out of the answers, with its other spellings.
+  claim if @waiting is none and not draft.typed.is_empty() {
+    @exchange is some(exchange) and every at, typed in draft.typed {
+      0 <= at - start_of(exchange.request.line, draft) < exchange.request.line.size
+        or every word in (old @lexicon).possible_words(typed.spelling) {
+          exchange.request.outside.has(
+            (old @lexicon).with_other_spellings(hearing.as_typed(word, typed))
+          )
+        }
+    }
+  }
+
+  // And the whole line joins the verse.
+  claim if @waiting is none and not draft.typed.is_empty() {
+    @verse.adds_line(old @verse, draft.text)
+  }
+
   if draft.listen(@lexicon) is some(question) {
     @waiting = Waiting { draft, question }
     return question.lines()
@@ -106,6 +137,10 @@ fn Session.take_up(edit self, take draft: Draft) -> List<Text> {
   subjects = @subjects_in(draft.text)
   @verse.lines.push(Line { text: printf.replace_control_chars(draft.text), subjects })
   line = draft.heard.map(word => @lexicon.with_other_spellings(word))
+  prove line.sum(word => word.syllables.size) == draft.heard.sum(word => word.syllables.size)
+  prove line.is_empty()
+    or line[1..].sum(word => word.syllables.size)
+      == draft.heard[1..].sum(word => word.syllables.size)
   outside = draft.outside(@lexicon).map(word => @lexicon.with_other_spellings(word))
   request = Request { line, outside, subject: @verse.subject(), taste: @notebook.taste }
   @exchange = Exchange(request)
@@ -118,6 +153,9 @@ fn Session.take_up(edit self, take draft: Draft) -> List<Text> {
 }
 
 fn Session.take_line(edit self, line: Str) -> List<Text> {
+  // A line whose brackets are refused changes nothing.
+  claim identical(self, old self) or lines.bracketed returned _
+
   marked = lines.bracketed(line, spelling => @lexicon.knows(spelling)) catch BadBrackets(bad) {
     return [bad.message]
   }
@@ -145,6 +183,13 @@ fn Session.scope_line(self) -> Text {
 }
 
 fn Session.choose_ending(edit self, choice: Str) -> Text {
+  claim identical(self, Session { ..old self, scope: @scope })
+  claim if choice.bytes.parse_size_clamped() is some(syllables) and syllables >= 1 {
+    @scope == :ending(syllables)
+  } else {
+    @scope == if choice.equals_no_case_ascii("all") { :whole } else { old @scope }
+  }
+
   // Clamping a number that no line could reach doesn't change any line's part.
   if choice.bytes.parse_size_clamped() is some(syllables) and syllables >= 1 {
     @scope = :ending(syllables)
@@ -210,6 +255,17 @@ fn Session.judge(edit self, choice: Str, opinion: Opinion, frame: Frame = Frame 
       and before.found.get(chosen - 1) is some(judged)
       and @new_lessons == (old @new_lessons) + [Lesson.judge(judged.answer.slips(), opinion)])
 
+  // A number that no answer has changes nothing. A kept answer joins the verse inside its frame.
+  claim if (old @exchange) is some(before)
+      and choice.to_int() is some(chosen)
+      and 1 <= chosen <= before.found.size {
+    if opinion == :kept {
+      @verse.adds_line(old @verse, frame.around(before.found[chosen - 1].answer.text()))
+    }
+  } else {
+    identical(self, old self)
+  }
+
   edit exchange = @exchange else return ["Type a line first."]
   number = choice.to_int() else return ["Give an answer's number, as in: /no 2"]
   if not (1 <= number <= exchange.found.size) { return ["There's no answer {number}."] }
@@ -229,7 +285,7 @@ fn Session.judge(edit self, choice: Str, opinion: Opinion, frame: Frame = Frame 
     }
   }
 
-  kept = printf.replace_control_chars("{frame.before}{text}{frame.after}")
+  kept = printf.replace_control_chars(frame.around(text))
   subjects = @subjects_in(frame.before)
     + found.terms.flat_map(term => term.subjects)
     + @subjects_in(frame.after)
@@ -243,6 +299,10 @@ fn Session.subjects_in(self, text: Str) -> List<Subject> {
 }
 
 fn Session.keep(edit self, arguments: Str) -> List<Text> {
+  // If it's refused here, nothing changes. Otherwise it's one keep, like any other.
+  claim identical(self, old self) or Session.judge(opinion: :kept) called
+  claim Session.judge.calls.size <= 1
+
   (choice, own) = arguments.cut(' ')
   if choice.to_int() is none {
     return ["Give an answer's number, as in: /keep 2 and all of my ___"]

@@ -1,10 +1,18 @@
 // The lines written so far, and what they're about.
+import printf
 import ./terms { Subject }
 
 // A line has a subject for each of its words that has one, so it may have the same one twice.
 pub data Line { text: Text, subjects: List<Subject>, is_answer: Bool = false }
 
 pub data Verse { lines: List<Line> = [], chosen_subject: Subject? = none }
+
+// The verse has gained just this line, at its end. Only control characters are replaced in it.
+pub spec fn Verse.adds_line(self, before: Verse, text: Str) -> Bool {
+  @lines.last() is some(line)
+    and @lines == before.lines + [line]
+    and line.text == printf.replace_control_chars(text)
+}
 
 // How many words have each subject, and the subject that's ahead.
 type Tally { votes: Map<Subject, Int> = Map(), leader: Subject? = none }

@@ -335,6 +335,7 @@ fn Lexicon.other_spellings(self, spelling: Str) -> List<Text> {
 
   var found = List<Text>(), reached: List<Text> = [spelling], at = 0
   while at < reached.size {
+    // The walk starts from the word itself, which is why its own other spellings are found.
     invariant at <= reached.size and reached.size > 0 and reached[0] == spelling
     invariant if at > 0 and @has_dropped_g(spelling) { found.has("{spelling}g") }
     invariant every other in found { reached.has(other) }

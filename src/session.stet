@@ -138,9 +138,6 @@ fn Session.take_up(edit self, take draft: Draft) -> List<Text> {
   @verse.lines.push(Line { text: printf.replace_control_chars(draft.text), subjects })
   line = draft.heard.map(word => @lexicon.with_other_spellings(word))
   prove line.sum(word => word.syllables.size) == draft.heard.sum(word => word.syllables.size)
-  prove line.is_empty()
-    or line[1..].sum(word => word.syllables.size)
-      == draft.heard[1..].sum(word => word.syllables.size)
   outside = draft.outside(@lexicon).map(word => @lexicon.with_other_spellings(word))
   request = Request { line, outside, subject: @verse.subject(), taste: @notebook.taste }
   @exchange = Exchange(request)

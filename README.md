@@ -33,6 +33,9 @@ Capitals show stress. In a loose answer, `~` marks another vowel and `!` another
 | Type | To |
 |-|-|
 | `4` | keep answer 4 for the verse, and welcome its kind of loose match |
+| `/keep 4 and then ___ again` | keep it inside words of your own |
+| `we built a [paper lantern]` | rhyme just the words in brackets |
+| `/end 3`, `/end all`, `/end` | rhyme the last 3 syllables of each line, go back to whole lines, or see the setting |
 | `/no 4` | refuse that kind of loose match |
 | `/more` | get more answers |
 | `only *you` | stress a little word, which is otherwise unstressed |
@@ -60,14 +63,53 @@ question. `/say` corrects them: `/say row ROW`.
 It knows about 3,000 words and their regular forms. It knows which kinds of word go together, but not
 what they mean, so short phrases get the best answers, and those to long lines are dreamlike.
 
+## Building a couplet
+Type a whole line, rhyme one part of it, and write the next line around an answer. The charts are
+left out here.
+
+```
+> we built a [paper lantern]
+Subject: home
+Rhyming: paper lantern
+  1.  table manners     (exact)
+  2.  break her habit   (exact)
+  …
+> /keep 1 and forgot our ___
+Kept: and forgot our table manners
+
+> /verse
+    we built a paper lantern
+    and forgot our table manners
+
+> /end 3
+I'm answering the last 3 syllables of each line, in whole words.
+
+> I bit my tongue until it bled
+Subject: home
+Rhyming: until it bled
+  …
+```
+
+- **Brackets.** A line may have one pair, anywhere, around one or more whole words. Those are its
+  *part*. Answers, verdicts and the chart go by the part alone, and only its words are asked about.
+  The whole line joins the verse without its brackets, and all of it counts toward the subject.
+- **`/end N`** makes the part of each later line the fewest words at its end that have at least N
+  syllables, or the whole line if it has fewer. They're asked about from the last one backwards. A
+  line's own brackets win. The setting lasts through `/new`, and isn't saved.
+- **`/keep N WORDS`** is like typing N, but your words join the verse with the answer, as one line.
+  The answer takes the place of a blank, which is one or more underscores. With no blank it goes
+  last, and more than one is refused. Your words count toward the subject, but aren't asked about or
+  checked.
+
 ## Which spellings are one word
-No answer has a word of your line, or a form of it. These count as the same word:
+No answer has a word of your line, inside its part or outside it, or a form of one. These count as
+the same word:
 - The words of a family, which are plainly made from one another or from the same word: "believe"
   and "belief", or "die", "dead" and "death". The families are listed by hand, in
   vocabulary/families.txt, and some may be missing. A word outside the vocabulary isn't given one
   by its looks, unless it's a regular form, as "heated" is.
 - A word that ends in "in" and isn't in the vocabulary, and that spelling with a g: `runnin` is
-  "running". You're still asked how it sounds.
+  "running". In the part, you're still asked how it sounds.
 - A word that you teach with `like`, and each word that you name there, even if you only meant a
   rhyme. After `/say harbour like harbor`, a line with "harbour" never gets "harbor" or "harbors".
   This lasts until you teach "harbour" again or forget it, and doesn't affect lines without it.
@@ -77,32 +119,48 @@ No answer has a word of your line, or a form of it. These count as the same word
 Other spellings may slip through. If you respell "nite" as `NIGHD`, or say that it's `like light`, it
 can still get "night".
 
+Outside the part, nothing is asked. A word with two readings counts in both, and an unknown word
+counts by its spelling alone. So `runnin from [nothing]` never gets "running", but
+`the nite is [right]` can get "night" until you teach "nite" with `/say`.
+
 "My" isn't a form of "I", nor "your" of "you", and so on. So `I wait` can get "my plate".
 
 ## What's proved, and what's tested
 Proved, and where each proof stops:
 - **Verdicts and marks.** An answer's verdict is "exact" just when its vowels and stresses are those
-  heard in the line, in order. Otherwise it begins with "loose". In its row of the chart, a syllable
+  heard in the part, in order. Otherwise it begins with "loose". In its row of the chart, a syllable
   has `~` just when its vowel differs, and `!` just when its stress does. Putting the rows and
   verdicts on the page, and naming the kinds of loose match, are only tested.
-- **Hearing.** A word is only heard without a question if it has just one known reading, and it's
-  heard as that, unless it's starred. A word with none or several is asked about, and until that's
-  settled, the line doesn't join the verse and gets no answers. Trying to teach a word with a
+- **Hearing.** A word of the part is only heard without a question if it has just one known reading,
+  and it's heard as that, unless it's starred. One with none or several is asked about, and until
+  that's settled, the line doesn't join the verse and gets no answers. Trying to teach a word with a
   respelling that's refused changes nothing. Dividing a line into words, making the readings from the
   vocabulary and your lessons, what a star does to a little word, taking your reply, and which
   respellings are refused are only tested.
+- **The part.** Answers are to just the part's words, also after `/more`. An ending has enough
+  syllables or is the whole line, and would be too short without its first word. Each reading of every
+  other word, or its spelling if it's unknown, is among the words that answers are checked against.
+  Telling which words are between the brackets, choosing between brackets and `/end`, and printing
+  `Rhyming:` are only tested.
+- **Your own words.** Taking out a line's brackets loses nothing else, and nor does taking out the
+  blank of `/keep`. A line that's heard, or an answer with your words on either side, joins the end of
+  the verse with only its control characters replaced. Passing the text from one of these steps to
+  the next is only tested.
+- **Refusals.** A line with refused brackets changes nothing. Nor does a refused `/end`, a `/keep`
+  that's refused for its form, or a number that no answer has. Which brackets and blanks are refused,
+  and putting an open question again afterwards, are only tested.
 - **The same word.** Two words count as one just when they share a spelling, a root or a family, or
   have the same vowels and consonants. Before the search, a word of your line gains as roots the
   words that you said it's like, its spelling with a g, the spellings that those lead on to, and, if
   its consonants are known, the words that are filed under its sound. It also gains the families
   that are found for it and for each of those. Finding roots and families, giving them to the words
   of answers, telling which letters make the same consonant, and filing words by sound are only
-  tested. So is doing this for a starred word, or one that comes before a question or is a chosen
-  reading.
+  tested. So is doing this for a word of the part that's starred, was heard before a question or is
+  a chosen reading.
 - **The subject.** Unless you've chosen it, no subject has more of the verse's words. An answer's
   note says "off subject" just when there's a subject and none of its words has it. Which subjects a
-  word has is only tested. That a tie leaves the subject alone is proved of counting one line, and
-  tested of whole verses.
+  word has, and that each word of a line or of `/keep` is counted, are only tested. That a tie leaves
+  the subject alone is proved of counting one line, and tested of whole verses.
 - **Taste.** Keeping an answer moves each of its kinds of loose match one step up, and refusing it
   moves each one step down, as far as the limits. No other kind moves, a keep never makes a kind
   count more against an answer, and a refusal never makes one count less. Judging an answer can
@@ -115,20 +173,22 @@ Proved, and where each proof stops:
 
 Checked on every answer, with a proof that none can join the list without the check. If the search
 ever broke one of these, the program would stop rather than print the answer:
-- It has as many syllables as the line, and differs in at most half of them, or in one.
-- None of its words is the same word as one in the line, in the sense above.
+- It has as many syllables as the part, and differs in at most half of them, or in one.
+- None of its words is the same word as one in the line, inside the part or outside it, in the sense
+  above.
 - It has no kind of loose match that's ruled out by your taste as it is now, no stressed vowel that
   isn't a neighbor of yours, and no syllable that differs in both ways.
 - The program's grammar accepts it. That this grammar is good English is only tested.
 
 Nothing proves that the search finds an answer, or the best one. These are the broadest tests:
 - src/conversation.tests holds generated conversations on a small vocabulary, with taught words,
-  stars, chosen readings, keeps, refusals, `/more`, subjects and restarts. A plain model judges every
-  verdict, mark, question and subject that's printed.
+  stars, chosen readings, brackets, `/end`, keeps, refusals, `/more`, subjects and restarts. A plain
+  model judges every verdict, mark, question, part, subject and line of the verse that's printed.
 - test/grammar.py judges about 2,000 answers from the whole vocabulary, by a grammar of its own, and
   checks each "off subject". It trusts the vocabulary's headings and irregular forms.
 - test/rules.py checks the sounds, marks and looseness that are printed for 200 random lines, and
-  that refused kinds stay out. test/spellings.py tries other spellings and families.
+  that refused kinds stay out. test/spellings.py tries other spellings and families, and
+  test/parts.py brackets, `/end` and `/keep`.
 - src/lexicon.tests checks the vocabulary against lists of irregular forms, compounds, families and
   words with two readings. The lists were written by hand, and aren't complete.
 - src/storage.tests and src/main.tests save generated notebooks and lessons, and try two

@@ -22,7 +22,8 @@ const help = """
   2               keep answer 2 for the verse, and welcome its kind of loose match
   /keep 2 WORDS   keep it inside words of your own: in the place of a blank (___), or else last
   /no 2           refuse answer 2's kind of loose match
-  /end 3          answer the last 3 syllables of each line, in whole words. /end all stops that
+  /end 3          from now on, answer just the last 3 syllables of a line, in whole words
+  /end all        go back to whole lines. /end alone shows the setting
   /more           get more answers
   /verse          show the verse
   /undo           take back the verse's last line
@@ -34,6 +35,12 @@ const help = """
   /forget [WORD]  forget that, or what you taught me about a word
   /quit           stop
   Capitals show stress. In a loose answer, ~ marks another vowel and ! another stress.
+
+  To build a couplet, rhyme part of one line, and then write the next around an answer:
+    > we built a [paper lantern]
+      1.  table manners  (exact)
+    > /keep 1 and forgot our ___
+    Kept: and forgot our table manners
   """
 
 pub type Session {

@@ -114,6 +114,11 @@ assert re.search(r"4\. +painting ladders +\(loose: ih/uh\)", answer), answer
 assert len(verse_in(verse)) == 4, verse
 assert [taste] == converse("/taste", is_fresh=False) == ["  ih/uh: offered more"], taste
 
+# The couplet in /help comes out as it says.
+[shown] = converse("/help")
+answer, kept = converse(*re.findall(r"^ +> (.*)", shown, flags=re.M))
+assert answers_in(answer)[0] == answers_in(shown)[0] and shown.endswith(kept), (answer, kept)
+
 # A long line, with many unknown words, has a short part.
 unknown = " ".join(f"zorb{number}" for number in range(600))
 expect_never("table tables", "/end 4", f"{unknown} {'my table ' * 300} paper lantern")

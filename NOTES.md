@@ -1,10 +1,13 @@
 # Notes
 
 ## Open questions about the spec
-None.
+- If I reply that a line's "wind" is `WIND`, and later type `/say wind WIGHND`, which does `/rhyme`
+  hear? For now `/say` wins, as it does in a line that's waiting, so it can mend a wrong reply. The
+  reply counts again after `/forget wind`.
 
 ## Rules that must always hold
 The *part* of a line is its bracketed words, or else the ending that `/end` asks for, or else all of it.
+In a line that I kept, it's the answer.
 1. An answer called exact has the part's vowels and stresses, in the same order.
 2. Every other answer is called loose, and each syllable that differs is marked. A verdict and its
    marks speak of exactly the part that's named, and no word outside it changes them.
@@ -20,6 +23,8 @@ The *part* of a line is its bracketed words, or else the ending that `/end` asks
    nothing is added but the kept answer in its place.
 9. A line or command that's refused changes nothing: the verse, the open list, the `/end` setting and
    the notebook stay as they were.
+10. Going back to a line never changes the verse or its subject.
+11. A line's part is the same words each time that I go back to it.
 
 ## Other rules that a writer would notice
 - The accent is General American, with two levels of stress.
@@ -41,13 +46,22 @@ The *part* of a line is its bracketed words, or else the ending that `/end` asks
 - The N of `/end` is only digits. One above 2^56, which no line could reach, is shown as 2^56.
 - While a question is open, `/end` leaves the part of the waiting line alone, and `/keep N` keeps from
   the list that's still open, though a bare N is a reply. The question is then asked again.
+- The N of `/rhyme` is only digits, too.
+- If `/rhyme` has to ask about a word, it shows the line before the question, and again with the
+  answers. The open list stays until then. An empty reply gives up, and leaves the line in the verse.
+  Taking that line back drops the question.
+- `/rhyme` only asks which reading I meant if I never replied for that word of that line, or if a
+  lesson has done away with the reading that I chose. It remembers the reply once the line is answered.
+- A kept answer is never asked about. Its words sound as they would in an answer now, and a star
+  before the blank doesn't stress them. If my letters touch it, as in `/keep 1 s___`, the part is still
+  just the answer, and the word that they make together is outside it.
 - A loose answer has the part's number of syllables, and differs in at most half of them (or in one).
   A stressed vowel may only give way to a neighboring one, and no syllable differs in both ways.
 - A kind of loose match is a pair of vowels in either order, stressed or not, or a change of stress.
   Two more refusals than keeps rule it out until `/forget`. Keeping an answer of that kind that's
   still on the list also brings it back, as "offered less". Keeps count up to three ahead.
-- Saying the same of one answer twice counts once, with or without `/keep`. An exact answer teaches
-  nothing.
+- Saying the same of one answer twice counts once, with or without `/keep`. On a new list, even one
+  from `/rhyme`, it counts afresh. An exact answer teaches nothing.
 - Compounds that share a part count as the same word. Roots are found by spelling, so a few unrelated
   words, such as "corn" and "corner", count too.
 - A family includes the compounds that plainly have one of its words, so "live" doesn't get
@@ -66,8 +80,8 @@ The *part* of a line is its bracketed words, or else the ending that `/end` asks
   "harbor". They only go one way: what "runnin" is like doesn't affect a line with "running".
 - A word that was taught with "like" before notebooks kept the named words has only its vowels, until
   it's taught again.
-- The answers to one line share no words but little ones.
-- A word with two readings, such as "wind", is asked about each time that it's in the part, unless
+- The answers on one list share no words but little ones.
+- A word with two readings, such as "wind", is asked about each time that I type it in a part, unless
   `/say` has settled it. Giving the vowels of one reading only settles that spelling in my lines. Its
   forms, and both words in answers, sound as they did. Any other vowels correct both words.
 - Digits, currency signs and & % + = @ # ° × are words, or parts of them, and are asked about. Other

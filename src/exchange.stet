@@ -12,12 +12,15 @@ const answers_at_a_time = 5
 const exact_answers_first = 3  // which leaves room for loose ones to learn from
 
 pub type Exchange {
+  pub readonly line_at: Size,  // the line's position in the verse
   pub request: Request,
   pub readonly found: List<Found> = [],
   opinions: Map<Size, Opinion> = Map(),  // by the answer's position
 }
 
-pub fn Exchange.new(take request: Request) -> Exchange { Exchange { request } }
+pub fn Exchange.new(line_at: Size, take request: Request) -> Exchange {
+  Exchange { line_at, request }
+}
 
 // Returns false if the writer has said this already, so that it only counts once.
 pub fn Exchange.note_opinion(edit self, at: Size, opinion: Opinion) -> Bool {

@@ -12,7 +12,7 @@ const sample = """
 fn batches(subject: Subject?) -> List<List<Text>> {
   cat = Description { syllables: sounds.parse("KAT") }
   lexicon = Lexicon(vocabulary.parse(sample, none), Map.of_pairs([("cat", cat)]))
-  var exchange = Exchange(Request { line: lexicon.readings("cat"), subject, taste: Taste {} })
+  var exchange = Exchange(0, Request { line: lexicon.readings("cat"), subject, taste: Taste {} })
   var rng = random.new(1)
   first = exchange.show_more(lexicon.terms, edit rng)
   [first, exchange.show_more(lexicon.terms, edit rng)]

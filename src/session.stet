@@ -147,7 +147,7 @@ fn Session.take_up(edit self, take draft: Draft) -> List<Text> {
   prove line.sum(word => word.syllables.size) == draft.heard.sum(word => word.syllables.size)
   outside = draft.outside(@lexicon).map(word => @lexicon.with_other_spellings(word))
   request = Request { line, outside, subject: @verse.subject(), taste: @notebook.taste }
-  @exchange = Exchange(request)
+  @exchange = Exchange(@verse.lines.size - 1, request)
   var said: List<Text> = [@subject_line()]
   if draft.scope != :whole {
     said.push("Rhyming: {line.map(word => word.written()).join(" ")}")
@@ -208,7 +208,7 @@ fn Session.choose_ending(edit self, choice: Str) -> Text {
 
 fn Session.undo(edit self) -> Text {
   line = @verse.lines.pop() else return "The verse is empty."
-  if not line.is_answer { @exchange = none }
+  if @exchange?.line_at == @verse.lines.size { @exchange = none }
   "I've taken back: {line.text}"
 }
 
@@ -293,7 +293,7 @@ fn Session.judge(edit self, choice: Str, opinion: Opinion, frame: Frame = Frame 
   subjects = @subjects_in(frame.before)
     + found.terms.flat_map(term => term.subjects)
     + @subjects_in(frame.after)
-  @verse.lines.push(Line { text: kept, subjects, is_answer: true })
+  @verse.lines.push(Line { text: kept, subjects })
   ["Kept: {kept}"] + learned
 }
 

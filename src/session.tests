@@ -90,6 +90,12 @@ test "the verse has the lines as they were typed, without those that were droppe
   expect response_to(["sailor", "/new"]) == "    sailor\nThis is a new verse."
 }
 
+test "/undo closes the list when it takes back the line that was answered, and not before" {
+  var session = sample_session()
+  expect session.after(["kitchen", "paper lantern", "1", "/undo", "1"]) == "Kept: table manners"
+  expect session.after(["/undo", "/undo", "1"]) == "Type a line first."
+}
+
 // Asks for answers to "paper lantern", and returns the number of the one that has this text.
 fn Session.number_of(edit self, text: Str) -> Text? {
   listed = @respond("paper lantern")

@@ -3,7 +3,7 @@ import printf
 import ./terms { Subject }
 
 // A line has a subject for each of its words that has one, so it may have the same one twice.
-pub data Line { text: Text, subjects: List<Subject>, is_answer: Bool = false }
+pub data Line { text: Text, subjects: List<Subject> }
 
 pub data Verse { lines: List<Line> = [], chosen_subject: Subject? = none }
 

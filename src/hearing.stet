@@ -61,6 +61,13 @@ pub fn Draft.next(self) -> Int? {
   }
 }
 
+// Returns the line with nothing heard, to be heard again. An ending is fixed at the words that it
+// has come to, so that no later lesson can lengthen or shorten it.
+pub fn Draft.rewound(take self) -> Draft {
+  end = if @scope is :between(_, close) { close } else { @typed.size }
+  Draft { ..self, scope: :between(@start(), end), heard: [] }
+}
+
 // Under a stress, these words get back a vowel that they otherwise lose.
 table strong_form(weak: Str) -> Str? {
   "a"   => "AY"

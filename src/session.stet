@@ -59,7 +59,11 @@ pub type Session {
   claim identical(@lexicon.taught, @notebook.taught)
 
 // A line that can't be answered until the writer has answered a question.
-data Waiting { draft: Draft, question: Question }
+data Waiting {
+  draft: Draft,
+  question: Question,
+  earlier: Size?,  // its position in the verse, if the writer is going back to it
+}
 
 pub fn Session.new(take entries: List<Entry>, take book: Notebook) -> Session {
   lexicon = Lexicon(entries, book.taught)
@@ -98,8 +102,9 @@ spec fn is_part_of(part: [Word], draft: Draft, lexicon: Lexicon) -> Bool {
   }
 }
 
-// Answers the line if all of its part can be heard, and otherwise asks about the next word.
-fn Session.take_up(edit self, take draft: Draft) -> List<Text> {
+// Answers the line if all of its part can be heard, and otherwise asks about the next word. A new
+// line joins the verse, and an earlier one comes with its position there.
+fn Session.take_up(edit self, take draft: Draft, earlier: Size? = none) -> List<Text> {
   // While there's a question, the line hasn't joined the verse and no answer has been sought.
   claim if @waiting is not none { identical(self, Session { ..old self, waiting: @waiting }) }
 
@@ -129,26 +134,32 @@ fn Session.take_up(edit self, take draft: Draft) -> List<Text> {
     }
   }
 
-  // And the whole line joins the verse.
-  claim if @waiting is none and not draft.typed.is_empty() {
+  // And the whole of a new line joins the verse.
+  claim if @waiting is none and not draft.typed.is_empty() and earlier is none {
     @verse.adds_line(old @verse, draft.text)
   }
 
   if draft.listen(@lexicon) is some(question) {
-    @waiting = Waiting { draft, question }
+    @waiting = Waiting { draft, question, earlier }
     return question.lines()
   }
 
   @waiting = none
   if draft.typed.is_empty() { return ["There are no words in that."] }
-  subjects = @subjects_in(draft.text)
-  @verse.lines.push(Line { text: printf.replace_control_chars(draft.text), subjects })
+  var said = List<Text>()
+  if earlier is some(at) {
+    said.push(@verse.numbered(at))
+  } else {
+    (text, subjects) = (printf.replace_control_chars(draft.text), @subjects_in(draft.text))
+    @verse.lines.push(Line { text, subjects, origin: :typed(draft.rewound()) })
+  }
+
   line = draft.heard.map(word => @lexicon.with_other_spellings(word))
   prove line.sum(word => word.syllables.size) == draft.heard.sum(word => word.syllables.size)
   outside = draft.outside(@lexicon).map(word => @lexicon.with_other_spellings(word))
   request = Request { line, outside, subject: @verse.subject(), taste: @notebook.taste }
-  @exchange = Exchange(@verse.lines.size - 1, request)
-  var said: List<Text> = [@subject_line()]
+  @exchange = Exchange(earlier else (@verse.lines.size - 1), request)
+  said.push(@subject_line())
   if draft.scope != :whole {
     said.push("Rhyming: {line.map(word => word.written()).join(" ")}")
   }
@@ -166,6 +177,25 @@ fn Session.take_line(edit self, line: Str) -> List<Text> {
 
   some(part) = marked else return @take_up(Draft(line, @lexicon, @scope))
   @take_up(Draft(part.text, @lexicon, :between(part.start, part.end)))
+}
+
+fn Session.go_back(edit self, choice: Str) -> List<Text> {
+  if @waiting is not none {
+    return ["Reply to my question first, or drop it with an empty line."]
+  }
+
+  size = @verse.lines.size
+  if size == 0 { return ["The verse is empty."] }
+  number = choice.bytes.parse_size_clamped() else return ["Give a line's number, as in: /rhyme 1"]
+  if not (1 <= number <= size) {
+    return ["There's no such line. The verse has {size.with_noun("line", "lines")}."]
+  }
+
+  :typed(draft) = @verse.lines[number - 1].origin else return ["That's a line that you kept."]
+  said = @take_up(draft, number - 1)
+
+  // A question is easier to answer with its line in sight.
+  if @waiting is none { said } else { [@verse.numbered(number - 1)] + said }
 }
 
 fn Session.subject_line(self) -> Text { "Subject: {@verse.subject()?.name else "none yet"}" }
@@ -209,6 +239,7 @@ fn Session.choose_ending(edit self, choice: Str) -> Text {
 fn Session.undo(edit self) -> Text {
   line = @verse.lines.pop() else return "The verse is empty."
   if @exchange?.line_at == @verse.lines.size { @exchange = none }
+  if @waiting?.earlier == @verse.lines.size { @waiting = none }
   "I've taken back: {line.text}"
 }
 
@@ -247,7 +278,11 @@ fn Session.learn(edit self, lesson: Lesson) {
   // What was heard before may no longer be how the writer says it.
   @exchange = none
   if edit @waiting is some(waiting) {
-    waiting.draft = Draft(waiting.draft.text, @lexicon, waiting.draft.scope)
+    waiting.draft = if waiting.earlier is none {
+      Draft(waiting.draft.text, @lexicon, waiting.draft.scope)
+    } else {
+      waiting.draft.rewound()
+    }
   }
 }
 
@@ -293,7 +328,7 @@ fn Session.judge(edit self, choice: Str, opinion: Opinion, frame: Frame = Frame 
   subjects = @subjects_in(frame.before)
     + found.terms.flat_map(term => term.subjects)
     + @subjects_in(frame.after)
-  @verse.lines.push(Line { text: kept, subjects })
+  @verse.lines.push(Line { text: kept, subjects, origin: :kept })
   ["Kept: {kept}"] + learned
 }
 
@@ -353,7 +388,11 @@ fn Session.teach(edit self, spelling: Str, account: Str) -> Text {
 }
 
 fn Session.take_reply(edit self, take waiting: Waiting, reply: Str) -> List<Text> {
-  if reply.is_empty() { return ["I've dropped that line."] }
+  if reply.is_empty() {
+    at = waiting.earlier else return ["I've dropped that line."]
+    return ["I won't go back to line {at + 1}. It's still in the verse."]
+  }
+
   var said = List<Text>()
   match waiting.question {
     :unknown(spelling) => said.push(@teach(spelling, reply))
@@ -362,7 +401,7 @@ fn Session.take_reply(edit self, take waiting: Waiting, reply: Str) -> List<Text
     }
   }
 
-  said + @take_up(waiting.draft)
+  said + @take_up(waiting.draft, waiting.earlier)
 }
 
 fn Session.say(edit self, arguments: Str) -> Text {
@@ -380,6 +419,7 @@ fn Session.obey(edit self, command: Str) -> List<Text> {
     "help" => help.lines().map(line => "{line}")
     "end" => [@choose_ending(arguments)]
     "more" => @show_more()
+    "rhyme" => @go_back(arguments)
     "keep" => @keep(arguments)
     "no" => @judge(arguments, :refused)
     "taste" => @show_taste()
@@ -411,10 +451,14 @@ pub fn Session.respond(edit self, input: Str) -> List<Text> {
 
   line = input.trim()
   if line.strip_prefix("/") is some(command) {
+    was_asking = @waiting is not none
     said = @obey(command)
 
     // The command may have settled the question. If it hasn't, the question is asked again.
-    if not @is_over and @waiting.take() is some(waiting) { return said + @take_up(waiting.draft) }
+    if was_asking and not @is_over and @waiting.take() is some(waiting) {
+      return said + @take_up(waiting.draft, waiting.earlier)
+    }
+
     return said
   }
 

@@ -301,6 +301,110 @@ test "during a question, /keep keeps from the open list, and the question is ask
     .starts_with("Kept: her table manners\nWhich \"wind\"")
 }
 
+test "/rhyme opens a new list for an earlier line, and what's kept joins the end of the verse" {
+  var session = sample_session()
+  response = session.after(["Kitchen [paper lantern]!", "ember", "/rhyme 1"])
+  expect response.starts_with(
+    "Line 1: Kitchen paper lantern!\nSubject: home\nRhyming: paper lantern\n  1.  table manners"
+  )
+  expect session.after(["/keep 1 her ___", "/verse"])
+    == "    Kitchen paper lantern!\n    ember\n    her table manners"
+}
+
+test "/rhyme names the part that a line had, whatever /end is now" {
+  var session = sample_session()
+  _ = session.after(["/end 3", "zorb wise lantern", "/end all", "paper lantern", "/end 1"])
+  expect part_in(session.after(["/rhyme 1"])) == "wise lantern"
+  expect part_in(session.after(["/rhyme 2"])) == "paper lantern"
+  expect session.scope == :ending(1)
+}
+
+test "/rhyme hears a corrected word anew, but an ending keeps its words" {
+  (lesson, vowels) = each(("LAN", "IGH A"), ("LAN-tuh-ree", "IGH A uh ee"))
+  var session = sample_session()
+  response = session.after(["/end 3", "paper wise lantern", "/say lantern {lesson}", "/rhyme 1"])
+  expect part_in(response) == "wise lantern" and session.vowels_answered() == vowels
+}
+
+// A chart is only drawn if there's an answer, so this looks at what was sought.
+fn Session.vowels_answered(self) -> Text {
+  words.sounds_of(@exchange?.request.line else []).map(sound => sound.text()).join(" ")
+}
+
+test "a lesson about an apostrophe doesn't change a part's words" {
+  inputs = ["zorbin'", "ZOR-bin", "/say zorbing ZOR-bing", "/rhyme 1"]
+  expect part_in(response_to(inputs)) == "zorbin"
+}
+
+test "/rhyme goes by the subject as it is now" {
+  expect response_to(["paper lantern", each("sailor", "/subject sea"), "/rhyme 1"])
+    .contains("Subject: sea\nRhyming: paper lantern\n  1.  able captain")
+}
+
+test "after /rhyme, /undo only closes the list with that very line" {
+  var session = sample_session()
+  expect session.after(["kitchen [paper lantern]", "ember", "/rhyme 1", "/undo", "1"])
+    == "Kept: table manners"
+  expect session.after(["/undo", "/undo", "1"]) == "Type a line first."
+}
+
+test "/rhyme refuses anything but a line's number, and changes nothing" {
+  (choice, reason) = each(
+    ("", "Give a line's number"),
+    ("one", "Give a line's number"),
+    ("1 1", "Give a line's number"),
+    ("-1", "Give a line's number"),
+    ("+1", "Give a line's number"),
+    ("0", "There's no such line. The verse has 1 line."),
+    ("2", "There's no such line. The verse has 1 line."),
+    ("99999999999999999999", "There's no such line."),
+  )
+
+  expect refusal_after(["paper lantern"], "/rhyme {choice}").starts_with(reason)
+  expect refusal_after(["paper lantern", each("/new", "/undo")], "/rhyme 1")
+    == "The verse is empty."
+}
+
+test "/rhyme is refused while a question is open, and the question is asked again" {
+  response = refusal_after(["paper lantern", "vapor"], "/rhyme 1")
+  expect response.starts_with("Reply to my question first")
+  expect response.count("I don't know \"vapor\"") == 1
+}
+
+// Returns a session whose first line has a word that's been forgotten, and whose second is
+// answered.
+fn with_forgotten_word() -> Session {
+  var session = sample_session()
+  _ = session.after(["zorb [vapor lantern]", "VAY-per", "/forget vapor", "kitchen [paper lantern]"])
+  session
+}
+
+test "/rhyme asks about a forgotten word, and the line doesn't join the verse again" {
+  var session = with_forgotten_word()
+  question = session.after(["/rhyme 1"])
+  expect question.starts_with("Line 1: zorb vapor lantern\nI don't know \"vapor\"")
+  expect question.count("I don't know") == 1
+  expect session.after([each("skip", "/rhyme 2", "/say ember EM-ber")]).contains("know \"vapor\"")
+  response = session.after([each("VEE-per", "/say vapor VEE-per")])
+  expect response.contains("\nLine 1: zorb vapor lantern\nSubject: home\nRhyming: vapor lantern\n")
+  expect session.vowels_answered() == "EE uh A uh"
+  expect session.after(["/verse"]) == "    zorb vapor lantern\n    kitchen paper lantern"
+}
+
+test "an empty reply gives up going back, and leaves the verse and the open list" {
+  var session = with_forgotten_word()
+  expect session.after(["/rhyme 1", ""]) == "I won't go back to line 1. It's still in the verse."
+  expect session.after(["1", "/verse"])
+    == "    zorb vapor lantern\n    kitchen paper lantern\n    table manners"
+}
+
+test "a question about an earlier line lasts as long as that line" {
+  var session = with_forgotten_word()
+  expect session.after(["/rhyme 1", "/undo"]).contains("I don't know \"vapor\"")
+  expect not session.after([each("/undo", "/new")]).contains("vapor\"")
+  expect session.prompt() == "> " and session.verse.lines.is_empty()
+}
+
 type Input =
   | text(Text)
   | bracketed(Text, Text, Text)
@@ -316,11 +420,15 @@ table UsualInput | text: Str {
   end            | "/end"
   end_3          | "/end 3"
   more           | "/more"
+  rhyme          | "/rhyme"
+  rhyme_1        | "/rhyme 1"
+  rhyme_2        | "/rhyme 2"
   keep           | "/keep 1"
   no             | "/no"
   undo           | "/undo"
   say            | "/say paper"
   forget         | "/forget"
+  forget_vapor   | "/forget vapor"
   subject        | "/subject"
 }
 

@@ -1,9 +1,13 @@
 // The lines written so far, and what they're about.
 import printf
+import ./hearing { Draft }
 import ./terms { Subject }
 
+// A line doesn't keep its sounds, since a lesson may change them. This is what they come from.
+pub type Origin = typed(Draft) | kept
+
 // A line has a subject for each of its words that has one, so it may have the same one twice.
-pub data Line { text: Text, subjects: List<Subject> }
+pub data Line { text: Text, subjects: List<Subject>, origin: Origin }
 
 pub data Verse { lines: List<Line> = [], chosen_subject: Subject? = none }
 
@@ -81,3 +85,5 @@ pub fn Verse.subject(self) -> Subject? {
 pub fn Verse.shown(self) -> List<Text> {
   if @lines.is_empty() { ["The verse is empty."] } else { @lines.map(line => "    {line.text}") }
 }
+
+pub fn Verse.numbered(self, at: Size) -> Text { "Line {at + 1}: {@lines[at].text}" }

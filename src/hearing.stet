@@ -1,7 +1,7 @@
 // Works out how a typed line sounds, and what to ask the writer when it can't.
 import ./lexicon { Description, Lexicon }
 import ./lines { Typed }
-import ./sounds { Syllable, Vowel }
+import ./sounds { Sound, Syllable, Vowel }
 import ./words { Word }
 
 pub type Question = unknown(Text) | ambiguous(List<Word>)
@@ -18,6 +18,7 @@ pub type Draft {
   pub readonly typed: List<Typed>,
   pub readonly scope: Scope,
   pub readonly heard: List<Word> = [],
+  pub readonly choices: Map<Int, List<Sound>> = Map(),  // the writer's, by the word's position
 }
   claim 0 <= @start() and @start() + @heard.size <= @typed.size
   claim if @scope is :between(start, end) { start + @heard.size <= end <= @typed.size }
@@ -61,8 +62,8 @@ pub fn Draft.next(self) -> Int? {
   }
 }
 
-// Returns the line with nothing heard, to be heard again. An ending is fixed at the words that it
-// has come to, so that no later lesson can lengthen or shorten it.
+// Returns the line with nothing heard, but with the writer's choices, to be heard again. An ending
+// is fixed at the words that it has come to, so that no later lesson can lengthen or shorten it.
 pub fn Draft.rewound(take self) -> Draft {
   end = if @scope is :between(_, close) { close } else { @typed.size }
   Draft { ..self, scope: :between(@start(), end), heard: [] }
@@ -131,15 +132,34 @@ pub fn Draft.accept(edit self, word: Word) {
   if @scope is :ending(_) { @heard.insert(0, heard) } else { @heard.push(heard) }
 }
 
+// Takes this as the reading that the writer means by the next word, now and if it's heard again.
+pub fn Draft.choose(edit self, reading: Word) {
+  at = @next() else panic("a word is left to hear")
+  @choices[at] = words.sounds_of([reading])
+  @accept(reading)
+}
+
+// Returns the ways to say one of the line's words. If the writer has chosen one, and no lesson has
+// done away with it, that's the only one.
+pub fn Draft.readings(self, at: Int, lexicon: Lexicon) -> List<Word> {
+  known = lexicon.readings(@typed[at].spelling)
+  choice = @choices.get(at) else return known
+  if known.first_where(word => words.sounds_of([word]) == choice) is some(meant) {
+    [meant]
+  } else {
+    known
+  }
+}
+
 // Hears as much of the part as it can. Returns none once it has heard all of it.
 pub fn Draft.listen(edit self, lexicon: Lexicon) -> Question? {
   claim (result is none) == (@next() is none)
   claim @continues(old self)
 
-  // Each word that it hears has just one known reading, and is heard as that.
+  // Each word that it hears has just one known or chosen reading, and is heard as that.
   claim every at, typed in @typed {
     if @has_heard(at) and not (old self).has_heard(at) {
-      lexicon.readings(typed.spelling) is [only] and is_heard_as(@heard[at - @start()], typed, only)
+      @readings(at, lexicon) is [only] and is_heard_as(@heard[at - @start()], typed, only)
     }
   }
 
@@ -155,9 +175,8 @@ pub fn Draft.listen(edit self, lexicon: Lexicon) -> Question? {
   }
 
   while @next() is some(at) {
-    spelling = @typed[at].spelling
-    readings = lexicon.readings(spelling)
-    if readings.is_empty() { return :unknown(spelling) }
+    readings = @readings(at, lexicon)
+    if readings.is_empty() { return :unknown(@typed[at].spelling) }
     if readings.size > 1 { return :ambiguous(readings) }
     @accept(readings[0])
   }

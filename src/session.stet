@@ -97,7 +97,7 @@ spec fn is_part_of(part: [Word], draft: Draft, lexicon: Lexicon) -> Bool {
   end = if draft.scope is :between(_, close) { close } else { draft.typed.size }
   0 <= start and part.size == end - start and every at in start..end {
     draft.has_heard(at)
-      or (lexicon.readings(draft.typed[at].spelling) is [only]
+      or (draft.readings(at, lexicon) is [only]
         and (draft.typed[at].is_starred or part[at - start] == lexicon.with_other_spellings(only)))
   }
 }
@@ -148,6 +148,7 @@ fn Session.take_up(edit self, take draft: Draft, earlier: Size? = none) -> List<
   if draft.typed.is_empty() { return ["There are no words in that."] }
   var said = List<Text>()
   if earlier is some(at) {
+    @verse.lines[at].origin = :typed(draft.rewound())  // It may have gained a choice of reading.
     said.push(@verse.numbered(at))
   } else {
     (text, subjects) = (printf.replace_control_chars(draft.text), @subjects_in(draft.text))
@@ -397,7 +398,7 @@ fn Session.take_reply(edit self, take waiting: Waiting, reply: Str) -> List<Text
   match waiting.question {
     :unknown(spelling) => said.push(@teach(spelling, reply))
     :ambiguous(readings) => if reply.to_int() is some(number) and 1 <= number <= readings.size {
-      waiting.draft.accept(readings[number - 1])
+      waiting.draft.choose(readings[number - 1])
     }
   }
 

@@ -405,6 +405,61 @@ test "a question about an earlier line lasts as long as that line" {
   expect session.prompt() == "> " and session.verse.lines.is_empty()
 }
 
+// Goes back to a line, which mustn't raise a question, and returns the vowels of its part.
+fn Session.vowels_of_line(edit self, number: Int) -> Text {
+  expect @after(["/rhyme {number}"]).contains("\nRhyming: ") and @prompt() == "> "
+  @vowels_answered()
+}
+
+test "/rhyme remembers which reading each word had" {
+  var session = sample_session()
+  _ = session.after(["wind [wind wind]", "2", "1"])
+  _ = session.after(["/end 2", "wind wind wind", "2", "1", "/say ember EM-ber"])
+  for _ in 0..2 {
+    expect session.vowels_of_line(1) == "IGH IH" and session.vowels_of_line(2) == "IH IGH"
+  }
+
+  expect session.after(["wind"]).starts_with("Which \"wind\"")
+}
+
+test "/say outranks the reading that was chosen for a line, until it's forgotten" {
+  (lesson, vowels) = each(("WIND", "IH"), ("WOOND", "OO"))
+  var session = sample_session()
+  _ = session.after(["wind", "2", "/say wind {lesson}"])
+  expect session.vowels_of_line(1) == vowels
+  _ = session.after(["/forget wind"])
+  expect session.vowels_of_line(1) == "IGH"
+}
+
+test "/rhyme asks once about a reading that was never chosen" {
+  var session = sample_session()
+  _ = session.after(["/say wind WIND", "wind", "/forget wind"])
+  expect session.after(["/rhyme 1"]).starts_with("Line 1: wind\nWhich \"wind\"")
+  _ = session.after(["2"])
+  expect session.vowels_answered() == "IGH" and session.vowels_of_line(1) == "IGH"
+  expect session.after(["/verse"]) == "    wind"
+}
+
+test "a chosen reading lasts through a lesson that's given while going back" {
+  var session = sample_session()
+  _ = session.after(["wind vapor", "2", "VAY-per", "/forget vapor"])
+  expect session.after(["/rhyme 1"]).contains("I don't know \"vapor\"")
+  _ = session.after(["/say vapor VEE-per"])
+  expect session.vowels_answered() == "IGH EE uh"
+}
+
+test "/rhyme doesn't guess at a word that a lesson has given a second reading" {
+  listed = "[verb person]\nleave LEEV\n[noun plant]\nleaf LEEF / leaves LEEVZ"
+  var session = Session(vocabulary.parse(listed, none), Notebook {})
+  expect session.after(["leaves", "/say leave LAYV", "/rhyme 1"]).contains("Which \"leaves\"")
+}
+
+test "/rhyme keeps a line's stars" {
+  var session = Session(vocabulary.parse("[heard]\nto tuh", none), Notebook {})
+  _ = session.after(["to *to", "to"])
+  expect session.vowels_of_line(1) == "uh OO"
+}
+
 type Input =
   | text(Text)
   | bracketed(Text, Text, Text)

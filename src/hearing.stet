@@ -1,6 +1,6 @@
 // Works out how a typed line sounds, and what to ask the writer when it can't.
 import ./lexicon { Description, Lexicon }
-import ./lines { Typed }
+import ./lines { Frame, Typed }
 import ./sounds { Sound, Syllable, Vowel }
 import ./words { Word }
 
@@ -36,6 +36,20 @@ pub fn Draft.new(text: Str, lexicon: Lexicon, scope: Scope = :whole) -> Draft {
   }
 
   Draft { text, typed, scope }
+}
+
+// Returns a kept line, with its answer heard as its part. The writer's own words are all put after
+// that, once each, since they only have to be kept out of new answers.
+pub fn Draft.of_kept(answer: [Word], frame: Frame, lexicon: Lexicon) -> Draft {
+  text = frame.around(answer.map(word => word.spelling).join(" "))
+  part = answer.map(word => Typed { spelling: word.spelling })
+
+  // The whole line may have a word that its pieces don't, as "s___" makes "stable" of "table".
+  var own = Set.of(lines.split(text, spelling => lexicon.knows(spelling)))
+  own.retain(typed => not part.has(typed))
+  own.extend(lines.split(frame.before, spelling => lexicon.knows(spelling)))
+  own.extend(lines.split(frame.after, spelling => lexicon.knows(spelling)))
+  Draft { text, typed: part + own.keys(), scope: :between(0, answer.size), heard: answer }
 }
 
 // Returns the position in the line of the first word that's heard.

@@ -13,7 +13,7 @@ pub data Description {
 pub type Taught = Map<Text, Description>  // by spelling
 
 pub type Lexicon {
-  pub readonly terms: List<Term> = [],  // the ones that an answer can use
+  pub readonly terms: List<Term> = [],  // the ones that an answer can use. No lesson moves one.
   listings: Map<Text, Listing> = Map(),
   spellings_by_sound: Map<Text, List<Text>> = Map(),
   pub readonly taught: Taught,

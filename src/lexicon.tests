@@ -389,3 +389,13 @@ test "an unknown word rules out its family, but not a word that it may sound lik
   expect not lexicon.knows("heated") and lexicon.ruled_out_by("heated").has("hot")
   expect not lexicon.ruled_out_by("nite").has("night")
 }
+
+// A kept line finds its answer's words again by their places.
+test "no lesson moves a term, or changes its spelling" {
+  entries = vocabulary.built_in()
+  description = Description { syllables: sounds.parse(each("WIGHND", "zuh-ZOYB")) }
+  usual = Lexicon(entries, Map()).terms
+  taught = Lexicon(entries, Map.of(usual, term => (term.word.spelling, description))).terms
+  expect taught.map(term => (term.word.spelling, term.headword, term.role))
+    == usual.map(term => (term.word.spelling, term.headword, term.role))
+}

@@ -148,7 +148,8 @@ fn Session.take_up(edit self, take draft: Draft, earlier: Size? = none) -> List<
   if draft.typed.is_empty() { return ["There are no words in that."] }
   var said = List<Text>()
   if earlier is some(at) {
-    @verse.lines[at].origin = :typed(draft.rewound())  // It may have gained a choice of reading.
+    // It may have gained a choice of reading.
+    if edit @verse.lines[at].origin is :typed(stored) { stored = draft.rewound() }
     said.push(@verse.numbered(at))
   } else {
     (text, subjects) = (printf.replace_control_chars(draft.text), @subjects_in(draft.text))
@@ -192,7 +193,11 @@ fn Session.go_back(edit self, choice: Str) -> List<Text> {
     return ["There's no such line. The verse has {size.with_noun("line", "lines")}."]
   }
 
-  :typed(draft) = @verse.lines[number - 1].origin else return ["That's a line that you kept."]
+  draft = match @verse.lines[number - 1].origin {
+    :typed(stored) => stored
+    :kept(terms, frame) => Draft.of_kept(terms.map(at => @lexicon.terms[at].word), frame, @lexicon)
+  }
+
   said = @take_up(draft, number - 1)
 
   // A question is easier to answer with its line in sight.
@@ -329,7 +334,9 @@ fn Session.judge(edit self, choice: Str, opinion: Opinion, frame: Frame = Frame 
   subjects = @subjects_in(frame.before)
     + found.terms.flat_map(term => term.subjects)
     + @subjects_in(frame.after)
-  @verse.lines.push(Line { text: kept, subjects, origin: :kept })
+  terms: List<Size> =
+    found.terms.map(term => @lexicon.terms.find(term) else panic("a lesson closes the list"))
+  @verse.lines.push(Line { text: kept, subjects, origin: :kept(terms, frame) })
   ["Kept: {kept}"] + learned
 }
 

@@ -460,6 +460,39 @@ test "/rhyme keeps a line's stars" {
   expect session.vowels_of_line(1) == "uh OO"
 }
 
+test "in a kept line, the part is the answer, and the writer's own words aren't asked about" {
+  (own, line) = each(
+    ("", "table manners"),
+    ("Zorblat's wind, ___ again", "Zorblat's wind, table manners again"),
+    ("[paper] table *___", "[paper] table *table manners"),
+    ("s___!", "stable manners!"),
+  )
+
+  var session = sample_session()
+  expect session.after(["kitchen [paper lantern]", "/keep 1 {own}", "/end 1", "/rhyme 2"])
+    .starts_with("Line 2: {line}\nSubject: home\nRhyming: table manners\n  1.  able captain")
+  expect session.vowels_answered() == "AY uh A uh"
+}
+
+test "taking back a kept line closes the list that /rhyme opened for it" {
+  expect response_to(["paper lantern", "1", "/rhyme 2", "/undo", "1"]) == "Type a line first."
+  expect response_to(["paper lantern", "1", "/rhyme 2", "1", "/undo", "1"]).starts_with("Kept: ")
+}
+
+test "a kept answer's word has the reading that it had there, until it's corrected" {
+  listed = "[plural thing]\nbass BAS, bass BAYS\n[heard]\ncat KAT, day DAY"
+  (line, vowel) = each(("cat", "A"), ("day", "AY"))
+  var session = Session(vocabulary.parse(listed, none), Notebook {})
+  expect session.after([line, "1"]) == "Kept: bass"
+  expect session.vowels_of_line(2) == vowel
+  _ = session.after([each("/say bass BAS", "/say bass BAYS")])
+  expect session.vowels_of_line(2) == vowel
+  _ = session.after(["/say bass BOOS"])
+  expect session.vowels_of_line(2) == "OO"
+  _ = session.after(["/forget bass"])
+  expect session.vowels_of_line(2) == vowel
+}
+
 type Input =
   | text(Text)
   | bracketed(Text, Text, Text)
@@ -706,6 +739,25 @@ test "outside the part, a word counts in both of its readings, and a star still 
   expect session.ruled_out_after(["wind [wind]", "1"]).has("whining")
   expect session.ruled_out_after(["*to [oar]"]).has("twos")
   expect not session.ruled_out_after(["to [oar]"]).has("twos")
+}
+
+test "going back to a line rules out what typing it now would" {
+  line = each("harbour [nite] runnin", "[harbour] nite")
+  lessons = ["/say nite NIGHT", "/say harbour like harbor"]
+  var returning = spelling_session(), typing = spelling_session()
+  _ = returning.after(["/say nite ZOYB", "/say harbour ZOYB", line, "garden"])
+  ruled_out = returning.ruled_out_after(lessons + ["/rhyme 1"])
+  expect ruled_out == typing.ruled_out_after(lessons + [line])
+  expect ruled_out.has_all(Set.of(["harbors", "knights"]))
+}
+
+test "a kept line rules out its answer, the writer's own words, and any that they make together" {
+  listed = "[plural thing]\ncats KATS, scats SKATS, hats HATS, maps MAPS\n[heard]\nbat BAT"
+  var session = Session(vocabulary.parse(listed, none), Notebook {})
+  listing =
+    session.respond("bat").first_where(line => line.contains(" cats ")) else panic("no cats")
+  _ = session.after(["/keep {listing.cut('.').0.trim()} s___ and hats"])
+  expect session.ruled_out_after(["/rhyme 2"]) == Set.of(["cats", "scats", "hats"])
 }
 
 test "the rules for other spellings reach homophones too" {

@@ -1,10 +1,13 @@
 // The lines written so far, and what they're about.
 import printf
 import ./hearing { Draft }
+import ./lines { Frame }
 import ./terms { Subject }
 
 // A line doesn't keep its sounds, since a lesson may change them. This is what they come from.
-pub type Origin = typed(Draft) | kept
+pub type Origin =
+  | typed(Draft)
+  | kept(terms: List<Size>, Frame)  // The answer's terms are given by their places in the lexicon.
 
 // A line has a subject for each of its words that has one, so it may have the same one twice.
 pub data Line { text: Text, subjects: List<Subject>, origin: Origin }

@@ -1,4 +1,4 @@
-fn about(subjects: [Subject]) -> Line { Line { text: "", subjects, origin: :kept } }
+fn about(subjects: [Subject]) -> Line { Line { text: "", subjects, origin: :kept([], Frame {}) } }
 
 test "the subject is that of the most words, and holds on a tie" {
   expect Verse {}.subject() is none

@@ -118,6 +118,8 @@ type Step =
   | say(Name, Account)
   | forget(Name)
   | forget_latest
+  | rhyme(Number)
+  | rhyme_recent(is_last: Bool)
   | more
   | keep(Number)
   | refuse(Number)
@@ -130,11 +132,21 @@ type Step =
 
 data Offer { text: Text, names: List<Name>, kinds: List<Text>, is_kept: Bool? = none }
 
-// A line of the verse, with the verse's own subject once it had joined.
-data Written { text: Text, subjects: List<Text>, leader: Text?, is_answer: Bool }
+// A word of a line's part, and whether the writer has said which of its readings they meant.
+data Meant { typed: Typed, was_asked: Bool = false }
 
-// A line that has been heard, and the answers to it so far.
-data Answering { vowels: Vowels, ruled_out: Set<Name>, offers: List<Offer> = [] }
+// A line of the verse, with the verse's own subject once it had joined.
+data Written {
+  text: Text,
+  names: List<Name>,
+  part: List<Meant>,
+  rhyming: Text,  // the part, as it's named
+  subjects: List<Text>,
+  leader: Text?,
+}
+
+// A line that has been heard, by its number in the verse, and the answers to it so far.
+data Answering { number: Int, vowels: Vowels, ruled_out: Set<Name>, offers: List<Offer> = [] }
 
 data Lesson { vowels: Vowels, like: Name? = none }
 
@@ -183,7 +195,7 @@ fn Model.subject(self) -> Text? { @chosen_subject else @verse.last()?.leader }
 fn Model.subject_line(self) -> Text { "Subject: {@subject() else "none yet"}" }
 
 // Of the subjects with the most words, the verse keeps its own, or takes the first to get there.
-fn Model.add_to_verse(edit self, text: Str, names: [Name], is_answer: Bool) {
+fn Model.add_to_verse(edit self, text: Str, names: [Name], part: [Meant], rhyming: Str) {
   subjects = names.flat_map(name => name.subjects.words().map(subject => "{subject}"))
   all = @verse.flat_map(line => line.subjects) + subjects
   most = all.map(subject => all.count(other => other == subject)).max() else 0
@@ -194,7 +206,7 @@ fn Model.add_to_verse(edit self, text: Str, names: [Name], is_answer: Bool) {
     }
   }
 
-  @verse.push(Written { text, subjects, leader, is_answer })
+  @verse.push(Written { text, names, part, rhyming, subjects, leader })
 }
 
 fn Model.regard(self, kind: Str) -> Text {
@@ -231,7 +243,11 @@ fn Model.judge(edit self, number: Int, is_kept: Bool, before: [Name] = [], after
 
   answering.offers[number - 1].is_kept = is_kept
   kept = between(before, offer.text, after)
-  if is_kept { @add_to_verse(kept, before + offer.names + after, true) }
+  if is_kept {
+    part = offer.names.map(name => Meant { typed: plain(name) })
+    @add_to_verse(kept, before + offer.names + after, part, offer.text.replace(",", ""))
+  }
+
   heading: Text = if is_kept {
     "Kept: {kept}"
   } else if offer.kinds.is_empty() {
@@ -322,6 +338,30 @@ fn Model.with_likes(self, names: [Name]) -> Set<Name> {
   reached
 }
 
+// Replies to any question about the word. Returns none if the writer can't say how it sounds.
+fn Model.hear(edit self, edit meant: Meant, edit printed: List<Text>) -> Vowels? {
+  word = meant.typed
+  if @readings(word.name).is_empty() {
+    question = "I don't know \"{word.name.name}\""
+    @expect_question(printed, question)
+    printed = @session.respond((try word.account).text())
+    if not @teach(word.name, try word.account) {
+      @expect_question(printed, question)
+      return none
+    }
+  }
+
+  readings = @readings(word.name)
+  chosen = if readings.size > 1 and word.takes_second { 1 } else { 0 }
+  if readings.size > 1 and not meant.was_asked {
+    @expect_question(printed, "Which \"{word.name.name}\"")
+    printed = @session.respond("{chosen + 1}")
+    meant.was_asked = true
+  }
+
+  if word.is_starred { with_star(word.name, readings[chosen]) } else { readings[chosen] }
+}
+
 // The words are in brackets if there's a pair of lists to put around them.
 fn Model.type_line(edit self, line: [Typed], around: (Names, Names)? = none) {
   (before, after) = around else ([], [])
@@ -330,47 +370,62 @@ fn Model.type_line(edit self, line: [Typed], around: (Names, Names)? = none) {
   ending: Number? = if around is none { @ending } else { none }
   var printed =
     @session.respond(if around is none { text } else { between(before, "[{inner}]", after) })
-  var heard = List<(Name, Vowels)>()
+  var heard = List<(Meant, Vowels)>()
   for word in if ending is none { copy line } else { line.reversed() } {
     if ending is some(enough) and heard.flat_map(one => one.1).size >= enough { break }
-    if @readings(word.name).is_empty() {
-      question = "I don't know \"{word.name.name}\""
-      @expect_question(printed, question)
-      if word.account is some(account) {
-        printed = @session.respond(account.text())
-        if not @teach(word.name, account) { @expect_question(printed, question) }
-      }
-
-      if not @taught.has(word.name) {
-        expect @session.respond("") == ["I've dropped that line."]
-        return
-      }
+    var meant = Meant { typed: word }
+    vowels = @hear(edit meant, edit printed) else {
+      expect @session.respond("") == ["I've dropped that line."]
+      return
     }
 
-    readings = @readings(word.name)
-    chosen = if readings.size > 1 and word.takes_second { 1 } else { 0 }
-    if readings.size > 1 {
-      @expect_question(printed, "Which \"{word.name.name}\"")
-      printed = @session.respond("{chosen + 1}")
-    }
-
-    reading = readings[chosen]
-    heard.push((word.name, if word.is_starred { with_star(word.name, reading) } else { reading }))
+    heard.push((meant, vowels))
   }
 
   if ending is not none { heard.reverse() }
   names = before + line.map(word => word.name) + after
-  @add_to_verse(text, names, false)
+  rhyming = heard.map(one => one.0.typed.name.name).join(" ")
+  @add_to_verse(text, names, heard.map(one => one.0), rhyming)
   subject_at = printed.find(@subject_line()) else panic("expected the subject")
   expect @session.prompt() == "> "
   if around is none and ending is none {
     expect not printed.any(said => said.starts_with("Rhyming"))
   } else {
-    expect printed[subject_at + 1] == "Rhyming: {heard.map(one => one.0.name).join(" ")}"
+    expect printed[subject_at + 1] == "Rhyming: {rhyming}"
   }
 
-  @answering = Answering { vowels: heard.flat_map(one => one.1), ruled_out: @with_likes(names) }
+  @open_list(@verse.size, heard.flat_map(one => one.1), printed)
+}
+
+fn Model.open_list(edit self, number: Int, take vowels: Vowels, printed: [Text]) {
+  @answering = Answering { number, vowels, ruled_out: @with_likes(@verse[number - 1].names) }
   @check_answers(printed)
+}
+
+fn Model.go_back(edit self, number: Int) {
+  var printed = @session.respond("/rhyme {number}")
+  var line = copy @verse.get(number - 1) else {
+    expect printed.size == 1 and printed[0].contains("The verse ")
+    return
+  }
+
+  heading = "Line {number}: {line.text}"
+  expect printed[0] == heading
+  var vowels = List<Text>()
+  for edit meant in line.part {
+    heard = @hear(edit meant, edit printed) else {
+      expect @session.respond("")[0].starts_with("I won't go back to line {number}.")
+      return
+    }
+
+    vowels.extend(heard)
+  }
+
+  at = printed.find(heading) else panic("expected the line")
+  expect printed[at + 1..at + 3] == [@subject_line(), "Rhyming: {line.rhyming}"]
+  expect @session.prompt() == "> "
+  @verse[number - 1] = line
+  @open_list(number, vowels, printed)
 }
 
 fn Model.offers(self) -> List<Offer> { @answering?.offers else [] }
@@ -398,6 +453,8 @@ fn Model.follow(edit self, step: Step) {
       if @taught.swap_remove(name) is not none { @answering = none }
     }
     :forget_latest => if @taught.keys().last() is some(name) { @follow(:forget(name)) }
+    :rhyme(number) => @go_back(number)
+    :rhyme_recent(is_last) => @go_back(max(@verse.size - if is_last { 0 } else { 1 }, 0))
     :more => {
       printed = @session.respond("/more")
       if @answering is none {
@@ -419,7 +476,8 @@ fn Model.follow(edit self, step: Step) {
     }
     :undo => {
       _ = @session.respond("/undo")
-      if @verse.pop() is some(line) and not line.is_answer { @answering = none }
+      if @answering?.number == @verse.size { @answering = none }
+      _ = @verse.pop()
     }
     :new => {
       _ = @session.respond("/new")
@@ -446,7 +504,7 @@ fn Model.follow(edit self, step: Step) {
 }
 
 // Short conversations would seldom have one step that depends on another.
-type Steps = List<Step> where 25 <= it.size <= 50
+type Steps = List<Step> where 28 <= it.size <= 56
 
 test "all that's printed in a conversation agrees with the model" (steps: Steps) {
   var model = Model()
@@ -502,4 +560,18 @@ test "a bracketed part, an ending and an answer inside the writer's words are al
   expect model.answering?.vowels == ["AY", "uh", "AY"] and not model.offers().is_empty()
   expect model.verse.map(line => line.text)
     == ["zoob maps cats, bass", "glim nets, cats", "zoob tables bass"]
+}
+
+test "going back to an ending, a chosen reading, a forgotten word and a kept line is all judged" {
+  zoob = Typed { ..plain(:zoob), account: :respelled(:short) }
+  var model = Model()
+  model.follow(:end(2))
+  model.follow(:line(plain(:glim), zoob, Typed { ..plain(:bass), takes_second: true }))
+  model.follow(:bracketed([], plain(:cats), none, []))
+  for step in [Step.keep_inside(1, [:nets], []), :forget(:zoob), :rhyme(1)] { model.follow(step) }
+  expect model.answering?.vowels == ["A", "AY"] and not model.offers().is_empty()
+  for step in [Step.rhyme(3), :keep(1), :undo] { model.follow(step) }
+  expect model.answering?.number == 3 and not model.offers().is_empty()
+  model.follow(:undo)
+  expect model.answering is none and model.verse.size == 2
 }

@@ -1,5 +1,5 @@
 #!/usr/bin/env python3
-"""Tries brackets, /end and /keep on the built program, $PROGRAM, with its whole vocabulary."""
+"""Tries brackets, /end, /keep and /rhyme on the built program, $PROGRAM, with its whole vocabulary."""
 import os
 import pathlib
 import re
@@ -22,6 +22,10 @@ def answers_in(printed):
     return re.findall(r"^ +\d+\. +(.*?) +\((?:exact|loose)", printed, flags=re.M)
 
 
+def numbers_in(printed):
+    return [int(number) for number in re.findall(r"^ +(\d+)\. ", printed, flags=re.M)]
+
+
 def vowels_in(printed):
     return re.search(r"^ +vowels +(.*)", printed, flags=re.M)[1].split()
 
@@ -42,7 +46,7 @@ def expect_never(words, *lines, asked=()):
     responses = converse(*lines, *["/more"] * 5)
     assert asked_in("\n".join(responses)) == list(asked), responses
     assert len(answers_in(responses[-6])) == 5, responses
-    offered = re.findall(r"[\w']+", " ".join(answers_in("\n".join(responses))).lower())
+    offered = re.findall(r"[\w']+", " ".join(answers_in("\n".join(responses[-6:]))).lower())
     assert not set(offered) & set(words.split()), (lines, offered)
 
 
@@ -114,6 +118,63 @@ assert re.search(r"4\. +painting ladders +\(loose: ih/uh\)", answer), answer
 assert len(verse_in(verse)) == 4, verse
 assert [taste] == converse("/taste", is_fresh=False) == ["  ih/uh: offered more"], taste
 
+# /rhyme opens a new list for an earlier line.
+_, _, first, two, kept, three, second, more = converse(
+    "we built a [paper lantern]", "and watched it [float away]", "/rhyme 1", "/verse",
+    "/keep 1 we left ___", "/verse", "/rhyme 2", "/more",
+)
+assert first.startswith("Line 1: we built a paper lantern\nSubject: home\nRhyming: paper lantern\n")
+assert numbers_in(first) == [1, 2, 3, 4, 5] and re.search(r"^ +1\. .*\(exact", first, flags=re.M), first
+assert vowels_in(first) == ["AY", "uh", "A", "uh"], first
+assert verse_in(two) == ["we built a paper lantern", "and watched it float away"], two
+assert verse_in(three) == [*verse_in(two), f"we left {answers_in(first)[0]}"], three
+assert vowels_in(second) == vowels_in(more) == ["OH", "uh", "AY"] and numbers_in(more)[0] == 6, more
+
+# The line has the part, the stars and the readings that it had.
+*_, first, second, setting = converse(
+    "/end 3", "I bit my tongue until it bled", "/end all", "it was only *you", "/end 1", "/rhyme 1",
+    "/rhyme 2", "/end",
+)
+assert part_in(first) == "until it bled" and part_in(second) == "it was only you", (first, second)
+assert second.startswith("Line 2: it was only *you\n"), second
+assert vowels_in(second) == ["ih", "uh", "OH", "ee", "OO"] and " 1 syllable " in setting, second
+for reply, vowel in [("2", "IH"), ("1", "IGH")]:
+    *_, answer = converse("I hate [the cold wind]", reply, "paper lantern", "/rhyme 1")
+    assert not asked_in(answer) and vowels_in(answer) == ["uh", "OH", vowel], answer
+
+# In a kept line, the part is the answer. No word of either kind of line comes back.
+*_, answer = converse("we built a [paper lantern]", "/keep 1 Zorblat forgot our ___ again", "/rhyme 2")
+assert answer.startswith("Line 2: Zorblat forgot our table manners again\n"), answer
+assert part_in(answer) == "table manners" and not asked_in(answer), answer
+assert vowels_in(answer) == ["AY", "uh", "A", "uh"], answer
+expect_never("table tables", "/subject home", "on my table sits a [paper lantern]", "oh no", "/rhyme 1")
+expect_never("table manners cradle cradles", "paper lantern", "/keep 1 cradled in ___", "/rhyme 2")
+
+# The answers go by the subject and the taste as they are now.
+_, _, refusal, _, _, answer = converse(
+    "paper lantern", "/no 4", "/no 5", "dollar bills", "/subject sea", "/rhyme 1"
+)
+assert refusal.endswith("ih/uh: no longer offered"), refusal
+assert "\nSubject: sea\n" in answer and answers_in(answer) and "ih/uh" not in answer, answer
+
+# /undo only closes the list with its own line.
+_, _, answer, undone, kept, _, _, closed, verse = converse(
+    "paper lantern", "dollar bills", "/rhyme 1", "/undo", "1", "/rhyme 2", "/undo", "1", "/verse"
+)
+assert undone.endswith(": dollar bills") and kept == f"Kept: {answers_in(answer)[0]}", (undone, kept)
+assert closed == "Type a line first." and verse_in(verse) == ["paper lantern"], (closed, verse)
+
+# A /rhyme that's refused changes nothing.
+empty, _, _, new, _, *refusals, kept, _, waiting, answer, verse = converse(
+    "/rhyme 1", "dollar bills", "/new", "/rhyme 1", "paper lantern", "/rhyme", "/rhyme 0", "/rhyme 2",
+    "/rhyme one", "/rhyme 1 1", "1", "we drove to [Memphis]", "/rhyme 1", "MEM-fis", "/verse",
+)
+assert empty == new == "The verse is empty." and kept == "Kept: table manners", (empty, new, kept)
+assert [len(refusal.splitlines()) for refusal in refusals] == [1] * 5, refusals
+assert waiting.startswith("Reply to my question") and asked_in(waiting) == ["memphis"], waiting
+assert part_in(answer) == "memphis" and answers_in(answer), answer
+assert verse_in(verse) == ["paper lantern", "table manners", "we drove to Memphis"], verse
+
 # The couplet in /help comes out as it says.
 [shown] = converse("/help")
 answer, kept = converse(*re.findall(r"^ +> (.*)", shown, flags=re.M))
@@ -122,3 +183,6 @@ assert answers_in(answer)[0] == answers_in(shown)[0] and shown.endswith(kept), (
 # A long line, with many unknown words, has a short part.
 unknown = " ".join(f"zorb{number}" for number in range(600))
 expect_never("table tables", "/end 4", f"{unknown} {'my table ' * 300} paper lantern")
+
+# So has a kept line with as many of the writer's own.
+expect_never("table cradles", "paper lantern", f"/keep 1 {unknown} {'my cradle ' * 300}", "/rhyme 2")

@@ -29,6 +29,7 @@ pub type Draft {
 
 pub fn Draft.new(text: Str, lexicon: Lexicon, scope: Scope = :whole) -> Draft {
   claim result.text == text and result.scope == scope and result.heard.is_empty()
+  claim result.choices.is_empty()
 
   typed = lines.split(text, spelling => lexicon.knows(spelling))
   if scope is :between(start, end) and not (start <= end <= typed.size) {
@@ -41,6 +42,8 @@ pub fn Draft.new(text: Str, lexicon: Lexicon, scope: Scope = :whole) -> Draft {
 // Returns a kept line, with its answer heard as its part. The writer's own words are all put after
 // that, once each, since they only have to be kept out of new answers.
 pub fn Draft.of_kept(answer: [Word], frame: Frame, lexicon: Lexicon) -> Draft {
+  claim result.heard == answer and result.scope == :between(0, answer.size)
+
   text = frame.around(answer.map(word => word.spelling).join(" "))
   part = answer.map(word => Typed { spelling: word.spelling })
 
@@ -79,6 +82,10 @@ pub fn Draft.next(self) -> Int? {
 // Returns the line with nothing heard, but with the writer's choices, to be heard again. An ending
 // is fixed at the words that it has come to, so that no later lesson can lengthen or shorten it.
 pub fn Draft.rewound(take self) -> Draft {
+  claim result.typed == @typed and identical(result.choices, @choices) and result.heard.is_empty()
+  claim if @scope is :between(_, _) { result.scope == @scope }
+  claim if @next() is none { result.scope == :between(@start(), @start() + @heard.size) }
+
   end = if @scope is :between(_, close) { close } else { @typed.size }
   Draft { ..self, scope: :between(@start(), end), heard: [] }
 }
@@ -148,6 +155,14 @@ pub fn Draft.accept(edit self, word: Word) {
 
 // Takes this as the reading that the writer means by the next word, now and if it's heard again.
 pub fn Draft.choose(edit self, reading: Word) {
+  claim @continues(old self)
+
+  // It's noted for that word alone.
+  claim every at: Int {
+    @choices.get(at)
+      == if at == (old self).next() { words.sounds_of([reading]) } else { (old @choices).get(at) }
+  }
+
   at = @next() else panic("a word is left to hear")
   @choices[at] = words.sounds_of([reading])
   @accept(reading)
@@ -156,6 +171,13 @@ pub fn Draft.choose(edit self, reading: Word) {
 // Returns the ways to say one of the line's words. If the writer has chosen one, and no lesson has
 // done away with it, that's the only one.
 pub fn Draft.readings(self, at: Int, lexicon: Lexicon) -> List<Word> {
+  spec all = lexicon.readings(@typed[at].spelling)
+  claim if (any word in all { @choices.get(at) == words.sounds_of([word]) }) {
+    result is [only] and all.has(only) and @choices.get(at) == words.sounds_of([only])
+  } else {
+    result == all
+  }
+
   known = lexicon.readings(@typed[at].spelling)
   choice = @choices.get(at) else return known
   if known.first_where(word => words.sounds_of([word]) == choice) is some(meant) {
@@ -168,7 +190,7 @@ pub fn Draft.readings(self, at: Int, lexicon: Lexicon) -> List<Word> {
 // Hears as much of the part as it can. Returns none once it has heard all of it.
 pub fn Draft.listen(edit self, lexicon: Lexicon) -> Question? {
   claim (result is none) == (@next() is none)
-  claim @continues(old self)
+  claim @continues(old self) and identical(@choices, old @choices)
 
   // Each word that it hears has just one known or chosen reading, and is heard as that.
   claim every at, typed in @typed {

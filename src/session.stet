@@ -57,6 +57,14 @@ pub type Session {
 }
   // Words are always heard as the notebook has them now.
   claim identical(@lexicon.taught, @notebook.taught)
+  // The part of a line that was typed is fixed, so it's the same words whatever is taught later.
+  claim every line in @verse.lines {
+    if line.origin is :typed(draft) { draft.scope is :between(_, _) }
+  }
+  // A question about an earlier line is about that line's part, and never outlives it.
+  claim if @waiting is some(waiting) and waiting.earlier is some(at) {
+    @verse.has_line(at, waiting.draft)
+  }
 
 // A line that can't be answered until the writer has answered a question.
 data Waiting {
@@ -105,6 +113,8 @@ spec fn is_part_of(part: [Word], draft: Draft, lexicon: Lexicon) -> Bool {
 // Answers the line if all of its part can be heard, and otherwise asks about the next word. A new
 // line joins the verse, and an earlier one comes with its position there.
 fn Session.take_up(edit self, take draft: Draft, earlier: Size? = none) -> List<Text> {
+  proved require if earlier is some(at) { @verse.has_line(at, draft) }
+
   // While there's a question, the line hasn't joined the verse and no answer has been sought.
   claim if @waiting is not none { identical(self, Session { ..old self, waiting: @waiting }) }
 
@@ -137,6 +147,22 @@ fn Session.take_up(edit self, take draft: Draft, earlier: Size? = none) -> List<
   // And the whole of a new line joins the verse.
   claim if @waiting is none and not draft.typed.is_empty() and earlier is none {
     @verse.adds_line(old @verse, draft.text)
+  }
+
+  // It's stored with just the words that were answered as its part.
+  claim if @waiting is none and not draft.typed.is_empty() and earlier is none {
+    @exchange is some(exchange)
+      and @verse.lines.last()?.origin is some(:typed(stored))
+      and stored.typed == draft.typed
+      and stored.scope is :between(start, end)
+      and start == start_of(exchange.request.line, draft)
+      and end == start + exchange.request.line.size
+  }
+
+  // An earlier line leaves the verse as it is. Either way, the list knows which line it's for.
+  claim if earlier is not none { @verse.is_same_as(old @verse) }
+  claim if @waiting is none and not draft.typed.is_empty() {
+    @exchange?.line_at == (earlier else (old @verse).lines.size)
   }
 
   if draft.listen(@lexicon) is some(question) {
@@ -182,6 +208,21 @@ fn Session.take_line(edit self, line: Str) -> List<Text> {
 }
 
 fn Session.go_back(edit self, choice: Str) -> List<Text> {
+  claim @verse.is_same_as(old @verse)
+
+  // A typed line is taken up just as it was stored. What's refused changes nothing.
+  claim if (old @waiting) is none
+      and choice.bytes.parse_size_clamped() is some(chosen)
+      and (old @verse).lines.get(chosen - 1) is some(line) {
+    if line.origin is :typed(stored) and not stored.typed.is_empty() and @waiting is none {
+      @exchange is some(exchange)
+        and exchange.line_at == chosen - 1
+        and is_part_of(exchange.request.line, stored, old @lexicon)
+    }
+  } else {
+    identical(self, old self)
+  }
+
   if @waiting is not none {
     return ["Reply to my question first, or drop it with an empty line."]
   }
@@ -243,6 +284,13 @@ fn Session.choose_ending(edit self, choice: Str) -> Text {
 }
 
 fn Session.undo(edit self) -> Text {
+  // The list is closed just when its own line is taken back.
+  claim if (old @exchange) is some(before) and before.line_at == (old @verse).lines.size - 1 {
+    @exchange is none
+  } else {
+    identical(@exchange, old @exchange)
+  }
+
   line = @verse.lines.pop() else return "The verse is empty."
   if @exchange?.line_at == @verse.lines.size { @exchange = none }
   if @waiting?.earlier == @verse.lines.size { @waiting = none }
@@ -260,6 +308,7 @@ fn Session.show_more(edit self) -> List<Text> {
   // New answers go by the subject and the taste as they are now, and not when the line was typed.
   claim if (old @exchange) is some(before) {
     @exchange is some(after)
+      and after.line_at == before.line_at
       and after.request.line == before.request.line
       and after.request.outside == before.request.outside
       and after.request.subject == @verse.subject()
@@ -396,6 +445,9 @@ fn Session.teach(edit self, spelling: Str, account: Str) -> Text {
 }
 
 fn Session.take_reply(edit self, take waiting: Waiting, reply: Str) -> List<Text> {
+  proved require if waiting.earlier is some(at) { @verse.has_line(at, waiting.draft) }
+  claim if waiting.earlier is not none { @verse.is_same_as(old @verse) }
+
   if reply.is_empty() {
     at = waiting.earlier else return ["I've dropped that line."]
     return ["I won't go back to line {at + 1}. It's still in the verse."]

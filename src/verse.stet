@@ -21,6 +21,35 @@ pub spec fn Verse.adds_line(self, before: Verse, text: Str) -> Bool {
     and line.text == printf.replace_control_chars(text)
 }
 
+// It has the same text, subjects and part. Only a choice of reading may differ.
+pub spec fn Line.is_same_as(self, before: Line) -> Bool {
+  @text == before.text
+    and @subjects == before.subjects
+    and if before.origin is :typed(draft) {
+      @origin.has_part_of(draft)
+    } else {
+      @origin == before.origin
+    }
+}
+
+pub spec fn Origin.has_part_of(self, draft: Draft) -> Bool {
+  self is :typed(own) and own.typed == draft.typed and own.scope == draft.scope
+}
+
+// It has the same lines, and so all that its subject goes by is the same.
+pub spec fn Verse.is_same_as(self, before: Verse) -> Bool {
+  @chosen_subject == before.chosen_subject
+    and @lines.size == before.lines.size
+    and every at, line in @lines { line.is_same_as(before.lines[at]) }
+}
+
+// The draft can stand for this line. A typed one keeps its part, which isn't an ending any more.
+pub spec fn Verse.has_line(self, at: Int, draft: Draft) -> Bool {
+  0 <= at < @lines.size
+    and draft.scope is :between(_, _)
+    and (@lines[at].origin is :kept(_, _) or @lines[at].origin.has_part_of(draft))
+}
+
 // How many words have each subject, and the subject that's ahead.
 type Tally { votes: Map<Subject, Int> = Map(), leader: Subject? = none }
 

@@ -38,6 +38,7 @@ Capitals show stress. In a loose answer, `~` marks another vowel and `!` another
 | `/end 3`, `/end all`, `/end` | rhyme the last 3 syllables of each line, go back to whole lines, or see the setting |
 | `/no 4` | refuse that kind of loose match |
 | `/more` | get more answers |
+| `/rhyme 1` | go back to line 1 of the verse, and get new answers to it |
 | `only *you` | stress a little word, which is otherwise unstressed |
 | `/verse`, `/undo`, `/new` | show the verse, take back its last line, or start another |
 | `/subject sea`, `/subject auto` | choose the subject, or let your words decide. `/subject` lists them |
@@ -101,6 +102,40 @@ Rhyming: until it bled
   last, and more than one is refused. Your words count toward the subject, but aren't asked about or
   checked.
 
+## Going back to a line
+To rhyme the third line with the first, go back to the first with `/rhyme 1`.
+
+```
+> we built a [paper lantern]
+  …
+> and watched it [float away]
+  …
+> /rhyme 1
+Line 1: we built a paper lantern
+Subject: home
+Rhyming: paper lantern
+  1.  table manners     (exact)
+  2.  break her habits  (exact)
+  …
+> /keep 1 and forgot our ___
+Kept: and forgot our table manners
+
+> /verse
+    we built a paper lantern
+    and watched it float away
+    and forgot our table manners
+```
+
+- **`/rhyme N`** opens a new list in place of the open one, by your subject and taste as they are now.
+  What you keep joins the end of the verse, and `/undo` only closes the list if it takes back line N.
+  It's refused while a question is open.
+- **A line that you typed** has the part that it had then, with its stars and the readings that you
+  chose, whatever `/end` is now. In **a line that you kept**, the part is the answer, and your own
+  words are outside it.
+- **Lessons still count.** A word that you've since corrected with `/say` is heard in the new way, and
+  one that you've had it forget may be asked about again.
+- Only line N's words are kept out of the answers, so they may have words from the rest of the verse.
+
 ## Which spellings are one word
 No answer has a word of your line, inside its part or outside it, or a form of one. These count as
 the same word:
@@ -132,11 +167,12 @@ Proved, and where each proof stops:
   has `~` just when its vowel differs, and `!` just when its stress does. Putting the rows and
   verdicts on the page, and naming the kinds of loose match, are only tested.
 - **Hearing.** A word of the part is only heard without a question if it has just one known reading,
-  and it's heard as that, unless it's starred. One with none or several is asked about, and until
-  that's settled, the line doesn't join the verse and gets no answers. Trying to teach a word with a
-  respelling that's refused changes nothing. Dividing a line into words, making the readings from the
-  vocabulary and your lessons, what a star does to a little word, taking your reply, and which
-  respellings are refused are only tested.
+  or you chose one for that very word of that line, and it's heard as that, unless it's starred. Any
+  other is asked about, and until that's settled, a new line doesn't join the verse, and no line gets
+  answers. Trying to teach a word with a respelling that's refused changes nothing. Dividing a line
+  into words, making the readings from the vocabulary and your lessons, what a star does to a little
+  word, taking your reply, which respellings are refused, and how a kept answer is heard when you go
+  back to it are only tested.
 - **The part.** Answers are to just the part's words, also after `/more`. An ending has enough
   syllables or is the whole line, and would be too short without its first word. Each reading of every
   other word, or its spelling if it's unknown, is among the words that answers are checked against.
@@ -146,9 +182,16 @@ Proved, and where each proof stops:
   blank of `/keep`. A line that's heard, or an answer with your words on either side, joins the end of
   the verse with only its control characters replaced. Passing the text from one of these steps to
   the next is only tested.
+- **Going back.** `/rhyme`, and a reply to any question that it asks, leave each line's text, subjects
+  and part as they were, and any subject that you've chosen. The verse's subject goes by nothing else.
+  A typed line is stored with its stars, and with just the words that were answered as its part, and
+  `/rhyme` answers those words. `/undo` closes a list just when it takes back that list's line. That a
+  kept line's part is its answer, finding its other words, carrying your choice of reading over to the
+  next `/rhyme`, and printing `Line N:` are only tested.
 - **Refusals.** A line with refused brackets changes nothing. Nor does a refused `/end`, a `/keep`
-  that's refused for its form, or a number that no answer has. Which brackets and blanks are refused,
-  and putting an open question again afterwards, are only tested.
+  that's refused for its form, a number that no answer has, or a `/rhyme` that names no line or comes
+  while a question is open. Which brackets and blanks are refused, and putting an open question again
+  afterwards, are only tested.
 - **The same word.** Two words count as one just when they share a spelling, a root or a family, or
   have the same vowels and consonants. Before the search, a word of your line gains as roots the
   words that you said it's like, its spelling with a g, the spellings that those lead on to, and, if
@@ -182,13 +225,14 @@ ever broke one of these, the program would stop rather than print the answer:
 
 Nothing proves that the search finds an answer, or the best one. These are the broadest tests:
 - src/conversation.tests holds generated conversations on a small vocabulary, with taught words,
-  stars, chosen readings, brackets, `/end`, keeps, refusals, `/more`, subjects and restarts. A plain
-  model judges every verdict, mark, question, part, subject and line of the verse that's printed.
+  stars, chosen readings, brackets, `/end`, keeps, refusals, `/more`, `/rhyme`, subjects and restarts.
+  A plain model judges every verdict, mark, question, part, subject and line of the verse that's
+  printed.
 - test/grammar.py judges about 2,000 answers from the whole vocabulary, by a grammar of its own, and
   checks each "off subject". It trusts the vocabulary's headings and irregular forms.
 - test/rules.py checks the sounds, marks and looseness that are printed for 200 random lines, and
   that refused kinds stay out. test/spellings.py tries other spellings and families, and
-  test/parts.py brackets, `/end` and `/keep`.
+  test/parts.py brackets, `/end`, `/keep` and `/rhyme`.
 - src/lexicon.tests checks the vocabulary against lists of irregular forms, compounds, families and
   words with two readings. The lists were written by hand, and aren't complete.
 - src/storage.tests and src/main.tests save generated notebooks and lessons, and try two

@@ -25,6 +25,7 @@ const help = """
   /end 3          from now on, answer just the last 3 syllables of a line, in whole words
   /end all        go back to whole lines. /end alone shows the setting
   /more           get more answers
+  /rhyme 1        go back to line 1 of the verse, and get new answers to it
   /verse          show the verse
   /undo           take back the verse's last line
   /new            show the verse, and start another

@@ -179,6 +179,7 @@ assert verse_in(verse) == ["paper lantern", "table manners", "we drove to Memphi
 [shown] = converse("/help")
 answer, kept = converse(*re.findall(r"^ +> (.*)", shown, flags=re.M))
 assert answers_in(answer)[0] == answers_in(shown)[0] and shown.endswith(kept), (answer, kept)
+assert re.search(r"^/rhyme 1 +go back", shown, flags=re.M), shown
 
 # A long line, with many unknown words, has a short part.
 unknown = " ".join(f"zorb{number}" for number in range(600))

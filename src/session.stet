@@ -58,9 +58,9 @@ pub type Session {
 }
   // Words are always heard as the notebook has them now.
   claim identical(@lexicon.taught, @notebook.taught)
-  // The part of a line that was typed is fixed, so it's the same words whatever is taught later.
+  // A typed line's part is fixed and its sounds aren't, so a later lesson changes only the sounds.
   claim every line in @verse.lines {
-    if line.origin is :typed(draft) { draft.scope is :between(_, _) }
+    if line.origin is :typed(draft) { draft.scope is :between(_, _) and draft.heard.is_empty() }
   }
   // A question about an earlier line is about that line's part, and never outlives it.
   claim if @waiting is some(waiting) and waiting.earlier is some(at) {

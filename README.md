@@ -161,58 +161,60 @@ counts by its spelling alone. So `runnin from [nothing]` never gets "running", b
 "My" isn't a form of "I", nor "your" of "you", and so on. So `I wait` can get "my plate".
 
 ## What's proved, and what's tested
-Proved, and where each proof stops:
-- **Verdicts and marks.** An answer's verdict is "exact" just when its vowels and stresses are those
-  heard in the part, in order. Otherwise it begins with "loose". In its row of the chart, a syllable
-  has `~` just when its vowel differs, and `!` just when its stress does. Putting the rows and
-  verdicts on the page, and naming the kinds of loose match, are only tested.
-- **Hearing.** A word of the part is only heard without a question if it has just one known reading,
-  or you chose one for that very word of that line, and it's heard as that, unless it's starred. Any
-  other is asked about, and until that's settled, a new line doesn't join the verse, and no line gets
-  answers. Trying to teach a word with a respelling that's refused changes nothing. Dividing a line
-  into words, making the readings from the vocabulary and your lessons, what a star does to a little
-  word, taking your reply, which respellings are refused, and how a kept answer is heard when you go
-  back to it are only tested.
-- **The part.** Answers are to just the part's words, also after `/more`. An ending has enough
-  syllables or is the whole line, and would be too short without its first word. Each reading of every
-  other word, or its spelling if it's unknown, is among the words that answers are checked against.
-  Telling which words are between the brackets, choosing between brackets and `/end`, and printing
-  `Rhyming:` are only tested.
-- **Your own words.** Taking out a line's brackets loses nothing else, and nor does taking out the
-  blank of `/keep`. A line that's heard, or an answer with your words on either side, joins the end of
-  the verse with only its control characters replaced. Passing the text from one of these steps to
-  the next is only tested.
-- **Going back.** `/rhyme`, and a reply to any question that it asks, leave each line's text, subjects
-  and part as they were, and any subject that you've chosen. The verse's subject goes by nothing else.
-  A typed line is stored with its stars, and with just the words that were answered as its part, and
-  `/rhyme` answers those words. `/undo` closes a list just when it takes back that list's line. That a
-  kept line's part is its answer, finding its other words, carrying your choice of reading over to the
-  next `/rhyme`, and printing `Line N:` are only tested.
-- **Refusals.** A line with refused brackets changes nothing. Nor does a refused `/end`, a `/keep`
-  that's refused for its form, a number that no answer has, or a `/rhyme` that names no line or comes
-  while a question is open. Which brackets and blanks are refused, and putting an open question again
-  afterwards, are only tested.
+The proofs start from a line's words and their known readings. So four jobs that they all rest on are
+only tested: understanding your commands and replies, dividing a line into words, making the readings
+from the vocabulary and your lessons, and printing the results. "Exact" means exact for what the
+chart's `you` row shows, which may not be how you say it.
+
+Proved:
+- **Verdicts and marks.** An answer is called "exact" just when its vowels and stresses are those
+  heard in the part, in order. Any other is called "loose". In the chart, a syllable has `~` just when
+  its vowel differs, and `!` just when its stress does.
+  Only tested: which kinds of loose match an answer has, both in its verdict and for your taste.
+- **Hearing.** A word of the part is heard as its one known reading, or as the one that you chose for
+  it in that line. Otherwise you're asked. Until that's settled, the line gets no answers, and a new
+  line doesn't join the verse.
+  Only tested: what a star does to a little word, and how a kept answer is heard when you go back to it.
+- **The part.** Answers are to just the part, also after `/more`. An ending has enough syllables or is
+  the whole line, and would be too short without its first word. Answers are also checked against
+  each word outside the part: in all of its readings, or by its spelling if it's unknown.
+  Only tested: which words are between the brackets, and that brackets win over `/end`.
+- **Your own words.** Taking out a line's brackets, or the blank of `/keep`, loses nothing else. A new
+  line, or a kept answer with your words around it, joins the end of the verse with only its control
+  characters replaced.
+  Only tested: passing the text from the first of these steps to the second.
+- **Going back.** A typed line is stored with its stars and with the part that was answered, and
+  `/rhyme` answers the stored part. Neither `/rhyme` nor a reply to its question changes a line's
+  text, part or subjects, or a subject that you've chosen. `/undo` closes a list just when it takes
+  back that list's line.
+  Only tested: that other commands leave a stored part alone, that your choice of reading is
+  remembered, and which words of a kept line are its part and which are outside it.
+- **Refusals.** Nothing is changed by a line with refused brackets, a refused respelling, `/end`,
+  `/keep` or `/rhyme`, or a number that no answer has.
+  Only tested: which brackets, blanks and respellings are refused, and asking an open question again
+  afterwards.
 - **The same word.** Two words count as one just when they share a spelling, a root or a family, or
-  have the same vowels and consonants. Before the search, a word of your line gains as roots the
-  words that you said it's like, its spelling with a g, the spellings that those lead on to, and, if
-  its consonants are known, the words that are filed under its sound. It also gains the families
-  that are found for it and for each of those. Finding roots and families, giving them to the words
-  of answers, telling which letters make the same consonant, and filing words by sound are only
-  tested. So is doing this for a word of the part that's starred, was heard before a question or is
-  a chosen reading.
-- **The subject.** Unless you've chosen it, no subject has more of the verse's words. An answer's
-  note says "off subject" just when there's a subject and none of its words has it. Which subjects a
-  word has, and that each word of a line or of `/keep` is counted, are only tested. That a tie leaves
-  the subject alone is proved of counting one line, and tested of whole verses.
-- **Taste.** Keeping an answer moves each of its kinds of loose match one step up, and refusing it
-  moves each one step down, as far as the limits. No other kind moves, a keep never makes a kind
-  count more against an answer, and a refusal never makes one count less. Judging an answer can
-  only teach that opinion of that answer. That it does teach it, just once, and that a number means
-  a keep and `/no` a refusal, are only tested.
-- **The notebook.** In memory, a taught word's sound and the words that it's like stay as they were
-  taught, until you teach or forget that word. Teaching or forgetting a word leaves your taste alone.
-  Every change to the notebook is handed over to be saved, and a save only succeeds if it has
-  updated the file. What's written there, and reading it back, are only tested.
+  have the same vowels and consonants. A word of your line also rules out its other spellings, with
+  their roots and families. Those are the words that you said it's like, its spelling with a g, any
+  that these lead on to, and the words that sound just like it, if its consonants are known.
+  Only tested: finding a word's roots, its families and the words that sound like it, and telling
+  which letters make the same consonant.
+- **The subject.** Unless you've chosen it, no other subject has more of the verse's words. An answer
+  says "off subject" just when there's a subject and none of its words has it.
+  Only tested: which subjects a word has, that each word of the verse is counted, and that a tie
+  leaves a whole verse's subject alone.
+- **Taste.** A keep moves each of the answer's kinds of loose match one step up, and a refusal moves
+  each one step down, as far as the limits. No other kind moves. A keep never makes a kind less
+  welcome, and a refusal never makes one more so. Judging an answer teaches nothing else.
+  Only tested: that a number means a keep and `/no` a refusal, and that each is learned, just once.
+- **The notebook.** During a conversation, a taught word keeps its sound and the words that it's like,
+  until you teach it again or forget it. Neither of those changes your taste. Every change is handed
+  over to be saved, and a save only succeeds if it has updated the file.
+  Only tested: what's written there, and reading it back.
+
+There's one more gap, for a word of the part that's starred, was heard before a question, or is a
+reading that you chose. It's only tested that answers go by that word as it was heard, and avoid its
+other spellings.
 
 Checked on every answer, with a proof that none can join the list without the check. If the search
 ever broke one of these, the program would stop rather than print the answer:

@@ -47,3 +47,52 @@ These follow README.md or NOTES.md, but could hurt a writer.
 - **`/quit` drops the verse without showing it,** though `/new` shows it first, and it isn't saved.
 - **The default notebook can't be a link out of its folder,** as a dotfile manager would make it. The
   program says that access is denied, and exits with 2. A link that `--notebook` names works.
+
+## 2027-01-09, at 6383a9c
+The code is as it was above, so those bugs still stand. This review looked elsewhere: the subject, odd
+respellings and `/say` commands, corrections of listed words, and every listed word against the
+look-alikes that an answer could use. It read about 350 more answers, to ordinary lyrics. It tried a
+real terminal (a pasted verse, Ctrl-C, Ctrl-D, suspending), CRLF, a byte order mark and bad UTF-8, odd
+notebook paths, and a notebook damaged and then mended during a conversation. There were also 100 random
+conversations of 240 inputs, heavy in lessons, each with a restart. Nothing panicked, and no saved
+lesson was lost.
+
+### Bugs, worst first
+Each begins with an empty notebook.
+
+1. **The subject comes from the reading that the writer turned down.** Type `a white dove`, and reply
+   `2` for DUV, the bird. The subject should be wild or love, which are the bird's, as `doves` and
+   `a white swan` get wild (rule 5). It's "sea", from the past of "dive", and the answers are "the
+   tides, gulls" and "some pirates", with no "off subject". `/say dove DUV` doesn't mend it. Likewise
+   `I wind it up` as WIGHND gets weather, and `don't desert me` as dih-ZERT gets wild, though neither
+   verb has a subject.
+2. **"ew" in a respelling is heard as the vowel of "bed".** Type `Andrew` and reply `AN-drew`. The last
+   vowel should be `oo`, or else the reply should be refused, as `FLYER` and `NITE` are (rule 4).
+   Nobody reads "drew" with eh, and the key's own `aw` and `ow` invite this spelling. It's accepted and
+   saved, and "thank them" is called exact. The read-back does say "eh as in bed". `STEW-ert` gets
+   "helmet (exact)", and `/say crew KREW` spoils a word that was right.
+3. **"Dealt" gets "deal", and "strung" gets "strings".** Type `/say dealt DELT`, `/subject money` and
+   `what she dealt was [real]`. No answer should have a form of a word of the line (rule 3). The first
+   is "deal". With `/subject music`, the third answer to `strung out and [thin]` is "strings", whether
+   or not "strung" has been taught. In its place, "sung" does keep "sing" out.
+
+### For the owner to decide
+- **A pasted verse is eaten by the first question.** Paste `we drove to Memphis`, `and the night was
+  long` and `Like a rolling stone`. The second line is refused as a respelling, the third is saved as
+  the sound of "memphis", with four syllables, and neither joins the verse. Should a reply that's far
+  longer than its word be confirmed?
+- **`/say` takes a stray word for a syllable.** `/say new york NOO-YORK` saves "new" as york-NOO-YORK,
+  so `something new` gets "judging your rude lord (exact)". `/say route as ROWT` saves two syllables.
+  Only the read-back shows it. README.md and `/sounds` only speak of hyphens, so should spaces be refused?
+- **`/rhyme` on a kept line offers the line that it answered.** After `paper lantern` and `1`, the first
+  answer of `/rhyme 2` is "paper lantern". README.md allows it, but the verse then rhymes words with
+  themselves.
+- **`/undo 1` takes back the last line, and not line 1,** though `/rhyme` numbers the lines. It names
+  the line, but there's no redo. `/undo` also leaves what a mistaken keep taught about taste.
+- **A little word comes back inside a contraction.** `there is a house in the city` gets "where she's
+  surrounding her kitchens", and `[he'll go]` gets "she'll row". Do "'s" and "'ll" count as words?
+- **Capitals are ignored,** so `down in LA` is heard as "down in lah", with no question, and "clowns will
+  knock" is called exact. This is close to bug 3 of the review above, but has no letter on its own.
+- **A new little word can only be taught with `like`.** The reply `til` for "til" is refused for having
+  no stress, and `like till` works. Refusing such replies, to mend bug 2 of the review above, would
+  leave no way to teach "til" or the "n" of "rock 'n' roll" unstressed.

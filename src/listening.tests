@@ -1,0 +1,49 @@
+// How lines and lessons are heard in whole conversations, with the built-in vocabulary.
+import ./notebook { Notebook }
+import ./session { Session }
+import ./vocabulary
+
+fn new_session() -> Session { Session(vocabulary.built_in(), Notebook {}) }
+
+fn Session.said_to(edit self, input: Str) -> Text { @respond(input).join("\n") }
+
+// Returns the chart's first row, or "" if there's no chart.
+fn vowels_in(response: Str) -> Text {
+  row = response.lines().first_where(line => line.trim().starts_with("vowels ")) else return ""
+  row.words().list()[1..].join(" ")
+}
+
+fn Session.vowels_of(edit self, input: Str) -> Text { vowels_in(@said_to(input)) }
+
+test "\"for\" and its like are stressed at the end of a line, and the verse gains no star" {
+  var session = new_session(), verse = List<Text>()
+  for (line, vowels) in [
+    ("worth fighting for", "ER IGH ih OR"),
+    ("the best I can", "uh EH igh A"),
+    ("the way we were", "uh AY ee ER"),
+    ("what dreams are made of!", "UH EE ar AY UH"),
+    ("plan A", "A AY"),
+  ] {
+    expect session.vowels_of(line) == vowels
+    verse.push("    {line}")
+  }
+
+  expect session.respond("/verse") == verse
+}
+
+test "they stay weak before another word, and other little words stay weak at the end" {
+  var session = new_session()
+  expect session.vowels_of("[waiting for] you") == "AY ih uh"
+  expect session.vowels_of("I can wait") == "igh uh AY"
+  expect session.vowels_of("save us") == "AY uh"
+  expect session.vowels_of("only you") == "OH ee oo"
+}
+
+test "a line's last word is stressed after /end, in brackets, and after /rhyme" {
+  var session = new_session()
+  _ = session.respond("/end 3")
+  for input in ["what are you waiting for?", "I'm [waiting for]", "/rhyme 1", "/rhyme 2"] {
+    response = session.said_to(input)
+    expect response.contains("\nRhyming: waiting for\n") and vowels_in(response) == "AY ih OR"
+  }
+}

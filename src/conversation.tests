@@ -370,8 +370,11 @@ fn Model.type_line(edit self, line: [Typed], around: (Names, Names)? = none) {
   ending: Number? = if around is none { @ending } else { none }
   var printed =
     @session.respond(if around is none { text } else { between(before, "[{inner}]", after) })
-  var heard = List<(Meant, Vowels)>()
-  for word in if ending is none { copy line } else { line.reversed() } {
+
+  // At the end of the whole line, "to" is sung as if it were starred.
+  var sung = copy line, heard = List<(Meant, Vowels)>()
+  if after.is_empty() and line.last()?.name == :to { sung[line.size - 1].is_starred = true }
+  for word in if ending is none { copy sung } else { sung.reversed() } {
     if ending is some(enough) and heard.flat_map(one => one.1).size >= enough { break }
     var meant = Meant { typed: word }
     vowels = @hear(edit meant, edit printed) else {

@@ -124,3 +124,32 @@ test "\"tearing\" is asked about, since it may be tears that I mean" {
   some(:ambiguous(readings)) = draft.listen(lexicon) else panic("expected a question")
   expect readings.map(word => sounds.respell(word.syllables)) == ["TEER-ing", "TAIR-ing"]
 }
+
+// Returns none if there's a question.
+fn sounds_heard(line: Str, lexicon: Lexicon, scope: Scope = :whole) -> List<Sound>? {
+  var draft = Draft(line, lexicon, scope)
+  if draft.listen(lexicon) is none { words.sounds_of(draft.heard) } else { none }
+}
+
+test "just eight words are heard as if starred at the end of a line, and only there" {
+  entries = vocabulary.built_in()
+  lexicon = Lexicon(entries, Map())
+  var changed = Set<Text>()
+  for entry in entries {
+    spelling = entry.word.spelling
+    [reading] = lexicon.readings(spelling) else continue
+    usual = words.sounds_of([reading])
+    expect sounds_heard("{spelling}, oh", lexicon, :between(0, 1)) == usual
+    at_end = sounds_heard("oh {spelling}", lexicon, :between(1, 2))
+    for line in ["{spelling.upper_ascii()}?!", "'oh, {spelling}' ♪"] {
+      if spelling.ends_with("in") { continue }  // It might have dropped a g.
+      expect sounds_heard(line, lexicon, :ending(1)) == at_end
+    }
+
+    if at_end == usual { continue }
+    expect at_end == sounds_heard("*{spelling} oh", lexicon, :between(0, 1))
+    changed.add(spelling)
+  }
+
+  expect changed.keys().sorted() == ["a", "can", "for", "from", "of", "to", "was", "were"]
+}

@@ -20,6 +20,11 @@ NEIGHBORS = {
     "oo": "uu", "or": "oy", "uh": "uu",
 }
 
+# These are stressed at the end of a line.
+LAST_VOWELS = {
+    "a": "ay", "can": "a", "for": "or", "from": "uh", "of": "uh", "to": "oo", "was": "uh", "were": "er",
+}
+
 
 def sound(syllable):
     vowel = VOWEL.search(syllable.lower()).group()
@@ -65,6 +70,8 @@ def check_exchange(exchange, words):
     """Returns the kinds of loose match in each answer, by its number."""
     line, *printed = exchange.splitlines()
     wanted = [each for word in line.split() for each in words[word]]
+    if vowel := LAST_VOWELS.get(line.split()[-1]):
+        wanted[-1] = vowel, True
     answers, rows = {}, {}
     for text in printed:
         if found := re.fullmatch(r" +(\d+)\. +(.*?) +\((exact|loose).*\)", text):
@@ -107,6 +114,7 @@ words = listed_words()
 spellings = sorted(words)
 rng = random.Random(1)
 lines = [" ".join(rng.sample(spellings, rng.randint(1, 4))) for _ in range(200)]
+lines += [f"{rng.choice(spellings)} {last}" for last in LAST_VOWELS]
 exact_counts = [
     sum(not kinds for kinds in check_exchange(exchange, words).values()) for exchange in converse(lines)
 ]

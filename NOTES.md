@@ -8,7 +8,8 @@
 ## Rules that must always hold
 The *part* of a line is its bracketed words, or else the ending that `/end` asks for, or else all of it.
 In a line that I kept, it's the answer.
-1. An answer called exact has the part's vowels and stresses, in the same order.
+1. An answer called exact has the part's vowels and stresses, in the same order, as they're heard by
+   the rules in README.md. That's also so after `/end` and `/rhyme`.
 2. Every other answer is called loose, and each syllable that differs is marked. A verdict and its
    marks speak of exactly the part that's named, and no word outside it changes them.
 3. No answer gives me back a word of my line, inside the part or outside it, a form of it, or a word
@@ -41,6 +42,8 @@ In a line that I kept, it's the answer.
   so do brackets in the words of `/keep`. A control character, even a tab, is shown as U+FFFD.
 - `Rhyming:` names the part's words as answers are written: in small letters but for "I", with no
   stars or punctuation.
+- A word that's heard as if starred has the homophones of that sound, in the part or outside it, so a
+  line that ends in "to" doesn't get "two".
 - A bracket may stand next to a hyphen, a star or a quotation mark. One that cuts a word off from its
   own apostrophe, as in `[lantern]'s` or `[runnin]'`, is in the middle of that word.
 - The N of `/end` is only digits. One above 2^56, which no line could reach, is shown as 2^56.
@@ -52,9 +55,9 @@ In a line that I kept, it's the answer.
   Taking that line back drops the question.
 - `/rhyme` only asks which reading I meant if I never replied for that word of that line, or if a
   lesson has done away with the reading that I chose. It remembers the reply once the line is answered.
-- A kept answer is never asked about. Its words sound as they would in an answer now, and a star
-  before the blank doesn't stress them. If my letters touch it, as in `/keep 1 s___`, the part is still
-  just the answer, and the word that they make together is outside it.
+- A kept answer is never asked about. Its words sound as they would in an answer now, and neither a
+  star before the blank nor their place in the line stresses them. If my letters touch it, as in
+  `/keep 1 s___`, the part is still just the answer, and the word that they make together is outside it.
 - A loose answer has the part's number of syllables, and differs in at most half of them (or in one).
   A stressed vowel may only give way to a neighboring one, and no syllable differs in both ways.
 - A kind of loose match is a pair of vowels in either order, stressed or not, or a change of stress.

@@ -64,6 +64,17 @@ question. `/say` corrects them: `/say row ROW`.
 It knows about 3,000 words and their regular forms. It knows which kinds of word go together, but not
 what they mean, so short phrases get the best answers, and those to long lines are dreamlike.
 
+## Little words
+Most little words of one syllable are heard weak, unless you star them. Some are heard as if starred
+without that, though the verse gains no star, and words in answers keep their usual sound:
+- **The last word of a line,** if it's "a", "can", "for", "from", "of", "to", "was" or "were", as in
+  `worth fighting for`. One that only ends the brackets stays weak, as in `[waiting for] you`, and so
+  does any other little word, as in `save us`.
+
+That goes by spelling and place, and not by meaning, so it's sometimes wrong. `I want to` is heard
+with a stressed TOO, though you may sing "tuh". To keep it weak, put it in brackets with a word after
+them: `[I want to] go`.
+
 ## Building a couplet
 Type a whole line, rhyme one part of it, and write the next line around an answer. The charts are
 left out here.

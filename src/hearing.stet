@@ -27,11 +27,25 @@ pub type Draft {
     @heard[1..].sum(word => word.syllables.size) < syllables
   }
 
+// Nobody sings these weak at the end of a line, as in "worth fighting for".
+fn is_strong_when_last(spelling: Str) -> Bool {
+  spelling is "a" | "can" | "for" | "from" | "of" | "to" | "was" | "were"
+}
+
+// Takes the words of a whole line, and stars those that are heard as if the writer had.
+fn with_implied_stars(line: [Typed]) -> List<Typed> {
+  List.filled_by(line.size, at => {
+    word = line[at]
+    is_implied = at == line.size - 1 and is_strong_when_last(word.spelling)
+    Typed { ..word, is_starred: word.is_starred or is_implied }
+  })
+}
+
 pub fn Draft.new(text: Str, lexicon: Lexicon, scope: Scope = :whole) -> Draft {
   claim result.text == text and result.scope == scope and result.heard.is_empty()
   claim result.choices.is_empty()
 
-  typed = lines.split(text, spelling => lexicon.knows(spelling))
+  typed = with_implied_stars(lines.split(text, spelling => lexicon.knows(spelling)))
   if scope is :between(start, end) and not (start <= end <= typed.size) {
     panic("brackets are around words of the line")
   }
@@ -48,7 +62,7 @@ pub fn Draft.of_kept(answer: [Word], frame: Frame, lexicon: Lexicon) -> Draft {
   part = answer.map(word => Typed { spelling: word.spelling })
 
   // The whole line may have a word that its pieces don't, as "s___" makes "stable" of "table".
-  var own = Set.of(lines.split(text, spelling => lexicon.knows(spelling)))
+  var own = Set.of(Draft(text, lexicon).typed)
   own.retain(typed => not part.has(typed))
   own.extend(lines.split(frame.before, spelling => lexicon.knows(spelling)))
   own.extend(lines.split(frame.after, spelling => lexicon.knows(spelling)))

@@ -700,8 +700,8 @@ test "only the reading that the writer chose, or starred, has homophones" {
   var session = Session(vocabulary.parse(listed, none), Notebook {})
   expect session.ruled_out_after(["wind", "2"]).has("whining")
   expect not session.ruled_out_after(["wind", "1"]).has("whining")
-  expect session.ruled_out_after(["*to"]).has("twos")
-  expect not session.ruled_out_after(["to"]).has("twos")
+  expect session.ruled_out_after([each("*to whine", "to")]).has("twos")
+  expect not session.ruled_out_after(["to whine"]).has("twos")
 }
 
 test "outside the part, a word rules out what it does inside it" {
@@ -758,6 +758,15 @@ test "a kept line rules out its answer, the writer's own words, and any that the
     session.respond("bat").first_where(line => line.contains(" cats ")) else panic("no cats")
   _ = session.after(["/keep {listing.cut('.').0.trim()} s___ and hats"])
   expect session.ruled_out_after(["/rhyme 2"]) == Set.of(["cats", "scats", "hats"])
+}
+
+test "a kept line's last word is stressed if it's the writer's, but not if it's the answer's" {
+  listed = "[plural thing]\ncan kun, too TOO\n[heard]\nto tuh, us us"
+  var session = Session(vocabulary.parse(listed, none), Notebook {})
+  expect session.after(["us", "1"]) == "Kept: can" and session.vowels_of_line(2) == "uh"
+  _ = session.after(["us", "/keep 1 ___ to", "/keep 1 to ___"])
+  expect session.ruled_out_after(["/rhyme 4"]) == Set.of(["can", "too"])
+  expect session.ruled_out_after(["/rhyme 5"]) == Set.of(["can"])
 }
 
 test "the rules for other spellings reach homophones too" {

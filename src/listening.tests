@@ -47,3 +47,25 @@ test "a line's last word is stressed after /end, in brackets, and after /rhyme" 
     expect response.contains("\nRhyming: waiting for\n") and vowels_in(response) == "AY ih OR"
   }
 }
+
+test "an emoji that ends in U+FE0F is silent, and reaches the verse as it was typed" {
+  var session = new_session()
+  lines = ["paper lantern ❤\u{fe0f}", "paper ❤\u{fe0f}\u{200d}🔥 lantern"]
+  for line in lines { expect session.vowels_of(line) == "AY uh A uh" }
+  expect session.respond("/verse") == lines.map(line => "    {line}")
+  expect session.vowels_of("my ☀\u{fe0f} is gone") == "igh ih AW"
+  expect session.said_to("❤\u{fe0f}") == "There are no words in that."
+}
+
+// Returns the words of the answers that the inputs get.
+fn Session.offered_for(edit self, inputs: [Str]) -> List<Text> {
+  printed = inputs.flat_map(input => @respond(input))
+  listed = printed.filter(line => line.contains("(exact") or line.contains("(loose"))
+  listed.flat_map(line => line.replace(",", "").words().map(word => "{word}"))
+}
+
+test "an emoji doesn't hide the word that it touches" {
+  var session = new_session()
+  offered = session.offered_for(["/subject weather", "☀\u{fe0f}sun [run]", "/more", "/more"])
+  expect not offered.is_empty() and not offered.has("sun")
+}

@@ -13,6 +13,12 @@ fn with_wordless_tool(scene: fn()) { scenarios.run(main_without_words, autostart
 
 fn talk(input: [u8]) -> CommandResult { run_command("--notebook notes", input) }
 
+// Returns the first row of each chart.
+fn vowel_rows(ran: CommandResult) -> List<Text> {
+  rows = ran.stdout.lines().filter_map(line => line.trim().strip_prefix("vowels "))
+  rows.map(row => row.words().list().join(" "))
+}
+
 test "the spec's example" with scenarios {
   with_tool(() => {
     ran = talk("paper lantern\n")
@@ -78,6 +84,19 @@ test "a notebook keeps a respelling that could no longer be typed" with scenario
     expect ran.stdout.lines().any(line => line.words().list() == ["vowels", "ih", "ER"])
     expect read_file("notes")?.contains(`{"flyer":"FLYER","demure":"dih-MYER","mute":"MYOOT"}`)
       == true
+  })
+}
+
+test "a notebook with words that were misheard opens, and only the unseen one is gone"
+    with scenarios {
+  with_tool(() => {
+    write_file(
+      "notes",
+      `{"words":{"dan":"uh","andrew":"AN-drew","\ufe0f":"LUV"},"like":{"dan":["can"]},"leanings":[]}`,
+    )
+    ran = talk("Dan\nAndrew\nmy ☀\u{fe0f} is gone\n")
+    expect ran.exit_code == 0 and not ran.stdout.contains("\n? ")
+    expect vowel_rows(ran) == ["uh", "A eh", "igh ih AW"]
   })
 }
 

@@ -31,26 +31,29 @@ test "a word keeps its own apostrophe at either end of a quotation" {
 }
 
 // What a line may be made of, and what each piece leaves of itself in the words.
-table Piece   | typed: Str | left: Str {
-  letter      | "a"        | "a"
-  capital     | "É"        | "é"
-  digit       | "7"        | "7"
-  ampersand   | "&"        | "&"
-  percent     | "%"        | "%"
-  plus        | "+"        | "+"
-  equals      | "="        | "="
-  at          | "@"        | "@"
-  number      | "#"        | "#"
-  degrees     | "°"        | "°"
-  times       | "×"        | "×"
-  dollars     | "$"        | "$"
-  euros       | "€"        | "€"
-  soft_hyphen | "\u{ad}"   | ""
-  space       | " "        | " "
-  comma       | ","        | " "
-  dash        | "—"        | " "
-  slash       | "/"        | " "
-  ornament    | "♪"        | " "
+table Piece   | typed: Str          | left: Str {
+  letter      | "a"                 | "a"
+  capital     | "É"                 | "é"
+  digit       | "7"                 | "7"
+  ampersand   | "&"                 | "&"
+  percent     | "%"                 | "%"
+  plus        | "+"                 | "+"
+  equals      | "="                 | "="
+  at          | "@"                 | "@"
+  number      | "#"                 | "#"
+  degrees     | "°"                 | "°"
+  times       | "×"                 | "×"
+  dollars     | "$"                 | "$"
+  euros       | "€"                 | "€"
+  soft_hyphen | "\u{ad}"            | ""
+  space       | " "                 | " "
+  comma       | ","                 | " "
+  dash        | "—"                 | " "
+  slash       | "/"                 | " "
+  ornament    | "♪"                 | " "
+  heart       | "❤\u{fe0f}"         | " "
+  number_key  | "#\u{fe0f}\u{20e3}" | " "
+  digit_key   | "7\u{fe0f}\u{20e3}" | " 7\u{fe0f}\u{20e3} "
 }
 
 test "all that's said aloud is kept, and words are only divided where a reader would" (
@@ -59,6 +62,59 @@ test "all that's said aloud is kept, and words are only divided where a reader w
   expected = pieces.map(piece => piece.left).join("")
   expect spellings(pieces.map(piece => piece.typed).join(""))
     == expected.words().map(word => "{word}")
+}
+
+fn characters_with(property: Str) -> List<Char> {
+  ranges = unicode.property_ranges(property) else panic("expected a property")
+  var found = List<Char>()
+  for range in ranges.chunks(2) {
+    for code in range[0]..=range[1] { found.push(Char.of(u32(code)) else panic("not a character")) }
+  }
+
+  found
+}
+
+// What may follow an emoji's first character: a style, a key cap, a skin tone, a joined emoji, and
+// the tags of a flag.
+const emoji_endings: List<Text> = [
+  "",
+  "\u{fe0f}",
+  "\u{fe0e}",
+  "\u{fe0f}\u{20e3}",
+  "\u{20e3}",
+  "\u{1f3fd}",
+  "\u{fe0f}\u{200d}♀\u{fe0f}",
+  "\u{e0067}\u{e0062}\u{e007f}",
+]
+
+test "every emoji divides words, and is silent unless it's a digit or a letter" {
+  ending = each(emoji_endings)
+  for first in characters_with("Emoji") {
+    // Without one of these, it's a plain #, * or digit.
+    if Int(first) < 128 and not ending.contains("\u{fe0f}") and ending != "\u{20e3}" { continue }
+    emoji = "{first}{ending}"
+    is_said = first.is_digit() or unicode.is_letter(first)
+    for line in ["_", "_sun_moon_", "*_you _*me", "'_' '_sun_'", "_'cause__oh", "x_$_"] {
+      var typed = split(line.replace("_", emoji), word => word == "'cause")
+      if is_said {
+        typed.retain(word => not word.spelling.starts_with("{first}"))
+      }
+
+      expect typed == split(line.replace("_", " "), word => word == "'cause")
+    }
+  }
+}
+
+test "what can't be seen by itself is never a word, and never hides the word after it" {
+  for unseen in ["Default_Ignorable_Code_Point", "Mn", "Me"].flat_map(characters_with) {
+    expect spellings("{unseen} '{unseen}'{unseen} *{unseen}{unseen} !{unseen}").is_empty()
+    expect spellings("{unseen}sun '{unseen}moon' {unseen}'cause") == ["sun", "moon", "'cause"]
+  }
+}
+
+test "a word keeps a mark that follows one of its letters, as it does in a notebook" {
+  word = each("q\u{301}", "हिंदी", "葛\u{e0100}", "1\u{fe0f}\u{20e3}", "ℹ\u{fe0f}")
+  expect spellings("oh {word}!") == ["oh", word]
 }
 
 fn has_own_apostrophe(word: Str) -> Bool { word is "'cause" | "runnin'" }

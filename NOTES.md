@@ -19,13 +19,14 @@ In a line that I kept, it's the answer.
 5. Answers are grammatical, and keep to my verse's subject or say that they don't.
 6. Keeping a loose match never makes its kind less welcome, and refusing one never makes it more so.
 7. What I've taught the partner isn't lost, and that includes which words I said a word is like.
-   A notebook that has opened before still opens, with its words as I taught them.
+   A notebook that has opened before still opens, with each word that I can see as I taught it.
 8. My own words reach the verse in my order and spelling. Nothing is lost but a line's brackets, and
    nothing is added but the kept answer in its place.
 9. A line or command that's refused changes nothing: the verse, the open list, the `/end` setting and
    the notebook stay as they were.
 10. Going back to a line never changes the verse or its subject.
 11. A line's part is the same words each time that I go back to it.
+12. I'm never asked about a word that I can't see.
 
 ## Other rules that a writer would notice
 - The accent is General American, with two levels of stress.
@@ -88,7 +89,10 @@ In a line that I kept, it's the answer.
   `/say` has settled it. Giving the vowels of one reading only settles that spelling in my lines. Its
   forms, and both words in answers, sound as they did. Any other vowels correct both words.
 - Digits, currency signs and & % + = @ # ° × are words, or parts of them, and are asked about. Other
-  symbols, emoji included, are silent.
+  symbols are silent and divide words, and so do emoji, even #️⃣ and *️⃣. An emoji that's a digit or a
+  letter, as 1️⃣ and ℹ️ are, is a word by itself.
+- An accent or an invisible character belongs to the word that it follows. With no such word, it's
+  ignored.
 - An apostrophe at a word's edge is a quotation mark, unless the word is known with it, as 'cause and
   runnin' are. A word of one syllable doesn't drop its g, and raisin' is asked about.
 - A taught word isn't used in answers unless it's in the vocabulary. Teaching or forgetting a word

@@ -21,6 +21,43 @@ fn is_separator(character: Char) -> Bool {
       or unicode.is_punctuation_or_symbol(character))
 }
 
+// These only change the character before them, as U+FE0F makes an emoji of a heart.
+fn is_mark(character: Char) -> Bool {
+  not is_separator(character)
+    and (unicode.is_default_ignorable(character)
+      or unicode.category(character) is :nonspacing_mark | :enclosing_mark)
+}
+
+// Leaves out each mark that would start a word, since the writer couldn't see it there.
+pub fn without_stray_marks(text: Str) -> Text {
+  var kept = "", is_in_word = false
+  for character in text.chars {
+    if is_mark(character) and not is_in_word { continue }
+    is_in_word = not is_separator(character) and character is not '\'' | '*'
+    kept.push_char(character)
+  }
+
+  kept
+}
+
+// Most emoji are symbols, and so divide words already. This sets the rest apart: the keys, such as
+// #️⃣ and 1️⃣, and the letter ℹ.
+fn with_emoji_apart(text: Str) -> Text {
+  var spaced = ""
+  for seen in unicode.graphemes(text) {
+    is_key = seen.contains("\u{fe0f}") or seen.contains("\u{20e3}")
+    if is_key and seen[0] is '#' | '*' {
+      spaced.add(" ")
+    } else if (is_key and seen[0].is_digit()) or seen.starts_with("ℹ") {
+      spaced.add(" {seen} ")
+    } else {
+      spaced.add(seen)
+    }
+  }
+
+  spaced
+}
+
 // An apostrophe at a word's edge is a quotation mark, unless the word is known with it: 'cause.
 fn without_quotes(spelling: Str, is_quoting: Bool, is_known: fn(Str) -> Bool) -> Str {
   if is_known(spelling) { return spelling }
@@ -31,12 +68,12 @@ fn without_quotes(spelling: Str, is_quoting: Bool, is_known: fn(Str) -> Bool) ->
 }
 
 pub fn split(line: Str, is_known: fn(Str) -> Bool) -> List<Typed> {
-  plain = unicode.lower(unicode.nfc(line.replace(soft_hyphen, "")))
+  plain = with_emoji_apart(unicode.lower(unicode.nfc(line.replace(soft_hyphen, ""))))
     .replace("’", "'")
     .replace("‘", "'")
     .replace("*", " *")
   var typed = List<Typed>(), is_quoting = false
-  for part in unicode.split_where(plain, is_separator) {
+  for part in unicode.split_where(without_stray_marks(plain), is_separator) {
     spelling = without_quotes(part.trim_prefix("*"), is_quoting, is_known)
     if spelling != part and part.has('\'') { is_quoting = not part.ends_with("'") }
     if not spelling.is_empty() {

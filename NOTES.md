@@ -92,7 +92,9 @@ In a line that I kept, it's the answer.
   symbols are silent and divide words, and so do emoji, even #️⃣ and *️⃣. An emoji that's a digit or a
   letter, as 1️⃣ and ℹ️ are, is a word by itself.
 - An accent or an invisible character belongs to the word that it follows. With no such word, it's
-  ignored.
+  ignored. If a notebook has a word with one in front, as from `❤️Dan`, the lesson moves to the word
+  that I saw, unless that's known already. One that's saved with other parts of an emoji, as `4️⃣ever`
+  may be, stays in the notebook but isn't heard.
 - An apostrophe at a word's edge is a quotation mark, unless the word is known with it, as 'cause and
   runnin' are. A word of one syllable doesn't drop its g, and raisin' is asked about.
 - A taught word isn't used in answers unless it's in the vocabulary. Teaching or forgetting a word

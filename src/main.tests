@@ -100,6 +100,23 @@ test "a notebook with words that were misheard opens, and only the unseen one is
   })
 }
 
+test "a word that was saved with the end of an emoji keeps its sound, and spoils no other"
+    with scenarios {
+  with_tool(() => {
+    write_file(
+      "notes",
+      `{"words":{"\ufe0fzorb":"ZOR-bee","\ufe0fyou":"YOO","\ufe0fjo":"JAH","jo":"JOH","1\ufe0f\u20e3":"WUN"}}`,
+    )
+    for _ in 0..2 {
+      ran = talk("❤\u{fe0f}zorb ❤\u{fe0f}you ❤\u{fe0f}Jo 1\u{fe0f}\u{20e3}\n")
+      expect ran.exit_code == 0 and vowel_rows(ran) == ["OR ee oo OH UH"]
+    }
+
+    _ = talk("/forget zorb\n")
+    expect talk("❤\u{fe0f}zorb\n").stdout.contains("I don't know \"zorb\"")
+  })
+}
+
 test "\"tearing\" has the vowels that the writer chooses, and /say settles it" with scenarios {
   with_tool(() => {
     ran = talk("I'm tearing up\n1\nI'm tearing up\n2\n/say tearing TAIR-ing\ntearing me apart\n")

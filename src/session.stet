@@ -76,7 +76,20 @@ data Waiting {
 
 pub fn Session.new(take entries: List<Entry>, take book: Notebook) -> Session {
   lexicon = Lexicon(entries, book.taught)
-  Session { entries, notebook: book, lexicon }
+  var session = Session { entries, notebook: book, lexicon }
+  session.mend_spellings()
+  session
+}
+
+// A notebook may have "dan" with the unseen end of an emoji before it, from a line with ❤️Dan. No
+// line has that spelling, so the lesson moves to the word that the writer saw, unless that's known.
+fn Session.mend_spellings(edit self) {
+  for saved, description in copy @notebook.taught {
+    seen = lines.without_stray_marks(saved)
+    if seen.is_empty() or seen == saved or @lexicon.knows(seen) { continue }
+    @learn(:say(seen, description))
+    @learn(:forget_word(saved))
+  }
 }
 
 // Returns what has been learned since the last call, for the caller to save.

@@ -69,3 +69,24 @@ test "an emoji doesn't hide the word that it touches" {
   offered = session.offered_for(["/subject weather", "☀\u{fe0f}sun [run]", "/more", "/more"])
   expect not offered.is_empty() and not offered.has("sun")
 }
+
+test "initials are heard as letters, and unknown ones are asked about" {
+  var session = new_session()
+  expect session.said_to("down in L.A. tonight").starts_with("I don't know \"l\"")
+  expect session.vowels_of("EL") == "OW ih EH AY uh IGH"
+  expect session.said_to("three a.m.").starts_with("I don't know \"m\"")
+  expect session.vowels_of("EM") == "EE AY EH"
+  expect session.said_to("F.B.I. man").starts_with("I don't know \"f\"")
+  expect session.said_to("EF").contains("I don't know \"b\"")
+  expect session.vowels_of("BEE") == "EH EE IGH A"
+  expect session.vowels_of("/rhyme 2") == "EE AY EH"
+  expect session.vowels_of("three [a].m.") == "AY"
+  expect session.respond("/verse")
+    == ["    down in L.A. tonight", "    three a.m.", "    F.B.I. man", "    three a.m."]
+}
+
+test "an \"a\" that isn't an initial stays weak" {
+  var session = new_session()
+  expect session.vowels_of("A paper lantern") == "uh AY uh A uh"
+  expect session.vowels_of("wait...a minute") == "AY uh IH uh"
+}

@@ -153,3 +153,57 @@ test "just eight words are heard as if starred at the end of a line, and only th
 
   expect changed.keys().sorted() == ["a", "can", "for", "from", "of", "to", "was", "were"]
 }
+
+// Words of a line, each with its vowel as it usually is, and as it is under a star.
+table Token   | typed: Str | is_letter: Bool | weak: Str | strong: Str {
+  a           | "a"        | true            | "uh"      | "AY"
+  capital_a   | "A"        | true            | "uh"      | "AY"
+  starred_a   | "*a"       | true            | "AY"      | "AY"
+  i           | "I"        | true            | "igh"     | "IGH"
+  accented    | "E\u{301}" | true            | "ay"      | "AY"
+  digit       | "2"        | false           | "oo"      | "OO"
+  sign        | "&"        | false           | "a"       | "A"
+  word        | "it"       | false           | "ih"      | "IH"
+  contraction | "I'm"      | false           | "igh"     | "IGH"
+}
+
+const gaps: List<Text> = [
+  ".",
+  ". ",
+  " .",
+  "..",
+  "...",
+  "…",
+  " ",
+  "-",
+  ",",
+  ".-",
+  ".' ",
+  ".❤\u{fe0f}",
+]
+
+test "a letter is heard as if starred just when one full stop joins it to another letter" {
+  listed = "[heard]\na uh, i igh, é ay, 2 too, & and, it it, i'm ighm, oh OH"
+  lexicon = Lexicon(vocabulary.parse(listed, none), Map())
+  (first, second) = (each(gaps), each(".", " "))
+  for one in Token.all {
+    for two in Token.all {
+      for three in Token.all {
+        joins_first = first == "." and one.is_letter and two.is_letter
+        joins_second = second == "." and two.is_letter and three.is_letter
+        expected = [
+          if joins_first { one.strong } else { one.weak },
+          if joins_first or joins_second { two.strong } else { two.weak },
+          if joins_second { three.strong } else { three.weak },
+          "OH",
+        ]
+
+        bare = "{one.typed}{first}{two.typed}{second}{three.typed}"
+        for line in ["{bare} oh", "'{bare}' oh", "({bare}.oh)"] {
+          heard = sounds_heard(line, lexicon) else panic("a question about {line}")
+          expect heard.map(sound => sound.text()).join(" ") == expected.join(" ")
+        }
+      }
+    }
+  }
+}

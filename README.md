@@ -70,10 +70,14 @@ without that, though the verse gains no star, and words in answers keep their us
 - **The last word of a line,** if it's "a", "can", "for", "from", "of", "to", "was" or "were", as in
   `worth fighting for`. One that only ends the brackets stays weak, as in `[waiting for] you`, and so
   does any other little word, as in `save us`.
+- **Initials,** which are letters on their own that a single full stop joins, with no space, as in
+  `L.A.` and `a.m.`. You're asked about a letter that it doesn't know.
 
-That goes by spelling and place, and not by meaning, so it's sometimes wrong. `I want to` is heard
-with a stressed TOO, though you may sing "tuh". To keep it weak, put it in brackets with a word after
-them: `[I want to] go`.
+These rules go by spelling and place, and not by meaning, so they're sometimes wrong:
+- `I want to` is heard with a stressed TOO, though you may sing "tuh". To keep it weak, put another
+  word after the brackets: `[I want to] go`.
+- In `plan A failed` and `L. A. nights`, the A is heard as "uh". Star it: `plan *A failed`. And `LA`
+  is the word "la".
 
 ## Building a couplet
 Type a whole line, rhyme one part of it, and write the next line around an answer. The charts are

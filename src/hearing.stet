@@ -36,7 +36,7 @@ fn is_strong_when_last(spelling: Str) -> Bool {
 fn with_implied_stars(line: [Typed]) -> List<Typed> {
   List.filled_by(line.size, at => {
     word = line[at]
-    is_implied = at == line.size - 1 and is_strong_when_last(word.spelling)
+    is_implied = word.is_initial or (at == line.size - 1 and is_strong_when_last(word.spelling))
     Typed { ..word, is_starred: word.is_starred or is_implied }
   })
 }

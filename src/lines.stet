@@ -1,8 +1,11 @@
 // Divides a line that the writer typed into words, and finds its brackets or its blank.
 import unicode
 
-// A star before a word asks for it to be stressed, as in "only *you".
-pub data Typed { spelling: Text, is_starred: Bool = false }
+pub data Typed {
+  spelling: Text,
+  is_starred: Bool = false,  // It's to be stressed, as a star asks in "only *you".
+  is_initial: Bool = false,  // It's a letter that a full stop joins to another, as in "L.A.".
+}
 
 const soft_hyphen = "\u{ad}"  // Pasted text may have it, unseen, inside a word.
 
@@ -67,17 +70,36 @@ fn without_quotes(spelling: Str, is_quoting: Bool, is_known: fn(Str) -> Bool) ->
   if is_known(inner) { inner } else { spelling.trim_chars("'") }
 }
 
+fn is_one_letter(text: Str) -> Bool {
+  text.chars.first() is some(first)
+    and unicode.is_letter(first)
+    and unicode.grapheme_count(text) == 1
+}
+
+// Takes what's on each side of a full stop. A quotation may open before initials, or close after.
+fn are_initials(before: Str, after: Str) -> Bool {
+  is_one_letter(before.trim_prefix("*").trim_chars("'"))
+    and is_one_letter(after.trim_prefix("*").trim_chars("'"))
+    and not before.ends_with("'")
+    and not after.starts_with("'")
+}
+
 pub fn split(line: Str, is_known: fn(Str) -> Bool) -> List<Typed> {
   plain = with_emoji_apart(unicode.lower(unicode.nfc(line.replace(soft_hyphen, ""))))
     .replace("’", "'")
     .replace("‘", "'")
     .replace("*", " *")
+    .replace(". *", ".*")  // A star starts a word, but doesn't come between initials.
   var typed = List<Typed>(), is_quoting = false
-  for part in unicode.split_where(without_stray_marks(plain), is_separator) {
-    spelling = without_quotes(part.trim_prefix("*"), is_quoting, is_known)
-    if spelling != part and part.has('\'') { is_quoting = not part.ends_with("'") }
-    if not spelling.is_empty() {
-      typed.push(Typed { spelling, is_starred: part.starts_with("*") })
+  for run in unicode.split_where(without_stray_marks(plain), c => c != '.' and is_separator(c)) {
+    parts = run.split('.').list()
+    for at, part in parts {
+      spelling = without_quotes(part.trim_prefix("*"), is_quoting, is_known)
+      if spelling != part and part.has('\'') { is_quoting = not part.ends_with("'") }
+      if spelling.is_empty() { continue }
+      is_initial = (at > 0 and are_initials(parts[at - 1], part))
+        or (at + 1 < parts.size and are_initials(part, parts[at + 1]))
+      typed.push(Typed { spelling, is_starred: part.starts_with("*"), is_initial })
     }
   }
 

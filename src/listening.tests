@@ -90,3 +90,30 @@ test "an \"a\" that isn't an initial stays weak" {
   expect session.vowels_of("A paper lantern") == "uh AY uh A uh"
   expect session.vowels_of("wait...a minute") == "AY uh IH uh"
 }
+
+// Returns the vowels that an account teaches, as they're then heard before another word.
+fn Session.taught_by(edit self, account: Str) -> Text {
+  expect @said_to("/say zorb {account}").starts_with("So \"zorb\" has ")
+  @vowels_of("[zorb] oh")
+}
+
+test "a word that's like a little word has a stress, and the vowel that goes with it" {
+  var session = new_session()
+  for (account, vowels) in [
+    ("like will", "IH"),
+    ("like you", "OO"),
+    ("like than", "A"),
+    ("like for you", "uh OO"),
+    ("like the moon", "uh OO"),
+    ("like save us", "AY uh"),
+    ("like waiting for", "AY ih OR"),
+    ("like a.i. man", "AY IGH A"),
+  ] {
+    expect session.taught_by(account) == vowels
+  }
+}
+
+test "a starred \"than\" has the vowel of \"cat\"" {
+  var session = new_session()
+  expect session.vowels_of("*than") == "A" and session.vowels_of("than") == "uh"
+}

@@ -87,6 +87,16 @@ test "a notebook keeps a respelling that could no longer be typed" with scenario
   })
 }
 
+test "Dan is like a stressed \"can\", now and in the next conversation" with scenarios {
+  with_tool(() => {
+    first = talk("I love Dan\nlike can\n")
+    expect first.stdout.lines().has("So \"dan\" has A as in cat.")
+    second = talk("I love Dan\n")
+    expect vowel_rows(first) == ["igh UH A"] and vowel_rows(second) == ["igh UH A"]
+    expect not second.stdout.contains("How does it sound?")
+  })
+}
+
 test "a notebook with words that were misheard opens, and only the unseen one is gone"
     with scenarios {
   with_tool(() => {

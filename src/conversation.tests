@@ -181,7 +181,7 @@ fn Model.teach(edit self, name: Name, account: Account) -> Bool {
     :respelled(respelling) => Lesson { vowels: vowels_in(respelling.text) }
     :like(other) => {
       [vowels] = @readings(other) else return false
-      Lesson { vowels: if other == :to { with_star(other, vowels) } else { vowels }, like: other }
+      Lesson { vowels: with_star(other, vowels), like: other }
     }
   }
 

@@ -38,7 +38,19 @@ test "a star gives any word a stress, and only these another vowel" {
   }
 
   expect changed.keys().sorted().join(", ")
-    == "a AY, an AN, and AND, can KAN, for FOR, her HER, the THEE, to TOO, were WER"
+    == "a AY, an AN, and AND, can KAN, for FOR, her HER, than THAN, the THEE, to TOO, were WER"
+}
+
+test "only words that are sung with the vowel of \"cup\" keep their weak one under a star" {
+  var kept = Set<Text>()
+  for entry in vocabulary.built_in() {
+    starred = stressed(entry.word)
+    if starred != entry.word and starred.syllables[0].sound.vowel == :cup {
+      kept.add(starred.spelling)
+    }
+  }
+
+  expect kept.keys().sorted().join(" ") == "'cause 'em but does from just must of some us was ya"
 }
 
 fn understood(description: Str) -> Text {
@@ -205,5 +217,23 @@ test "a letter is heard as if starred just when one full stop joins it to anothe
         }
       }
     }
+  }
+}
+
+test "whatever a word is like, it's taught with a stress, and as those words are heard in a line" {
+  entries = vocabulary.built_in()
+  lexicon = Lexicon(entries, Map())
+  start = each("", "the ", "*the ", "paper ", "a.")
+  for entry in entries {
+    last = entry.word.spelling
+    line = sounds_heard("{start}{last}", lexicon) else continue
+    taught = described("like {start}{last}", lexicon).syllables.map(syllable => syllable.sound)
+    expect taught.any(sound => sound.is_stressed)
+    expect taught
+      == if line.any(sound => sound.is_stressed) {
+        some(line)
+      } else {
+        sounds_heard("{start}*{last}", lexicon)
+      }
   }
 }

@@ -72,12 +72,15 @@ without that, though the verse gains no star, and words in answers keep their us
   does any other little word, as in `save us`.
 - **Initials,** which are letters on their own that a single full stop joins, with no space, as in
   `L.A.` and `a.m.`. You're asked about a letter that it doesn't know.
+- **The last word after `like`,** if those words have no stress when they're heard as a line is. So
+  Jill is `like will`, Dan is `like can`, and Peru is `like for you`.
 
 These rules go by spelling and place, and not by meaning, so they're sometimes wrong:
 - `I want to` is heard with a stressed TOO, though you may sing "tuh". To keep it weak, put another
   word after the brackets: `[I want to] go`.
 - In `plan A failed` and `L. A. nights`, the A is heard as "uh". Star it: `plan *A failed`. And `LA`
   is the word "la".
+- `like for you` can't know that you stress the first word. Star it: `like *for you`.
 
 ## Building a couplet
 Type a whole line, rhyme one part of it, and write the next line around an answer. The charts are

@@ -106,14 +106,15 @@ pub fn Draft.rewound(take self) -> Draft {
 
 // Under a stress, these words get back a vowel that they otherwise lose.
 table strong_form(weak: Str) -> Str? {
-  "a"   => "AY"
-  "an"  => "AN"
-  "and" => "AND"
-  "can" => "KAN"
-  "for" => "FOR"
-  "the" => "THEE"
-  "to"  => "TOO"
-  _     => none
+  "a"    => "AY"
+  "an"   => "AN"
+  "and"  => "AND"
+  "can"  => "KAN"
+  "for"  => "FOR"
+  "than" => "THAN"
+  "the"  => "THEE"
+  "to"   => "TOO"
+  _      => none
 }
 
 fn stressed(word: Word) -> Word {
@@ -292,21 +293,36 @@ fn has_unclear_y(syllable: Str) -> Bool {
   false
 }
 
+// Returns the words that were named after "like", if there's no doubt how they sound.
+fn named_words(take draft: Draft, lexicon: Lexicon) -> List<Word> {
+  match draft.listen(lexicon) {
+    some(:unknown(spelling)) => fail Unclear { reason: "I don't know \"{spelling}\" either." }
+    some(:ambiguous(readings)) => {
+      fail Unclear { reason: "\"{readings[0].spelling}\" can be said in more than one way." }
+    }
+    none if draft.heard.is_empty() => fail Unclear { reason: "Like which words?" }
+    none => draft.heard
+  }
+}
+
+fn with_vowels_of(named: [Word]) -> Description {
+  Description {
+    syllables: words.sounds_of(named).map(sound => sound.bare_syllable()),
+    like: named.map(word => word.spelling),
+  }
+}
+
 // Reads the writer's account of a word: a respelling, or "like" and words with the same vowels.
 pub fn described(description: Str, lexicon: Lexicon) -> Description {
   if description.lower_ascii().strip_prefix("like ") is some(models) {
-    var draft = Draft(models, lexicon)
-    match draft.listen(lexicon) {
-      some(:unknown(spelling)) => fail Unclear { reason: "I don't know \"{spelling}\" either." }
-      some(:ambiguous(readings)) => {
-        fail Unclear { reason: "\"{readings[0].spelling}\" can be said in more than one way." }
-      }
-      none if draft.heard.is_empty() => fail Unclear { reason: "Like which words?" }
-      none => return Description {
-        syllables: words.sounds_of(draft.heard).map(sound => sound.bare_syllable()),
-        like: draft.heard.map(word => word.spelling),
-      }
+    var named = named_words(Draft(models, lexicon), lexicon)
+
+    // Jill is like "will" as that's said by itself, and not as it's passed over in a line.
+    if not words.sounds_of(named).any(sound => sound.is_stressed) {
+      named[named.size - 1] = stressed(named[named.size - 1])
     }
+
+    return with_vowels_of(named)
   }
 
   // This isn't left to `parse`, which also reads the vocabulary and whatever a notebook holds.

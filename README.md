@@ -43,6 +43,7 @@ Capitals show stress. In a loose answer, `~` marks another vowel and `!` another
 | `/verse`, `/undo`, `/new` | show the verse, take back its last line, or start another |
 | `/subject sea`, `/subject auto` | choose the subject, or let your words decide. `/subject` lists them |
 | `/say route ROWT` | teach it a word, or correct it |
+| `/say til weak like till` | teach it a little word, with no stress |
 | `/taste`, `/forget`, `/forget route` | show what it has learned of loose matches, forget that, or forget a word |
 | `/sounds`, `/help`, `/quit` | see the key to the vowels, see the commands, or stop |
 
@@ -80,7 +81,9 @@ These rules go by spelling and place, and not by meaning, so they're sometimes w
   word after the brackets: `[I want to] go`.
 - In `plan A failed` and `L. A. nights`, the A is heard as "uh". Star it: `plan *A failed`. And `LA`
   is the word "la".
-- `like for you` can't know that you stress the first word. Star it: `like *for you`.
+- `like for you` stresses "you", though you may mean "for". Star it: `like *for you`. And `like`
+  would stress a new little word, or the end of "gotcha" in `like got a`. For those, reply
+  `weak like till` or `weak like got a`, or use that in `/say`. Then only your own stars count.
 
 ## Building a couplet
 Type a whole line, rhyme one part of it, and write the next line around an answer. The charts are
@@ -163,9 +166,10 @@ the same word:
   by its looks, unless it's a regular form, as "heated" is.
 - A word that ends in "in" and isn't in the vocabulary, and that spelling with a g: `runnin` is
   "running". In the part, you're still asked how it sounds.
-- A word that you teach with `like`, and each word that you name there, even if you only meant a
-  rhyme. After `/say harbour like harbor`, a line with "harbour" never gets "harbor" or "harbors".
-  This lasts until you teach "harbour" again or forget it, and doesn't affect lines without it.
+- A word that you teach with `like` or `weak like`, and each word that you name there, even if you
+  only meant a rhyme. After `/say harbour like harbor`, a line with "harbour" never gets "harbor" or
+  "harbors". This lasts until you teach "harbour" again or forget it, and doesn't affect lines
+  without it.
 - Words that sound just alike, whether they're in the vocabulary or you've respelled them: `knight`,
   and `nite` as `NIGHT`, get neither "night" nor "nights".
 

@@ -86,7 +86,7 @@ table Respelling | text: Str {
   rising         | "zih-FAYM"
 }
 
-type Account = respelled(Respelling) | like(Name)
+type Account = respelled(Respelling) | like(Name) | weak_like(Name)
 
 // A word of a line, and how the writer replies if asked about it. With no account, they drop it.
 data Typed { name: Name, is_starred: Bool, takes_second: Bool, account: Account? }
@@ -172,6 +172,7 @@ fn Account.text(self) -> Text {
   match self {
     :respelled(respelling) => respelling.text
     :like(name) => "like {name.name}"
+    :weak_like(name) => "weak like {name.name}"
   }
 }
 
@@ -182,6 +183,10 @@ fn Model.teach(edit self, name: Name, account: Account) -> Bool {
     :like(other) => {
       [vowels] = @readings(other) else return false
       Lesson { vowels: with_star(other, vowels), like: other }
+    }
+    :weak_like(other) => {
+      [vowels] = @readings(other) else return false
+      Lesson { vowels, like: other }
     }
   }
 

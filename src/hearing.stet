@@ -312,9 +312,18 @@ fn with_vowels_of(named: [Word]) -> Description {
   }
 }
 
-// Reads the writer's account of a word: a respelling, or "like" and words with the same vowels.
+// Reads the writer's account of a word: a respelling, or else "like" or "weak like" and words with
+// the same vowels.
 pub fn described(description: Str, lexicon: Lexicon) -> Description {
-  if description.lower_ascii().strip_prefix("like ") is some(models) {
+  account = description.lower_ascii()
+
+  // This teaches a little word, so no star is implied.
+  if account.words().list() is ["weak", "like", ..] and account.cut_text("like").1 is some(models) {
+    typed = lines.split(models, spelling => lexicon.knows(spelling))
+    return with_vowels_of(named_words(Draft { text: models, typed, scope: :whole }, lexicon))
+  }
+
+  if account.strip_prefix("like ") is some(models) {
     var named = named_words(Draft(models, lexicon), lexicon)
 
     // Jill is like "will" as that's said by itself, and not as it's passed over in a line.

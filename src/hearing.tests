@@ -237,3 +237,14 @@ test "whatever a word is like, it's taught with a stress, and as those words are
       }
   }
 }
+
+test "a word that's \"weak like\" a listed one has just its usual sounds, and names it" {
+  entries = vocabulary.built_in()
+  lexicon = Lexicon(entries, Map())
+  for entry in entries {
+    [reading] = lexicon.readings(entry.word.spelling) else continue
+    taught = described("weak like {reading.spelling}", lexicon)
+    expect taught.syllables.map(syllable => syllable.sound) == words.sounds_of([reading])
+    expect taught.like == [reading.spelling]
+  }
+}

@@ -117,3 +117,34 @@ test "a starred \"than\" has the vowel of \"cat\"" {
   var session = new_session()
   expect session.vowels_of("*than") == "A" and session.vowels_of("than") == "uh"
 }
+
+test "\"weak like\" teaches a little word, which then doesn't get the word that it's like" {
+  var session = new_session()
+  expect session.said_to("til dawn").starts_with("I don't know \"til\"")
+  expect session.vowels_of("weak like till") == "ih AW"
+  offered = session.offered_for(["/rhyme 1", "/more", "/more", "/more"])
+  expect not offered.is_empty() and not offered.has("till")
+  expect session.said_to("/say n weak like and") == "So \"n\" has uh as in cup."
+}
+
+test "after \"weak like\", only the writer's own stars count" {
+  var session = new_session()
+  for (account, vowels) in [
+    ("weak like can", "uh"),
+    ("Weak  Like for you", "uh oo"),
+    ("weak like waiting for", "AY ih uh"),
+    ("weak like a.i.", "uh igh"),
+    ("weak like *can", "A"),
+    ("weak like like", "igh"),
+  ] {
+    expect session.taught_by(account) == vowels
+  }
+}
+
+test "\"weak like\" teaches nothing unless it names words that are known" {
+  var session = new_session()
+  expect session.said_to("/say zorb weak like") == "Like which words?"
+  expect session.said_to("/say zorb weak like blat") == "I don't know \"blat\" either."
+  expect session.said_to("/say zorb weak like wind").contains("more than one way")
+  expect session.take_lessons().is_empty()
+}

@@ -31,6 +31,7 @@ const help = """
   /new            show the verse, and start another
   /subject NAME   keep to a subject. /subject lists them, and /subject auto follows your words
   /say WORD HOW   teach me a word, or correct me: /say route ROWT, or /say route like out
+                  For a little word with no stress: /say til weak like till
   /sounds         show the key to the vowels
   /taste          show what I've learned about loose matches
   /forget [WORD]  forget that, or what you taught me about a word

@@ -148,3 +148,17 @@ test "\"weak like\" teaches nothing unless it names words that are known" {
   expect session.said_to("/say zorb weak like wind").contains("more than one way")
   expect session.take_lessons().is_empty()
 }
+
+test "AN-drew is refused, nothing is saved, and the question is put again" {
+  var session = new_session()
+  question = session.said_to("Andrew")
+  expect session.said_to("AN-drew").ends_with("\n{question}") and session.take_lessons().is_empty()
+  expect session.vowels_of("AN-droo") == "A oo"
+}
+
+test "KREW doesn't spoil a word that was right, but a w may begin a syllable or be part of a vowel" {
+  var session = new_session()
+  for command in ["/say crew KREW", "/say sue SUW"] { _ = session.respond(command) }
+  expect session.take_lessons().is_empty() and session.vowels_of("crew") == "OO"
+  expect session.taught_by("KEE-wee") == "EE ee" and session.taught_by("HOW-ee") == "OW ee"
+}

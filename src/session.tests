@@ -871,3 +871,35 @@ test "a respelling that isn't all letters is refused as that, even if it has a y
   expect refusal_of(each("\u{202e}y", "FLY!"), each(false, true))
     == "Use the letters a to z, with a hyphen between syllables."
 }
+
+test "a w is refused just when it follows a lone e, i or u in its own syllable" {
+  others = ["e", "i", "o", "u", "ur", "ir", "ahr", "ehr", "ayr", "ihr", "ohr", "awr", "oi", "eye"]
+  (onset, coda, is_reply) = (each("", "dr", "sw", "y"), each("w", "wz"), each(false, true))
+  for vowel in sounds.Vowel.all.map(vowel => vowel.spelling) + others {
+    syllable = "{onset}{vowel}{coda}"
+    for respelling in [syllable.upper_ascii(), "DIM-{syllable}", "{syllable} DIM"] {
+      refusal = refusal_of(respelling, is_reply)
+      expect if vowel is "e" | "i" | "u" {
+        says_what_to_do_with_w(refusal)
+      } else {
+        refusal is none
+      }
+    }
+
+    for apart in ["{onset}{vowel}n-WUN", "{onset}{vowel}nw-UN"] {
+      expect refusal_of(apart, is_reply) is none
+    }
+  }
+}
+
+fn says_what_to_do_with_w(refusal: Text?) -> Bool {
+  refusal is some(text)
+    and text.contains("oo or oh")
+    and text.contains("begin a syllable with the w")
+}
+
+test "the refusal of a w says what to do, even if the syllable has another fault" {
+  respelling = each("KIWI", "STEWART", "FYEW", "an-drew", "AN-Drew")
+  expect says_what_to_do_with_w(refusal_of(respelling, each(false, true)))
+  expect refusal_of("\u{202e}ew", false) == refusal_of("\u{202e}", false)
+}

@@ -55,8 +55,9 @@ in `~/.local/share/vowels/notebook.json` (or under `$XDG_DATA_HOME`), or in the 
 In a respelling that you type, a y that follows a consonant in its own syllable may only lead into oo
 or uu, as in `MYOOT` and `BYUU-roh`. Any other is refused, since there's no telling `FLYER` from
 `KYER`. Write a vowel y as `igh` or `ih` (`FLIGH-er`), or else begin a syllable with the y
-(`dim-YER`), or use `like` (`like cure`). The vocabulary, and what's already in your notebook, aren't
-held to this.
+(`dim-YER`), or use `like` (`like cure`). A lone e, i or u with a w straight after it in its syllable
+is refused too, as in `AN-drew`. Write `oo` or `oh` (`AN-droo`), or else begin a syllable with the w
+(`KEE-wee`). The vocabulary, and what's already in your notebook, aren't held to either rule.
 
 It asks which you mean of a word with two common readings, such as "wind" or "tearing". Rare readings,
 as of "minute", "refuse" and "row", aren't listed, so those words are heard in their usual way with no

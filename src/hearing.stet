@@ -293,6 +293,14 @@ fn has_unclear_y(syllable: Str) -> Bool {
   false
 }
 
+// A lone e, i or u is short before a consonant, but nobody reads DREW or SUW that way.
+fn has_unclear_w(syllable: Str) -> Bool {
+  letters = syllable.bytes.lower_ascii()
+  letters.all(letter => letter.is_letter())
+    and letters.find_where(sounds.is_vowel_letter) is some(at)
+    and letters[at..] is ['e' | 'i' | 'u', 'w', ..]
+}
+
 // Returns the words that were named after "like", if there's no doubt how they sound.
 fn named_words(take draft: Draft, lexicon: Lexicon) -> List<Word> {
   match draft.listen(lexicon) {
@@ -334,8 +342,15 @@ pub fn described(description: Str, lexicon: Lexicon) -> Description {
     return with_vowels_of(named)
   }
 
-  // This isn't left to `parse`, which also reads the vocabulary and whatever a notebook holds.
+  // These aren't left to `parse`, which also reads the vocabulary and whatever a notebook holds.
   respelling = description.words().list().join("-")
+  if respelling.split('-').first_where(has_unclear_w) is some(unclear) {
+    fail Unclear {
+      reason: "I can't tell how the vowel before the w in \"{unclear}\" sounds. Write oo or oh "
+        + "(AN-droo, SOH), or else begin a syllable with the w (KEE-wee).",
+    }
+  }
+
   if respelling.split('-').first_where(has_unclear_y) is some(unclear) {
     fail Unclear {
       reason: "I can't tell how the y in \"{unclear}\" sounds. Write a vowel y as igh or ih "

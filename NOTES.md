@@ -4,6 +4,9 @@
 - If I reply that a line's "wind" is `WIND`, and later type `/say wind WIGHND`, which does `/rhyme`
   hear? For now `/say` wins, as it does in a line that's waiting, so it can mend a wrong reply. The
   reply counts again after `/forget wind`.
+- A notebook may have `#️⃣` or `4️⃣ever` as one word. Should that still sound as it was saved, or should
+  the emoji be silent and divide words? For now the rule for emoji wins. The lesson stays in the
+  notebook, but isn't heard.
 
 ## Rules that must always hold
 The *part* of a line is its bracketed words, or else the ending that `/end` asks for, or else all of it.
@@ -77,6 +80,8 @@ In a line that I kept, it's the answer.
   "midnight". It has to sound like the form that I used, so "seeing" can get "sea".
 - In a respelling, c is always k. Doubled letters, ck, q, x, ph, wh, wr, kn, tch and dg sound as they
   usually do. The r of a weak "er" isn't counted, so "gangsta" doesn't get "gangster".
+- A star between initials doesn't part them, as in `a.*m.`, but a quotation mark does. The A of `L.A's`
+  isn't on its own, so "a's" is asked about.
 - A y that begins its syllable has to lead into a vowel, so YLEM is refused.
 - What a taught word is like only affects lines that have it. A line with "harbours" has "harbour",
   but one with a compound doesn't: what "moon" is like doesn't affect "moonlight".
@@ -93,8 +98,7 @@ In a line that I kept, it's the answer.
   letter, as 1️⃣ and ℹ️ are, is a word by itself.
 - An accent or an invisible character belongs to the word that it follows. With no such word, it's
   ignored. If a notebook has a word with one in front, as from `❤️Dan`, the lesson moves to the word
-  that I saw, unless that's known already. One that's saved with other parts of an emoji, as `4️⃣ever`
-  may be, stays in the notebook but isn't heard.
+  that I saw, unless that's known already.
 - An apostrophe at a word's edge is a quotation mark, unless the word is known with it, as 'cause and
   runnin' are. A word of one syllable doesn't drop its g, and raisin' is asked about.
 - A taught word isn't used in answers unless it's in the vocabulary. Teaching or forgetting a word

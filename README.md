@@ -61,7 +61,12 @@ is refused too, as in `AN-drew`. Write `oo` or `oh` (`AN-droo`), or else begin a
 
 It asks which you mean of a word with two common readings, such as "wind" or "tearing". Rare readings,
 as of "minute", "refuse" and "row", aren't listed, so those words are heard in their usual way with no
-question. `/say` corrects them: `/say row ROW`.
+question. `/say` corrects them: `/say row ROW`. "Blessed" is always heard as one syllable. And a word
+with two readings may bring the subject of the one that you didn't choose, as the bird "dove" brings
+the sea.
+
+Emoji are silent and divide words, and they reach the verse as you typed them. One that's a digit or a
+letter, such as 1️⃣, is asked about.
 
 It knows about 3,000 words and their regular forms. It knows which kinds of word go together, but not
 what they mean, so short phrases get the best answers, and those to long lines are dreamlike.
@@ -175,7 +180,7 @@ the same word:
   and `nite` as `NIGHT`, get neither "night" nor "nights".
 
 Other spellings may slip through. If you respell "nite" as `NIGHD`, or say that it's `like light`, it
-can still get "night".
+can still get "night". So may an irregular form that isn't listed: "dealt" can get "deal".
 
 Outside the part, nothing is asked. A word with two readings counts in both, and an unknown word
 counts by its spelling alone. So `runnin from [nothing]` never gets "running", but
@@ -197,7 +202,8 @@ Proved:
 - **Hearing.** A word of the part is heard as its one known reading, or as the one that you chose for
   it in that line. Otherwise you're asked. Until that's settled, the line gets no answers, and a new
   line doesn't join the verse.
-  Only tested: what a star does to a little word, and how a kept answer is heard when you go back to it.
+  Only tested: which words are heard as if starred, what a star does to a little word, and how a kept
+  answer is heard when you go back to it.
 - **The part.** Answers are to just the part, also after `/more`. An ending has enough syllables or is
   the whole line, and would be too short without its first word. Answers are also checked against
   each word outside the part: in all of its readings, or by its spelling if it's unknown.
@@ -233,11 +239,12 @@ Proved:
 - **The notebook.** During a conversation, a taught word keeps its sound and the words that it's like,
   until you teach it again or forget it. Neither of those changes your taste. Every change is handed
   over to be saved, and a save only succeeds if it has updated the file.
-  Only tested: what's written there, and reading it back.
+  Only tested: what's written there, and reading it back, including a word that was saved with the end
+  of an emoji in front of it.
 
-There's one more gap, for a word of the part that's starred, was heard before a question, or is a
-reading that you chose. It's only tested that answers go by that word as it was heard, and avoid its
-other spellings.
+There's one more gap, for a word of the part that's starred or heard as if it were, was heard before a
+question, or is a reading that you chose. It's only tested that answers go by that word as it was
+heard, and avoid its other spellings.
 
 Checked on every answer, with a proof that none can join the list without the check. If the search
 ever broke one of these, the program would stop rather than print the answer:
@@ -255,9 +262,12 @@ Nothing proves that the search finds an answer, or the best one. These are the b
   printed.
 - test/grammar.py judges about 2,000 answers from the whole vocabulary, by a grammar of its own, and
   checks each "off subject". It trusts the vocabulary's headings and irregular forms.
-- test/rules.py checks the sounds, marks and looseness that are printed for 200 random lines, and
+- test/rules.py checks the sounds, marks and looseness that are printed for about 200 random lines, and
   that refused kinds stay out. test/spellings.py tries other spellings and families, and
   test/parts.py brackets, `/end`, `/keep` and `/rhyme`.
+- src/hearing.tests tries every listed word at the end of a line and after `like` and `weak like`, and
+  short words with each kind of gap between them. src/lines.tests tries every emoji, and every
+  invisible character.
 - src/lexicon.tests checks the vocabulary against lists of irregular forms, compounds, families and
   words with two readings. The lists were written by hand, and aren't complete.
 - src/storage.tests and src/main.tests save generated notebooks and lessons, and try two

@@ -180,7 +180,7 @@ the same word:
   and `nite` as `NIGHT`, get neither "night" nor "nights".
 
 Other spellings may slip through. If you respell "nite" as `NIGHD`, or say that it's `like light`, it
-can still get "night". So may an irregular form that isn't listed: "dealt" can get "deal".
+can still get "night". And an irregular form that isn't listed, such as "dealt", can get "deal".
 
 Outside the part, nothing is asked. A word with two readings counts in both, and an unknown word
 counts by its spelling alone. So `runnin from [nothing]` never gets "running", but
@@ -267,7 +267,7 @@ Nothing proves that the search finds an answer, or the best one. These are the b
   test/parts.py brackets, `/end`, `/keep` and `/rhyme`.
 - src/hearing.tests tries every listed word at the end of a line and after `like` and `weak like`, and
   short words with each kind of gap between them. src/lines.tests tries every emoji, and every
-  invisible character.
+  accent or other character that Unicode says has no shape or place of its own.
 - src/lexicon.tests checks the vocabulary against lists of irregular forms, compounds, families and
   words with two readings. The lists were written by hand, and aren't complete.
 - src/storage.tests and src/main.tests save generated notebooks and lessons, and try two

@@ -1,22 +1,9 @@
 // How lines and lessons are heard in whole conversations, with the built-in vocabulary.
-import ./notebook { Notebook }
+import ./helpers { after, full_session, vowels_in, vowels_of }
 import ./session { Session }
-import ./vocabulary
-
-fn new_session() -> Session { Session(vocabulary.built_in(), Notebook {}) }
-
-fn Session.said_to(edit self, input: Str) -> Text { @respond(input).join("\n") }
-
-// Returns the chart's first row, or "" if there's no chart.
-fn vowels_in(response: Str) -> Text {
-  row = response.lines().first_where(line => line.trim().starts_with("vowels ")) else return ""
-  row.words().list()[1..].join(" ")
-}
-
-fn Session.vowels_of(edit self, input: Str) -> Text { vowels_in(@said_to(input)) }
 
 test "\"for\" and its like are stressed at the end of a line, and the verse gains no star" {
-  var session = new_session(), verse = List<Text>()
+  var session = full_session(), verse = List<Text>()
   for (line, vowels) in [
     ("worth fighting for", "ER IGH ih OR"),
     ("the best I can", "uh EH igh A"),
@@ -24,7 +11,7 @@ test "\"for\" and its like are stressed at the end of a line, and the verse gain
     ("what dreams are made of!", "UH EE ar AY UH"),
     ("plan A", "A AY"),
   ] {
-    expect session.vowels_of(line) == vowels
+    expect vowels_of(edit session, line) == vowels
     verse.push("    {line}")
   }
 
@@ -32,29 +19,29 @@ test "\"for\" and its like are stressed at the end of a line, and the verse gain
 }
 
 test "they stay weak before another word, and other little words stay weak at the end" {
-  var session = new_session()
-  expect session.vowels_of("[waiting for] you") == "AY ih uh"
-  expect session.vowels_of("I can wait") == "igh uh AY"
-  expect session.vowels_of("save us") == "AY uh"
-  expect session.vowels_of("only you") == "OH ee oo"
+  var session = full_session()
+  expect vowels_of(edit session, "[waiting for] you") == "AY ih uh"
+  expect vowels_of(edit session, "I can wait") == "igh uh AY"
+  expect vowels_of(edit session, "save us") == "AY uh"
+  expect vowels_of(edit session, "only you") == "OH ee oo"
 }
 
 test "a line's last word is stressed after /end, in brackets, and after /rhyme" {
-  var session = new_session()
+  var session = full_session()
   _ = session.respond("/end 3")
   for input in ["what are you waiting for?", "I'm [waiting for]", "/rhyme 1", "/rhyme 2"] {
-    response = session.said_to(input)
+    response = after(edit session, [input])
     expect response.contains("\nRhyming: waiting for\n") and vowels_in(response) == "AY ih OR"
   }
 }
 
 test "an emoji that ends in U+FE0F is silent, and reaches the verse as it was typed" {
-  var session = new_session()
+  var session = full_session()
   lines = ["paper lantern ❤\u{fe0f}", "paper ❤\u{fe0f}\u{200d}🔥 lantern"]
-  for line in lines { expect session.vowels_of(line) == "AY uh A uh" }
+  for line in lines { expect vowels_of(edit session, line) == "AY uh A uh" }
   expect session.respond("/verse") == lines.map(line => "    {line}")
-  expect session.vowels_of("my ☀\u{fe0f} is gone") == "igh ih AW"
-  expect session.said_to("❤\u{fe0f}") == "There are no words in that."
+  expect vowels_of(edit session, "my ☀\u{fe0f} is gone") == "igh ih AW"
+  expect after(edit session, ["❤\u{fe0f}"]) == "There are no words in that."
 }
 
 // Returns the words of the answers that the inputs get.
@@ -65,40 +52,40 @@ fn Session.offered_for(edit self, inputs: [Str]) -> List<Text> {
 }
 
 test "an emoji doesn't hide the word that it touches" {
-  var session = new_session()
+  var session = full_session()
   offered = session.offered_for(["/subject weather", "☀\u{fe0f}sun [run]", "/more", "/more"])
   expect not offered.is_empty() and not offered.has("sun")
 }
 
 test "initials are heard as letters, and unknown ones are asked about" {
-  var session = new_session()
-  expect session.said_to("down in L.A. tonight").starts_with("I don't know \"l\"")
-  expect session.vowels_of("EL") == "OW ih EH AY uh IGH"
-  expect session.said_to("three a.m.").starts_with("I don't know \"m\"")
-  expect session.vowels_of("EM") == "EE AY EH"
-  expect session.said_to("F.B.I. man").starts_with("I don't know \"f\"")
-  expect session.said_to("EF").contains("I don't know \"b\"")
-  expect session.vowels_of("BEE") == "EH EE IGH A"
-  expect session.vowels_of("/rhyme 2") == "EE AY EH"
-  expect session.vowels_of("three [a].m.") == "AY"
+  var session = full_session()
+  expect after(edit session, ["down in L.A. tonight"]).starts_with("I don't know \"l\"")
+  expect vowels_of(edit session, "EL") == "OW ih EH AY uh IGH"
+  expect after(edit session, ["three a.m."]).starts_with("I don't know \"m\"")
+  expect vowels_of(edit session, "EM") == "EE AY EH"
+  expect after(edit session, ["F.B.I. man"]).starts_with("I don't know \"f\"")
+  expect after(edit session, ["EF"]).contains("I don't know \"b\"")
+  expect vowels_of(edit session, "BEE") == "EH EE IGH A"
+  expect vowels_of(edit session, "/rhyme 2") == "EE AY EH"
+  expect vowels_of(edit session, "three [a].m.") == "AY"
   expect session.respond("/verse")
     == ["    down in L.A. tonight", "    three a.m.", "    F.B.I. man", "    three a.m."]
 }
 
 test "an \"a\" that isn't an initial stays weak" {
-  var session = new_session()
-  expect session.vowels_of("A paper lantern") == "uh AY uh A uh"
-  expect session.vowels_of("wait...a minute") == "AY uh IH uh"
+  var session = full_session()
+  expect vowels_of(edit session, "A paper lantern") == "uh AY uh A uh"
+  expect vowels_of(edit session, "wait...a minute") == "AY uh IH uh"
 }
 
 // Returns the vowels that an account teaches, as they're then heard before another word.
 fn Session.taught_by(edit self, account: Str) -> Text {
-  expect @said_to("/say zorb {account}").starts_with("So \"zorb\" has ")
-  @vowels_of("[zorb] oh")
+  expect after(edit self, ["/say zorb {account}"]).starts_with("So \"zorb\" has ")
+  vowels_of(edit self, "[zorb] oh")
 }
 
 test "a word that's like a little word has a stress, and the vowel that goes with it" {
-  var session = new_session()
+  var session = full_session()
   for (account, vowels) in [
     ("like will", "IH"),
     ("like you", "OO"),
@@ -114,21 +101,21 @@ test "a word that's like a little word has a stress, and the vowel that goes wit
 }
 
 test "a starred \"than\" has the vowel of \"cat\"" {
-  var session = new_session()
-  expect session.vowels_of("*than") == "A" and session.vowels_of("than") == "uh"
+  var session = full_session()
+  expect vowels_of(edit session, "*than") == "A" and vowels_of(edit session, "than") == "uh"
 }
 
 test "\"weak like\" teaches a little word, which then doesn't get the word that it's like" {
-  var session = new_session()
-  expect session.said_to("til dawn").starts_with("I don't know \"til\"")
-  expect session.vowels_of("weak like till") == "ih AW"
+  var session = full_session()
+  expect after(edit session, ["til dawn"]).starts_with("I don't know \"til\"")
+  expect vowels_of(edit session, "weak like till") == "ih AW"
   offered = session.offered_for(["/rhyme 1", "/more", "/more", "/more"])
   expect not offered.is_empty() and not offered.has("till")
-  expect session.said_to("/say n weak like and") == "So \"n\" has uh as in cup."
+  expect after(edit session, ["/say n weak like and"]) == "So \"n\" has uh as in cup."
 }
 
 test "after \"weak like\", only the writer's own stars count" {
-  var session = new_session()
+  var session = full_session()
   for (account, vowels) in [
     ("weak like can", "uh"),
     ("Weak  Like for you", "uh oo"),
@@ -142,23 +129,24 @@ test "after \"weak like\", only the writer's own stars count" {
 }
 
 test "\"weak like\" teaches nothing unless it names words that are known" {
-  var session = new_session()
-  expect session.said_to("/say zorb weak like") == "Like which words?"
-  expect session.said_to("/say zorb weak like blat") == "I don't know \"blat\" either."
-  expect session.said_to("/say zorb weak like wind").contains("more than one way")
+  var session = full_session()
+  expect after(edit session, ["/say zorb weak like"]) == "Like which words?"
+  expect after(edit session, ["/say zorb weak like blat"]) == "I don't know \"blat\" either."
+  expect after(edit session, ["/say zorb weak like wind"]).contains("more than one way")
   expect session.take_lessons().is_empty()
 }
 
 test "AN-drew is refused, nothing is saved, and the question is put again" {
-  var session = new_session()
-  question = session.said_to("Andrew")
-  expect session.said_to("AN-drew").ends_with("\n{question}") and session.take_lessons().is_empty()
-  expect session.vowels_of("AN-droo") == "A oo"
+  var session = full_session()
+  question = after(edit session, ["Andrew"])
+  expect after(edit session, ["AN-drew"]).ends_with("\n{question}")
+    and session.take_lessons().is_empty()
+  expect vowels_of(edit session, "AN-droo") == "A oo"
 }
 
 test "KREW doesn't spoil a word that was right, but a w may begin a syllable or be part of a vowel" {
-  var session = new_session()
+  var session = full_session()
   for command in ["/say crew KREW", "/say sue SUW"] { _ = session.respond(command) }
-  expect session.take_lessons().is_empty() and session.vowels_of("crew") == "OO"
+  expect session.take_lessons().is_empty() and vowels_of(edit session, "crew") == "OO"
   expect session.taught_by("KEE-wee") == "EE ee" and session.taught_by("HOW-ee") == "OW ee"
 }

@@ -3,6 +3,7 @@ import json { Json }
 import server/scenarios {
   CommandResult, check_all_or_nothing, check_concurrent, read_file, run_command, write_file,
 }
+import ./helpers { vowel_rows }
 
 fn with_tool(scene: fn()) { scenarios.run(main, autostart: false, scene) }
 
@@ -12,12 +13,6 @@ fn main_without_words() -> u8 { run([]) }
 fn with_wordless_tool(scene: fn()) { scenarios.run(main_without_words, autostart: false, scene) }
 
 fn talk(input: [u8]) -> CommandResult { run_command("--notebook notes", input) }
-
-// Returns the first row of each chart.
-fn vowel_rows(ran: CommandResult) -> List<Text> {
-  rows = ran.stdout.lines().filter_map(line => line.trim().strip_prefix("vowels "))
-  rows.map(row => row.words().list().join(" "))
-}
 
 test "the spec's example" with scenarios {
   with_tool(() => {
@@ -81,7 +76,7 @@ test "a notebook keeps a respelling that could no longer be typed" with scenario
     write_file("notes", `{"words":{"flyer":"FLYER","demure":"dih-MYER"},"leanings":[]}`)
     ran = talk("demure\n/say mute MYOOT\n")
     expect ran.exit_code == 0 and not ran.stdout.contains("How does it sound?")
-    expect ran.stdout.lines().any(line => line.words().list() == ["vowels", "ih", "ER"])
+    expect vowel_rows(ran.stdout) == ["ih ER"]
     expect read_file("notes")?.contains(`{"flyer":"FLYER","demure":"dih-MYER","mute":"MYOOT"}`)
       == true
   })
@@ -92,7 +87,7 @@ test "Dan is like a stressed \"can\", now and in the next conversation" with sce
     first = talk("I love Dan\nlike can\n")
     expect first.stdout.lines().has("So \"dan\" has A as in cat.")
     second = talk("I love Dan\n")
-    expect vowel_rows(first) == ["igh UH A"] and vowel_rows(second) == ["igh UH A"]
+    expect vowel_rows(first.stdout) == ["igh UH A"] and vowel_rows(second.stdout) == ["igh UH A"]
     expect not second.stdout.contains("How does it sound?")
   })
 }
@@ -106,7 +101,7 @@ test "a notebook with words that were misheard opens, and only the unseen one is
     )
     ran = talk("Dan\nAndrew\nmy ☀\u{fe0f} is gone\n")
     expect ran.exit_code == 0 and not ran.stdout.contains("\n? ")
-    expect vowel_rows(ran) == ["uh", "A eh", "igh ih AW"]
+    expect vowel_rows(ran.stdout) == ["uh", "A eh", "igh ih AW"]
   })
 }
 
@@ -119,7 +114,7 @@ test "a word that was saved with the end of an emoji keeps its sound, and spoils
     )
     for _ in 0..2 {
       ran = talk("❤\u{fe0f}zorb ❤\u{fe0f}you ❤\u{fe0f}Jo 1\u{fe0f}\u{20e3}\n")
-      expect ran.exit_code == 0 and vowel_rows(ran) == ["OR ee oo OH UH"]
+      expect ran.exit_code == 0 and vowel_rows(ran.stdout) == ["OR ee oo OH UH"]
     }
 
     _ = talk("/forget zorb\n")
@@ -131,9 +126,7 @@ test "\"tearing\" has the vowels that the writer chooses, and /say settles it" w
   with_tool(() => {
     ran = talk("I'm tearing up\n1\nI'm tearing up\n2\n/say tearing TAIR-ing\ntearing me apart\n")
     expect ran.stdout.count("Which \"tearing\"") == 2
-    charted = ran.stdout.lines().filter(line => line.trim().starts_with("vowels"))
-    expect charted.map(line => line.words().list().join(" "))
-      == ["vowels igh EER ih UH", "vowels igh AIR ih UH", "vowels AIR ih ee uh AR"]
+    expect vowel_rows(ran.stdout) == ["igh EER ih UH", "igh AIR ih UH", "AIR ih ee uh AR"]
   })
 }
 

@@ -1,3 +1,4 @@
+import ./helpers { after, session_with, vowel_spellings, vowels_in }
 import ./sounds
 import ./terms { Term }
 
@@ -18,18 +19,11 @@ const sample = """
   paper PAY-per, lantern LAN-tern, wind WIND, wind WIGHND, kitchen KICH-un +home
   """
 
-fn sample_session() -> Session { Session(vocabulary.parse(sample, none), Notebook {}) }
-
-// Types each line, and returns the response to the last.
-fn Session.after(edit self, inputs: [Str]) -> Text {
-  var response = ""
-  for input in inputs { response = @respond(input).join("\n") }
-  response
-}
+fn sample_session() -> Session { session_with(sample) }
 
 fn response_to(inputs: [Str]) -> Text {
   var session = sample_session()
-  session.after(inputs)
+  after(edit session, inputs)
 }
 
 test "a line is answered" {
@@ -41,14 +35,14 @@ test "a line is answered" {
 test "nothing is built on an unknown word until the writer has described it" {
   var session = sample_session()
   for input in ["vapor lantern", "skip", "VAYPER", "/sounds", "1"] {
-    response = session.after([input])
+    response = after(edit session, [input])
     expect response.contains("I don't know \"vapor\"") and not response.contains("exact")
   }
 
-  response = session.after([each("VAY-per", "like paper", "/say vapor VAY-per")])
+  response = after(edit session, [each("VAY-per", "like paper", "/say vapor VAY-per")])
   expect response.starts_with("So \"vapor\" has AY as in day, uh as in cup.")
   expect response.contains("table manners")
-  expect session.after(["vapor lantern"]).contains("table manners")
+  expect after(edit session, ["vapor lantern"]).contains("table manners")
 }
 
 test "each unknown word is asked about in turn, and an empty reply drops the line" {
@@ -92,8 +86,9 @@ test "the verse has the lines as they were typed, without those that were droppe
 
 test "/undo closes the list when it takes back the line that was answered, and not before" {
   var session = sample_session()
-  expect session.after(["kitchen", "paper lantern", "1", "/undo", "1"]) == "Kept: table manners"
-  expect session.after(["/undo", "/undo", "1"]) == "Type a line first."
+  expect after(edit session, ["kitchen", "paper lantern", "1", "/undo", "1"])
+    == "Kept: table manners"
+  expect after(edit session, ["/undo", "/undo", "1"]) == "Type a line first."
 }
 
 // Asks for answers to "paper lantern", and returns the number of the one that has this text.
@@ -106,20 +101,20 @@ fn Session.number_of(edit self, text: Str) -> Text? {
 test "a kept answer joins the verse, and counts once toward the writer's taste" {
   var session = sample_session()
   number = session.number_of("faded ember") else panic("expected a loose answer")
-  expect session.after([number]).ends_with("\n  A/EH: offered more")
-  expect session.after(["/verse"]).starts_with("    paper lantern\n    faded ember")
-  expect session.after(["/undo", number, "/undo", number, "/taste"]) == "  A/EH: offered more"
+  expect after(edit session, [number]).ends_with("\n  A/EH: offered more")
+  expect after(edit session, ["/verse"]).starts_with("    paper lantern\n    faded ember")
+  expect after(edit session, ["/undo", number, "/undo", number, "/taste"]) == "  A/EH: offered more"
 }
 
 test "a loose match that's refused twice is no longer offered, until that's forgotten" {
   var session = sample_session()
   for regard in ["offered less", "no longer offered"] {
     number = session.number_of("A/EH") else panic("expected a loose answer")
-    expect session.after(["/no {number}"]).contains("  A/EH: {regard}")
+    expect after(edit session, ["/no {number}"]).contains("  A/EH: {regard}")
   }
 
   expect session.number_of("A/EH") is none
-  _ = session.after(["/forget"])
+  _ = after(edit session, ["/forget"])
   expect session.number_of("A/EH") is not none
 }
 
@@ -140,37 +135,31 @@ test "nothing more is built on a word as it sounded before a correction" {
   expect response_to(["paper phantom", "/say paper PEP-er", "FAN-tum"]).contains("PEP-")
 }
 
-// Returns the cells of the chart's first row.
-fn vowels_in(response: Str) -> Text {
-  row = response.lines().first_where(line => line.trim().starts_with("vowels ")) else return ""
-  row.words().list()[1..].join(" ")
-}
-
 test "only the words in brackets are asked about and answered, and the whole line joins the verse" {
   var session = sample_session()
-  response = session.after(["Wind, zorb: a [Paper lantern], KITCHEN!"])
+  response = after(edit session, ["Wind, zorb: a [Paper lantern], KITCHEN!"])
   expect response.starts_with("Subject: home\nRhyming: paper lantern\n  1.  table manners")
   expect vowels_in(response) == "AY uh A uh"
-  expect session.after(["/verse"]) == "    Wind, zorb: a Paper lantern, KITCHEN!"
-  expect not session.after(["paper lantern"]).contains("Rhyming")
+  expect after(edit session, ["/verse"]) == "    Wind, zorb: a Paper lantern, KITCHEN!"
+  expect not after(edit session, ["paper lantern"]).contains("Rhyming")
 }
 
 test "a line keeps its part through questions and lessons" {
   var session = sample_session()
-  expect session.after(["zorb [wind vapor] zorb"]).starts_with("Which \"wind\"")
-  expect session.after(["/say paper PEP-er"]).contains("Which \"wind\"")
-  expect session.after(["2"]).starts_with("I don't know \"vapor\"")
-  response = session.after(["VAY-per"])
+  expect after(edit session, ["zorb [wind vapor] zorb"]).starts_with("Which \"wind\"")
+  expect after(edit session, ["/say paper PEP-er"]).contains("Which \"wind\"")
+  expect after(edit session, ["2"]).starts_with("I don't know \"vapor\"")
+  response = after(edit session, ["VAY-per"])
   expect response.contains("\nRhyming: wind vapor\n")
-  expect session.after(["/verse"]) == "    zorb wind vapor zorb"
+  expect after(edit session, ["/verse"]) == "    zorb wind vapor zorb"
 }
 
 // Returns the response to an input that has to change nothing.
 fn refusal_after(inputs: [Str], refused: Str) -> Text {
   var session = sample_session()
-  _ = session.after(inputs)
+  _ = after(edit session, inputs)
   before = copy session
-  response = session.after([refused])
+  response = after(edit session, [refused])
   expect session.verse == before.verse and session.waiting == before.waiting
   expect session.notebook == before.notebook and session.new_lessons == before.new_lessons
   expect session.exchange == before.exchange and session.scope == before.scope
@@ -205,17 +194,17 @@ test "after /end, the part is the fewest last words with enough syllables, or th
   )
 
   var session = sample_session()
-  expect part_in(session.after(["/end {syllables}", "Table, paper, wise lantern!"])) == part
-  expect session.after(["/verse"]) == "    Table, paper, wise lantern!"
+  expect part_in(after(edit session, ["/end {syllables}", "Table, paper, wise lantern!"])) == part
+  expect after(edit session, ["/verse"]) == "    Table, paper, wise lantern!"
 }
 
 test "an ending is asked about from its last word, and only until it's long enough" {
   var session = sample_session()
-  expect session.after(["/end 3", "Memphis zorblat"]).starts_with("I don't know \"zorblat\"")
-  expect part_in(session.after(["ZOR-buh-lat"])) == "zorblat"
-  expect session.after(["Memphis wind"]).starts_with("Which \"wind\"")
-  expect session.after(["2"]).starts_with("I don't know \"memphis\"")
-  expect part_in(session.after(["MEM-fis"])) == "memphis wind"
+  expect after(edit session, ["/end 3", "Memphis zorblat"]).starts_with("I don't know \"zorblat\"")
+  expect part_in(after(edit session, ["ZOR-buh-lat"])) == "zorblat"
+  expect after(edit session, ["Memphis wind"]).starts_with("Which \"wind\"")
+  expect after(edit session, ["2"]).starts_with("I don't know \"memphis\"")
+  expect part_in(after(edit session, ["MEM-fis"])) == "memphis wind"
   expect words.sounds_of(session.exchange?.request.line else []).map(sound => sound.text())
     == ["EH", "ih", "IGH"]
 }
@@ -227,13 +216,13 @@ test "a correction during a question may make the ending shorter" {
 
 test "/end lasts through /new until /end all, and gives way to brackets" {
   var session = sample_session()
-  expect session.after(["/end"]) == "I'm answering all of each line."
-  expect session.after(["/end 1000"]).contains(" 1000 syllables ")
-  expect session.after(["/end 1", "/new", "/end"])
+  expect after(edit session, ["/end"]) == "I'm answering all of each line."
+  expect after(edit session, ["/end 1000"]).contains(" 1000 syllables ")
+  expect after(edit session, ["/end 1", "/new", "/end"])
     == "I'm answering the last 1 syllable of each line, in whole words."
-  expect part_in(session.after(["[paper lantern] zorb"])) == "paper lantern"
-  expect part_in(session.after(["paper lantern"])) == "lantern"
-  expect part_in(session.after([each("/end all", "/END ALL"), "paper lantern"])) is none
+  expect part_in(after(edit session, ["[paper lantern] zorb"])) == "paper lantern"
+  expect part_in(after(edit session, ["paper lantern"])) == "lantern"
+  expect part_in(after(edit session, [each("/end all", "/END ALL"), "paper lantern"])) is none
   expect session.take_lessons().is_empty()
 }
 
@@ -259,10 +248,10 @@ test "/keep puts an answer inside the writer's words, as one line that /undo tak
   )
 
   var session = sample_session()
-  expect session.after(["kitchen [paper lantern]", "/keep 1 {own}"]) == "Kept: {kept}"
-  expect session.after(["/verse"]) == "    kitchen paper lantern\n    {kept}"
-  expect session.after(["/undo"]) == "I've taken back: {kept}"
-  expect session.after(["1", "/verse"]) == "    kitchen paper lantern\n    table manners"
+  expect after(edit session, ["kitchen [paper lantern]", "/keep 1 {own}"]) == "Kept: {kept}"
+  expect after(edit session, ["/verse"]) == "    kitchen paper lantern\n    {kept}"
+  expect after(edit session, ["/undo"]) == "I've taken back: {kept}"
+  expect after(edit session, ["1", "/verse"]) == "    kitchen paper lantern\n    table manners"
 }
 
 test "the words of /keep count toward the subject, along with the answer's" {
@@ -277,7 +266,7 @@ test "an answer counts once toward the writer's taste, whichever way it's kept" 
   var session = sample_session()
   number = session.number_of("faded ember") else panic("expected a loose answer")
   for input in ["/keep {number} and", number, "/keep {number}", "/keep {number} _ or"] {
-    expect session.after([input]).ends_with("\n  A/EH: offered more")
+    expect after(edit session, [input]).ends_with("\n  A/EH: offered more")
   }
 
   expect session.take_lessons().size == 1 and session.verse.lines.size == 5
@@ -303,26 +292,27 @@ test "during a question, /keep keeps from the open list, and the question is ask
 
 test "/rhyme opens a new list for an earlier line, and what's kept joins the end of the verse" {
   var session = sample_session()
-  response = session.after(["Kitchen [paper lantern]!", "ember", "/rhyme 1"])
+  response = after(edit session, ["Kitchen [paper lantern]!", "ember", "/rhyme 1"])
   expect response.starts_with(
     "Line 1: Kitchen paper lantern!\nSubject: home\nRhyming: paper lantern\n  1.  table manners"
   )
-  expect session.after(["/keep 1 her ___", "/verse"])
+  expect after(edit session, ["/keep 1 her ___", "/verse"])
     == "    Kitchen paper lantern!\n    ember\n    her table manners"
 }
 
 test "/rhyme names the part that a line had, whatever /end is now" {
   var session = sample_session()
-  _ = session.after(["/end 3", "zorb wise lantern", "/end all", "paper lantern", "/end 1"])
-  expect part_in(session.after(["/rhyme 1"])) == "wise lantern"
-  expect part_in(session.after(["/rhyme 2"])) == "paper lantern"
+  _ = after(edit session, ["/end 3", "zorb wise lantern", "/end all", "paper lantern", "/end 1"])
+  expect part_in(after(edit session, ["/rhyme 1"])) == "wise lantern"
+  expect part_in(after(edit session, ["/rhyme 2"])) == "paper lantern"
   expect session.scope == :ending(1)
 }
 
 test "/rhyme hears a corrected word anew, but an ending keeps its words" {
   (lesson, vowels) = each(("LAN", "IGH A"), ("LAN-tuh-ree", "IGH A uh ee"))
   var session = sample_session()
-  response = session.after(["/end 3", "paper wise lantern", "/say lantern {lesson}", "/rhyme 1"])
+  response =
+    after(edit session, ["/end 3", "paper wise lantern", "/say lantern {lesson}", "/rhyme 1"])
   expect part_in(response) == "wise lantern" and session.vowels_answered() == vowels
 }
 
@@ -343,9 +333,9 @@ test "/rhyme goes by the subject as it is now" {
 
 test "after /rhyme, /undo only closes the list with that very line" {
   var session = sample_session()
-  expect session.after(["kitchen [paper lantern]", "ember", "/rhyme 1", "/undo", "1"])
+  expect after(edit session, ["kitchen [paper lantern]", "ember", "/rhyme 1", "/undo", "1"])
     == "Kept: table manners"
-  expect session.after(["/undo", "/undo", "1"]) == "Type a line first."
+  expect after(edit session, ["/undo", "/undo", "1"]) == "Type a line first."
 }
 
 test "/rhyme refuses anything but a line's number, and changes nothing" {
@@ -375,88 +365,95 @@ test "/rhyme is refused while a question is open, and the question is asked agai
 // answered.
 fn with_forgotten_word() -> Session {
   var session = sample_session()
-  _ = session.after(["zorb [vapor lantern]", "VAY-per", "/forget vapor", "kitchen [paper lantern]"])
+  _ = after(edit session, [
+    "zorb [vapor lantern]",
+    "VAY-per",
+    "/forget vapor",
+    "kitchen [paper lantern]",
+  ])
   session
 }
 
 test "/rhyme asks about a forgotten word, and the line doesn't join the verse again" {
   var session = with_forgotten_word()
-  question = session.after(["/rhyme 1"])
+  question = after(edit session, ["/rhyme 1"])
   expect question.starts_with("Line 1: zorb vapor lantern\nI don't know \"vapor\"")
   expect question.count("I don't know") == 1
-  expect session.after([each("skip", "/rhyme 2", "/say ember EM-ber")]).contains("know \"vapor\"")
-  response = session.after([each("VEE-per", "/say vapor VEE-per")])
+  expect after(edit session, [each("skip", "/rhyme 2", "/say ember EM-ber")])
+    .contains("know \"vapor\"")
+  response = after(edit session, [each("VEE-per", "/say vapor VEE-per")])
   expect response.contains("\nLine 1: zorb vapor lantern\nSubject: home\nRhyming: vapor lantern\n")
   expect session.vowels_answered() == "EE uh A uh"
-  expect session.after(["/verse"]) == "    zorb vapor lantern\n    kitchen paper lantern"
+  expect after(edit session, ["/verse"]) == "    zorb vapor lantern\n    kitchen paper lantern"
 }
 
 test "an empty reply gives up going back, and leaves the verse and the open list" {
   var session = with_forgotten_word()
-  expect session.after(["/rhyme 1", ""]) == "I won't go back to line 1. It's still in the verse."
-  expect session.after(["1", "/verse"])
+  expect after(edit session, ["/rhyme 1", ""])
+    == "I won't go back to line 1. It's still in the verse."
+  expect after(edit session, ["1", "/verse"])
     == "    zorb vapor lantern\n    kitchen paper lantern\n    table manners"
 }
 
 test "a question about an earlier line lasts as long as that line" {
   var session = with_forgotten_word()
-  expect session.after(["/rhyme 1", "/undo"]).contains("I don't know \"vapor\"")
-  expect not session.after([each("/undo", "/new")]).contains("vapor\"")
+  expect after(edit session, ["/rhyme 1", "/undo"]).contains("I don't know \"vapor\"")
+  expect not after(edit session, [each("/undo", "/new")]).contains("vapor\"")
   expect session.prompt() == "> " and session.verse.lines.is_empty()
 }
 
 // Goes back to a line, which mustn't raise a question, and returns the vowels of its part.
 fn Session.vowels_of_line(edit self, number: Int) -> Text {
-  expect @after(["/rhyme {number}"]).contains("\nRhyming: ") and @prompt() == "> "
+  expect after(edit self, ["/rhyme {number}"]).contains("\nRhyming: ") and @prompt() == "> "
   @vowels_answered()
 }
 
 test "/rhyme remembers which reading each word had" {
   var session = sample_session()
-  _ = session.after(["wind [wind wind]", "2", "1"])
-  _ = session.after(["/end 2", "wind wind wind", "2", "1", "/say ember EM-ber"])
+  _ = after(edit session, ["wind [wind wind]", "2", "1"])
+  _ = after(edit session, ["/end 2", "wind wind wind", "2", "1", "/say ember EM-ber"])
   for _ in 0..2 {
     expect session.vowels_of_line(1) == "IGH IH" and session.vowels_of_line(2) == "IH IGH"
   }
 
-  expect session.after(["wind"]).starts_with("Which \"wind\"")
+  expect after(edit session, ["wind"]).starts_with("Which \"wind\"")
 }
 
 test "/say outranks the reading that was chosen for a line, until it's forgotten" {
   (lesson, vowels) = each(("WIND", "IH"), ("WOOND", "OO"))
   var session = sample_session()
-  _ = session.after(["wind", "2", "/say wind {lesson}"])
+  _ = after(edit session, ["wind", "2", "/say wind {lesson}"])
   expect session.vowels_of_line(1) == vowels
-  _ = session.after(["/forget wind"])
+  _ = after(edit session, ["/forget wind"])
   expect session.vowels_of_line(1) == "IGH"
 }
 
 test "/rhyme asks once about a reading that was never chosen" {
   var session = sample_session()
-  _ = session.after(["/say wind WIND", "wind", "/forget wind"])
-  expect session.after(["/rhyme 1"]).starts_with("Line 1: wind\nWhich \"wind\"")
-  _ = session.after(["2"])
+  _ = after(edit session, ["/say wind WIND", "wind", "/forget wind"])
+  expect after(edit session, ["/rhyme 1"]).starts_with("Line 1: wind\nWhich \"wind\"")
+  _ = after(edit session, ["2"])
   expect session.vowels_answered() == "IGH" and session.vowels_of_line(1) == "IGH"
-  expect session.after(["/verse"]) == "    wind"
+  expect after(edit session, ["/verse"]) == "    wind"
 }
 
 test "a chosen reading lasts through a lesson that's given while going back" {
   var session = sample_session()
-  _ = session.after(["wind vapor", "2", "VAY-per", "/forget vapor"])
-  expect session.after(["/rhyme 1"]).contains("I don't know \"vapor\"")
-  _ = session.after(["/say vapor VEE-per"])
+  _ = after(edit session, ["wind vapor", "2", "VAY-per", "/forget vapor"])
+  expect after(edit session, ["/rhyme 1"]).contains("I don't know \"vapor\"")
+  _ = after(edit session, ["/say vapor VEE-per"])
   expect session.vowels_answered() == "IGH EE uh"
 }
 
 test "/rhyme doesn't guess at a word that a lesson has given a second reading" {
   listed = "[verb person]\nleave LEEV\n[noun plant]\nleaf LEEF / leaves LEEVZ"
-  var session = Session(vocabulary.parse(listed, none), Notebook {})
-  expect session.after(["leaves", "/say leave LAYV", "/rhyme 1"]).contains("Which \"leaves\"")
+  var session = session_with(listed)
+  expect after(edit session, ["leaves", "/say leave LAYV", "/rhyme 1"]).contains("Which \"leaves\"")
 }
 
 test "/rhyme keeps a line's stars" {
-  var session = Session(vocabulary.parse("[heard]\nto tuh", none), Notebook {})
-  _ = session.after(["to *to", "to"])
+  var session = session_with("[heard]\nto tuh")
+  _ = after(edit session, ["to *to", "to"])
   expect session.vowels_of_line(1) == "uh OO"
 }
 
@@ -469,7 +466,7 @@ test "in a kept line, the part is the answer, and the writer's own words aren't 
   )
 
   var session = sample_session()
-  expect session.after(["kitchen [paper lantern]", "/keep 1 {own}", "/end 1", "/rhyme 2"])
+  expect after(edit session, ["kitchen [paper lantern]", "/keep 1 {own}", "/end 1", "/rhyme 2"])
     .starts_with("Line 2: {line}\nSubject: home\nRhyming: table manners\n  1.  able captain")
   expect session.vowels_answered() == "AY uh A uh"
 }
@@ -482,14 +479,14 @@ test "taking back a kept line closes the list that /rhyme opened for it" {
 test "a kept answer's word has the reading that it had there, until it's corrected" {
   listed = "[plural thing]\nbass BAS, bass BAYS\n[heard]\ncat KAT, day DAY"
   (line, vowel) = each(("cat", "A"), ("day", "AY"))
-  var session = Session(vocabulary.parse(listed, none), Notebook {})
-  expect session.after([line, "1"]) == "Kept: bass"
+  var session = session_with(listed)
+  expect after(edit session, [line, "1"]) == "Kept: bass"
   expect session.vowels_of_line(2) == vowel
-  _ = session.after([each("/say bass BAS", "/say bass BAYS")])
+  _ = after(edit session, [each("/say bass BAS", "/say bass BAYS")])
   expect session.vowels_of_line(2) == vowel
-  _ = session.after(["/say bass BOOS"])
+  _ = after(edit session, ["/say bass BOOS"])
   expect session.vowels_of_line(2) == "OO"
-  _ = session.after(["/forget bass"])
+  _ = after(edit session, ["/forget bass"])
   expect session.vowels_of_line(2) == vowel
 }
 
@@ -551,13 +548,11 @@ const spelling_sample = """
   clothes KLOHZ
   """
 
-fn spelling_session() -> Session {
-  Session(vocabulary.parse(spelling_sample, none), Notebook {})
-}
+fn spelling_session() -> Session { session_with(spelling_sample) }
 
 // Types the inputs, and returns the spellings that no answer to the last line can have.
 fn Session.ruled_out_after(edit self, inputs: [Str]) -> Set<Text> {
-  expect @after(inputs).contains("Subject: ")
+  expect after(edit self, inputs).contains("Subject: ")
   exchange = @exchange else panic("expected an exchange")
   line = exchange.request.line + exchange.request.outside
   repeating = @lexicon.terms.filter(term => line.any(own => term.word.repeats(own)))
@@ -567,8 +562,8 @@ fn Session.ruled_out_after(edit self, inputs: [Str]) -> Set<Text> {
 // Returns what a line of this word rules out. If it's asked about, it's said like no other word.
 fn ruled_out_by(spelling: Str, lessons: [Str] = []) -> Set<Text> {
   var session = spelling_session()
-  _ = session.after(lessons)
-  is_asked = session.after([spelling]).contains("How does it sound?")
+  _ = after(edit session, lessons)
+  is_asked = after(edit session, [spelling]).contains("How does it sound?")
   session.ruled_out_after([if is_asked { "ZOYB" } else { spelling }])
 }
 
@@ -621,25 +616,25 @@ test "a word rules out just its own forms and those of the words that it's like"
         models: List<Name> = if second is some(other) { [first, other] } else { [first] }
         description = "like " + models.map(model => model.name).join(" ")
         _ = if is_reply and not known.has(name) {
-          session.after([name.name, description, "/new"])
+          after(edit session, [name.name, description, "/new"])
         } else {
-          session.after(["/say {name.name} {description}"])
+          after(edit session, ["/say {name.name} {description}"])
         }
 
         if models.all(model => known.has(model)) { likes[name] = models }
       }
       :respell(name) => {
-        _ = session.after(["/say {name.name} {name.respelling}"])
+        _ = after(edit session, ["/say {name.name} {name.respelling}"])
         likes[name] = []
       }
       :forget(name) => {
-        _ = session.after(["/forget {name.name}"])
+        _ = after(edit session, ["/forget {name.name}"])
         _ = likes.swap_remove(name)
       }
     }
   }
 
-  _ = session.after(["/forget"])
+  _ = after(edit session, ["/forget"])
   for name in Name.all {
     if name.forms.is_empty() and not likes.has(name) { continue }
     expect session.ruled_out_after([name.name]) == forms_reached(name, likes)
@@ -697,7 +692,7 @@ test "a listed word rules out the same, by the sound that it's heard with" {
 test "only the reading that the writer chose, or starred, has homophones" {
   listed =
     "[noun thing]\nwind WIND, wind WIGHND, two TOO\n[verb person]\nwhine WIGHN\n[heard]\nto tuh"
-  var session = Session(vocabulary.parse(listed, none), Notebook {})
+  var session = session_with(listed)
   expect session.ruled_out_after(["wind", "2"]).has("whining")
   expect not session.ruled_out_after(["wind", "1"]).has("whining")
   expect session.ruled_out_after([each("*to whine", "to")]).has("twos")
@@ -734,7 +729,7 @@ test "outside the part, a word counts in both of its readings, and a star still 
     [heard]
     to tuh
     """
-  var session = Session(vocabulary.parse(listed, none), Notebook {})
+  var session = session_with(listed)
   expect session.ruled_out_after(["wind [oar]"]).has_all(Set.of(["winds", "whining", "won"]))
   expect session.ruled_out_after(["wind [wind]", "1"]).has("whining")
   expect session.ruled_out_after(["*to [oar]"]).has("twos")
@@ -745,7 +740,7 @@ test "going back to a line rules out what typing it now would" {
   line = each("harbour [nite] runnin", "[harbour] nite")
   lessons = ["/say nite NIGHT", "/say harbour like harbor"]
   var returning = spelling_session(), typing = spelling_session()
-  _ = returning.after(["/say nite ZOYB", "/say harbour ZOYB", line, "garden"])
+  _ = after(edit returning, ["/say nite ZOYB", "/say harbour ZOYB", line, "garden"])
   ruled_out = returning.ruled_out_after(lessons + ["/rhyme 1"])
   expect ruled_out == typing.ruled_out_after(lessons + [line])
   expect ruled_out.has_all(Set.of(["harbors", "knights"]))
@@ -753,18 +748,18 @@ test "going back to a line rules out what typing it now would" {
 
 test "a kept line rules out its answer, the writer's own words, and any that they make together" {
   listed = "[plural thing]\ncats KATS, scats SKATS, hats HATS, maps MAPS\n[heard]\nbat BAT"
-  var session = Session(vocabulary.parse(listed, none), Notebook {})
+  var session = session_with(listed)
   listing =
     session.respond("bat").first_where(line => line.contains(" cats ")) else panic("no cats")
-  _ = session.after(["/keep {listing.cut('.').0.trim()} s___ and hats"])
+  _ = after(edit session, ["/keep {listing.cut('.').0.trim()} s___ and hats"])
   expect session.ruled_out_after(["/rhyme 2"]) == Set.of(["cats", "scats", "hats"])
 }
 
 test "a kept line's last word is stressed if it's the writer's, but not if it's the answer's" {
   listed = "[plural thing]\ncan kun, too TOO\n[heard]\nto tuh, us us"
-  var session = Session(vocabulary.parse(listed, none), Notebook {})
-  expect session.after(["us", "1"]) == "Kept: can" and session.vowels_of_line(2) == "uh"
-  _ = session.after(["us", "/keep 1 ___ to", "/keep 1 to ___"])
+  var session = session_with(listed)
+  expect after(edit session, ["us", "1"]) == "Kept: can" and session.vowels_of_line(2) == "uh"
+  _ = after(edit session, ["us", "/keep 1 ___ to", "/keep 1 to ___"])
   expect session.ruled_out_after(["/rhyme 4"]) == Set.of(["can", "too"])
   expect session.ruled_out_after(["/rhyme 5"]) == Set.of(["can"])
 }
@@ -787,23 +782,23 @@ test "a word whose consonants weren't given isn't known to be a homophone" {
 
 test "settling how \"live\" is said in a line leaves the verb alone" {
   listed = "[verb person]\nlive LIV\n[heard]\nlive LIGHV, five FIGHV"
-  var session = Session(vocabulary.parse(listed, none), Notebook {})
-  expect not session.after(["/say live LIGHV", "five"]).contains("exact")
+  var session = session_with(listed)
+  expect not after(edit session, ["/say live LIGHV", "five"]).contains("exact")
   expect sounds.respell(session.lexicon.readings("living")[0].syllables) == "LIV-ing"
 }
 
 test "a closing quotation mark doesn't turn \"sin\" into \"sing\"" {
-  var session = Session(vocabulary.parse("[verb person]\nsin SIN, sing SING", none), Notebook {})
+  var session = session_with("[verb person]\nsin SIN, sing SING")
   expect session.ruled_out_after(["'sin, sin'"]) == session.ruled_out_after(["sin"])
   expect session.ruled_out_after(["'sing, sin'"]).has("sin")
 }
 
 test "a homophone is found whichever letters its consonants are respelled with" {
   listed = "[noun thing]\ncolor KUL-er, misery MIZ-er-ee, box BAHKS"
-  var session = Session(vocabulary.parse(listed, none), Notebook {})
+  var session = session_with(listed)
   expect session.ruled_out_after(["colour", "CUL-er"]).has("color")
   expect session.ruled_out_after(["mizery", "MIZ-uh-ree"]).has("misery")
-  _ = session.after(["/say box BOX"])
+  _ = after(edit session, ["/say box BOX"])
   expect session.lexicon.readings("boxes")[0].syllables.size == 2
 }
 
@@ -814,27 +809,31 @@ test "a listed word keeps its homophones when its own vowels are taught with \"l
 
 test "sailin' is about the sea" {
   listed = "[verb person]\nsail SAYL +sea"
-  var session = Session(vocabulary.parse(listed, none), Notebook {})
-  expect session.after(["sailin'", "/subject"]).starts_with("Subject: sea")
+  var session = session_with(listed)
+  expect after(edit session, ["sailin'", "/subject"]).starts_with("Subject: sea")
 }
 
 test "FLYER is refused, and the question is put again" {
   var session = sample_session()
-  refusal = session.after(["flyer", "FLYER"])
+  refusal = after(edit session, ["flyer", "FLYER"])
   expect refusal.contains("I don't know \"flyer\"") and session.take_lessons().is_empty()
-  expect session.after(["FLIGH-er"]).starts_with("So \"flyer\" has IGH as in night, uh as in cup.")
+  expect after(edit session, ["FLIGH-er"])
+    .starts_with("So \"flyer\" has IGH as in night, uh as in cup.")
 }
 
 // Teaches "zorb" by a reply or by /say, and returns the response's first line if it's refused.
 fn refusal_of(respelling: Str, is_reply: Bool) -> Text? {
   var session = Session([], Notebook {})
-  response = session.after(if is_reply { ["zorb", respelling] } else { ["/say zorb {respelling}"] })
+  response =
+    after(edit session, if is_reply { ["zorb", respelling] } else { ["/say zorb {respelling}"] })
   if response.starts_with("So ") { return none }
 
   // Nothing is learned, and nothing is built on it.
   expect session.take_lessons().is_empty() and session.notebook == Notebook {}
   expect session.exchange is none and session.verse.lines.is_empty()
-  expect (if is_reply { response } else { session.after(["zorb"]) }).contains("How does it sound?")
+  expect (if is_reply { response } else { after(edit session, ["zorb"]) }).contains(
+    "How does it sound?"
+  )
   "{response.lines()[0]}"
 }
 
@@ -843,9 +842,8 @@ fn says_what_to_do(refusal: Text?) -> Bool {
 }
 
 test "after a consonant in its own syllable, a y only leads into oo or uu" {
-  others = ["e", "i", "o", "u", "ur", "ir", "ahr", "ehr", "ayr", "ihr", "ohr", "awr", "oi", "eye"]
   (onset, is_reply) = (each("", "b", "fl", "r", "sh"), each(false, true))
-  for vowel in sounds.Vowel.all.map(vowel => vowel.spelling) + others {
+  for vowel in vowel_spellings() {
     syllable = "{onset}y{vowel}n"
     for respelling in [syllable.upper_ascii(), "DIM-{syllable}", "{syllable} DIM"] {
       refusal = refusal_of(respelling, is_reply)
@@ -873,9 +871,8 @@ test "a respelling that isn't all letters is refused as that, even if it has a y
 }
 
 test "a w is refused just when it follows a lone e, i or u in its own syllable" {
-  others = ["e", "i", "o", "u", "ur", "ir", "ahr", "ehr", "ayr", "ihr", "ohr", "awr", "oi", "eye"]
   (onset, coda, is_reply) = (each("", "dr", "sw", "y"), each("w", "wz"), each(false, true))
-  for vowel in sounds.Vowel.all.map(vowel => vowel.spelling) + others {
+  for vowel in vowel_spellings() {
     syllable = "{onset}{vowel}{coda}"
     for respelling in [syllable.upper_ascii(), "DIM-{syllable}", "{syllable} DIM"] {
       refusal = refusal_of(respelling, is_reply)

@@ -1,3 +1,5 @@
+import ./helpers { vowel_spellings }
+
 test "a notebook reads back as it was written" (
   leanings: Map<Slip, Leaning>,
   spelling: Text,
@@ -54,8 +56,7 @@ test "a notebook of any words, with any sounds, reads back whole" (
 }
 
 test "each way to spell a vowel reads back, with or without a stress" {
-  others = ["e", "i", "o", "u", "ur", "ir", "ahr", "ehr", "ayr", "ihr", "ohr", "awr", "oi", "eye"]
-  vowel = each(sounds.Vowel.all.map(vowel => vowel.spelling) + others)
+  vowel = each(vowel_spellings())
   syllables = sounds.parse("Z{vowel.upper_ascii()}B-z{vowel}b")
 
   // A word that's like this one has just its vowels.

@@ -1,3 +1,4 @@
+import ./helpers { after, full_session, offered_for, vowels_in, vowels_of }
 import ./vocabulary
 
 fn sample_lexicon() -> Lexicon {
@@ -7,10 +8,23 @@ fn sample_lexicon() -> Lexicon {
 
 fn Draft.said(self) -> Text { @heard.map(word => sounds.respell(word.syllables)).join(" ") }
 
+// Returns none if there's a question.
+fn sounds_heard(line: Str, lexicon: Lexicon, scope: Scope = :whole) -> List<Sound>? {
+  var draft = Draft(line, lexicon, scope)
+  if draft.listen(lexicon) is none { words.sounds_of(draft.heard) } else { none }
+}
+
+// ## Questions
+
 test "hearing stops at an unknown word, and goes no further" {
   var draft = Draft("table zorb you", sample_lexicon())
   for _ in 0..2 { expect draft.listen(sample_lexicon()) == :unknown("zorb") }
   expect draft.said() == "TAY-bul"
+}
+
+test "an ampersand isn't passed over" {
+  var draft = Draft("you & you", sample_lexicon())
+  expect draft.listen(sample_lexicon()) == :unknown("&")
 }
 
 test "a word with two readings is asked about" {
@@ -21,6 +35,38 @@ test "a word with two readings is asked about" {
   draft.accept(Word("wind", "WIGHND"))
   expect draft.listen(sample_lexicon()) is none and draft.said() == "WIGHND yoo"
 }
+
+test "\"desert\" is asked about, since it may be the verb" {
+  lexicon = Lexicon(vocabulary.built_in(), Map())
+  var draft = Draft("don't desert me", lexicon)
+  expect draft.listen(lexicon) is some(:ambiguous(_))
+}
+
+test "\"tearing\" is asked about, since it may be tears that I mean" {
+  lexicon = Lexicon(vocabulary.built_in(), Map())
+  var draft = Draft(each("I'm tearing up", "tearin' up"), lexicon)
+  some(:ambiguous(readings)) = draft.listen(lexicon) else panic("expected a question")
+  expect readings.map(word => sounds.respell(word.syllables)) == ["TEER-ing", "TAIR-ing"]
+}
+
+test "a word that ends a quotation is heard as itself, or that's offered as a reading" {
+  entries = vocabulary.built_in()
+  lexicon = Lexicon(entries, Map())
+  var misheard = List<Text>()
+  for entry in entries {
+    spelling = entry.word.spelling
+    typed = Draft("'oh {spelling}'", lexicon).typed[1]
+    is_offered = lexicon.readings(spelling).all(own => {
+      lexicon.readings(typed.spelling).any(word => word.syllables == own.syllables)
+    })
+
+    if not is_offered { misheard.push_unique(spelling) }
+  }
+
+  expect misheard == []
+}
+
+// ## Stars
 
 test "a star stresses a little word, and leaves others alone" {
   var draft = Draft("for *for you *you *tonight", sample_lexicon())
@@ -53,94 +99,44 @@ test "only words that are sung with the vowel of \"cup\" keep their weak one und
   expect kept.keys().sorted().join(" ") == "'cause 'em but does from just must of some us was ya"
 }
 
-fn understood(description: Str) -> Text {
-  sounds.respell(described(description, sample_lexicon()).syllables)
+test "a starred \"than\" has the vowel of \"cat\"" {
+  var session = full_session()
+  expect vowels_of(edit session, "*than") == "A" and vowels_of(edit session, "than") == "uh"
 }
 
-test "a word is described by a respelling or by other words" {
-  expect understood(each("ZOR-blat", "ZOR blat")) == "ZOR-blat"
-  expect understood("Like table tonight") == "AY-uh-uh-IGH"
-}
+// ## A line's last word
 
-test "a description that leaves any doubt is refused" {
-  expect understood(
-    each("skip", "zor-blat", "KITE", "like zorb", "like wind", "like ?", "")
-  ) fails Unclear { .. }
-}
-
-test "a word that ends a quotation is heard as itself, or that's offered as a reading" {
-  entries = vocabulary.built_in()
-  lexicon = Lexicon(entries, Map())
-  var misheard = List<Text>()
-  for entry in entries {
-    spelling = entry.word.spelling
-    typed = Draft("'oh {spelling}'", lexicon).typed[1]
-    is_offered = lexicon.readings(spelling).all(own => {
-      lexicon.readings(typed.spelling).any(word => word.syllables == own.syllables)
-    })
-
-    if not is_offered { misheard.push_unique(spelling) }
+test "\"for\" and its like are stressed at the end of a line, and the verse gains no star" {
+  var session = full_session(), verse = List<Text>()
+  for (line, vowels) in [
+    ("worth fighting for", "ER IGH ih OR"),
+    ("the best I can", "uh EH igh A"),
+    ("the way we were", "uh AY ee ER"),
+    ("what dreams are made of!", "UH EE ar AY UH"),
+    ("plan A", "A AY"),
+  ] {
+    expect vowels_of(edit session, line) == vowels
+    verse.push("    {line}")
   }
 
-  expect misheard == []
+  expect session.respond("/verse") == verse
 }
 
-test "an ampersand isn't passed over" {
-  var draft = Draft("you & you", sample_lexicon())
-  expect draft.listen(sample_lexicon()) == :unknown("&")
+test "they stay weak before another word, and other little words stay weak at the end" {
+  var session = full_session()
+  expect vowels_of(edit session, "[waiting for] you") == "AY ih uh"
+  expect vowels_of(edit session, "I can wait") == "igh uh AY"
+  expect vowels_of(edit session, "save us") == "AY uh"
+  expect vowels_of(edit session, "only you") == "OH ee oo"
 }
 
-test "a respelling with y for a vowel is refused" {
-  expect understood(each("TYLER", "MYSTIK", "CRYIN")) fails Unclear { .. }
-}
-
-test "a word with a y, typed in capitals as it's spelled, never loses a syllable" {
-  lexicon = sample_lexicon()
-  var shortened = List<Text>()
-  for term in Lexicon(vocabulary.built_in(), Map()).terms {
-    if not term.word.spelling.trim_prefix("y").has('y') { continue }
-    description = described(term.word.spelling.upper_ascii(), lexicon) catch _ { continue }
-    if description.syllables.size < term.word.syllables.size {
-      shortened.push_unique(term.word.spelling)
-    }
+test "a line's last word is stressed after /end, in brackets, and after /rhyme" {
+  var session = full_session()
+  _ = session.respond("/end 3")
+  for input in ["what are you waiting for?", "I'm [waiting for]", "/rhyme 1", "/rhyme 2"] {
+    response = after(edit session, [input])
+    expect response.contains("\nRhyming: waiting for\n") and vowels_in(response) == "AY ih OR"
   }
-
-  expect shortened == []
-}
-
-test "the writer can respell a stressed word just as the vocabulary does, unless its y is unclear" {
-  lexicon = sample_lexicon()
-  var refused = List<Text>()
-  for entry in vocabulary.built_in() {
-    syllables = stressed(entry.word).syllables
-    description = described(sounds.respell(syllables), lexicon) catch _ {
-      refused.push(sounds.respell(syllables))
-      continue
-    }
-
-    expect description.syllables == syllables
-  }
-
-  expect refused.sorted() == ["AM-byuh-luns", "FYER-ee", "KYER", "KYER-ee-us", "PYER"]
-}
-
-test "\"desert\" is asked about, since it may be the verb" {
-  lexicon = Lexicon(vocabulary.built_in(), Map())
-  var draft = Draft("don't desert me", lexicon)
-  expect draft.listen(lexicon) is some(:ambiguous(_))
-}
-
-test "\"tearing\" is asked about, since it may be tears that I mean" {
-  lexicon = Lexicon(vocabulary.built_in(), Map())
-  var draft = Draft(each("I'm tearing up", "tearin' up"), lexicon)
-  some(:ambiguous(readings)) = draft.listen(lexicon) else panic("expected a question")
-  expect readings.map(word => sounds.respell(word.syllables)) == ["TEER-ing", "TAIR-ing"]
-}
-
-// Returns none if there's a question.
-fn sounds_heard(line: Str, lexicon: Lexicon, scope: Scope = :whole) -> List<Sound>? {
-  var draft = Draft(line, lexicon, scope)
-  if draft.listen(lexicon) is none { words.sounds_of(draft.heard) } else { none }
 }
 
 test "just eight words are heard as if starred at the end of a line, and only there" {
@@ -164,6 +160,29 @@ test "just eight words are heard as if starred at the end of a line, and only th
   }
 
   expect changed.keys().sorted() == ["a", "can", "for", "from", "of", "to", "was", "were"]
+}
+
+// ## Initials
+
+test "initials are heard as letters, and unknown ones are asked about" {
+  var session = full_session()
+  expect after(edit session, ["down in L.A. tonight"]).starts_with("I don't know \"l\"")
+  expect vowels_of(edit session, "EL") == "OW ih EH AY uh IGH"
+  expect after(edit session, ["three a.m."]).starts_with("I don't know \"m\"")
+  expect vowels_of(edit session, "EM") == "EE AY EH"
+  expect after(edit session, ["F.B.I. man"]).starts_with("I don't know \"f\"")
+  expect after(edit session, ["EF"]).contains("I don't know \"b\"")
+  expect vowels_of(edit session, "BEE") == "EH EE IGH A"
+  expect vowels_of(edit session, "/rhyme 2") == "EE AY EH"
+  expect vowels_of(edit session, "three [a].m.") == "AY"
+  expect session.respond("/verse")
+    == ["    down in L.A. tonight", "    three a.m.", "    F.B.I. man", "    three a.m."]
+}
+
+test "an \"a\" that isn't an initial stays weak" {
+  var session = full_session()
+  expect vowels_of(edit session, "A paper lantern") == "uh AY uh A uh"
+  expect vowels_of(edit session, "wait...a minute") == "AY uh IH uh"
 }
 
 // Words of a line, each with its vowel as it usually is, and as it is under a star.
@@ -218,6 +237,74 @@ test "a letter is heard as if starred just when one full stop joins it to anothe
       }
     }
   }
+}
+
+// ## Emoji
+
+test "an emoji that ends in U+FE0F is silent, and reaches the verse as it was typed" {
+  var session = full_session()
+  lines = ["paper lantern ❤\u{fe0f}", "paper ❤\u{fe0f}\u{200d}🔥 lantern"]
+  for line in lines { expect vowels_of(edit session, line) == "AY uh A uh" }
+  expect session.respond("/verse") == lines.map(line => "    {line}")
+  expect vowels_of(edit session, "my ☀\u{fe0f} is gone") == "igh ih AW"
+  expect after(edit session, ["❤\u{fe0f}"]) == "There are no words in that."
+}
+
+test "an emoji doesn't hide the word that it touches" {
+  var session = full_session()
+  offered = offered_for(edit session, ["/subject weather", "☀\u{fe0f}sun [run]", "/more", "/more"])
+  expect not offered.is_empty() and not offered.has("sun")
+}
+
+// ## Lessons
+
+fn understood(description: Str) -> Text {
+  sounds.respell(described(description, sample_lexicon()).syllables)
+}
+
+test "a word is described by a respelling or by other words" {
+  expect understood(each("ZOR-blat", "ZOR blat")) == "ZOR-blat"
+  expect understood("Like table tonight") == "AY-uh-uh-IGH"
+}
+
+test "a description that leaves any doubt is refused" {
+  expect understood(
+    each("skip", "zor-blat", "KITE", "like zorb", "like wind", "like ?", "")
+  ) fails Unclear { .. }
+}
+
+test "a respelling with y for a vowel is refused" {
+  expect understood(each("TYLER", "MYSTIK", "CRYIN")) fails Unclear { .. }
+}
+
+test "a word with a y, typed in capitals as it's spelled, never loses a syllable" {
+  lexicon = sample_lexicon()
+  var shortened = List<Text>()
+  for term in Lexicon(vocabulary.built_in(), Map()).terms {
+    if not term.word.spelling.trim_prefix("y").has('y') { continue }
+    description = described(term.word.spelling.upper_ascii(), lexicon) catch _ { continue }
+    if description.syllables.size < term.word.syllables.size {
+      shortened.push_unique(term.word.spelling)
+    }
+  }
+
+  expect shortened == []
+}
+
+test "the writer can respell a stressed word just as the vocabulary does, unless its y is unclear" {
+  lexicon = sample_lexicon()
+  var refused = List<Text>()
+  for entry in vocabulary.built_in() {
+    syllables = stressed(entry.word).syllables
+    description = described(sounds.respell(syllables), lexicon) catch _ {
+      refused.push(sounds.respell(syllables))
+      continue
+    }
+
+    expect description.syllables == syllables
+  }
+
+  expect refused.sorted() == ["AM-byuh-luns", "FYER-ee", "KYER", "KYER-ee-us", "PYER"]
 }
 
 test "whatever a word is like, it's taught with a stress, and as those words are heard in a line" {

@@ -35,3 +35,10 @@ pub fn vowel_spellings() -> List<Str> {
   others = ["e", "i", "o", "u", "ur", "ir", "ahr", "ehr", "ayr", "ihr", "ohr", "awr", "oi", "eye"]
   Vowel.all.map(vowel => vowel.spelling) + others
 }
+
+// Returns the words of the answers that the inputs get.
+pub fn offered_for(edit session: Session, inputs: [Str]) -> List<Text> {
+  printed = inputs.flat_map(input => session.respond(input))
+  listed = printed.filter(line => line.contains("(exact") or line.contains("(loose"))
+  listed.flat_map(line => line.replace(",", "").words().map(word => "{word}"))
+}

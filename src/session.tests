@@ -1,4 +1,4 @@
-import ./helpers { after, session_with, vowel_spellings, vowels_in }
+import ./helpers { after, session_with, vowels_in }
 import ./sounds
 import ./terms { Term }
 
@@ -24,6 +24,14 @@ fn sample_session() -> Session { session_with(sample) }
 fn response_to(inputs: [Str]) -> Text {
   var session = sample_session()
   after(edit session, inputs)
+}
+
+// Nothing has been learned or answered. The tests of other modules can't see these fields.
+pub fn is_untouched(session: Session) -> Bool {
+  session.new_lessons.is_empty()
+    and session.notebook == Notebook {}
+    and session.exchange is none
+    and session.verse.lines.is_empty()
 }
 
 test "a line is answered" {
@@ -811,92 +819,4 @@ test "sailin' is about the sea" {
   listed = "[verb person]\nsail SAYL +sea"
   var session = session_with(listed)
   expect after(edit session, ["sailin'", "/subject"]).starts_with("Subject: sea")
-}
-
-test "FLYER is refused, and the question is put again" {
-  var session = sample_session()
-  refusal = after(edit session, ["flyer", "FLYER"])
-  expect refusal.contains("I don't know \"flyer\"") and session.take_lessons().is_empty()
-  expect after(edit session, ["FLIGH-er"])
-    .starts_with("So \"flyer\" has IGH as in night, uh as in cup.")
-}
-
-// Teaches "zorb" by a reply or by /say, and returns the response's first line if it's refused.
-fn refusal_of(respelling: Str, is_reply: Bool) -> Text? {
-  var session = Session([], Notebook {})
-  response =
-    after(edit session, if is_reply { ["zorb", respelling] } else { ["/say zorb {respelling}"] })
-  if response.starts_with("So ") { return none }
-
-  // Nothing is learned, and nothing is built on it.
-  expect session.take_lessons().is_empty() and session.notebook == Notebook {}
-  expect session.exchange is none and session.verse.lines.is_empty()
-  expect (if is_reply { response } else { after(edit session, ["zorb"]) }).contains(
-    "How does it sound?"
-  )
-  "{response.lines()[0]}"
-}
-
-fn says_what_to_do(refusal: Text?) -> Bool {
-  refusal is some(text) and ["igh or ih", "begin a syllable", "like"].all(way => text.contains(way))
-}
-
-test "after a consonant in its own syllable, a y only leads into oo or uu" {
-  (onset, is_reply) = (each("", "b", "fl", "r", "sh"), each(false, true))
-  for vowel in vowel_spellings() {
-    syllable = "{onset}y{vowel}n"
-    for respelling in [syllable.upper_ascii(), "DIM-{syllable}", "{syllable} DIM"] {
-      refusal = refusal_of(respelling, is_reply)
-      is_allowed = onset == "" or vowel is "oo" | "uu"
-      expect if is_allowed { refusal is none } else { says_what_to_do(refusal) }
-    }
-  }
-}
-
-test "wherever a y stands for a vowel, the refusal says what to do" {
-  respelling = each("FLY", "MYTH", "TYLER", "CRYIN", "HAPPY", "HAP-py", "KYOOTY", "KYYOO", "YLEM")
-  expect says_what_to_do(refusal_of(respelling, each(false, true)))
-}
-
-test "a y that's part of a vowel, or begins its syllable, is taken" {
-  respelling =
-    each("PLAY-er", "BOYZ", "SKEYE", "MYOOT", "BYUU-roh", "UN-yun", "dim-YER", "dim YER", "YAY")
-
-  expect refusal_of(respelling, each(false, true)) is none
-}
-
-test "a respelling that isn't all letters is refused as that, even if it has a y" {
-  expect refusal_of(each("\u{202e}y", "FLY!"), each(false, true))
-    == "Use the letters a to z, with a hyphen between syllables."
-}
-
-test "a w is refused just when it follows a lone e, i or u in its own syllable" {
-  (onset, coda, is_reply) = (each("", "dr", "sw", "y"), each("w", "wz"), each(false, true))
-  for vowel in vowel_spellings() {
-    syllable = "{onset}{vowel}{coda}"
-    for respelling in [syllable.upper_ascii(), "DIM-{syllable}", "{syllable} DIM"] {
-      refusal = refusal_of(respelling, is_reply)
-      expect if vowel is "e" | "i" | "u" {
-        says_what_to_do_with_w(refusal)
-      } else {
-        refusal is none
-      }
-    }
-
-    for apart in ["{onset}{vowel}n-WUN", "{onset}{vowel}nw-UN"] {
-      expect refusal_of(apart, is_reply) is none
-    }
-  }
-}
-
-fn says_what_to_do_with_w(refusal: Text?) -> Bool {
-  refusal is some(text)
-    and text.contains("oo or oh")
-    and text.contains("begin a syllable with the w")
-}
-
-test "the refusal of a w says what to do, even if the syllable has another fault" {
-  respelling = each("KIWI", "STEWART", "FYEW", "an-drew", "AN-Drew")
-  expect says_what_to_do_with_w(refusal_of(respelling, each(false, true)))
-  expect refusal_of("\u{202e}ew", false) == refusal_of("\u{202e}", false)
 }

@@ -185,6 +185,18 @@ test "an \"a\" that isn't an initial stays weak" {
   expect vowels_of(edit session, "wait...a minute") == "AY uh IH uh"
 }
 
+test "initials may be quoted, but a space or an apostrophe parts them" {
+  var session = full_session()
+  _ = session.respond("/say L EL")
+  for line in ["'L.A.' nights", "L. *A. nights"] {
+    expect vowels_of(edit session, line) == "EH AY IGH"
+  }
+
+  expect vowels_of(edit session, "L. A. nights") == "EH uh IGH"
+  expect vowels_of(edit session, "LA nights") == "AH IGH"
+  expect after(edit session, ["L.A's"]).starts_with("I don't know \"a's\"")
+}
+
 // Words of a line, each with its vowel as it usually is, and as it is under a star.
 table Token   | typed: Str | is_letter: Bool | weak: Str | strong: Str {
   a           | "a"        | true            | "uh"      | "AY"

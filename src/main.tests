@@ -30,6 +30,24 @@ test "a line that isn't UTF-8 is reported, and /quit ends the conversation" with
   })
 }
 
+test "a command that can't be obeyed says why, and writes no notebook" with scenarios {
+  unknown = "I don't know that command. /help lists them."
+  usage = "Name a word and its sound, as in: /say route ROWT"
+  (command, response) = each(
+    ("/what", unknown),
+    ("/", unknown),
+    ("/say", usage),
+    ("/say zorb", usage),
+    ("/say L.A. EL-AY", usage),
+    ("/forget two words", "Name one word, as in: /forget route"),
+  )
+
+  with_wordless_tool(() => {
+    expect talk("{command}\n").stdout == "> {command}\n{response}\n\n"
+    expect read_file("notes") is none
+  })
+}
+
 test "words and taste are remembered in the next conversation" with scenarios {
   with_tool(() => {
     first = talk("zorblat\nZOR-blat\nmoon\n1\n2\n3\n4\n5\n/taste\n")
@@ -119,6 +137,20 @@ test "a word that was saved with the end of an emoji keeps its sound, and spoils
 
     _ = talk("/forget zorb\n")
     expect talk("❤\u{fe0f}zorb\n").stdout.contains("I don't know \"zorb\"")
+  })
+}
+
+test "a word that was saved with a whole emoji stays in the notebook, but isn't heard"
+    with scenarios {
+  with_tool(() => {
+    write_file("notes", `{"words":{"4\ufe0f\u20e3ever":"for-EV-er","#\ufe0f\u20e3":"HASH"}}`)
+    key = "\u{fe0f}\u{20e3}"
+    ran = talk("paper #{key} lantern\n4{key}ever\n\n/say zed ZED\n")
+    expect vowel_rows(ran.stdout) == ["AY uh A uh"]
+    expect ran.stdout.contains("I don't know \"4{key}\"")
+    saved = json.decode<NotebookFile>(read_file("notes") else panic("expected a notebook"))
+    expect saved.words
+      == Map.of_pairs([("4{key}ever", "for-EV-er"), ("#{key}", "HASH"), ("zed", "ZED")])
   })
 }
 

@@ -1,4 +1,4 @@
-import ./helpers { after, session_with, vowels_in }
+import ./helpers { after, full_session, session_with, vowels_in, vowels_of }
 import ./sounds
 import ./terms { Term }
 
@@ -436,6 +436,13 @@ test "/say outranks the reading that was chosen for a line, until it's forgotten
   expect session.vowels_of_line(1) == "IGH"
 }
 
+test "a word that's been forgotten is heard as it's taught anew, and the line keeps its stresses" {
+  var session = full_session()
+  expect vowels_in(after(edit session, ["zorb for", "/say zorb ZORB"])) == "OR OR"
+  expect vowels_in(after(edit session, ["/forget zorb", "/rhyme 1", "like the"])) == "EE OR"
+  expect after(edit session, ["/verse"]) == "    zorb for"
+}
+
 test "/rhyme asks once about a reading that was never chosen" {
   var session = sample_session()
   _ = after(edit session, ["/say wind WIND", "wind", "/forget wind"])
@@ -496,6 +503,13 @@ test "a kept answer's word has the reading that it had there, until it's correct
   expect session.vowels_of_line(2) == "OO"
   _ = after(edit session, ["/forget bass"])
   expect session.vowels_of_line(2) == vowel
+}
+
+test "settling a reading with /say affects a new line, but not a kept answer" {
+  var session = full_session()
+  expect after(edit session, ["/subject weather", "cold gin", "3"]).starts_with("Kept: no winds")
+  expect vowels_in(after(edit session, ["/say winds WIGHNDZ", "/rhyme 2"])) == "OH IH"
+  expect vowels_of(edit session, "winds") == "IGH"
 }
 
 type Input =

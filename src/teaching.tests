@@ -1,5 +1,5 @@
 // How the writer teaches a word: by a respelling, or with "like" or "weak like".
-import ./helpers { after, full_session, offered_for, vowel_spellings, vowels_of }
+import ./helpers { after, full_session, offered_for, vowel_spellings, vowels_in, vowels_of }
 import ./notebook { Notebook }
 import ./session { Session, is_untouched }
 
@@ -24,6 +24,19 @@ test "a word that's like a little word has a stress, and the vowel that goes wit
     ("like a.i. man", "AY IGH A"),
   ] {
     expect session.taught_by(account) == vowels
+  }
+}
+
+test "only an account's first words say which kind it is, and /end doesn't shorten it" {
+  var session = full_session()
+  _ = session.respond("/end 1")
+  for (word, account, vowels) in [
+    ("peru", "like for you", "uh OO"),
+    ("zorb", "like weak like till", "EE igh ih"),
+    ("zorb", "like for *you me", "uh OO ee"),
+    ("zorb", "LIKE THE", "EE"),
+  ] {
+    expect vowels_in(after(edit session, ["/say {word} {account}", word])) == vowels
   }
 }
 
@@ -58,7 +71,7 @@ test "\"weak like\" teaches nothing unless it names words that are known" {
   expect session.take_lessons().is_empty()
 }
 
-// ## A y or a w in a respelling
+// ## Respellings
 
 // Teaches "zorb" by a reply or by /say, and returns the response's first line if it's refused.
 fn refusal_of(respelling: Str, is_reply: Bool) -> Text? {
@@ -77,6 +90,18 @@ fn refusal_of(respelling: Str, is_reply: Bool) -> Text? {
 
 fn says_what_to_do_with_y(refusal: Text?) -> Bool {
   refusal is some(text) and ["igh or ih", "begin a syllable", "like"].all(way => text.contains(way))
+}
+
+test "a respelling's fault is named, and \"like\" with no space after it is a respelling" {
+  (respelling, reason) = each(
+    ("FLY-drew", "I can't tell how the vowel before the w in \"drew\" sounds."),
+    ("Zorb", "\"Zorb\" should be all capitals or all small letters."),
+    ("ZRB", "\"ZRB\" has no vowel that I know."),
+    ("like", "I can't tell which one vowel \"like\" has."),
+    ("like\tcan", "I can't tell which one vowel \"like\" has."),
+  )
+
+  expect refusal_of(respelling, each(false, true))?.cut_text(" Write").0 == reason
 }
 
 test "FLYER is refused, and the question is put again" {

@@ -17,3 +17,14 @@ expect_text .local/share/vowels/notebook.json ZOR-blat
 
 echo zorblat | "$PROGRAM" > out
 expect_text out 'you +ZOR- +blat'
+
+# XDG_DATA_HOME wins over HOME, and with neither there's no place for a notebook.
+mkdir home data
+echo '/say zorb ZORB' | HOME="$PWD/home" XDG_DATA_HOME="$PWD/data" "$PROGRAM" > out
+expect_text data/vowels/notebook.json ZORB
+[ -z "$(ls -A home)" ] || { echo "something was written under HOME"; exit 1; }
+
+status=0
+env -u HOME "$PROGRAM" < /dev/null 2> err || status=$?
+[ "$status" = 2 ] || { echo "expected exit code 2, but got $status"; exit 1; }
+expect_text err 'name a file with --notebook'

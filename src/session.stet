@@ -125,48 +125,84 @@ spec fn is_part_of(part: [Word], draft: Draft, lexicon: Lexicon) -> Bool {
   }
 }
 
-// Answers the line if all of its part can be heard, and otherwise asks about the next word. A new
-// line joins the verse, and an earlier one comes with its position there.
-fn Session.take_up(edit self, take draft: Draft, earlier: Size? = none) -> List<Text> {
-  proved require if earlier is some(at) { @verse.has_line(at, draft) }
+// An ending is long enough unless it's the whole line, and wouldn't be without its first word.
+spec fn is_just_long_enough(part: [Word], draft: Draft) -> Bool {
+  :ending(enough) = draft.scope else return true
+  (part.size == draft.typed.size or part.sum(word => word.syllables.size) >= enough)
+    and (part.is_empty() or part[1..].sum(word => word.syllables.size) < enough)
+}
 
-  // While there's a question, the line hasn't joined the verse and no answer has been sought.
-  claim if @waiting is not none { identical(self, Session { ..old self, waiting: @waiting }) }
+// All that each word outside the part may be is kept out of the answers, with its other spellings.
+spec fn keeps_out_the_rest(request: Request, draft: Draft, lexicon: Lexicon) -> Bool {
+  every at, typed in draft.typed {
+    0 <= at - start_of(request.line, draft) < request.line.size
+      or every word in lexicon.possible_words(typed.spelling) {
+        request.outside.has(lexicon.with_other_spellings(hearing.as_typed(word, typed)))
+      }
+  }
+}
 
-  // Otherwise the answers are to the whole part, so no word of it had no reading or several.
-  claim if @waiting is none and not draft.typed.is_empty() {
-    @exchange is some(exchange) and is_part_of(exchange.request.line, draft, old @lexicon)
+// The open list is for this line of the verse. Its answers are to the draft's whole part, so no
+// word of that had no reading or several.
+spec fn Session.has_list_for(self, at: Int, draft: Draft, lexicon: Lexicon) -> Bool {
+  @exchange is some(exchange)
+    and exchange.line_at == at
+    and is_part_of(exchange.request.line, draft, lexicon)
+    and is_just_long_enough(exchange.request.line, draft)
+    and keeps_out_the_rest(exchange.request, draft, lexicon)
+}
+
+// Only the question has changed, so the verse is as it was and no answer has been sought.
+spec fn Session.has_only_asked(self, before: Session) -> Bool {
+  identical(self, Session { ..before, waiting: @waiting })
+}
+
+fn Session.ask(edit self, take waiting: Waiting) -> List<Text> {
+  proved require if waiting.earlier is some(at) { @verse.has_line(at, waiting.draft) }
+
+  said = waiting.question.lines()
+  @waiting = waiting
+  said
+}
+
+fn Session.request_for(self, draft: Draft) -> Request {
+  line = draft.heard.map(word => @lexicon.with_other_spellings(word))
+  prove line.sum(word => word.syllables.size) == draft.heard.sum(word => word.syllables.size)
+  outside = draft.outside(@lexicon).map(word => @lexicon.with_other_spellings(word))
+  Request { line, outside, subject: @verse.subject(), taste: @notebook.taste }
+}
+
+// Returns what's printed above the first answers to a line.
+fn Session.heading(self, draft: Draft) -> List<Text> {
+  if draft.scope == :whole { return [@subject_line()] }
+  [@subject_line(), "Rhyming: {draft.heard.map(word => word.written()).join(" ")}"]
+}
+
+// Opens a list for this line of the verse, whose whole part has been heard.
+fn Session.open_list(edit self, at: Size, draft: Draft) -> List<Text> {
+  @waiting = none
+  @exchange = Exchange(at, @request_for(draft))
+  @heading(draft) + @show_more()
+}
+
+fn Session.typed_line(self, draft: Draft) -> Line {
+  text = printf.replace_control_chars(draft.text)
+  Line { text, subjects: @subjects_in(draft.text), origin: :typed(draft.rewound()) }
+}
+
+// Adds the line to the verse and answers it, unless a word of its part has to be asked about.
+fn Session.answer_new(edit self, take draft: Draft) -> List<Text> {
+  claim if @waiting is none {
+    @has_list_for((old @verse).lines.size, draft, old @lexicon)
+  } else {
+    @has_only_asked(old self)
   }
 
-  // An ending is long enough unless it's the whole line, and wouldn't be without its first word.
-  claim if @waiting is none and not draft.typed.is_empty() and draft.scope is :ending(enough) {
-    @exchange is some(exchange)
-      and (exchange.request.line.size == draft.typed.size
-        or exchange.request.line.sum(word => word.syllables.size) >= enough)
-      and (exchange.request.line.is_empty()
-        or exchange.request.line[1..].sum(word => word.syllables.size) < enough)
-  }
-
-  // All that each other word may be is kept out of the answers, with its other spellings.
-  claim if @waiting is none and not draft.typed.is_empty() {
-    @exchange is some(exchange) and every at, typed in draft.typed {
-      0 <= at - start_of(exchange.request.line, draft) < exchange.request.line.size
-        or every word in (old @lexicon).possible_words(typed.spelling) {
-          exchange.request.outside.has(
-            (old @lexicon).with_other_spellings(hearing.as_typed(word, typed))
-          )
-        }
-    }
-  }
-
-  // And the whole of a new line joins the verse.
-  claim if @waiting is none and not draft.typed.is_empty() and earlier is none {
+  // The whole line joins the verse, and is stored with just the words that were answered as its
+  // part.
+  claim if @waiting is none {
     @verse.adds_line(old @verse, draft.text)
-  }
-
-  // It's stored with just the words that were answered as its part.
-  claim if @waiting is none and not draft.typed.is_empty() and earlier is none {
-    @exchange is some(exchange)
+      and @exchange is some(exchange)
       and @verse.lines.last()?.origin is some(:typed(stored))
       and stored.typed == draft.typed
       and stored.scope is :between(start, end)
@@ -174,40 +210,45 @@ fn Session.take_up(edit self, take draft: Draft, earlier: Size? = none) -> List<
       and end == start + exchange.request.line.size
   }
 
-  // An earlier line leaves the verse as it is. Either way, the list knows which line it's for.
-  claim if earlier is not none { @verse.is_same_as(old @verse) }
-  claim if @waiting is none and not draft.typed.is_empty() {
-    @exchange?.line_at == (earlier else (old @verse).lines.size)
+  if draft.listen(@lexicon) is some(question) {
+    return @ask(Waiting { draft, question, earlier: none })
   }
+
+  @verse.lines.push(@typed_line(draft))
+  @open_list(@verse.lines.size - 1, draft)
+}
+
+// Answers a line of the verse again, unless a word of its part has to be asked about.
+fn Session.answer_earlier(edit self, at: Size, take draft: Draft) -> List<Text> {
+  proved require @verse.has_line(at, draft)
+  claim if @waiting is none {
+    @has_list_for(at, draft, old @lexicon)
+  } else {
+    @has_only_asked(old self)
+  }
+
+  claim @verse.is_same_as(old @verse)
 
   if draft.listen(@lexicon) is some(question) {
-    @waiting = Waiting { draft, question, earlier }
-    return question.lines()
+    return @ask(Waiting { draft, question, earlier: at })
   }
 
-  @waiting = none
-  if draft.typed.is_empty() { return ["There are no words in that."] }
-  var said = List<Text>()
-  if earlier is some(at) {
-    // It may have gained a choice of reading.
-    if edit @verse.lines[at].origin is :typed(stored) { stored = draft.rewound() }
-    said.push(@verse.numbered(at))
-  } else {
-    (text, subjects) = (printf.replace_control_chars(draft.text), @subjects_in(draft.text))
-    @verse.lines.push(Line { text, subjects, origin: :typed(draft.rewound()) })
+  // It may have gained a choice of reading.
+  if edit @verse.lines[at].origin is :typed(stored) { stored = draft.rewound() }
+  [@verse.numbered(at)] + @open_list(at, draft)
+}
+
+// Goes on with a line that was waiting. If its question isn't settled, that's asked again.
+fn Session.resume(edit self, take waiting: Waiting) -> List<Text> {
+  proved require if waiting.earlier is some(at) { @verse.has_line(at, waiting.draft) }
+  claim if @waiting is none {
+    @has_list_for(waiting.earlier else (old @verse).lines.size, waiting.draft, old @lexicon)
   }
 
-  line = draft.heard.map(word => @lexicon.with_other_spellings(word))
-  prove line.sum(word => word.syllables.size) == draft.heard.sum(word => word.syllables.size)
-  outside = draft.outside(@lexicon).map(word => @lexicon.with_other_spellings(word))
-  request = Request { line, outside, subject: @verse.subject(), taste: @notebook.taste }
-  @exchange = Exchange(earlier else (@verse.lines.size - 1), request)
-  said.push(@subject_line())
-  if draft.scope != :whole {
-    said.push("Rhyming: {line.map(word => word.written()).join(" ")}")
+  match waiting.earlier {
+    none => @answer_new(waiting.draft)
+    some(at) => @answer_earlier(at, waiting.draft)
   }
-
-  said + @show_more()
 }
 
 fn Session.take_line(edit self, line: Str) -> List<Text> {
@@ -218,21 +259,24 @@ fn Session.take_line(edit self, line: Str) -> List<Text> {
     return [bad.message]
   }
 
-  some(part) = marked else return @take_up(Draft(line, @lexicon, @scope))
-  @take_up(Draft(part.text, @lexicon, :between(part.start, part.end)))
+  draft = match marked {
+    none => Draft(line, @lexicon, @scope)
+    some(part) => Draft(part.text, @lexicon, :between(part.start, part.end))
+  }
+
+  if draft.typed.is_empty() { return ["There are no words in that."] }
+  @answer_new(draft)
 }
 
 fn Session.go_back(edit self, choice: Str) -> List<Text> {
   claim @verse.is_same_as(old @verse)
 
-  // A typed line is taken up just as it was stored. What's refused changes nothing.
+  // A typed line is answered just as it was stored. What's refused changes nothing.
   claim if (old @waiting) is none
       and choice.bytes.parse_size_clamped() is some(chosen)
       and (old @verse).lines.get(chosen - 1) is some(line) {
-    if line.origin is :typed(stored) and not stored.typed.is_empty() and @waiting is none {
-      @exchange is some(exchange)
-        and exchange.line_at == chosen - 1
-        and is_part_of(exchange.request.line, stored, old @lexicon)
+    if line.origin is :typed(stored) and @waiting is none {
+      @has_list_for(chosen - 1, stored, old @lexicon)
     }
   } else {
     identical(self, old self)
@@ -254,7 +298,7 @@ fn Session.go_back(edit self, choice: Str) -> List<Text> {
     :kept(terms, frame) => Draft.of_kept(terms.map(at => @lexicon.terms[at].word), frame, @lexicon)
   }
 
-  said = @take_up(draft, number - 1)
+  said = @answer_earlier(number - 1, draft)
 
   // A question is easier to answer with its line in sight.
   if @waiting is none { said } else { [@verse.numbered(number - 1)] + said }
@@ -476,7 +520,7 @@ fn Session.take_reply(edit self, take waiting: Waiting, reply: Str) -> List<Text
     }
   }
 
-  said + @take_up(waiting.draft, waiting.earlier)
+  said + @resume(waiting)
 }
 
 fn Session.say(edit self, arguments: Str) -> Text {
@@ -531,7 +575,7 @@ pub fn Session.respond(edit self, input: Str) -> List<Text> {
 
     // The command may have settled the question. If it hasn't, the question is asked again.
     if was_asking and not @is_over and @waiting.take() is some(waiting) {
-      return said + @take_up(waiting.draft, waiting.earlier)
+      return said + @resume(waiting)
     }
 
     return said

@@ -1,12 +1,13 @@
 // The conversation. It takes a line and returns the lines to print, and uses no ports.
 import printf
 import random { Rng }
+import ./answers { Slip }
 import ./exchange { Exchange }
 import ./hearing { Draft, Question, Scope, Unclear }
 import ./lexicon { Lexicon }
 import ./lines { BadBrackets, Frame }
 import ./notebook { Lesson, Notebook }
-import ./search { Request }
+import ./search { Found, Request }
 import ./taste { Opinion }
 import ./terms { Subject }
 import ./verse { Line, Verse }
@@ -400,52 +401,89 @@ fn Session.learn(edit self, lesson: Lesson) {
   }
 }
 
-fn Session.judge(edit self, choice: Str, opinion: Opinion, frame: Frame = Frame {}) -> List<Text> {
-  // If anything is learned, it's this opinion, of the answer that has this number.
-  claim @new_lessons == old @new_lessons
-    or ((old @exchange) is some(before)
-      and choice.to_int() is some(chosen)
-      and before.found.get(chosen - 1) is some(judged)
-      and @new_lessons == (old @new_lessons) + [Lesson.judge(judged.answer.slips(), opinion)])
+// Returns the open list's answer that has this number.
+spec fn Session.answer_numbered(self, choice: Str) -> Found? {
+  exchange = try @exchange
+  exchange.found.get((try choice.to_int()) - 1)
+}
 
-  // A number that no answer has changes nothing. A kept answer joins the verse inside its frame.
-  claim if (old @exchange) is some(before)
-      and choice.to_int() is some(chosen)
-      and 1 <= chosen <= before.found.size {
-    if opinion == :kept {
-      @verse.adds_line(old @verse, frame.around(before.found[chosen - 1].answer.text()))
-    }
+// If anything has been learned, it's this opinion, of the answer that has this number.
+spec fn Session.has_only_judged(self, before: Session, choice: Str, opinion: Opinion) -> Bool {
+  @new_lessons == before.new_lessons
+    or (before.answer_numbered(choice) is some(judged)
+      and @new_lessons == before.new_lessons + [Lesson.judge(judged.answer.slips(), opinion)])
+}
+
+data NoAnswer { reason: Text }
+
+// Learns the writer's opinion of the answer that has this number, and returns that answer.
+fn Session.judge(edit self, choice: Str, opinion: Opinion) -> Found {
+  claim @has_only_judged(old self, choice, opinion) and @has_noted_changes_since(old self)
+
+  // A number that no answer has changes nothing.
+  claim if (old self).answer_numbered(choice) is some(judged) {
+    succeeds and result == judged
   } else {
-    identical(self, old self)
+    fails and identical(self, old self)
   }
 
-  edit exchange = @exchange else return ["Type a line first."]
-  number = choice.to_int() else return ["Give an answer's number, as in: /no 2"]
-  if not (1 <= number <= exchange.found.size) { return ["There's no answer {number}."] }
+  edit exchange = @exchange else fail NoAnswer { reason: "Type a line first." }
+  number = choice.to_int() else fail NoAnswer { reason: "Give an answer's number, as in: /no 2" }
+  if not (1 <= number <= exchange.found.size) {
+    fail NoAnswer { reason: "There's no answer {number}." }
+  }
+
   found = exchange.found[number - 1]
   slips = found.answer.slips()
   if exchange.note_opinion(number - 1, opinion) and not slips.is_empty() {
     @learn(:judge(slips, opinion))
   }
 
-  text = found.answer.text()
-  learned = slips.map(slip => "  {@notebook.taste.describe(slip)}")
-  if opinion == :refused {
-    return if slips.is_empty() {
-      ["That one is exact, so it has no loose match to refuse."]
-    } else {
-      ["Refused: {text}"] + learned
-    }
+  found
+}
+
+// Returns a line for each kind of loose match, which says how welcome it now is.
+fn Session.show_regard(self, slips: [Slip]) -> List<Text> {
+  slips.map(slip => "  {@notebook.taste.describe(slip)}")
+}
+
+fn Session.refuse(edit self, choice: Str) -> List<Text> {
+  claim @has_only_judged(old self, choice, :refused)
+  claim if (old self).answer_numbered(choice) is none { identical(self, old self) }
+
+  found = @judge(choice, :refused) catch NoAnswer(missing) { return [missing.reason] }
+  slips = found.answer.slips()
+  if slips.is_empty() {
+    return ["That one is exact, so it has no loose match to refuse."]
   }
 
-  kept = printf.replace_control_chars(frame.around(text))
+  ["Refused: {found.answer.text()}"] + @show_regard(slips)
+}
+
+fn Session.kept_line(self, found: Found, frame: Frame) -> Line {
+  text = printf.replace_control_chars(frame.around(found.answer.text()))
   subjects = @subjects_in(frame.before)
     + found.terms.flat_map(term => term.subjects)
     + @subjects_in(frame.after)
   terms: List<Size> =
     found.terms.map(term => @lexicon.terms.find(term) else panic("a lesson closes the list"))
-  @verse.lines.push(Line { text: kept, subjects, origin: :kept(terms, frame) })
-  ["Kept: {kept}"] + learned
+  Line { text, subjects, origin: :kept(terms, frame) }
+}
+
+fn Session.keep(edit self, choice: Str, frame: Frame = Frame {}) -> List<Text> {
+  claim @has_only_judged(old self, choice, :kept)
+
+  // The answer joins the verse inside its frame. A number that no answer has changes nothing.
+  claim if (old self).answer_numbered(choice) is some(kept) {
+    @verse.adds_line(old @verse, frame.around(kept.answer.text()))
+  } else {
+    identical(self, old self)
+  }
+
+  found = @judge(choice, :kept) catch NoAnswer(missing) { return [missing.reason] }
+  line = @kept_line(found, frame)
+  @verse.lines.push(line)
+  ["Kept: {line.text}"] + @show_regard(found.answer.slips())
 }
 
 fn Session.subjects_in(self, text: Str) -> List<Subject> {
@@ -453,10 +491,10 @@ fn Session.subjects_in(self, text: Str) -> List<Subject> {
   typed.flat_map(word => @lexicon.subjects_of(word.spelling))
 }
 
-fn Session.keep(edit self, arguments: Str) -> List<Text> {
+fn Session.keep_inside(edit self, arguments: Str) -> List<Text> {
   // If it's refused here, nothing changes. Otherwise it's one keep, like any other.
-  claim identical(self, old self) or Session.judge(opinion: :kept) called
-  claim Session.judge.calls.size <= 1
+  claim identical(self, old self) or Session.keep called
+  claim Session.keep.calls.size <= 1
 
   (choice, own) = arguments.cut(' ')
   if choice.to_int() is none {
@@ -464,13 +502,13 @@ fn Session.keep(edit self, arguments: Str) -> List<Text> {
   }
 
   frame = lines.frame((own else "").trim()) else return ["Leave only one blank for the answer."]
-  @judge(choice, :kept, frame)
+  @keep(choice, frame)
 }
 
 fn Session.show_taste(self) -> List<Text> {
-  taste = @notebook.taste
-  if taste.leanings.is_empty() { return ["You haven't kept or refused a loose match yet."] }
-  taste.leanings.keys().map(slip => "  {taste.describe(slip)}")
+  slips = @notebook.taste.leanings.keys()
+  if slips.is_empty() { return ["You haven't kept or refused a loose match yet."] }
+  @show_regard(slips)
 }
 
 // Returns the spelling of the text's one word, or none if it has more or fewer.
@@ -532,6 +570,8 @@ fn Session.say(edit self, arguments: Str) -> Text {
 }
 
 fn Session.obey(edit self, command: Str) -> List<Text> {
+  claim @has_noted_changes_since(old self)
+
   (name, rest) = command.cut(' ')
   arguments = (rest else "").trim()
   match name.lower_ascii()[..] {
@@ -539,8 +579,8 @@ fn Session.obey(edit self, command: Str) -> List<Text> {
     "end" => [@choose_ending(arguments)]
     "more" => @show_more()
     "rhyme" => @go_back(arguments)
-    "keep" => @keep(arguments)
-    "no" => @judge(arguments, :refused)
+    "keep" => @keep_inside(arguments)
+    "no" => @refuse(arguments)
     "taste" => @show_taste()
     "forget" => [@forget(arguments)]
     "verse" => @verse.shown()
@@ -583,6 +623,6 @@ pub fn Session.respond(edit self, input: Str) -> List<Text> {
 
   if @waiting.take() is some(waiting) { return @take_reply(waiting, line) }
   if line.is_empty() { return [] }
-  if line.to_int() is not none { return @judge(line, :kept) }
+  if line.to_int() is not none { return @keep(line) }
   @take_line(line)
 }

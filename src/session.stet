@@ -7,6 +7,7 @@ import ./hearing { Draft, Question, Scope, Unclear }
 import ./lexicon { Lexicon }
 import ./lines { BadBrackets, Frame }
 import ./notebook { Lesson, Notebook }
+import ./repairs
 import ./search { Found, Request }
 import ./taste { Opinion }
 import ./terms { Subject }
@@ -49,7 +50,7 @@ const help = """
 pub type Session {
   entries: List<Entry>,
   notebook: Notebook,
-  new_lessons: List<Lesson> = [],
+  new_lessons: List<Lesson>,
   lexicon: Lexicon,
   rng: Rng = random.new(0),  // The seed is fixed, so the same conversation gets the same answers.
   verse: Verse = Verse {},
@@ -77,21 +78,9 @@ data Waiting {
 }
 
 pub fn Session.new(take entries: List<Entry>, take book: Notebook) -> Session {
-  lexicon = Lexicon(entries, book.taught)
-  var session = Session { entries, notebook: book, lexicon }
-  session.mend_spellings()
-  session
-}
-
-// A notebook may have "dan" with the unseen end of an emoji before it, from a line with ❤️Dan. No
-// line has that spelling, so the lesson moves to the word that the writer saw, unless that's known.
-fn Session.mend_spellings(edit self) {
-  for saved, description in copy @notebook.taught {
-    seen = lines.without_stray_marks(saved)
-    if seen.is_empty() or seen == saved or @lexicon.knows(seen) { continue }
-    @learn(:say(seen, description))
-    @learn(:forget_word(saved))
-  }
+  var lexicon = Lexicon(entries, book.taught)
+  new_lessons = repairs.mend_spellings(edit book, edit lexicon, entries)
+  Session { entries, notebook: book, new_lessons, lexicon }
 }
 
 // Returns what has been learned since the last call, for the caller to save.

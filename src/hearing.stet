@@ -45,7 +45,7 @@ pub fn Draft.new(text: Str, lexicon: Lexicon, scope: Scope = :whole) -> Draft {
   claim result.text == text and result.scope == scope and result.heard.is_empty()
   claim result.choices.is_empty()
 
-  typed = with_implied_stars(lines.split(text, spelling => lexicon.knows(spelling)))
+  typed = with_implied_stars(lexicon.split(text))
   if scope is :between(start, end) and not (start <= end <= typed.size) {
     panic("brackets are around words of the line")
   }
@@ -64,8 +64,8 @@ pub fn Draft.of_kept(answer: [Word], frame: Frame, lexicon: Lexicon) -> Draft {
   // The whole line may have a word that its pieces don't, as "s___" makes "stable" of "table".
   var own = Set.of(Draft(text, lexicon).typed)
   own.retain(typed => not part.has(typed))
-  own.extend(lines.split(frame.before, spelling => lexicon.knows(spelling)))
-  own.extend(lines.split(frame.after, spelling => lexicon.knows(spelling)))
+  own.extend(lexicon.split(frame.before))
+  own.extend(lexicon.split(frame.after))
   Draft { text, typed: part + own.keys(), scope: :between(0, answer.size), heard: answer }
 }
 
@@ -327,7 +327,7 @@ pub fn described(description: Str, lexicon: Lexicon) -> Description {
 
   // This teaches a little word, so no star is implied.
   if account.words().list() is ["weak", "like", ..] and account.cut_text("like").1 is some(models) {
-    typed = lines.split(models, spelling => lexicon.knows(spelling))
+    typed = lexicon.split(models)
     return with_vowels_of(named_words(Draft { text: models, typed, scope: :whole }, lexicon))
   }
 

@@ -1,4 +1,5 @@
 // Every form of every word that the partner knows, as this writer says it.
+import ./lines { Typed }
 import ./sounds { Syllable }
 import ./terms { Role, Subject, Term, Verb }
 import ./vocabulary { Entry }
@@ -238,6 +239,11 @@ pub fn Lexicon.readings(self, spelling: Str) -> List<Word> {
 }
 
 pub fn Lexicon.knows(self, spelling: Str) -> Bool { not @readings(spelling).is_empty() }
+
+// Divides a text into words. Those that are known with an apostrophe at their edge keep it.
+pub fn Lexicon.split(self, text: Str) -> List<Typed> {
+  lines.split(text, spelling => @knows(spelling))
+}
 
 pub fn Lexicon.subjects_of(self, typed: Str) -> List<Subject> {
   spelling = typed.trim_suffix("'s")

@@ -476,8 +476,7 @@ fn Session.keep(edit self, choice: Str, frame: Frame = Frame {}) -> List<Text> {
 }
 
 fn Session.subjects_in(self, text: Str) -> List<Subject> {
-  typed = lines.split(text, spelling => @lexicon.knows(spelling))
-  typed.flat_map(word => @lexicon.subjects_of(word.spelling))
+  @lexicon.split(text).flat_map(word => @lexicon.subjects_of(word.spelling))
 }
 
 fn Session.keep_inside(edit self, arguments: Str) -> List<Text> {
@@ -502,7 +501,7 @@ fn Session.show_taste(self) -> List<Text> {
 
 // Returns the spelling of the text's one word, or none if it has more or fewer.
 fn Session.one_word(self, text: Str) -> Text? {
-  [typed] = lines.split(text, spelling => @lexicon.knows(spelling)) else return none
+  [typed] = @lexicon.split(text) else return none
   typed.spelling
 }
 
@@ -553,9 +552,8 @@ fn Session.take_reply(edit self, take waiting: Waiting, reply: Str) -> List<Text
 fn Session.say(edit self, arguments: Str) -> Text {
   usage = "Name a word and its sound, as in: /say route ROWT"
   (word, some(description)) = arguments.cut(' ') else return usage
-  [typed] =
-    lines.split(word, spelling => not @lexicon.readings(spelling).is_empty()) else return usage
-  @teach(typed.spelling, description.trim())
+  spelling = @one_word(word) else return usage
+  @teach(spelling, description.trim())
 }
 
 fn Session.obey(edit self, command: Str) -> List<Text> {

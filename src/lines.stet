@@ -61,13 +61,22 @@ fn with_emoji_apart(text: Str) -> Text {
   spaced
 }
 
-// An apostrophe at a word's edge is a quotation mark, unless the word is known with it: 'cause.
-fn without_quotes(spelling: Str, is_quoting: Bool, is_known: fn(Str) -> Bool) -> Str {
-  if is_known(spelling) { return spelling }
+// A star starts a word. After a full stop it needs no space, which would part initials: a.*m.
+fn with_stars_apart(text: Str) -> Text {
+  var spaced = ""
+  for character in text.chars {
+    if character == '*' and not spaced.ends_with(".") { spaced.add(" ") }
+    spaced.push_char(character)
+  }
 
-  // A word's own apostrophe may be next to a quotation mark, or opposite one: 'go get 'em'.
-  inner = if is_quoting { spelling.trim_suffix("'") } else { spelling.trim_prefix("'") }
-  if is_known(inner) { inner } else { spelling.trim_chars("'") }
+  spaced
+}
+
+// Returns the line in small letters, with one kind of apostrophe and nothing unseen between words.
+fn cleaned(line: Str) -> Text {
+  plain = unicode.lower(unicode.nfc(line.replace(soft_hyphen, "")))
+  spaced = with_stars_apart(with_emoji_apart(plain))
+  without_stray_marks(spaced.replace("’", "'").replace("‘", "'"))
 }
 
 fn is_one_letter(text: Str) -> Bool {
@@ -84,23 +93,53 @@ fn are_initials(before: Str, after: Str) -> Bool {
     and not after.starts_with("'")
 }
 
-pub fn split(line: Str, is_known: fn(Str) -> Bool) -> List<Typed> {
-  plain = with_emoji_apart(unicode.lower(unicode.nfc(line.replace(soft_hyphen, ""))))
-    .replace("’", "'")
-    .replace("‘", "'")
-    .replace("*", " *")
-    .replace(". *", ".*")  // A star starts a word, but doesn't come between initials.
-  var typed = List<Typed>(), is_quoting = false
-  for run in unicode.split_where(without_stray_marks(plain), c => c != '.' and is_separator(c)) {
-    parts = run.split('.').list()
-    for at, part in parts {
-      spelling = without_quotes(part.trim_prefix("*"), is_quoting, is_known)
-      if spelling != part and part.has('\'') { is_quoting = not part.ends_with("'") }
-      if spelling.is_empty() { continue }
-      is_initial = (at > 0 and are_initials(parts[at - 1], part))
-        or (at + 1 < parts.size and are_initials(part, parts[at + 1]))
-      typed.push(Typed { spelling, is_starred: part.starts_with("*"), is_initial })
+// Takes pieces of text that only full stops divide.
+fn is_initial(pieces: [Str], at: Size) -> Bool {
+  (at > 0 and are_initials(pieces[at - 1], pieces[at]))
+    or (at + 1 < pieces.size and are_initials(pieces[at], pieces[at + 1]))
+}
+
+// What lies between two separators, with any star or apostrophes. It may have no word.
+data Fragment { text: Str, is_initial: Bool }
+
+fn fragments_of(text: Str) -> List<Fragment> {
+  var fragments = List<Fragment>()
+  for run in unicode.split_where(text, c => c != '.' and is_separator(c)) {
+    pieces = run.split('.').list()
+    for at, piece in pieces {
+      fragments.push(Fragment { text: piece, is_initial: is_initial(pieces, at) })
     }
+  }
+
+  fragments
+}
+
+// Follows a line's single quotation marks, from one fragment to the next.
+type Quotation { is_open: Bool = false }
+
+// An apostrophe at a word's edge is a quotation mark, unless the word is known with it: 'cause.
+fn Quotation.unquoted(self, word: Str, is_known: fn(Str) -> Bool) -> Str {
+  if is_known(word) { return word }
+
+  // A word's own apostrophe may be next to a quotation mark, or opposite one: 'go get 'em'.
+  inner = if @is_open { word.trim_suffix("'") } else { word.trim_prefix("'") }
+  if is_known(inner) { inner } else { word.trim_chars("'") }
+}
+
+// Takes the next fragment, and the spelling that was found in it.
+fn Quotation.follow(edit self, fragment: Str, spelling: Str) {
+  if spelling != fragment and fragment.has('\'') { @is_open = not fragment.ends_with("'") }
+}
+
+pub fn split(line: Str, is_known: fn(Str) -> Bool) -> List<Typed> {
+  plain = cleaned(line)
+  var typed = List<Typed>(), quotation = Quotation {}
+  for fragment in fragments_of(plain) {
+    spelling = quotation.unquoted(fragment.text.trim_prefix("*"), is_known)
+    quotation.follow(fragment.text, spelling)
+    if spelling.is_empty() { continue }
+    is_starred = fragment.text.starts_with("*")
+    typed.push(Typed { spelling, is_starred, is_initial: fragment.is_initial })
   }
 
   typed

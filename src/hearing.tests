@@ -1,7 +1,7 @@
 import ./helpers { after, full_session, offered_for, vowels_in, vowels_of }
 import ./vocabulary
 
-fn sample_lexicon() -> Lexicon {
+pub fn sample_lexicon() -> Lexicon {
   sample = "[heard]\ntable TAY-bul, for fer, you yoo, wind WIND, wind WIGHND, tonight tuh-NIGHT"
   Lexicon(vocabulary.parse(sample, none), Map())
 }
@@ -9,7 +9,7 @@ fn sample_lexicon() -> Lexicon {
 fn Draft.said(self) -> Text { @heard.map(word => sounds.respell(word.syllables)).join(" ") }
 
 // Returns none if there's a question.
-fn sounds_heard(line: Str, lexicon: Lexicon, scope: Scope = :whole) -> List<Sound>? {
+pub fn sounds_heard(line: Str, lexicon: Lexicon, scope: Scope = :whole) -> List<Sound>? {
   var draft = Draft(line, lexicon, scope)
   if draft.listen(lexicon) is none { words.sounds_of(draft.heard) } else { none }
 }
@@ -266,84 +266,4 @@ test "an emoji doesn't hide the word that it touches" {
   var session = full_session()
   offered = offered_for(edit session, ["/subject weather", "☀\u{fe0f}sun [run]", "/more", "/more"])
   expect not offered.is_empty() and not offered.has("sun")
-}
-
-// ## Lessons
-
-fn understood(description: Str) -> Text {
-  sounds.respell(described(description, sample_lexicon()).syllables)
-}
-
-test "a word is described by a respelling or by other words" {
-  expect understood(each("ZOR-blat", "ZOR blat")) == "ZOR-blat"
-  expect understood("Like table tonight") == "AY-uh-uh-IGH"
-}
-
-test "a description that leaves any doubt is refused" {
-  expect understood(
-    each("skip", "zor-blat", "KITE", "like zorb", "like wind", "like ?", "")
-  ) fails Unclear { .. }
-}
-
-test "a respelling with y for a vowel is refused" {
-  expect understood(each("TYLER", "MYSTIK", "CRYIN")) fails Unclear { .. }
-}
-
-test "a word with a y, typed in capitals as it's spelled, never loses a syllable" {
-  lexicon = sample_lexicon()
-  var shortened = List<Text>()
-  for term in Lexicon(vocabulary.built_in(), Map()).terms {
-    if not term.word.spelling.trim_prefix("y").has('y') { continue }
-    description = described(term.word.spelling.upper_ascii(), lexicon) catch _ { continue }
-    if description.syllables.size < term.word.syllables.size {
-      shortened.push_unique(term.word.spelling)
-    }
-  }
-
-  expect shortened == []
-}
-
-test "the writer can respell a stressed word just as the vocabulary does, unless its y is unclear" {
-  lexicon = sample_lexicon()
-  var refused = List<Text>()
-  for entry in vocabulary.built_in() {
-    syllables = stressed(entry.word).syllables
-    description = described(sounds.respell(syllables), lexicon) catch _ {
-      refused.push(sounds.respell(syllables))
-      continue
-    }
-
-    expect description.syllables == syllables
-  }
-
-  expect refused.sorted() == ["AM-byuh-luns", "FYER-ee", "KYER", "KYER-ee-us", "PYER"]
-}
-
-test "whatever a word is like, it's taught with a stress, and as those words are heard in a line" {
-  entries = vocabulary.built_in()
-  lexicon = Lexicon(entries, Map())
-  start = each("", "the ", "*the ", "paper ", "a.")
-  for entry in entries {
-    last = entry.word.spelling
-    line = sounds_heard("{start}{last}", lexicon) else continue
-    taught = described("like {start}{last}", lexicon).syllables.map(syllable => syllable.sound)
-    expect taught.any(sound => sound.is_stressed)
-    expect taught
-      == if line.any(sound => sound.is_stressed) {
-        some(line)
-      } else {
-        sounds_heard("{start}*{last}", lexicon)
-      }
-  }
-}
-
-test "a word that's \"weak like\" a listed one has just its usual sounds, and names it" {
-  entries = vocabulary.built_in()
-  lexicon = Lexicon(entries, Map())
-  for entry in entries {
-    [reading] = lexicon.readings(entry.word.spelling) else continue
-    taught = described("weak like {reading.spelling}", lexicon)
-    expect taught.syllables.map(syllable => syllable.sound) == words.sounds_of([reading])
-    expect taught.like == [reading.spelling]
-  }
 }

@@ -3,13 +3,14 @@ import printf
 import random { Rng }
 import ./answers { Slip }
 import ./exchange { Exchange }
-import ./hearing { Draft, Question, Scope, Unclear }
+import ./hearing { Draft, Question, Scope }
 import ./lexicon { Lexicon }
 import ./lines { BadBrackets, Frame }
 import ./notebook { Lesson, Notebook }
 import ./repairs
 import ./search { Found, Request }
 import ./taste { Opinion }
+import ./teaching { Unclear }
 import ./terms { Subject }
 import ./verse { Line, Verse }
 import ./vocabulary { Entry }
@@ -519,14 +520,14 @@ fn Session.forget(edit self, word: Str) -> Text {
 
 fn Session.teach(edit self, spelling: Str, account: Str) -> Text {
   // An account that's refused teaches nothing, and changes nothing else.
-  claim identical(self, old self) or hearing.described(account, _) returned _
+  claim identical(self, old self) or teaching.described(account, _) returned _
 
-  description = hearing.described(account, @lexicon) catch Unclear(unclear) {
+  description = teaching.described(account, @lexicon) catch Unclear(unclear) {
     return unclear.reason
   }
 
   @learn(:say(spelling, description))
-  hearing.read_back(spelling, description.syllables)
+  teaching.read_back(spelling, description.syllables)
 }
 
 fn Session.take_reply(edit self, take waiting: Waiting, reply: Str) -> List<Text> {
@@ -575,7 +576,7 @@ fn Session.obey(edit self, command: Str) -> List<Text> {
     "new" => @start_verse()
     "subject" => @choose_subject(arguments)
     "say" => [@say(arguments)]
-    "sounds" => hearing.key()
+    "sounds" => teaching.key()
     "quit" => {
       @is_over = true
       []

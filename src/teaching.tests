@@ -1,12 +1,28 @@
-// How the writer teaches a word: by a respelling, or with "like" or "weak like".
+import ./hearing { sample_lexicon, sounds_heard }
 import ./helpers { after, full_session, offered_for, vowel_spellings, vowels_in, vowels_of }
 import ./notebook { Notebook }
 import ./session { Session, is_untouched }
+import ./vocabulary
 
 // Returns the vowels that an account teaches, as they're then heard before another word.
 fn Session.taught_by(edit self, account: Str) -> Text {
   expect after(edit self, ["/say zorb {account}"]).starts_with("So \"zorb\" has ")
   vowels_of(edit self, "[zorb] oh")
+}
+
+fn understood(account: Str) -> Text {
+  sounds.respell(described(account, sample_lexicon()).syllables)
+}
+
+test "a word is described by a respelling or by other words" {
+  expect understood(each("ZOR-blat", "ZOR blat")) == "ZOR-blat"
+  expect understood("Like table tonight") == "AY-uh-uh-IGH"
+}
+
+test "an account that leaves any doubt is refused" {
+  expect understood(
+    each("skip", "zor-blat", "KITE", "like zorb", "like wind", "like ?", "")
+  ) fails Unclear { .. }
 }
 
 // ## "like" and "weak like"
@@ -71,6 +87,35 @@ test "\"weak like\" teaches nothing unless it names words that are known" {
   expect session.take_lessons().is_empty()
 }
 
+test "whatever a word is like, it's taught with a stress, and as those words are heard in a line" {
+  entries = vocabulary.built_in()
+  lexicon = Lexicon(entries, Map())
+  start = each("", "the ", "*the ", "paper ", "a.")
+  for entry in entries {
+    last = entry.word.spelling
+    line = sounds_heard("{start}{last}", lexicon) else continue
+    taught = described("like {start}{last}", lexicon).syllables.map(syllable => syllable.sound)
+    expect taught.any(sound => sound.is_stressed)
+    expect taught
+      == if line.any(sound => sound.is_stressed) {
+        some(line)
+      } else {
+        sounds_heard("{start}*{last}", lexicon)
+      }
+  }
+}
+
+test "a word that's \"weak like\" a listed one has just its usual sounds, and names it" {
+  entries = vocabulary.built_in()
+  lexicon = Lexicon(entries, Map())
+  for entry in entries {
+    [reading] = lexicon.readings(entry.word.spelling) else continue
+    taught = described("weak like {reading.spelling}", lexicon)
+    expect taught.syllables.map(syllable => syllable.sound) == words.sounds_of([reading])
+    expect taught.like == [reading.spelling]
+  }
+}
+
 // ## Respellings
 
 // Teaches "zorb" by a reply or by /say, and returns the response's first line if it's refused.
@@ -102,6 +147,40 @@ test "a respelling's fault is named, and \"like\" with no space after it is a re
   )
 
   expect refusal_of(respelling, each(false, true))?.cut_text(" Write").0 == reason
+}
+
+test "a respelling with y for a vowel is refused" {
+  expect understood(each("TYLER", "MYSTIK", "CRYIN")) fails Unclear { .. }
+}
+
+test "a word with a y, typed in capitals as it's spelled, never loses a syllable" {
+  lexicon = sample_lexicon()
+  var shortened = List<Text>()
+  for term in Lexicon(vocabulary.built_in(), Map()).terms {
+    if not term.word.spelling.trim_prefix("y").has('y') { continue }
+    description = described(term.word.spelling.upper_ascii(), lexicon) catch _ { continue }
+    if description.syllables.size < term.word.syllables.size {
+      shortened.push_unique(term.word.spelling)
+    }
+  }
+
+  expect shortened == []
+}
+
+test "the writer can respell a stressed word just as the vocabulary does, unless its y is unclear" {
+  lexicon = sample_lexicon()
+  var refused = List<Text>()
+  for entry in vocabulary.built_in() {
+    syllables = stressed(entry.word).syllables
+    description = described(sounds.respell(syllables), lexicon) catch _ {
+      refused.push(sounds.respell(syllables))
+      continue
+    }
+
+    expect description.syllables == syllables
+  }
+
+  expect refused.sorted() == ["AM-byuh-luns", "FYER-ee", "KYER", "KYER-ee-us", "PYER"]
 }
 
 test "FLYER is refused, and the question is put again" {

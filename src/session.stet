@@ -552,9 +552,9 @@ fn Session.take_reply(edit self, take waiting: Waiting, reply: Str) -> List<Text
 
 fn Session.say(edit self, arguments: Str) -> Text {
   usage = "Name a word and its sound, as in: /say route ROWT"
-  (word, some(description)) = arguments.cut(' ') else return usage
+  (word, some(account)) = arguments.cut(' ') else return usage
   spelling = @one_word(word) else return usage
-  @teach(spelling, description.trim())
+  @teach(spelling, account.trim())
 }
 
 fn Session.obey(edit self, command: Str) -> List<Text> {

@@ -636,11 +636,11 @@ test "a word rules out just its own forms and those of the words that it's like"
     match step {
       :like(name, first, second, is_reply) => {
         models: List<Name> = if second is some(other) { [first, other] } else { [first] }
-        description = "like " + models.map(model => model.name).join(" ")
+        account = "like " + models.map(model => model.name).join(" ")
         _ = if is_reply and not known.has(name) {
-          after(edit session, [name.name, description, "/new"])
+          after(edit session, [name.name, account, "/new"])
         } else {
-          after(edit session, ["/say {name.name} {description}"])
+          after(edit session, ["/say {name.name} {account}"])
         }
 
         if models.all(model => known.has(model)) { likes[name] = models }

@@ -6,13 +6,28 @@ import ./words { Word }
 
 pub data Unclear { reason: Text }
 
+// An account names words with the same vowels, or else it's a respelling.
+type Form = like(named: Str) | weak_like(named: Str) | respelling
+
+// Returns the rest of the text, if this is its first word.
+fn after_word(text: Str, word: Str) -> Str? {
+  if text.words().first() == word { text.trim_start().strip_prefix(word) } else { none }
+}
+
+// Takes an account in small letters. Without a space after it, "like" is tried as a respelling.
+fn form_of(account: Str) -> Form {
+  if after_word(account, "like") is some(named) and named.starts_with(" ") { return :like(named) }
+  if after_word(account, "weak") is some(rest) and after_word(rest, "like") is some(named) {
+    return :weak_like(named)
+  }
+
+  :respelling
+}
+
 // A y is a consonant in YES and KYOOT, and part of a vowel in DAY. Elsewhere it may be a vowel of
 // its own, since there's no telling FLYER from KYER.
 fn has_unclear_y(syllable: Str) -> Bool {
   letters = syllable.bytes.lower_ascii()
-
-  // Anything else has a refusal of its own, which doesn't print it.
-  if not letters.all(letter => letter.is_letter()) { return false }
   for at, letter in letters {
     if letter != 'y' { continue }
     rest = letters[at + 1..]
@@ -31,9 +46,39 @@ fn has_unclear_y(syllable: Str) -> Bool {
 // A lone e, i or u is short before a consonant, but nobody reads DREW or SUW that way.
 fn has_unclear_w(syllable: Str) -> Bool {
   letters = syllable.bytes.lower_ascii()
-  letters.all(letter => letter.is_letter())
-    and letters.find_where(sounds.is_vowel_letter) is some(at)
+  letters.find_where(sounds.is_vowel_letter) is some(at)
     and letters[at..] is ['e' | 'i' | 'u', 'w', ..]
+}
+
+fn respelled(account: Str) -> Description {
+  respelling = account.words().list().join("-")
+
+  // A syllable with anything but letters has a refusal of its own, which doesn't print it.
+  printable = respelling.split('-').filter(syllable => syllable.bytes.all(byte => byte.is_letter()))
+
+  // These aren't left to `parse`, which also reads the vocabulary and whatever a notebook holds.
+  if printable.first_where(has_unclear_w) is some(unclear) {
+    fail Unclear {
+      reason: "I can't tell how the vowel before the w in \"{unclear}\" sounds. Write oo or oh "
+        + "(AN-droo, SOH), or else begin a syllable with the w (KEE-wee).",
+    }
+  }
+
+  if printable.first_where(has_unclear_y) is some(unclear) {
+    fail Unclear {
+      reason: "I can't tell how the y in \"{unclear}\" sounds. Write a vowel y as igh or ih "
+        + "(FLIGH-er), or else begin a syllable with the y (UN-yun), or use \"like\" (like cure).",
+    }
+  }
+
+  syllables = sounds.parse(respelling) catch error { fail Unclear { reason: error.message() } }
+
+  // Without this, a stray word such as "skip" would be learned as a respelling.
+  if not syllables.any(syllable => syllable.sound.is_stressed) {
+    fail Unclear { reason: "Put the stressed syllable in capitals." }
+  }
+
+  Description { syllables }
 }
 
 // Returns the words that were named after "like", if there's no doubt how they sound.
@@ -55,51 +100,28 @@ fn with_vowels_of(named: [Word]) -> Description {
   }
 }
 
-// Reads the writer's account of a word: a respelling, or else "like" or "weak like" and words with
-// the same vowels.
-pub fn described(description: Str, lexicon: Lexicon) -> Description {
-  account = description.lower_ascii()
-
-  // This teaches a little word, so no star is implied.
-  if account.words().list() is ["weak", "like", ..] and account.cut_text("like").1 is some(models) {
-    return with_vowels_of(named_words(Draft.without_implied_stars(models, lexicon), lexicon))
+// Jill is like "will" as that's said by itself, and not as it's passed over in a line.
+fn like(named: Str, lexicon: Lexicon) -> Description {
+  var models = named_words(Draft(named, lexicon), lexicon)
+  if not words.sounds_of(models).any(sound => sound.is_stressed) {
+    models[models.size - 1] = stressed(models[models.size - 1])
   }
 
-  if account.strip_prefix("like ") is some(models) {
-    var named = named_words(Draft(models, lexicon), lexicon)
+  with_vowels_of(models)
+}
 
-    // Jill is like "will" as that's said by itself, and not as it's passed over in a line.
-    if not words.sounds_of(named).any(sound => sound.is_stressed) {
-      named[named.size - 1] = stressed(named[named.size - 1])
-    }
+// This teaches a little word, so only the writer's own stars count.
+fn weak_like(named: Str, lexicon: Lexicon) -> Description {
+  with_vowels_of(named_words(Draft.without_implied_stars(named, lexicon), lexicon))
+}
 
-    return with_vowels_of(named)
+// Takes what the writer typed about a word. It fails if that leaves any doubt how the word sounds.
+pub fn described(account: Str, lexicon: Lexicon) -> Description {
+  match form_of(account.lower_ascii()) {
+    :like(named) => like(named, lexicon)
+    :weak_like(named) => weak_like(named, lexicon)
+    :respelling => respelled(account)
   }
-
-  // These aren't left to `parse`, which also reads the vocabulary and whatever a notebook holds.
-  respelling = description.words().list().join("-")
-  if respelling.split('-').first_where(has_unclear_w) is some(unclear) {
-    fail Unclear {
-      reason: "I can't tell how the vowel before the w in \"{unclear}\" sounds. Write oo or oh "
-        + "(AN-droo, SOH), or else begin a syllable with the w (KEE-wee).",
-    }
-  }
-
-  if respelling.split('-').first_where(has_unclear_y) is some(unclear) {
-    fail Unclear {
-      reason: "I can't tell how the y in \"{unclear}\" sounds. Write a vowel y as igh or ih "
-        + "(FLIGH-er), or else begin a syllable with the y (UN-yun), or use \"like\" (like cure).",
-    }
-  }
-
-  syllables = sounds.parse(respelling) catch error { fail Unclear { reason: error.message() } }
-
-  // Without this, a stray word such as "skip" would be learned as a respelling.
-  if not syllables.any(syllable => syllable.sound.is_stressed) {
-    fail Unclear { reason: "Put the stressed syllable in capitals." }
-  }
-
-  Description { syllables }
 }
 
 // Says a word's vowels back in familiar words, so that the writer can catch a mistake.

@@ -12,50 +12,56 @@ pub type Scope =
   | between(start: Size, end: Size)
   | ending(syllables: Size)  // the fewest last words that have this many, heard from the last one
 
-// A line, and as much of its part as has been heard.
-pub type Draft {
-  pub readonly text: Text,
-  pub readonly typed: List<Typed>,
-  pub readonly scope: Scope,
-  pub readonly heard: List<Word> = [],
-  pub readonly choices: Map<Int, List<Sound>> = Map(),  // the writer's, by the word's position
+// A word of a line, before it's heard.
+pub data LineWord {
+  spelling: Text,
+  is_emphasized: Bool = false,  // If so, it's stressed even if it's a little word.
 }
-  claim 0 <= @start() and @start() + @heard.size <= @typed.size
-  claim if @scope is :between(start, end) { start + @heard.size <= end <= @typed.size }
-  // An ending has no word to spare.
-  claim if @scope is :ending(syllables) and not @heard.is_empty() {
-    @heard[1..].sum(word => word.syllables.size) < syllables
-  }
 
 // Nobody sings these weak at the end of a line, as in "worth fighting for".
 fn is_strong_when_last(spelling: Str) -> Bool {
   spelling is "a" | "can" | "for" | "from" | "of" | "to" | "was" | "were"
 }
 
-// Takes the words of a whole line, and stars those that are heard as if the writer had.
-fn with_implied_stars(line: [Typed]) -> List<Typed> {
+// Emphasizes the starred words, and those of a whole line that are heard as if they were starred.
+pub fn as_whole_line(line: [Typed]) -> List<LineWord> {
   List.filled_by(line.size, at => {
     word = line[at]
     is_implied = word.is_initial or (at == line.size - 1 and is_strong_when_last(word.spelling))
-    Typed { ..word, is_starred: word.is_starred or is_implied }
+    LineWord { spelling: word.spelling, is_emphasized: word.is_starred or is_implied }
   })
 }
+
+// Emphasizes just the starred words.
+pub fn by_stars_alone(typed: [Typed]) -> List<LineWord> {
+  typed.map(word => LineWord { spelling: word.spelling, is_emphasized: word.is_starred })
+}
+
+// A line, and as much of its part as has been heard.
+pub type Draft {
+  pub readonly text: Text,
+  pub readonly words: List<LineWord>,
+  pub readonly scope: Scope,
+  pub readonly heard: List<Word> = [],
+  pub readonly choices: Map<Int, List<Sound>> = Map(),  // the writer's, by the word's position
+}
+  claim 0 <= @start() and @start() + @heard.size <= @words.size
+  claim if @scope is :between(start, end) { start + @heard.size <= end <= @words.size }
+  // An ending has no word to spare.
+  claim if @scope is :ending(syllables) and not @heard.is_empty() {
+    @heard[1..].sum(word => word.syllables.size) < syllables
+  }
 
 pub fn Draft.new(text: Str, lexicon: Lexicon, scope: Scope = :whole) -> Draft {
   claim result.text == text and result.scope == scope and result.heard.is_empty()
   claim result.choices.is_empty()
 
-  typed = with_implied_stars(lexicon.split(text))
-  if scope is :between(start, end) and not (start <= end <= typed.size) {
+  line = as_whole_line(lexicon.split(text))
+  if scope is :between(start, end) and not (start <= end <= line.size) {
     panic("brackets are around words of the line")
   }
 
-  Draft { text, typed, scope }
-}
-
-// Returns words in which only the writer's own stars count.
-pub fn Draft.without_implied_stars(text: Str, lexicon: Lexicon) -> Draft {
-  Draft { text, typed: lexicon.split(text), scope: :whole }
+  Draft { text, words: line, scope }
 }
 
 // Returns a kept line, with its answer heard as its part. The writer's own words are all put after
@@ -64,14 +70,17 @@ pub fn Draft.of_kept(answer: [Word], frame: Frame, lexicon: Lexicon) -> Draft {
   claim result.heard == answer and result.scope == :between(0, answer.size)
 
   text = frame.around(answer.map(word => word.spelling).join(" "))
-  part = answer.map(word => Typed { spelling: word.spelling })
+  part = answer.map(word => LineWord { spelling: word.spelling })
 
-  // The whole line may have a word that its pieces don't, as "s___" makes "stable" of "table".
-  var own = Set.of(Draft(text, lexicon).typed)
-  own.retain(typed => not part.has(typed))
-  own.extend(lexicon.split(frame.before))
-  own.extend(lexicon.split(frame.after))
-  Draft { text, typed: part + own.keys(), scope: :between(0, answer.size), heard: answer }
+  // The whole line may have a word that its pieces don't, as "s___" makes "stable" of "table". And
+  // only it shows which word is last, so that a closing "to" keeps out "two".
+  var own = Set.of(as_whole_line(lexicon.split(text)))
+  own.retain(word => not part.has(word))
+
+  // A piece may have a word that the line doesn't, as "cradle___" has "cradle". But it isn't a
+  // whole line, so the "to" of "to ___" stays weak.
+  for piece in [frame.before, frame.after] { own.extend(by_stars_alone(lexicon.split(piece))) }
+  Draft { text, words: part + own.keys(), scope: :between(0, answer.size), heard: answer }
 }
 
 // Returns the position in the line of the first word that's heard.
@@ -79,7 +88,7 @@ pub fn Draft.start(self) -> Int {
   match @scope {
     :whole => 0
     :between(start, _) => start
-    :ending(_) => @typed.size - @heard.size
+    :ending(_) => @words.size - @heard.size
   }
 }
 
@@ -89,7 +98,7 @@ pub spec fn Draft.has_heard(self, at: Int) -> Bool { @start() <= at < @start() +
 pub fn Draft.next(self) -> Int? {
   after = @start() + @heard.size
   match @scope {
-    :whole => if after < @typed.size { after } else { none }
+    :whole => if after < @words.size { after } else { none }
     :between(_, end) => if after < end { after } else { none }
     :ending(syllables) => {
       is_short = @heard.sum(word => word.syllables.size) < syllables
@@ -101,11 +110,11 @@ pub fn Draft.next(self) -> Int? {
 // Returns the line with nothing heard, but with the writer's choices, to be heard again. An ending
 // is fixed at the words that it has come to, so that no later lesson can lengthen or shorten it.
 pub fn Draft.rewound(take self) -> Draft {
-  claim result.typed == @typed and identical(result.choices, @choices) and result.heard.is_empty()
+  claim result.words == @words and identical(result.choices, @choices) and result.heard.is_empty()
   claim if @scope is :between(_, _) { result.scope == @scope }
   claim if @next() is none { result.scope == :between(@start(), @start() + @heard.size) }
 
-  end = if @scope is :between(_, close) { close } else { @typed.size }
+  end = if @scope is :between(_, close) { close } else { @words.size }
   Draft { ..self, scope: :between(@start(), end), heard: [] }
 }
 
@@ -140,21 +149,21 @@ pub fn stressed(word: Word) -> Word {
   Word { ..word, syllables }
 }
 
-// Only a star can make the word that's heard differ from its reading.
-spec fn is_heard_as(heard: Word, typed: Typed, reading: Word) -> Bool {
-  if typed.is_starred { heard == stressed(reading) } else { heard == reading }
+// Only emphasis can make the word that's heard differ from its reading.
+spec fn is_heard_as(heard: Word, word: LineWord, reading: Word) -> Bool {
+  if word.is_emphasized { heard == stressed(reading) } else { heard == reading }
 }
 
-pub fn as_typed(reading: Word, typed: Typed) -> Word {
-  claim is_heard_as(result, typed, reading)
+pub fn LineWord.said_as(self, reading: Word) -> Word {
+  claim is_heard_as(result, self, reading)
 
-  if typed.is_starred { stressed(reading) } else { reading }
+  if @is_emphasized { stressed(reading) } else { reading }
 }
 
 // It's the same line, and each word that had been heard still is, in the same way.
 pub spec fn Draft.continues(self, before: Draft) -> Bool {
   @text == before.text
-    and @typed == before.typed
+    and @words == before.words
     and @scope == before.scope
     and every at in before.start()..before.start() + before.heard.size {
       @has_heard(at) and @heard[at - @start()] == before.heard[at - before.start()]
@@ -162,14 +171,14 @@ pub spec fn Draft.continues(self, before: Draft) -> Bool {
 }
 
 // Takes this as the way to say the next word.
-pub fn Draft.accept(edit self, word: Word) {
+pub fn Draft.accept(edit self, reading: Word) {
   claim @continues(old self) and @heard.size == (old @heard).size + 1
   claim (old self).next() is some(at)
     and @has_heard(at)
-    and is_heard_as(@heard[at - @start()], @typed[at], word)
+    and is_heard_as(@heard[at - @start()], @words[at], reading)
 
   at = @next() else panic("a word is left to hear")
-  heard = as_typed(word, @typed[at])
+  heard = @words[at].said_as(reading)
   if @scope is :ending(_) { @heard.insert(0, heard) } else { @heard.push(heard) }
 }
 
@@ -191,14 +200,14 @@ pub fn Draft.choose(edit self, reading: Word) {
 // Returns the ways to say one of the line's words. If the writer has chosen one, and no lesson has
 // done away with it, that's the only one.
 pub fn Draft.readings(self, at: Int, lexicon: Lexicon) -> List<Word> {
-  spec all = lexicon.readings(@typed[at].spelling)
+  spec all = lexicon.readings(@words[at].spelling)
   claim if (any word in all { @choices.get(at) == words.sounds_of([word]) }) {
     result is [only] and all.has(only) and @choices.get(at) == words.sounds_of([only])
   } else {
     result == all
   }
 
-  known = lexicon.readings(@typed[at].spelling)
+  known = lexicon.readings(@words[at].spelling)
   choice = @choices.get(at) else return known
   if known.first_where(word => words.sounds_of([word]) == choice) is some(meant) {
     [meant]
@@ -212,27 +221,32 @@ pub fn Draft.listen(edit self, lexicon: Lexicon) -> Question? {
   claim (result is none) == (@next() is none)
   claim @continues(old self) and identical(@choices, old @choices)
 
+  // An ending that's been heard is long enough, unless it's the whole line.
+  claim if result is none and @scope is :ending(syllables) {
+    @heard.size == @words.size or @heard.sum(word => word.syllables.size) >= syllables
+  }
+
   // Each word that it hears has just one known or chosen reading, and is heard as that.
-  claim every at, typed in @typed {
+  claim every at, word in @words {
     if @has_heard(at) and not (old self).has_heard(at) {
-      @readings(at, lexicon) is [only] and is_heard_as(@heard[at - @start()], typed, only)
+      @readings(at, lexicon) is [only] and is_heard_as(@heard[at - @start()], word, only)
     }
   }
 
   // It only stops at a word that has no reading or several, and it asks about that word.
   claim if result is some(:unknown(spelling)) {
     @next() is some(at)
-      and spelling == @typed[at].spelling
+      and spelling == @words[at].spelling
       and lexicon.readings(spelling).is_empty()
   }
 
   claim if result is some(:ambiguous(readings)) {
-    @next() is some(at) and readings == lexicon.readings(@typed[at].spelling) and readings.size > 1
+    @next() is some(at) and readings == lexicon.readings(@words[at].spelling) and readings.size > 1
   }
 
   while @next() is some(at) {
     readings = @readings(at, lexicon)
-    if readings.is_empty() { return :unknown(@typed[at].spelling) }
+    if readings.is_empty() { return :unknown(@words[at].spelling) }
     if readings.size > 1 { return :ambiguous(readings) }
     @accept(readings[0])
   }
@@ -242,14 +256,15 @@ pub fn Draft.listen(edit self, lexicon: Lexicon) -> Question? {
 
 // Returns all that the words outside the part may be, since the writer isn't asked about them.
 pub fn Draft.outside(self, lexicon: Lexicon) -> List<Word> {
-  claim every at, typed in @typed {
-    @has_heard(at)
-      or every word in lexicon.possible_words(typed.spelling) { result.has(as_typed(word, typed)) }
+  claim every at, word in @words {
+    @has_heard(at) or every reading in lexicon.possible_words(word.spelling) {
+      result.has(word.said_as(reading))
+    }
   }
 
-  others = @typed[..@start()] + @typed[@start() + @heard.size..]
+  others = @words[..@start()] + @words[@start() + @heard.size..]
   others.flat_map(
-    typed => lexicon.possible_words(typed.spelling).map(word => as_typed(word, typed))
+    word => lexicon.possible_words(word.spelling).map(reading => word.said_as(reading))
   )
 }
 

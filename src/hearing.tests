@@ -55,9 +55,9 @@ test "a word that ends a quotation is heard as itself, or that's offered as a re
   var misheard = List<Text>()
   for entry in entries {
     spelling = entry.word.spelling
-    typed = Draft("'oh {spelling}'", lexicon).typed[1]
+    last = Draft("'oh {spelling}'", lexicon).words[1]
     is_offered = lexicon.readings(spelling).all(own => {
-      lexicon.readings(typed.spelling).any(word => word.syllables == own.syllables)
+      lexicon.readings(last.spelling).any(word => word.syllables == own.syllables)
     })
 
     if not is_offered { misheard.push_unique(spelling) }

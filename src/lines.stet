@@ -1,9 +1,10 @@
 // Divides a line that the writer typed into words, and finds its brackets or its blank.
 import unicode
 
+// A word as the writer typed it. What that means for its sound is left to the hearing of the line.
 pub data Typed {
   spelling: Text,
-  is_starred: Bool = false,  // It's to be stressed, as a star asks in "only *you".
+  is_starred: Bool = false,  // It has a star before it, as in "only *you".
   is_initial: Bool = false,  // It's a letter that a full stop joins to another, as in "L.A.".
 }
 

@@ -100,35 +100,36 @@ spec fn start_of(part: [Word], draft: Draft) -> Int {
   match draft.scope {
     :whole => 0
     :between(start, _) => start
-    :ending(_) => draft.typed.size - part.size
+    :ending(_) => draft.words.size - part.size
   }
 }
 
 // These words are the draft's whole part. Each that was still to be heard has just one reading, and
-// unless it's starred, it's that reading with its other spellings.
+// unless it's emphasized, it's that reading with its other spellings.
 spec fn is_part_of(part: [Word], draft: Draft, lexicon: Lexicon) -> Bool {
   start = start_of(part, draft)
-  end = if draft.scope is :between(_, close) { close } else { draft.typed.size }
+  end = if draft.scope is :between(_, close) { close } else { draft.words.size }
   0 <= start and part.size == end - start and every at in start..end {
     draft.has_heard(at)
       or (draft.readings(at, lexicon) is [only]
-        and (draft.typed[at].is_starred or part[at - start] == lexicon.with_other_spellings(only)))
+        and (draft.words[at].is_emphasized
+          or part[at - start] == lexicon.with_other_spellings(only)))
   }
 }
 
 // An ending is long enough unless it's the whole line, and wouldn't be without its first word.
 spec fn is_just_long_enough(part: [Word], draft: Draft) -> Bool {
   :ending(enough) = draft.scope else return true
-  (part.size == draft.typed.size or part.sum(word => word.syllables.size) >= enough)
+  (part.size == draft.words.size or part.sum(word => word.syllables.size) >= enough)
     and (part.is_empty() or part[1..].sum(word => word.syllables.size) < enough)
 }
 
 // All that each word outside the part may be is kept out of the answers, with its other spellings.
 spec fn keeps_out_the_rest(request: Request, draft: Draft, lexicon: Lexicon) -> Bool {
-  every at, typed in draft.typed {
+  every at, word in draft.words {
     0 <= at - start_of(request.line, draft) < request.line.size
-      or every word in lexicon.possible_words(typed.spelling) {
-        request.outside.has(lexicon.with_other_spellings(hearing.as_typed(word, typed)))
+      or every reading in lexicon.possible_words(word.spelling) {
+        request.outside.has(lexicon.with_other_spellings(word.said_as(reading)))
       }
   }
 }
@@ -195,7 +196,7 @@ fn Session.answer_new(edit self, take draft: Draft) -> List<Text> {
     @verse.adds_line(old @verse, draft.text)
       and @exchange is some(exchange)
       and @verse.lines.last()?.origin is some(:typed(stored))
-      and stored.typed == draft.typed
+      and stored.words == draft.words
       and stored.scope is :between(start, end)
       and start == start_of(exchange.request.line, draft)
       and end == start + exchange.request.line.size
@@ -255,7 +256,7 @@ fn Session.take_line(edit self, line: Str) -> List<Text> {
     some(part) => Draft(part.text, @lexicon, :between(part.start, part.end))
   }
 
-  if draft.typed.is_empty() { return ["There are no words in that."] }
+  if draft.words.is_empty() { return ["There are no words in that."] }
   @answer_new(draft)
 }
 

@@ -1,5 +1,5 @@
 // Reads the writer's account of how a word sounds, and makes a Description of it.
-import ./hearing { Draft, stressed }
+import ./hearing { LineWord, as_whole_line, by_stars_alone, stressed }
 import ./lexicon { Description, Lexicon }
 import ./sounds { Syllable, Vowel }
 import ./words { Word }
@@ -82,15 +82,25 @@ fn respelled(account: Str) -> Description {
 }
 
 // Returns the words that were named after "like", if there's no doubt how they sound.
-fn named_words(take draft: Draft, lexicon: Lexicon) -> List<Word> {
-  match draft.listen(lexicon) {
-    some(:unknown(spelling)) => fail Unclear { reason: "I don't know \"{spelling}\" either." }
-    some(:ambiguous(readings)) => {
-      fail Unclear { reason: "\"{readings[0].spelling}\" can be said in more than one way." }
+fn named_words(named: [LineWord], lexicon: Lexicon) -> List<Word> {
+  // No word is guessed at.
+  claim if succeeds {
+    result.size == named.size and every at, word in named {
+      lexicon.readings(word.spelling) is [only] and result[at] == word.said_as(only)
     }
-    none if draft.heard.is_empty() => fail Unclear { reason: "Like which words?" }
-    none => draft.heard
   }
+
+  if named.is_empty() { fail Unclear { reason: "Like which words?" } }
+  var heard = List<Word>()
+  for word in named {
+    match lexicon.readings(word.spelling) {
+      [] => fail Unclear { reason: "I don't know \"{word.spelling}\" either." }
+      [only] => heard.push(word.said_as(only))
+      else => fail Unclear { reason: "\"{word.spelling}\" can be said in more than one way." }
+    }
+  }
+
+  heard
 }
 
 fn with_vowels_of(named: [Word]) -> Description {
@@ -102,7 +112,7 @@ fn with_vowels_of(named: [Word]) -> Description {
 
 // Jill is like "will" as that's said by itself, and not as it's passed over in a line.
 fn like(named: Str, lexicon: Lexicon) -> Description {
-  var models = named_words(Draft(named, lexicon), lexicon)
+  var models = named_words(as_whole_line(lexicon.split(named)), lexicon)
   if not words.sounds_of(models).any(sound => sound.is_stressed) {
     models[models.size - 1] = stressed(models[models.size - 1])
   }
@@ -112,7 +122,7 @@ fn like(named: Str, lexicon: Lexicon) -> Description {
 
 // This teaches a little word, so only the writer's own stars count.
 fn weak_like(named: Str, lexicon: Lexicon) -> Description {
-  with_vowels_of(named_words(Draft.without_implied_stars(named, lexicon), lexicon))
+  with_vowels_of(named_words(by_stars_alone(lexicon.split(named)), lexicon))
 }
 
 // Takes what the writer typed about a word. It fails if that leaves any doubt how the word sounds.

@@ -33,7 +33,7 @@ pub spec fn Line.is_same_as(self, before: Line) -> Bool {
 }
 
 pub spec fn Origin.has_part_of(self, draft: Draft) -> Bool {
-  self is :typed(own) and own.typed == draft.typed and own.scope == draft.scope
+  self is :typed(own) and own.words == draft.words and own.scope == draft.scope
 }
 
 // It has the same lines, and so all that its subject goes by is the same.

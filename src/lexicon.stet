@@ -209,7 +209,8 @@ spec fn Lexicon.has_dropped_g(self, spelling: Str) -> Bool {
   spelling.ends_with("in") and not @is_built_in(spelling)
 }
 
-// Returns "running" for "runnin", but nothing for "thin", which is a word of its own.
+// Returns "running" for runnin or runnin', but nothing for "thin", which is a word of its own. This
+// goes by spelling alone, which is enough to rule a word out: a wrong guess only costs an answer.
 fn Lexicon.with_dropped_g(self, spelling: Str) -> List<Text> {
   claim if @has_dropped_g(spelling) { result == ["{spelling}g"] }
 
@@ -217,9 +218,11 @@ fn Lexicon.with_dropped_g(self, spelling: Str) -> List<Text> {
   if letters.ends_with("in") and not @is_built_in(spelling) { ["{letters}g"] } else { [] }
 }
 
-// Returns the words that may have dropped a g. Only an ending does, so sin' isn't "sing".
-fn Lexicon.readings_with_ing(self, start: Str) -> List<Word> {
-  @listed_readings("{start}ing").filter(word => word.syllables.size > 1)
+// Lending a word a sound or a subject takes more. The word with the g has to be listed, and its
+// "ing" has to be an ending, so sin' isn't "sing".
+fn Lexicon.readings_with_g(self, spelling: Str) -> List<Word> {
+  [with_g] = @with_dropped_g(spelling) else return []
+  @listed_readings(with_g).filter(word => word.syllables.size > 1)
 }
 
 // Returns each way to say a word: none if it's unknown, and several for a word such as "wind".
@@ -243,12 +246,13 @@ pub fn Lexicon.readings(self, spelling: Str) -> List<Word> {
       .map(word => word.possessive())
   }
 
-  start = spelling.strip_suffix("in'") else return []
-  var meant = @readings_with_ing(start)
+  // A sound is never guessed, so here only an apostrophe shows a dropped g, and runnin is unknown.
+  letters = spelling.strip_suffix("'") else return []
+  var meant = @readings_with_g(spelling)
   if meant.is_empty() { return [] }
 
   // The apostrophe may close a quotation, so raisin' could be "raising" or "raisin".
-  if @is_built_in("{start}in") { meant.append(@listed_readings("{start}in")) }
+  if @is_built_in(letters) { meant.append(@listed_readings(letters)) }
   meant.map(word => Word { ..word, spelling, roots: word.roots + [word.spelling] })
 }
 
@@ -262,8 +266,7 @@ pub fn Lexicon.split(self, text: Str) -> List<Typed> {
 pub fn Lexicon.subjects_of(self, typed: Str) -> List<Subject> {
   spelling = typed.trim_suffix("'s")
   if @is_built_in(spelling) { return @listings[spelling].subjects }
-  start = spelling.trim_suffix("'").strip_suffix("in") else return []
-  with_g = @readings_with_ing(start).first() else return []
+  with_g = @readings_with_g(spelling).first() else return []
   @listings[with_g.spelling].subjects
 }
 

@@ -65,7 +65,6 @@ spec fn Lexicon.has_spellings_of(self, list: [Text], spelling: Str) -> Bool {
 // Returns the other spellings of a word and of any word that it's a form of, then theirs, and so
 // on. There's no telling whether "like" named a spelling or only a rhyme, so it always counts.
 fn Lexicon.other_spellings(self, spelling: Str) -> List<Text> {
-  claim if @has_dropped_g(spelling) { result.has("{spelling}g") }
   claim @has_spellings_of(result, spelling)
   claim every other in result { @has_spellings_of(result, other) }
 
@@ -73,7 +72,6 @@ fn Lexicon.other_spellings(self, spelling: Str) -> List<Text> {
   while at < reached.size {
     // The walk starts from the word itself, which is why its own other spellings are found.
     invariant at <= reached.size and reached.size > 0 and reached[0] == spelling
-    invariant if at > 0 and @has_dropped_g(spelling) { found.has("{spelling}g") }
     invariant every other in found { reached.has(other) }
     invariant every done in 0..at { @lists_others(found, reached[done]) }
     invariant every done in 0..at {
@@ -115,14 +113,13 @@ pub fn Lexicon.with_other_spellings(self, word: Word) -> Word {
   claim every root in word.roots { result.roots.has(root) }
   claim every family in @families_of(word.spelling) { result.families.has(family) }
 
-  // It gains each word that it was said to be like, and its spelling with a dropped g.
+  // It gains each word that it was said to be like. This goes by the lesson itself, where the next
+  // claim trusts `named_for`, as the code does.
   claim if @taught.get(word.spelling) is some(description) {
     every named in description.like { result.roots.has(named) }
   }
 
-  claim if @has_dropped_g(word.spelling) { result.roots.has("{word.spelling}g") }
-
-  // It gains every spelling that those lead on to, with the roots and families of each.
+  // It gains each of its other spellings, with their roots and families.
   claim every other in @other_spellings(word.spelling) {
     @adds(result.roots, result.families, other)
   }

@@ -1,6 +1,5 @@
 import ./helpers { after, full_session, session_with, vowels_in, vowels_of }
 import ./sounds
-import ./terms { Term }
 
 const sample = """
   [modifier habit]
@@ -26,13 +25,49 @@ fn response_to(inputs: [Str]) -> Text {
   after(edit session, inputs)
 }
 
-// Nothing has been learned or answered. The tests of other modules can't see these fields.
+// Returns the response to an input that has to change nothing.
+fn refusal_after(inputs: [Str], refused: Str) -> Text {
+  var session = sample_session()
+  _ = after(edit session, inputs)
+  before = copy session
+  response = after(edit session, [refused])
+  expect session.verse == before.verse and session.waiting == before.waiting
+  expect session.notebook == before.notebook and session.new_lessons == before.new_lessons
+  expect session.exchange == before.exchange and session.scope == before.scope
+  response
+}
+
+fn part_in(response: Str) -> Text? {
+  "{try response.lines().filter_map(line => line.strip_prefix("Rhyming: ")).first()}"
+}
+
+// A chart is only drawn if there's an answer, so this looks at what was sought.
+fn Session.vowels_answered(self) -> Text {
+  words.sounds_of(@exchange?.request.line else []).map(sound => sound.text()).join(" ")
+}
+
+// ## For the tests of other modules, which can't see a session's fields
+
+// Nothing has been learned or answered.
 pub fn is_untouched(session: Session) -> Bool {
   session.new_lessons.is_empty()
     and session.notebook == Notebook {}
     and session.exchange is none
     and session.verse.lines.is_empty()
 }
+
+pub fn lexicon_of(session: Session) -> Lexicon { session.lexicon }
+
+// Types the inputs, and returns the spellings that no answer to the last line can have.
+pub fn ruled_out_after(edit session: Session, inputs: [Str]) -> Set<Text> {
+  expect after(edit session, inputs).contains("Subject: ")
+  exchange = session.exchange else panic("expected an exchange")
+  line = exchange.request.line + exchange.request.outside
+  repeating = session.lexicon.terms.filter(term => line.any(own => term.word.repeats(own)))
+  Set.of(repeating.map(term => term.word.spelling))
+}
+
+// ## Lines, questions and lessons
 
 test "a line is answered" {
   expect response_to(["Paper lantern!"]).contains("table manners")
@@ -70,6 +105,26 @@ test "a corrected word is no longer exact for what it was" {
     .any(line => line.contains("table manners") and line.contains("loose: A/EH"))
 }
 
+test "a forgotten word is asked about again" {
+  expect response_to(["/say vapor VAY-per", "/forget vapor", "vapor"])
+    .contains("How does it sound?")
+  expect response_to(["/forget paper"]) == "You haven't taught me \"paper\"."
+}
+
+test "nothing more is built on a word as it sounded before a correction" {
+  expect response_to(["paper lantern", "/say paper PEP-er", "/more"]) == "Type a line first."
+  expect response_to(["paper phantom", "/say paper PEP-er", "FAN-tum"]).contains("PEP-")
+}
+
+test "settling how \"live\" is said in a line leaves the verb alone" {
+  listed = "[verb person]\nlive LIV\n[heard]\nlive LIGHV, five FIGHV"
+  var session = session_with(listed)
+  expect not after(edit session, ["/say live LIGHV", "five"]).contains("exact")
+  expect sounds.respell(session.lexicon.readings("living")[0].syllables) == "LIV-ing"
+}
+
+// ## The subject and the verse
+
 fn first_answer(inputs: [Str]) -> Text { "{response_to(inputs).lines()[1]}" }
 
 test "answers keep to the subject of the verse's earlier lines" {
@@ -86,6 +141,12 @@ test "the writer can choose the subject, and hand it back" {
   expect response_to(["/subject cars"]).starts_with("Subject: none yet\nI know love, sorrow")
 }
 
+test "sailin' is about the sea" {
+  listed = "[verb person]\nsail SAYL +sea"
+  var session = session_with(listed)
+  expect after(edit session, ["sailin'", "/subject"]).starts_with("Subject: sea")
+}
+
 test "the verse has the lines as they were typed, without those that were dropped" {
   expect response_to(["Paper lantern!", "zorb", "", "sailor", "/undo", "/verse"])
     == "    Paper lantern!"
@@ -98,6 +159,8 @@ test "/undo closes the list when it takes back the line that was answered, and n
     == "Kept: table manners"
   expect after(edit session, ["/undo", "/undo", "1"]) == "Type a line first."
 }
+
+// ## Taste
 
 // Asks for answers to "paper lantern", and returns the number of the one that has this text.
 fn Session.number_of(edit self, text: Str) -> Text? {
@@ -132,16 +195,17 @@ test "only a loose answer that was shown teaches anything" {
   expect response_to(["1"]) == "Type a line first."
 }
 
-test "a forgotten word is asked about again" {
-  expect response_to(["/say vapor VAY-per", "/forget vapor", "vapor"])
-    .contains("How does it sound?")
-  expect response_to(["/forget paper"]) == "You haven't taught me \"paper\"."
+test "an answer counts once toward the writer's taste, whichever way it's kept" {
+  var session = sample_session()
+  number = session.number_of("faded ember") else panic("expected a loose answer")
+  for input in ["/keep {number} and", number, "/keep {number}", "/keep {number} _ or"] {
+    expect after(edit session, [input]).ends_with("\n  A/EH: offered more")
+  }
+
+  expect session.take_lessons().size == 1 and session.verse.lines.size == 5
 }
 
-test "nothing more is built on a word as it sounded before a correction" {
-  expect response_to(["paper lantern", "/say paper PEP-er", "/more"]) == "Type a line first."
-  expect response_to(["paper phantom", "/say paper PEP-er", "FAN-tum"]).contains("PEP-")
-}
+// ## Brackets and /end
 
 test "only the words in brackets are asked about and answered, and the whole line joins the verse" {
   var session = sample_session()
@@ -162,18 +226,6 @@ test "a line keeps its part through questions and lessons" {
   expect after(edit session, ["/verse"]) == "    zorb wind vapor zorb"
 }
 
-// Returns the response to an input that has to change nothing.
-fn refusal_after(inputs: [Str], refused: Str) -> Text {
-  var session = sample_session()
-  _ = after(edit session, inputs)
-  before = copy session
-  response = after(edit session, [refused])
-  expect session.verse == before.verse and session.waiting == before.waiting
-  expect session.notebook == before.notebook and session.new_lessons == before.new_lessons
-  expect session.exchange == before.exchange and session.scope == before.scope
-  response
-}
-
 test "a line whose brackets are refused is told why, and changes nothing" {
   (line, reason) = each(
     ("a [paper lantern", "unmatched"),
@@ -183,10 +235,6 @@ test "a line whose brackets are refused is told why, and changes nothing" {
   )
 
   expect refusal_after(["paper lantern"], line).contains(reason)
-}
-
-fn part_in(response: Str) -> Text? {
-  "{try response.lines().filter_map(line => line.strip_prefix("Rhyming: ")).first()}"
 }
 
 test "after /end, the part is the fewest last words with enough syllables, or the whole line" {
@@ -247,6 +295,8 @@ test "/end refuses anything but a number from 1 up or \"all\", and changes nothi
   expect refusal_after(inputs, "/end {choice}").starts_with("Give a number of syllables")
 }
 
+// ## /keep
+
 test "/keep puts an answer inside the writer's words, as one line that /undo takes back" {
   (own, kept) = each(
     ("", "table manners"),
@@ -270,16 +320,6 @@ test "the words of /keep count toward the subject, along with the answer's" {
     .starts_with("Subject: sea")
 }
 
-test "an answer counts once toward the writer's taste, whichever way it's kept" {
-  var session = sample_session()
-  number = session.number_of("faded ember") else panic("expected a loose answer")
-  for input in ["/keep {number} and", number, "/keep {number}", "/keep {number} _ or"] {
-    expect after(edit session, [input]).ends_with("\n  A/EH: offered more")
-  }
-
-  expect session.take_lessons().size == 1 and session.verse.lines.size == 5
-}
-
 test "a /keep that's refused changes nothing" {
   (arguments, reason) = each(
     ("", "Give an answer's number"),
@@ -297,6 +337,8 @@ test "during a question, /keep keeps from the open list, and the question is ask
   expect response_to(["kitchen [paper lantern]", "wind", "/keep 1 her"])
     .starts_with("Kept: her table manners\nWhich \"wind\"")
 }
+
+// ## /rhyme
 
 test "/rhyme opens a new list for an earlier line, and what's kept joins the end of the verse" {
   var session = sample_session()
@@ -322,11 +364,6 @@ test "/rhyme hears a corrected word anew, but an ending keeps its words" {
   response =
     after(edit session, ["/end 3", "paper wise lantern", "/say lantern {lesson}", "/rhyme 1"])
   expect part_in(response) == "wise lantern" and session.vowels_answered() == vowels
-}
-
-// A chart is only drawn if there's an answer, so this looks at what was sought.
-fn Session.vowels_answered(self) -> Text {
-  words.sounds_of(@exchange?.request.line else []).map(sound => sound.text()).join(" ")
 }
 
 test "a lesson about an apostrophe doesn't change a part's words" {
@@ -512,6 +549,17 @@ test "settling a reading with /say affects a new line, but not a kept answer" {
   expect vowels_of(edit session, "winds") == "IGH"
 }
 
+test "a kept line's last word is stressed if it's the writer's, but not if it's the answer's" {
+  listed = "[plural thing]\ncan kun, too TOO\n[heard]\nto tuh, us us"
+  var session = session_with(listed)
+  expect after(edit session, ["us", "1"]) == "Kept: can" and session.vowels_of_line(2) == "uh"
+  _ = after(edit session, ["us", "/keep 1 ___ to", "/keep 1 to ___"])
+  expect ruled_out_after(edit session, ["/rhyme 4"]) == Set.of(["can", "too"])
+  expect ruled_out_after(edit session, ["/rhyme 5"]) == Set.of(["can"])
+}
+
+// ## Any conversation
+
 type Input =
   | text(Text)
   | bracketed(Text, Text, Text)
@@ -553,284 +601,4 @@ test "no conversation panics, or prints a character that's unsafe" (inputs: List
       expect not line.char_list().any(c => c.is_unsafe_to_print())
     }
   }
-}
-
-// The rest of the tests are about which spellings are one word, and which are two.
-const spelling_sample = """
-  [adjective thing]
-  thin THIN, close KLOHS
-  [verb person > thing]
-  run RUN / ran RAN, go GOH / went WENT, mourn MORN, rob RAHB, cry KRIGH, close KLOHZ
-  write RIGHT / wrote ROHT, see SEE / saw SAW, seize SEEZ
-  [noun thing]
-  thing THING, king KING, morning MOR-ning, robin RAH-bin, moon MOON, moonlight MOON-light
-  night NIGHT, knight NIGHT, rite RIGHT, sea SEE, seed SEED, eye IGH, harbor HAR-ber
-  garden GAR-dun
-  [plural thing]
-  clothes KLOHZ
-  """
-
-fn spelling_session() -> Session { session_with(spelling_sample) }
-
-// Types the inputs, and returns the spellings that no answer to the last line can have.
-fn Session.ruled_out_after(edit self, inputs: [Str]) -> Set<Text> {
-  expect after(edit self, inputs).contains("Subject: ")
-  exchange = @exchange else panic("expected an exchange")
-  line = exchange.request.line + exchange.request.outside
-  repeating = @lexicon.terms.filter(term => line.any(own => term.word.repeats(own)))
-  Set.of(repeating.map(term => term.word.spelling))
-}
-
-// Returns what a line of this word rules out. If it's asked about, it's said like no other word.
-fn ruled_out_by(spelling: Str, lessons: [Str] = []) -> Set<Text> {
-  var session = spelling_session()
-  _ = after(edit session, lessons)
-  is_asked = after(edit session, [spelling]).contains("How does it sound?")
-  session.ruled_out_after([if is_asked { "ZOYB" } else { spelling }])
-}
-
-test "a word without its g rules out just what it does with it, known or not" {
-  entries = vocabulary.parse(spelling_sample, none)
-  with_g = each(entries.map(entry => entry.word.with_ing().spelling))
-  without_g = with_g.trim_suffix("g")
-  typed = without_g + each("", "'", "'s")
-  expect ruled_out_by(typed, ["/say {without_g} ZOYB", "/say {typed} ZOYB"]) == ruled_out_by(with_g)
-}
-
-test "a word in the vocabulary hasn't dropped a g, even once it's been taught" {
-  expect ruled_out_by("thin", [each("", "/say thin THEEN")]) == Set.of(["thin"])
-  expect ruled_out_by("kin") == Set.of(["king", "kings"])
-}
-
-// Each has a respelling that sounds like no other word. Those with forms are in the vocabulary.
-table Name | respelling: Str | forms: Str {
-  harbor   | "HOY-ber"       | "harbor harbors"
-  garden   | "GOY-dun"       | "garden gardens"
-  rob      | "ROYB"          | "rob robs robbing robbed"
-  zorb     | "ZOYB"          | ""
-  blat     | "BLOYT"         | ""
-}
-
-type Step = like(Name, first: Name, second: Name?, is_reply: Bool) | respell(Name) | forget(Name)
-type Steps = List<Step> where it.size <= 8
-
-// Returns the forms of the word, of the words that it's like, of those that they're like, and so
-// on.
-fn forms_reached(name: Name, likes: Map<Name, List<Name>>) -> Set<Text> {
-  var reached = Set.of([name]), forms = Set<Text>()
-  for _ in Name.all {
-    for one in reached.keys() { reached.extend(likes.get(one) else []) }
-  }
-
-  for one in reached {
-    for form in one.forms.words() { forms.add(form) }
-  }
-
-  forms
-}
-
-test "a word rules out just its own forms and those of the words that it's like" (steps: Steps) {
-  var session = spelling_session(), likes = Map<Name, List<Name>>()
-  for step in steps {
-    known = Name.all.filter(name => not name.forms.is_empty() or likes.has(name))
-    match step {
-      :like(name, first, second, is_reply) => {
-        models: List<Name> = if second is some(other) { [first, other] } else { [first] }
-        account = "like " + models.map(model => model.name).join(" ")
-        _ = if is_reply and not known.has(name) {
-          after(edit session, [name.name, account, "/new"])
-        } else {
-          after(edit session, ["/say {name.name} {account}"])
-        }
-
-        if models.all(model => known.has(model)) { likes[name] = models }
-      }
-      :respell(name) => {
-        _ = after(edit session, ["/say {name.name} {name.respelling}"])
-        likes[name] = []
-      }
-      :forget(name) => {
-        _ = after(edit session, ["/forget {name.name}"])
-        _ = likes.swap_remove(name)
-      }
-    }
-  }
-
-  _ = after(edit session, ["/forget"])
-  for name in Name.all {
-    if name.forms.is_empty() and not likes.has(name) { continue }
-    expect session.ruled_out_after([name.name]) == forms_reached(name, likes)
-  }
-}
-
-test "a line has a taught word if it has one of its forms, but not if it only has its letters" {
-  lessons = ["/say moon like harbor", "/say run like harbor", "/say zorbing like harbor"]
-  for form in ["moons", "moon's", "moonin", "ran", "runnin", "runnin'", "zorbin", "zorbings"] {
-    expect ruled_out_by(form, lessons).has_all(Set.of(["harbor", "harbors"]))
-  }
-
-  expect ruled_out_by("moonlight", lessons) == ruled_out_by("moonlight")
-}
-
-test "a named word rules out all that it would in a line" {
-  named = each("ran", "moonlight", "harbors", "king's", "cryin'", "goin")
-  lesson = "/say goin GOH-in"
-  expect ruled_out_by("zorb", [lesson, "/say zorb like {named}"]) == ruled_out_by(named, [lesson])
-}
-
-fn unbroken(word: Word) -> Text { sounds.respell(word.syllables).replace("-", "") }
-
-// Returns every form of each word that has a form with this sound.
-fn forms_of_homophones(terms: [Term], sound: Str) -> Set<Text> {
-  headwords =
-    terms.filter(term => unbroken(term.word).equals_no_case_ascii(sound)).map(term => term.headword)
-  Set.of(terms.filter(term => headwords.has(term.headword)).map(term => term.word.spelling))
-}
-
-test "a respelled word rules out each word that sounds like it, and their forms" {
-  var session = spelling_session()
-  terms = copy session.lexicon.terms
-  word = each(terms.map(term => term.word))
-  ruled_out = session.ruled_out_after(["zorb", sounds.respell(word.syllables)])
-
-  var expected = forms_of_homophones(terms, unbroken(word))
-
-  // The words in each of these groups share a root, or are spelled as if they did.
-  for group in ["moon moons moonlight moonlights", "see sees seeing saw seed seeds"] {
-    related: Set<Text> = Set.of(group.words().map(spelling => "{spelling}"))
-    if expected.has_any(related) { expected.add_all(related) }
-  }
-
-  expect ruled_out == expected
-}
-
-test "a listed word rules out the same, by the sound that it's heard with" {
-  lexicon = spelling_session().lexicon
-  spelling = each(lexicon.terms.map(term => term.word.spelling))
-  [word] = lexicon.readings(spelling) else panic("expected one reading")
-  expect ruled_out_by(spelling).has_all(forms_of_homophones(lexicon.terms, unbroken(word)))
-}
-
-test "only the reading that the writer chose, or starred, has homophones" {
-  listed =
-    "[noun thing]\nwind WIND, wind WIGHND, two TOO\n[verb person]\nwhine WIGHN\n[heard]\nto tuh"
-  var session = session_with(listed)
-  expect session.ruled_out_after(["wind", "2"]).has("whining")
-  expect not session.ruled_out_after(["wind", "1"]).has("whining")
-  expect session.ruled_out_after([each("*to whine", "to")]).has("twos")
-  expect not session.ruled_out_after(["to whine"]).has("twos")
-}
-
-test "outside the part, a word rules out what it does inside it" {
-  lessons = ["/say nite NIGHT", "/say harbour like harbor", "/say zorb ZOYB"]
-  spelling = each(
-    "knight",
-    "nite",
-    "harbours",
-    "harbour's",
-    "ran",
-    "runnin",
-    "mournin",
-    "cryin'",
-    "moonlight",
-    "kin",
-    "thin",
-    "*zorbs",
-  )
-  var session = spelling_session()
-  line = each("{spelling} [zorb]", "[zorb] {spelling}")
-  expect session.ruled_out_after(lessons + [line]) == ruled_out_by(spelling, lessons)
-}
-
-test "outside the part, a word counts in both of its readings, and a star still stresses it" {
-  listed = """
-    [noun thing]
-    wind WIND, wind WIGHND, two TOO, oar OR
-    [verb person]
-    whine WIGHN, win WIN / won WUN / winned WIND
-    [heard]
-    to tuh
-    """
-  var session = session_with(listed)
-  expect session.ruled_out_after(["wind [oar]"]).has_all(Set.of(["winds", "whining", "won"]))
-  expect session.ruled_out_after(["wind [wind]", "1"]).has("whining")
-  expect session.ruled_out_after(["*to [oar]"]).has("twos")
-  expect not session.ruled_out_after(["to [oar]"]).has("twos")
-}
-
-test "going back to a line rules out what typing it now would" {
-  line = each("harbour [nite] runnin", "[harbour] nite")
-  lessons = ["/say nite NIGHT", "/say harbour like harbor"]
-  var returning = spelling_session(), typing = spelling_session()
-  _ = after(edit returning, ["/say nite ZOYB", "/say harbour ZOYB", line, "garden"])
-  ruled_out = returning.ruled_out_after(lessons + ["/rhyme 1"])
-  expect ruled_out == typing.ruled_out_after(lessons + [line])
-  expect ruled_out.has_all(Set.of(["harbors", "knights"]))
-}
-
-test "a kept line rules out its answer, the writer's own words, and any that they make together" {
-  listed = "[plural thing]\ncats KATS, scats SKATS, hats HATS, maps MAPS\n[heard]\nbat BAT"
-  var session = session_with(listed)
-  listing =
-    session.respond("bat").first_where(line => line.contains(" cats ")) else panic("no cats")
-  _ = after(edit session, ["/keep {listing.cut('.').0.trim()} s___ and hats"])
-  expect session.ruled_out_after(["/rhyme 2"]) == Set.of(["cats", "scats", "hats"])
-}
-
-test "a kept line's last word is stressed if it's the writer's, but not if it's the answer's" {
-  listed = "[plural thing]\ncan kun, too TOO\n[heard]\nto tuh, us us"
-  var session = session_with(listed)
-  expect after(edit session, ["us", "1"]) == "Kept: can" and session.vowels_of_line(2) == "uh"
-  _ = after(edit session, ["us", "/keep 1 ___ to", "/keep 1 to ___"])
-  expect session.ruled_out_after(["/rhyme 4"]) == Set.of(["can", "too"])
-  expect session.ruled_out_after(["/rhyme 5"]) == Set.of(["can"])
-}
-
-test "the rules for other spellings reach homophones too" {
-  expect ruled_out_by("mournin").has("mornings")
-  expect ruled_out_by("nite", ["/say nite like night"]).has("knights")
-  expect ruled_out_by("robin", ["/say robbin RAHB-in"]).has("robbed")
-
-  // But what a homophone is like only affects the lines that have it.
-  expect ruled_out_by("knight", ["/say night like cry"]) == ruled_out_by("knight")
-}
-
-test "a word whose consonants weren't given isn't known to be a homophone" {
-  expect not ruled_out_by("zite", ["/say zite like night"]).has("eyes")
-  expect ruled_out_by("eye", ["/say moonite like night", "/say king like night"])
-    == ruled_out_by("eye")
-  expect ruled_out_by("aye", ["/say aye IGH", "/say eye like night"]).has("eyes")
-}
-
-test "settling how \"live\" is said in a line leaves the verb alone" {
-  listed = "[verb person]\nlive LIV\n[heard]\nlive LIGHV, five FIGHV"
-  var session = session_with(listed)
-  expect not after(edit session, ["/say live LIGHV", "five"]).contains("exact")
-  expect sounds.respell(session.lexicon.readings("living")[0].syllables) == "LIV-ing"
-}
-
-test "a closing quotation mark doesn't turn \"sin\" into \"sing\"" {
-  var session = session_with("[verb person]\nsin SIN, sing SING")
-  expect session.ruled_out_after(["'sin, sin'"]) == session.ruled_out_after(["sin"])
-  expect session.ruled_out_after(["'sing, sin'"]).has("sin")
-}
-
-test "a homophone is found whichever letters its consonants are respelled with" {
-  listed = "[noun thing]\ncolor KUL-er, misery MIZ-er-ee, box BAHKS"
-  var session = session_with(listed)
-  expect session.ruled_out_after(["colour", "CUL-er"]).has("color")
-  expect session.ruled_out_after(["mizery", "MIZ-uh-ree"]).has("misery")
-  _ = after(edit session, ["/say box BOX"])
-  expect session.lexicon.readings("boxes")[0].syllables.size == 2
-}
-
-test "a listed word keeps its homophones when its own vowels are taught with \"like\"" {
-  lessons = ["/say warning WOR-ning", "/say mourning like warning"]
-  expect ruled_out_by("mourning", lessons).has("morning")
-}
-
-test "sailin' is about the sea" {
-  listed = "[verb person]\nsail SAYL +sea"
-  var session = session_with(listed)
-  expect after(edit session, ["sailin'", "/subject"]).starts_with("Subject: sea")
 }

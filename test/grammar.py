@@ -6,11 +6,11 @@ by phrases, where the program's goes by one word at a time, so they're unlikely 
 """
 import collections
 import itertools
-import os
 import pathlib
 import random
 import re
-import subprocess
+
+from partner import transcript
 
 SUBJECTS = "love sorrow home night city road sea wild weather food money music battle faith".split()
 GROUPS = {
@@ -266,12 +266,6 @@ def check_the_judge():
         assert not readings(bad), bad
 
 
-def converse(lines):
-    typed = "".join(f"{line}\n" for line in lines)
-    command = [os.environ["PROGRAM"], "--notebook", "notebook.json"]
-    return subprocess.run(command, input=typed, text=True, capture_output=True, check=True).stdout
-
-
 def check_answers(printed):
     """Returns how many answers are on the subject and off it, and how often each role was used."""
     counts = collections.Counter()
@@ -318,7 +312,7 @@ for _ in range(200):
 # Random lines would seldom tempt the partner as these do.
 for line in ["we won't ever sleep", "i stand ever free", "heaven knows"]:
     typed += ["/new", line] + ["/more"] * 5
-printed = converse(typed)
+printed = transcript(*typed)
 assert "\n? " not in printed, "a word was asked about"
 counts = check_answers(printed)
 print(dict(counts))

@@ -1,53 +1,20 @@
 #!/usr/bin/env python3
 """Tries brackets, /end, /keep and /rhyme on the built program, $PROGRAM, with its whole vocabulary."""
-import os
-import pathlib
 import re
-import subprocess
 
-NOTEBOOK = pathlib.Path("notebook.json")
-
-
-def converse(*lines, is_fresh=True):
-    """Returns what is printed for each line. A fresh conversation has an empty notebook."""
-    if is_fresh:
-        NOTEBOOK.unlink(missing_ok=True)
-    typed = "".join(f"{line}\n" for line in lines)
-    command = [os.environ["PROGRAM"], "--notebook", NOTEBOOK]
-    printed = subprocess.run(command, input=typed, text=True, capture_output=True, check=True).stdout
-    return [response.rstrip() for response in re.split(r"^[>?] .*\n", printed, flags=re.M)[1:]]
-
-
-def answers_in(printed):
-    return re.findall(r"^ +\d+\. +(.*?) +\((?:exact|loose)", printed, flags=re.M)
+from partner import NOTEBOOK, answers_in, asked_in, converse, expect_never, vowels_in
 
 
 def numbers_in(printed):
     return [int(number) for number in re.findall(r"^ +(\d+)\. ", printed, flags=re.M)]
 
 
-def vowels_in(printed):
-    return re.search(r"^ +vowels +(.*)", printed, flags=re.M)[1].split()
-
-
 def part_in(printed):
     return re.search(r"^Subject: .*\nRhyming: (.*)", printed, flags=re.M)[1]
 
 
-def asked_in(printed):
-    return re.findall(r"^(?:I don't know|Which) \"(.*?)\"", printed, flags=re.M)
-
-
 def verse_in(printed):
     return [line.removeprefix("    ") for line in printed.splitlines()]
-
-
-def expect_never(words, *lines, asked=()):
-    responses = converse(*lines, *["/more"] * 5)
-    assert asked_in("\n".join(responses)) == list(asked), responses
-    assert len(answers_in(responses[-6])) == 5, responses
-    offered = re.findall(r"[\w']+", " ".join(answers_in("\n".join(responses[-6:]))).lower())
-    assert not set(offered) & set(words.split()), (lines, offered)
 
 
 # Answers and the chart go by the part, and the verse has the whole line.

@@ -4,11 +4,11 @@
 It checks what is printed against the vocabulary's files, which it reads in a way of its own.
 """
 import collections
-import os
 import pathlib
 import random
 import re
-import subprocess
+
+from partner import transcript
 
 VOWEL = re.compile("air|eer|igh|ah|ar|aw|ay|ee|eh|er|ih|oh|oo|or|ow|oy|uh|uu|a|e|i|u")
 SHORT_VOWELS = {"e": "eh", "i": "ih", "u": "uh"}
@@ -103,10 +103,9 @@ def check_exchange(exchange, words):
     return kinds
 
 
-def converse(lines, then="/new"):
-    typed = "".join(f"{line}\n{then}\n" for line in lines)
-    command = [os.environ["PROGRAM"], "--notebook", "notebook.json"]
-    printed = subprocess.run(command, input=typed, text=True, capture_output=True, check=True).stdout
+def exchanges(lines, then="/new"):
+    """Returns each line with what is printed for it. `then` is typed after each."""
+    printed = transcript(*[f"{line}\n{then}" for line in lines])
     return [part for part in re.split("^> ", printed, flags=re.M)[1:] if not part.startswith("/")]
 
 
@@ -116,19 +115,19 @@ rng = random.Random(1)
 lines = [" ".join(rng.sample(spellings, rng.randint(1, 4))) for _ in range(200)]
 lines += [f"{rng.choice(spellings)} {last}" for last in LAST_VOWELS]
 exact_counts = [
-    sum(not kinds for kinds in check_exchange(exchange, words).values()) for exchange in converse(lines)
+    sum(not kinds for kinds in check_exchange(exchange, words).values()) for exchange in exchanges(lines)
 ]
 assert len(exact_counts) == len(lines)
 print(sum(count > 0 for count in exact_counts), "of", len(lines), "lines have an exact answer")
 assert sum(count > 0 for count in exact_counts) >= len(lines) / 2
 
-[exchange] = converse([" ".join(rng.choices(spellings, k=100))])
+[exchange] = exchanges([" ".join(rng.choices(spellings, k=100))])
 check_exchange(exchange, words)
 
 # A writer who refuses every loose answer is never offered a kind that they've refused twice.
 refusals = collections.Counter()
 refuse_all = "".join(f"/no {number}\n" for number in range(1, 6)) + "/new"
-for exchange in converse(lines[:80], then=refuse_all):
+for exchange in exchanges(lines[:80], then=refuse_all):
     if not exchange.rstrip().endswith("I have no answer to that."):
         offered = [kind for kinds in check_exchange(exchange, words).values() for kind in kinds]
         assert all(refusals[kind] < 2 for kind in offered), exchange

@@ -18,8 +18,8 @@ In a line that I kept, it's the answer.
 7. What I've taught the partner isn't lost, and that includes which words I said a word is like.
    A notebook that has opened before still opens, with each word that I can see as I taught it.
    There are three exceptions:
-   - A word that was saved with an emoji that's now silent or divides it, as `#️⃣` and `4️⃣ever` were,
-     stays in the notebook but isn't heard.
+   - The rule for emoji wins over a saved word. A lesson for `#️⃣`, which is silent, or for `4️⃣ever`,
+     which is two words, stays in the notebook but isn't heard.
    - A word that was saved with an unseen character in front, as from `❤️Dan`, moves to the word that
      I saw. If that one is known already, the lesson stays in the notebook but isn't heard.
    - A lesson that can't be saved lasts only for this conversation. The program says so, and exits

@@ -33,8 +33,13 @@ pub fn as_whole_line(line: [Typed]) -> List<LineWord> {
 }
 
 // Emphasizes just the starred words.
-pub fn by_stars_alone(typed: [Typed]) -> List<LineWord> {
-  typed.map(word => LineWord { spelling: word.spelling, is_emphasized: word.is_starred })
+pub fn by_stars_alone(take typed: List<Typed>) -> List<LineWord> {
+  var line = List<LineWord>()
+  for word in take typed {
+    line.push(LineWord { spelling: word.spelling, is_emphasized: word.is_starred })
+  }
+
+  line
 }
 
 // A line, and as much of its part as has been heard.

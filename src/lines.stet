@@ -65,9 +65,12 @@ fn with_emoji_apart(text: Str) -> Text {
 // A star starts a word. After a full stop it needs no space, which would part initials: a.*m.
 fn with_stars_apart(text: Str) -> Text {
   var spaced = ""
-  for character in text.chars {
-    if character == '*' and not spaced.ends_with(".") { spaced.add(" ") }
-    spaced.push_char(character)
+  for at, piece in text.split('*').list() {
+    if at > 0 {
+      spaced.add(if spaced.ends_with(".") { "*" } else { " *" })
+    }
+
+    spaced.add(piece)
   }
 
   spaced
@@ -75,9 +78,8 @@ fn with_stars_apart(text: Str) -> Text {
 
 // Returns the line in small letters, with one kind of apostrophe and nothing unseen between words.
 fn cleaned(line: Str) -> Text {
-  plain = unicode.lower(unicode.nfc(line.replace(soft_hyphen, "")))
-  spaced = with_stars_apart(with_emoji_apart(plain))
-  without_stray_marks(spaced.replace("’", "'").replace("‘", "'"))
+  plain = with_emoji_apart(unicode.lower(unicode.nfc(line.replace(soft_hyphen, ""))))
+  without_stray_marks(with_stars_apart(plain.replace("’", "'").replace("‘", "'")))
 }
 
 fn is_one_letter(text: Str) -> Bool {
@@ -94,25 +96,19 @@ fn are_initials(before: Str, after: Str) -> Bool {
     and not after.starts_with("'")
 }
 
-// Takes pieces of text that only full stops divide.
-fn is_initial(pieces: [Str], at: Size) -> Bool {
-  (at > 0 and are_initials(pieces[at - 1], pieces[at]))
-    or (at + 1 < pieces.size and are_initials(pieces[at], pieces[at + 1]))
+// Takes fragments that only full stops divide.
+fn is_initial_at(fragments: [Str], at: Size) -> Bool {
+  (at > 0 and are_initials(fragments[at - 1], fragments[at]))
+    or (at + 1 < fragments.size and are_initials(fragments[at], fragments[at + 1]))
 }
 
-// What lies between two separators, with any star or apostrophes. It may have no word.
-data Fragment { text: Str, is_initial: Bool }
-
-fn fragments_of(text: Str) -> List<Fragment> {
-  var fragments = List<Fragment>()
+// A fragment is what lies between two separators, with any star or apostrophes. It may have no
+// word. Each is passed on with whether it's an initial.
+fn for_each_fragment(text: Str, handle: fn(Str, Bool)) {
   for run in unicode.split_where(text, c => c != '.' and is_separator(c)) {
-    pieces = run.split('.').list()
-    for at, piece in pieces {
-      fragments.push(Fragment { text: piece, is_initial: is_initial(pieces, at) })
-    }
+    fragments = run.split('.').list()
+    for at, fragment in fragments { handle(fragment, is_initial_at(fragments, at)) }
   }
-
-  fragments
 }
 
 // Follows a line's single quotation marks, from one fragment to the next.
@@ -133,15 +129,13 @@ fn Quotation.follow(edit self, fragment: Str, spelling: Str) {
 }
 
 pub fn split(line: Str, is_known: fn(Str) -> Bool) -> List<Typed> {
-  plain = cleaned(line)
   var typed = List<Typed>(), quotation = Quotation {}
-  for fragment in fragments_of(plain) {
-    spelling = quotation.unquoted(fragment.text.trim_prefix("*"), is_known)
-    quotation.follow(fragment.text, spelling)
-    if spelling.is_empty() { continue }
-    is_starred = fragment.text.starts_with("*")
-    typed.push(Typed { spelling, is_starred, is_initial: fragment.is_initial })
-  }
+  for_each_fragment(cleaned(line), (fragment, is_initial) => {
+    spelling = quotation.unquoted(fragment.trim_prefix("*"), is_known)
+    quotation.follow(fragment, spelling)
+    if spelling.is_empty() { return }
+    typed.push(Typed { spelling, is_starred: fragment.starts_with("*"), is_initial })
+  })
 
   typed
 }

@@ -50,21 +50,26 @@ fn has_unclear_w(syllable: Str) -> Bool {
     and letters[at..] is ['e' | 'i' | 'u', 'w', ..]
 }
 
+// A syllable with anything but letters is passed over. It has a refusal of its own, which doesn't
+// print it.
+fn first_unclear(respelling: Str, is_unclear: fn(Str) -> Bool) -> Str? {
+  respelling.split('-').first_where(syllable => {
+    syllable.bytes.all(byte => byte.is_letter()) and is_unclear(syllable)
+  })
+}
+
 fn respelled(account: Str) -> Description {
   respelling = account.words().list().join("-")
 
-  // A syllable with anything but letters has a refusal of its own, which doesn't print it.
-  printable = respelling.split('-').filter(syllable => syllable.bytes.all(byte => byte.is_letter()))
-
   // These aren't left to `parse`, which also reads the vocabulary and whatever a notebook holds.
-  if printable.first_where(has_unclear_w) is some(unclear) {
+  if first_unclear(respelling, has_unclear_w) is some(unclear) {
     fail Unclear {
       reason: "I can't tell how the vowel before the w in \"{unclear}\" sounds. Write oo or oh "
         + "(AN-droo, SOH), or else begin a syllable with the w (KEE-wee).",
     }
   }
 
-  if printable.first_where(has_unclear_y) is some(unclear) {
+  if first_unclear(respelling, has_unclear_y) is some(unclear) {
     fail Unclear {
       reason: "I can't tell how the y in \"{unclear}\" sounds. Write a vowel y as igh or ih "
         + "(FLIGH-er), or else begin a syllable with the y (UN-yun), or use \"like\" (like cure).",

@@ -174,6 +174,7 @@ pub fn bracketed(line: Str, is_known: fn(Str) -> Bool) -> Bracketed? {
   if opened != closed { fail BadBrackets.unmatched }
   if opened > 1 { fail BadBrackets.several }
   (before, some(rest)) = line.cut('[') else return none
+  if before.has(']') { fail BadBrackets.unmatched }
   (inside, some(after)) = rest.cut(']') else fail BadBrackets.unmatched
 
   // Each word of the line has to be whole on one side of a bracket, with its own apostrophe.
